@@ -1,0 +1,53 @@
+# Notes
+
+## Open questions about the spec
+Each has the answer that the app gives today.
+
+1. **Is "can't exceed a group's credits" about each bid, or their sum?** Each bid. Only one instrument wins, so a group with 500 credits may bid 500 on several.
+2. **Who wins a tie?** The candidate that's listed first. The order is fixed and shown before anyone bids. A group that only broke a tie changed the outcome, but the formula charges it 0.
+3. **What if nobody bids anything?** Nothing is chosen, and the director can hold another round for that term.
+4. **Do unspent credits carry over to the next term?** Yes. Credits that are paid go to nobody.
+5. **How much is sealed?** The amounts. Everyone can see which groups have bid, by whom and when. At the close, everyone sees every amount.
+6. **May the director bid?** No. The director hands out the credits and can close a round early, so doesn't lead a group.
+
+## Rules that must always hold
+
+### Who may see and do what
+- A **visitor** sees nothing but the sign-in form and how the rule works. People join by invitation.
+- A **member** of the lab sees the groups, their credits and statements, the rounds and the results.
+- A **group leader** is a member who also bids for one group. Nobody else can bid for it.
+- Only a **director** invites people, changes groups, gives or takes credits, and prepares, opens, extends, closes or cancels a round. A round also closes by itself at its deadline.
+
+### Bids
+- Until the close, nobody can see a bid's amounts but the person who placed it. That includes the director, and a leader who takes over the group.
+- No bid is more than its group's credits, and nobody can take credits away while a round is open.
+- No bid is placed or changed after the deadline.
+- The bids of a canceled round are never shown.
+
+### Rounds
+- Only one round is open at a time.
+- The lab chooses at most one instrument each term.
+- Once a round is open, its candidates don't change, and its deadline only moves later.
+- A round that has ended never changes.
+
+### The outcome
+- The instrument with the highest total wins.
+- A group pays the others' highest total for any instrument, minus their total for the winner.
+- A group pays only if a different instrument would have won without it.
+- A group never pays more than it bid for the winner, and is never charged twice for a round.
+- No group can do better than by bidding what each instrument is really worth to it.
+
+### Credits
+- No group's credits go below zero.
+- A group's credits are the sum of its statement, and no line of a statement is changed or removed.
+- A term's allowance is given once, and is the same for every active group.
+
+## Other rules that a user would notice
+- Times are Korean time (KST). The spring term begins on March 1, and the fall term on September 1.
+- A round has 2 to 8 candidates, with different names. Everyone can read its draft.
+- A leader can change their bid until the close. A group that doesn't bid counts as bidding 0.
+- A new leader can replace the bid that the last one placed, but can't read it. If they don't, it counts.
+- A person leads at most one group, and no two groups have the same name.
+- A group is retired, and not deleted, and only between rounds. It keeps its statement, but has no leader, gets no allowance and can't bid.
+- A group that's added after an allowance doesn't get it. The director adjusts its credits instead, and gives a reason that everyone can read.
+- Once its deadline has passed, a round can't be extended or canceled.
