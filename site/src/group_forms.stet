@@ -1,0 +1,59 @@
+// The director's forms for adding a group and editing one.
+import editing { Draft }
+import ../../src/groups { Details, ListedGroup }
+import ../../src/people
+import ./layout { Field, FormButtons, FormDialog }
+
+pub view NewGroupDialog(on.close) {
+  var draft = Draft<Details>.blank()
+
+  <FormDialog title="Add a group" on.close={on.close()}>
+    <form
+      edits={edit @draft}
+      key={1}
+      on.submit={
+        _ = await Server.groups.add(form)
+        on.close()
+      }
+    >
+      <GroupFields details={edit @draft}/>
+      <FormButtons accept="Add" on.cancel={on.close()}/>
+    </form>
+  </FormDialog>
+}
+
+pub view EditGroupDialog(group: ListedGroup, on.close) {
+  var draft = Draft.of(group.details)
+
+  <FormDialog title="Edit {group.details.name}" on.close={on.close()}>
+    <form
+      edits={edit @draft}
+      key={group.id}
+      on.submit={
+        await Server.groups.update(group.id, form)
+        on.close()
+      }
+    >
+      <GroupFields details={edit @draft}/>
+      <FormButtons accept="Save" on.cancel={on.close()}/>
+    </form>
+  </FormDialog>
+}
+
+view GroupFields(edit details: Draft<Details>) {
+  live everyone = Server.people.list()
+
+  <Field label="Name" value={edit @details.name} required autocomplete="off"/>
+  if @everyone is some(everyone) {
+    <label>
+      "Leader"
+      <select value={edit @details.leader_id}>
+        <option value="">"Nobody yet"</option>
+        for person in everyone if person.role is :member {
+          <option value={person.id} disabled={person.is_disabled}>{person.name}</option>
+        }
+      </select>
+    </label>
+  }
+  <p class="muted">"Only the leader can bid for the group. Invite them under People first."</p>
+}

@@ -1,0 +1,64 @@
+import test_tabs { css }
+import server/scenarios { anonymous, wait }
+import ./account { signed_in }
+import ./main { play }
+import ./people { id_of, invited }
+
+test "a director adds a group and changes its leader, and members see it"
+    with scenarios, test_tabs {
+  play(() => {
+    ((ann, _), _) = (invited("ann"), invited("bo"))
+    (office, bench) = (signed_in("director").open_tab("/groups"), ann.open_tab("/groups"))
+    expect bench.is_visible("There are no groups yet.") and not bench.is_visible("Add a group")
+    office.click("Add a group")
+    office.type("Name", "Etch")
+    office.type("Leader", "ann")
+    office.click("Add")
+    wait(5s)
+    expect bench.texts(css("td.leader")) == ["ann"]
+    expect bench.texts(css(".who small")) == ["Leads Etch"]
+
+    office.click("Change Etch")
+    office.click("Edit name or leader")
+    office.type("Leader", "bo")
+    office.click("Save")
+    wait(5s)
+    expect bench.texts(css("td.leader")) == ["bo"]
+    expect bench.texts(css(".who small")) == ["Member"]
+  })
+}
+
+test "a group needs a name of its own, and a leader who is free to lead it" with scenarios {
+  play(() => {
+    (director, (_, ann_id)) = (signed_in("director"), invited("ann"))
+    _ = director.send(Server.groups.add(Details { name: "Etch", leader_id: ann_id }))
+    mistakes: List<(Details, Text)> = [
+      (Details { name: " etch", leader_id: none }, "There's already a group with that name."),
+      (Details { name: "Optics", leader_id: ann_id }, "ann already leads Etch."),
+      (Details { name: "Optics", leader_id: "nobody" }, "That person is no longer in the lab."),
+      (
+        Details { name: "Optics", leader_id: id_of(director, "director") },
+        "A director can't lead a group.",
+      ),
+    ]
+
+    for (details, message) in mistakes {
+      expect director.send(Server.groups.add(details)) fails e and e.message == message
+    }
+
+    expect director.send(Server.people.set_role(ann_id, :director)) fails e
+      and e.message == "ann leads Etch. Give that group another leader first."
+  })
+}
+
+test "a member can't change a group, and a visitor can't see one" with scenarios {
+  play(() => {
+    (ann, ann_id) = invited("ann")
+    (etch, taken) =
+      (Details { name: "Etch", leader_id: none }, Details { name: "Mine", leader_id: ann_id })
+    id = signed_in("director").send(Server.groups.add(etch))
+    expect ann.send(Server.groups.add(taken)) fails e and e.kind is :forbidden
+    expect ann.send(Server.groups.update(id, Edit.of(etch, taken))) fails e and e.kind is :forbidden
+    expect anonymous().send(Server.groups.list()) fails e and e.kind is :signed_out
+  })
+}
