@@ -27,10 +27,9 @@ test "only a director names someone else" {
 }
 
 test "only a director changes a group, and nobody deletes one" {
-  taken_over = Group { name: "Etch", leader_id: "cy" }
-  expect broken_by("director", sample_lab(), db => db.groups.put("etch", taken_over)) == ""
-  expect broken_by(each("ann", "cy", ""), sample_lab(), db => db.groups.put("etch", taken_over))
-    == "only a director changes a group"
-  expect broken_by("director", sample_lab(), db => db.groups.remove("etch"))
-    == "no group is deleted"
+  rule = "only a director changes a group, and nobody deletes one"
+  taken = Group { name: "Etch", leader_id: "cy" }
+  expect broken_by("director", sample_lab(), db => db.groups.put("etch", taken)) == ""
+  expect broken_by(each("ann", "cy", ""), sample_lab(), db => db.groups.put("etch", taken)) == rule
+  expect broken_by("director", sample_lab(), db => db.groups.remove("etch")) == rule
 }

@@ -1,5 +1,5 @@
 // What the server saves. Rows are held in memory, and each change is synced to a log on disk before
-// the reply is sent. rules.stet has the rules that every change has to follow.
+// the reply is sent. The rules that every change has to follow are at the end.
 import unicode
 import server/members
 import server/saved_state
@@ -50,10 +50,17 @@ pub State is saved_state.Stored {
   staff_role = Role.director.rank()
 
   // This runs after every change, whichever mutation or job made it. If a rule is broken, nothing
-  // is saved.
+  // is saved. `proved require` has the prover show that no mutation or job can break that rule.
   fn rules(before: State, after: State, edit tx: saved_state.Tx) {
     // A new table won't compile until it's listed here, as a reminder to give it a rule.
     State { names: _, groups: _ } = after
-    rules.about_people(before, after, edit tx)
+
+    tx.guard_rule("only a director names someone else", rules.names_are_own(before, after, tx))
+
+    groups_kept = tx.keeps_rule(
+      "only a director changes a group, and nobody deletes one",
+      rules.director_runs_groups(before, after, tx),
+    )
+    proved require groups_kept
   }
 }
