@@ -12,6 +12,9 @@ test "each route keeps users apart" with scenarios {
   access_test.run(play, set_up_users, [
     :shared("/_calls/reset/*"),
     :shared("/_calls/groups/list"),
+    :shared("/_calls/groups/one"),
+    :shared("/_calls/ledger/statement"),
+    :shared("/_calls/ledger/allowances"),
   ])
 }
 
@@ -38,7 +41,11 @@ fn set_up_users(name: Str) -> Customer {
   Customer {
     people: [user],
     staff: [copy director],
-    staff_only: ["/_calls/people/*", "/_calls/groups/* except /_calls/groups/list"],
+    staff_only: [
+      "/_calls/people/*",
+      "/_calls/groups/* except /_calls/groups/list /_calls/groups/one",
+      "/_calls/ledger/* except /_calls/ledger/statement /_calls/ledger/allowances",
+    ],
     refused: [(signed_out, "/_calls/account/profile")],
     leavers: [(leaver, director.new_call(Server.people.set_disabled(leaver_id, true)))],
   }

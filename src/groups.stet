@@ -12,7 +12,13 @@ pub type GroupName = state.GroupName
 
 pub data Details { name: GroupName, leader_id: Text? }
 
-pub data ListedGroup { key id: Text, details: Details, leader_name: Text?, is_retired: Bool }
+pub data ListedGroup {
+  key id: Text,
+  details: Details,
+  leader_name: Text?,
+  is_retired: Bool,
+  credits: Int,
+}
 
 pub Details is fields.Fields
 pub ListedGroup is fields.Fields
@@ -22,12 +28,17 @@ export query list(_user: User, db: State) -> List<ListedGroup> {
   db.groups.all().map(row => listed(db, row.key(), row.value()))
 }
 
+export query one(_user: User, db: State, id: Text) -> ListedGroup {
+  listed(db, id, access.group(db, id))
+}
+
 fn listed(db: State, id: Str, group: Group) -> ListedGroup {
   ListedGroup {
     id,
     details: details_of(group),
     leader_name: group.leader_id.map(leader_id => account.name_of(db, leader_id)),
     is_retired: group.is_retired,
+    credits: db.credits_of(id),
   }
 }
 

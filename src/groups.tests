@@ -18,7 +18,7 @@ test "a director adds a group and changes its leader, and members see it"
     expect bench.texts(css("td.leader")) == ["ann"]
     expect bench.texts(css(".who small")) == ["Leads Etch"]
 
-    office.click("Change Etch")
+    office.click("Etch")
     office.click("Edit name or leader")
     office.type("Leader", "bo")
     office.click("Save")

@@ -1,14 +1,23 @@
 // These tests break each rule on purpose. The mutations never do, so nothing else would notice if a
 // rule were weakened or removed.
 import server/saved_state
-import ./state { Group }
+import ../share/credits { Credits }
+import ./lab { fall, spring }
+import ./state { Entry, Group, Reason }
 
-// Ann leads Etch, and Bo leads Optics.
+// Ann leads Etch, and Bo leads Optics. Each has the spring's allowance of 100.
 fn sample_lab() -> State {
-  var lab = State {}
-  lab.groups.insert("etch", Group { name: "Etch", leader_id: "ann" })
-  lab.groups.insert("optics", Group { name: "Optics", leader_id: "bo" })
-  lab
+  var db = State {}
+  db.groups.insert("etch", Group { name: "Etch", leader_id: "ann" })
+  db.groups.insert("optics", Group { name: "Optics", leader_id: "bo" })
+  db.allowances.insert(spring, 100)
+  for id in ["etch", "optics"] { post(edit db, id, 100, :allowance(spring)) }
+  db
+}
+
+fn post(edit db: State, group_id: Str, change: Int, reason: Reason) {
+  db.entries.insert("{db.entries.size()}", Entry { group_id, change, reason, at: Moment.epoch() })
+  db.balances.put(group_id, Credits.of(db.credits_of(group_id) + change) else panic("overdrawn"))
 }
 
 // Returns the name of the first rule that the edit breaks, or "" if it breaks none.
@@ -32,4 +41,35 @@ test "only a director changes a group, and nobody deletes one" {
   expect broken_by("director", sample_lab(), db => db.groups.put("etch", taken)) == ""
   expect broken_by(each("ann", "cy", ""), sample_lab(), db => db.groups.put("etch", taken)) == rule
   expect broken_by("director", sample_lab(), db => db.groups.remove("etch")) == rule
+}
+
+test "only a director gives credits or takes them back" {
+  change = each(5, -5)
+  expect broken_by("director", sample_lab(), db => post(edit db, "etch", change, :adjustment("x")))
+    == ""
+  expect broken_by(
+    each("ann", ""),
+    sample_lab(),
+    db => post(edit db, "etch", change, :adjustment("x")),
+  ) == "only a director gives credits or takes them back"
+}
+
+test "a statement is final, and adds up to the group's credits" {
+  expect broken_by("director", sample_lab(), db => db.balances.put("etch", 101))
+    == "a group's credits are the sum of its statement"
+  expect broken_by("director", sample_lab(), db => {
+    db.entries.remove("0")
+    db.balances.put("etch", 0)
+  }) == "no line of a statement is changed or removed"
+}
+
+test "a term's allowance is given once, at one amount" {
+  rule = "a term's allowance is given once, at one amount"
+  expect broken_by("director", sample_lab(), db => db.allowances.remove(spring)) == rule
+  expect broken_by("director", sample_lab(), db => post(edit db, "etch", 100, :allowance(spring)))
+    == rule
+  expect broken_by("director", sample_lab(), db => {
+    db.allowances.insert(fall, 100)
+    post(edit db, "etch", 200, :allowance(fall))
+  }) == rule
 }

@@ -4,6 +4,8 @@ import unicode
 import server/members
 import server/saved_state
 import server/store
+import ../share/credits { Credits }
+import ../share/terms { Term }
 import ./roles { Role }
 import ./rules
 
@@ -13,6 +15,9 @@ pub type UserName = Text
 
 pub type GroupName = Text
   where not it.is_blank() and it.char_count() <= 40, "Enter a name of up to 40 characters."
+
+pub type Explanation = Text
+  where not it.is_blank() and it.char_count() <= 200, "Give a reason, in up to 200 characters."
 
 pub data Group { name: GroupName, leader_id: Text?, is_retired: Bool = false }
 
@@ -25,13 +30,38 @@ pub GroupIndexes is store.Indexes<Text, Group> {
   }
 }
 
+pub type Reason = allowance(Term) | adjustment(Explanation)
+
+// A line of a group's statement.
+pub data Entry { group_id: Text, change: Int, reason: Reason, at: Moment }
+
+pub data EntryIndexes { group: store.Index<Text> }
+
+pub EntryIndexes is store.Indexes<Text, Entry> {
+  fn add_keys(edit self, _id: Text, entry: Entry) { @group.add(entry.group_id) }
+}
+
 pub type State {
   // By user id. Show these to others, and not email addresses.
   pub names: store.Table<Text, UserName> = store.Table(),
   pub groups: store.Table<Text, Group, store.InMemory, GroupIndexes> = store.Table(),
+  pub balances: store.Table<Text, Credits> = store.Table(),  // by group id
+  pub entries: store.Table<Text, Entry, store.InMemory, EntryIndexes> = store.Table(),
+  pub allowances: store.Table<Term, Credits> = store.Table(),
 }
 
 pub State is store.Tables
+
+pub fn State.credits_of(self, group_id: Str) -> Credits {
+  // The rules and the code both call this, so only this claim would notice a mistake in it.
+  claim result == (@balances.row(group_id) else 0)
+
+  @balances.get(group_id) else 0
+}
+
+pub fn State.active_group_ids(self) -> List<Text> {
+  @groups.all().keys().filter(id => @groups.get(id)?.is_retired == false)
+}
 
 pub const database = saved_state.Database<State>.new()
 
@@ -53,7 +83,7 @@ pub State is saved_state.Stored {
   // is saved. `proved require` has the prover show that no mutation or job can break that rule.
   fn rules(before: State, after: State, edit tx: saved_state.Tx) {
     // A new table won't compile until it's listed here, as a reminder to give it a rule.
-    State { names: _, groups: _ } = after
+    State { names: _, groups: _, balances: _, entries: _, allowances: _ } = after
 
     tx.guard_rule("only a director names someone else", rules.names_are_own(before, after, tx))
 
@@ -62,5 +92,32 @@ pub State is saved_state.Stored {
       rules.director_runs_groups(before, after, tx),
     )
     proved require groups_kept
+
+    credits_kept = tx.keeps_rule(
+      "only a director gives credits or takes them back",
+      rules.director_runs_credits(before, after, tx),
+    )
+    proved require credits_kept
+
+    statements_kept = tx.keeps_rule(
+      "no line of a statement is changed or removed",
+      rules.statements_are_final(before, after),
+    )
+    proved require statements_kept
+
+    allowances_kept = tx.keeps_rule(
+      "a term's allowance is given once, at one amount",
+      rules.allowance_is_given_once(before, after),
+    )
+    proved require allowances_kept
+  }
+
+  // These are also tested on all the saved rows, when a new release starts.
+  fn invariants(before: State, after: State, edit checks: saved_state.Checks) {
+    sums_kept = checks.keeps_rule(
+      "a group's credits are the sum of its statement",
+      rules.statements_add_up(before, after),
+    )
+    proved require sums_kept
   }
 }

@@ -2,6 +2,7 @@
 import calls { CallError }
 import ./layout { Layout }
 import ./account_screen
+import ./group_screen
 import ./groups_screen
 import ./home_screen
 import ./people_screen

@@ -1,50 +1,64 @@
-// The lab's groups.
-import icons { Icon }
+// The lab's groups, and the credits that each has left.
 import extra/data_table
-import widgets/menus { Menu, MenuItem }
+import ../../share/terms
 import ../../src/account
 import ../../src/groups { ListedGroup }
-import ./group_forms { EditGroupDialog, NewGroupDialog }
+import ../../src/ledger
+import ./credit_forms { AllowanceDialog }
+import ./group_forms { NewGroupDialog }
 import ./layout { Shell }
 
 view GroupsScreen() at "/groups" in Shell {
   live me = await Server.account.profile()
   live all_groups = await Server.groups.list()
+  live given = await Server.ledger.allowances()
   var is_adding = false
-  var edited_id: Text? = none
+  var is_giving = false
 
-  <title>"Groups"</title>
+  <title>"Groups and credits"</title>
   <header>
-    <h1>"Groups"</h1>
+    <hgroup>
+      <h1>"Groups and credits"</h1>
+      <p>
+        if @given.first() is some(latest) {
+          "The latest allowance was {latest.amount.with_commas()} each, for {terms.name(latest.term)}. "
+        }
+        "Credits that aren't spent carry over."
+      </p>
+    </hgroup>
     if @me.is_director {
       <button on.click={@is_adding = true}>"Add a group"</button>
+      <button class="primary" on.click={@is_giving = true}>"Give an allowance"</button>
     }
   </header>
-  <GroupTable rows={@all_groups} may_change={@me.is_director} on.change={@edited_id = value}/>
+  <GroupTable rows={@all_groups}/>
   if @is_adding { <NewGroupDialog on.close={@is_adding = false}/> }
-  if @all_groups.first_where(group => group.id == @edited_id) is some(group) {
-    <EditGroupDialog group={group} on.close={@edited_id = none}/>
+  if @is_giving {
+    <AllowanceDialog given={@given} on.close={@is_giving = false}/>
   }
 }
 
-view GroupTable(rows: List<ListedGroup>, may_change: Bool, on.change: Text) {
+view GroupTable(rows: List<ListedGroup>) {
   live columns = [
     data_table.column("details.name", "Group"),
     data_table.column("leader_name", "Leader", cell_class: "leader"),
-    data_table.actions_column("Changes"),
+    data_table.column("credits", "Credits left", cell_class: "credits"),
   ]
   live table = data_table.table(rows, group => group.id, @columns, is_paged: false)
 
   <data_table.Table table={@table} label="Groups" empty="There are no groups yet.">
     view cell(group, field) {
       match field {
-        "actions" => if may_change {
-          <Menu class="ghost icon small" aria-label="Change {group.details.name}">
-            view label() { <Icon name={icons.ellipsis}/> }
-            <MenuItem on.click={on.change(group.id)}>"Edit name or leader"</MenuItem>
-          </Menu>
+        "details.name" => <span class="row">
+          <a class="row-link" href="/groups/{group.id}">{group.details.name}</a>
+          if group.is_retired { <span class="badge">"Retired"</span> }
+        </span>
+        "leader_name" => if group.leader_name is some(name) {
+          {name}
+        } else {
+          <span class="muted">"Nobody"</span>
         }
-        else => "{@table.cell_text(group, field)}"
+        else => <strong>{group.credits.with_commas()}</strong>
       }
     }
   </data_table.Table>

@@ -1,0 +1,89 @@
+// One group, and its statement.
+import extra/data_table
+import ../../share/korean_time
+import ../../share/terms
+import ../../src/account
+import ../../src/groups { ListedGroup }
+import ../../src/ledger { Reason, StatementLine }
+import ./credit_forms { AdjustmentDialog }
+import ./group_forms { EditGroupDialog }
+import ./layout { Shell }
+
+view GroupScreen(id: Text) at "/groups/{id}" in Shell {
+  live me = await Server.account.profile()
+  live group = await Server.groups.one(id)
+  live lines = await Server.ledger.statement(id)
+
+  <title>{@group.details.name}</title>
+  <header>
+    <hgroup>
+      <h1>{@group.details.name}</h1>
+      <p>{leadership_of(@group)}</p>
+    </hgroup>
+    if @me.is_director { <GroupButtons group={@group}/> }
+  </header>
+  <dl class="stats">
+    <div><dt>"Credits left"</dt><dd>{@group.credits.with_commas()}</dd></div>
+  </dl>
+  <section>
+    <h2>"Statement"</h2>
+    <Statement lines={@lines}/>
+  </section>
+}
+
+fn leadership_of(group: ListedGroup) -> Text {
+  if group.is_retired { return "This group is retired." }
+  if group.leader_name is some(name) {
+    "Led by {name}"
+  } else {
+    "It has no leader, so it can't bid."
+  }
+}
+
+view GroupButtons(group: ListedGroup) {
+  var is_editing = false
+  var is_adjusting = false
+
+  <div class="row">
+    <button on.click={@is_editing = true}>"Edit name or leader"</button>
+    <button on.click={@is_adjusting = true}>"Adjust credits"</button>
+  </div>
+  if @is_editing {
+    <EditGroupDialog group={group} on.close={@is_editing = false}/>
+  }
+  if @is_adjusting {
+    <AdjustmentDialog group={group} on.close={@is_adjusting = false}/>
+  }
+}
+
+view Statement(lines: List<StatementLine>) {
+  live columns = [
+    data_table.column("reason", "What for", cell_class: "reason wrap", has_data: false),
+    data_table.column("at", "Date", sortable: false),
+    data_table.column("change", "Change", sortable: false, cell_class: "change"),
+    data_table.column("balance", "Balance", sortable: false, cell_class: "balance"),
+  ]
+  live table = data_table.table(lines, line => line.id, @columns, is_paged: false)
+
+  <data_table.Table table={@table} label="Statement" empty="This group hasn't had any credits yet.">
+    view cell(line, field) {
+      match field {
+        "reason" => <ReasonText reason={line.reason}/>
+        "at" => "{korean_time.date_text(line.at)}"
+        "change" => if line.change > 0 {
+          <span class="success">"+{line.change.with_commas()}"</span>
+        } else {
+          "−{line.change.abs().with_commas()}"
+        }
+        else => "{line.balance.with_commas()}"
+      }
+    }
+  </data_table.Table>
+}
+
+view ReasonText(reason: Reason) {
+  match reason {
+    :allowance(term) => "Allowance for {terms.name(term)}"
+    :adjustment(explanation) => "Adjusted: {explanation}"
+  }
+}

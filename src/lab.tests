@@ -1,0 +1,34 @@
+// The lab that most scenes begin with.
+import server/scenarios { TestClient }
+import ../share/terms { Term }
+import ./account { signed_in }
+import ./groups { Details, GroupName }
+import ./people { invited }
+import ./ledger
+
+pub const spring: Term = 2 * 2027  // Scenes start on its first day.
+pub const fall: Term = spring + 1
+
+pub data Leader { client: TestClient, user_id: Text, group_id: Text }
+
+// Ann leads Etch, Bo leads Optics, and Cy leads Memory.
+pub data Lab { director: TestClient, ann: Leader, bo: Leader, cy: Leader }
+
+pub fn new_leader(name: Str, group: GroupName) -> Leader {
+  (client, user_id) = invited(name)
+  details = Details { name: group, leader_id: user_id }
+  Leader { client, user_id, group_id: signed_in("director").send(Server.groups.add(details)) }
+}
+
+// Each group has the spring's allowance of 1,000 credits.
+pub fn new_lab() -> Lab {
+  (ann, bo, cy) =
+    (new_leader("ann", "Etch"), new_leader("bo", "Optics"), new_leader("cy", "Memory"))
+  director = signed_in("director")
+  director.send(Server.ledger.give_allowance(spring, 1_000))
+  Lab { director, ann, bo, cy }
+}
+
+pub fn Lab.balances(self) -> List<Int> {
+  @director.send(Server.groups.list()).map(group => group.credits)
+}

@@ -1,0 +1,89 @@
+// The groups' credits. They only change by `post`, which also adds a line to the group's statement.
+import calls
+import fields
+import server/backend { Staff, Tx, User }
+import ../share/credits { Credits }
+import ../share/terms { Term }
+import ./access
+import ./state { Entry, State }
+
+pub type Reason = state.Reason
+pub type Explanation = state.Explanation
+
+pub fn post(edit db: State, edit tx: Tx, group_id: Str, change: Int, take reason: Reason) {
+  balance = Credits.of(db.credits_of(group_id) + change)
+    else fail calls.invalid("A group can't hold more than a billion credits.")
+
+  db.balances.put(group_id, balance)
+  db.entries.insert(tx.new_id(), Entry { group_id, change, reason, at: tx.now })
+}
+
+pub data StatementLine { key id: Text, at: Moment, reason: Reason, change: Int, balance: Int }
+
+pub StatementLine is fields.Fields
+
+// Returns the newest lines first.
+export query statement(_user: User, db: State, group_id: Text) -> List<StatementLine> {
+  var lines = List<StatementLine>(), balance = 0
+  for row in db.entries.all_with_key(it => it.group, group_id) {
+    Entry { at, reason, change, .. } = row.value()
+    balance += change
+    lines.push(StatementLine { id: row.key(), at, reason, change, balance })
+  }
+
+  lines.reversed()
+}
+
+pub data Allowance { key term: Term, amount: Credits }
+
+// Returns the allowances that have been given, with the latest term first.
+export query allowances(_user: User, db: State) -> List<Allowance> {
+  db.allowances.all().reversed().map(row => Allowance { term: row.key(), amount: row.value() })
+}
+
+export mutation give_allowance(
+  _director: Staff,
+  edit db: State,
+  edit tx: Tx,
+  term: Term,
+  amount: Credits,
+) {
+  if amount == 0 {
+    fail calls.invalid("Give at least 1 credit.", field: "amount")
+  }
+
+  if db.allowances.has(term) {
+    fail calls.invalid("The allowance for {terms.name(term)} has already been given.")
+  }
+
+  group_ids = db.active_group_ids()
+  if group_ids.is_empty() { fail calls.invalid("Add the groups first.") }
+  db.allowances.insert(term, amount)
+  for id in group_ids { post(edit db, edit tx, id, amount, :allowance(term)) }
+}
+
+pub type Direction = give | take_back
+
+// For a group that joined after the allowance, or to correct a mistake.
+export mutation adjust(
+  _director: Staff,
+  edit db: State,
+  edit tx: Tx,
+  group_id: Text,
+  direction: Direction,
+  amount: Credits,
+  explanation: Explanation,
+) {
+  group = access.group(db, group_id)
+  if amount == 0 {
+    fail calls.invalid("Enter at least 1 credit.", field: "amount")
+  }
+
+  if direction is :take_back and amount > db.credits_of(group_id) {
+    left = db.credits_of(group_id).with_commas()
+    fail calls.invalid("{group.name} has only {left}.", field: "amount")
+  }
+
+  change: Int = if direction is :give { amount } else { -amount }
+  post(edit db, edit tx, group_id, change, :adjustment(explanation))
+}
