@@ -20,6 +20,19 @@ mark { padding-inline: 0.2em; border-radius: 0.2em; background: var(--tip); colo
 .form-dialog { width: 28rem }
 .form-dialog > h2 { margin-block-end: 1rem }
 
+.letter { display: inline-grid; flex: none; place-items: center; width: 1.75em; height: 1.75em; border-radius: 50%; background: var(--selected); color: var(--primary-text); font-weight: 700 }
+h1 .badge { vertical-align: middle }
+
+.candidates { display: grid; gap: 0.75rem; margin: 0; padding: 0; list-style: none }
+.candidates > li { display: flex; flex-wrap: wrap; align-items: start; gap: 0.75rem 1rem; margin: 0; padding: 1rem; border: 1px solid var(--border); border-radius: var(--radius); background: var(--card) }
+.candidates .about { display: grid; flex: 1 1 13rem; gap: 0.25rem; min-width: 0 }
+.candidates .about p { white-space: pre-line }
+.candidates .about :is(p, small) { color: var(--muted-foreground) }
+
+.term-field { max-width: 14rem }
+.candidate-fields { display: grid; flex: 1; grid-template-columns: 2fr 1fr auto; gap: 0.75rem; align-items: start; padding-block: 0.5rem }
+.candidate-fields > label { grid-column: 1 / -1 }
+
 .welcome { display: grid; grid-template-columns: repeat(auto-fit, minmax(min(100%, 22rem), 1fr)); gap: 3rem; place-content: center; align-items: center; max-width: 62rem; min-height: 100dvh; margin-inline: auto; padding: 1.5rem }
 .welcome h1 { font-size: clamp(2rem, 5vw, 2.75rem); line-height: 1.15 }
 .emblem { width: 3rem; height: 3rem; color: var(--primary-text) }

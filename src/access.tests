@@ -11,6 +11,7 @@ test "each route keeps users apart" with scenarios {
   set_time_limit(5m)
   access_test.run(play, set_up_users, [
     :shared("/_calls/reset/*"),
+    :shared("/_calls/rounds/*"),
     :shared("/_calls/groups/list"),
     :shared("/_calls/groups/one"),
     :shared("/_calls/ledger/statement"),
@@ -43,6 +44,7 @@ fn set_up_users(name: Str) -> Customer {
     staff: [copy director],
     staff_only: [
       "/_calls/people/*",
+      "/_calls/drafts/*",
       "/_calls/groups/* except /_calls/groups/list /_calls/groups/one",
       "/_calls/ledger/* except /_calls/ledger/statement /_calls/ledger/allowances",
     ],

@@ -1,5 +1,6 @@
 // The lab that most scenes begin with.
 import server/scenarios { TestClient }
+import ../share/plans { Candidate, Plan }
 import ../share/terms { Term }
 import ./account { signed_in }
 import ./groups { Details, GroupName }
@@ -31,4 +32,15 @@ pub fn new_lab() -> Lab {
 
 pub fn Lab.balances(self) -> List<Int> {
   @director.send(Server.groups.list()).map(group => group.credits)
+}
+
+pub fn plan_for(term: Term) -> Plan {
+  Plan {
+    term,
+    candidates: [
+      Candidate { id: 1, name: "ALD" },
+      Candidate { id: 2, name: "SEM" },
+      Candidate { id: 3, name: "Prober" },
+    ],
+  }
 }

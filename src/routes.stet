@@ -3,10 +3,12 @@ import server/backend
 import server/http
 import ./account
 import ./account_mail
+import ./drafts
 import ./groups
 import ./ledger
 import ./people
 import ./reset
+import ./rounds
 import ./state { database }
 
 pub fn config() -> http.Config {
@@ -18,10 +20,12 @@ pub fn config() -> http.Config {
 // A file's add_routes serves its queries and mutations.
 pub fn add(edit router: backend.Router) {
   account.add_routes(edit router)
+  drafts.add_routes(edit router)
   groups.add_routes(edit router)
   ledger.add_routes(edit router)
   people.add_routes(edit router)
   reset.add_routes(edit router)
+  rounds.add_routes(edit router)
   backend.add_sign_out(edit router, database)
   router.background(() => account_mail.send_links(database))
 }

@@ -45,3 +45,9 @@ pub fn allowance_is_given_once(before: State, after: State) -> Bool {
       not before.allowances.has(term) and after.allowances.get(term) == entry.change
     })
 }
+
+// ## Rounds
+
+pub fn director_runs_rounds(before: State, after: State, tx: Tx) -> Bool {
+  after.rounds.all_changes(before.rounds, (_, _, _) => is_by_director(tx))
+}

@@ -2,8 +2,8 @@
 // rule were weakened or removed.
 import server/saved_state
 import ../share/credits { Credits }
-import ./lab { fall, spring }
-import ./state { Entry, Group, Reason }
+import ./lab { fall, plan_for, spring }
+import ./state { Entry, Group, Reason, Round }
 
 // Ann leads Etch, and Bo leads Optics. Each has the spring's allowance of 100.
 fn sample_lab() -> State {
@@ -72,4 +72,11 @@ test "a term's allowance is given once, at one amount" {
     db.allowances.insert(fall, 100)
     post(edit db, "etch", 200, :allowance(fall))
   }) == rule
+}
+
+test "only a director runs a round" {
+  draft = Round { plan: plan_for(spring), stage: :draft }
+  expect broken_by("director", sample_lab(), db => db.rounds.put("1", draft)) == ""
+  expect broken_by(each("ann", ""), sample_lab(), db => db.rounds.put("1", draft))
+    == "only a director runs a round"
 }

@@ -5,6 +5,7 @@ import server/members
 import server/saved_state
 import server/store
 import ../share/credits { Credits }
+import ../share/plans { Plan }
 import ../share/terms { Term }
 import ./roles { Role }
 import ./rules
@@ -41,6 +42,10 @@ pub EntryIndexes is store.Indexes<Text, Entry> {
   fn add_keys(edit self, _id: Text, entry: Entry) { @group.add(entry.group_id) }
 }
 
+pub type Stage = | draft
+
+pub data Round { plan: Plan, stage: Stage }
+
 pub type State {
   // By user id. Show these to others, and not email addresses.
   pub names: store.Table<Text, UserName> = store.Table(),
@@ -48,6 +53,7 @@ pub type State {
   pub balances: store.Table<Text, Credits> = store.Table(),  // by group id
   pub entries: store.Table<Text, Entry, store.InMemory, EntryIndexes> = store.Table(),
   pub allowances: store.Table<Term, Credits> = store.Table(),
+  pub rounds: store.Table<Text, Round> = store.Table(),
 }
 
 pub State is store.Tables
@@ -83,7 +89,7 @@ pub State is saved_state.Stored {
   // is saved. `proved require` has the prover show that no mutation or job can break that rule.
   fn rules(before: State, after: State, edit tx: saved_state.Tx) {
     // A new table won't compile until it's listed here, as a reminder to give it a rule.
-    State { names: _, groups: _, balances: _, entries: _, allowances: _ } = after
+    State { names: _, groups: _, balances: _, entries: _, allowances: _, rounds: _ } = after
 
     tx.guard_rule("only a director names someone else", rules.names_are_own(before, after, tx))
 
@@ -110,6 +116,10 @@ pub State is saved_state.Stored {
       rules.allowance_is_given_once(before, after),
     )
     proved require allowances_kept
+
+    rounds_kept =
+      tx.keeps_rule("only a director runs a round", rules.director_runs_rounds(before, after, tx))
+    proved require rounds_kept
   }
 
   // These are also tested on all the saved rows, when a new release starts.

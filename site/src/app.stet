@@ -6,7 +6,10 @@ import ./group_screen
 import ./groups_screen
 import ./home_screen
 import ./people_screen
+import ./plan_screens
 import ./reset_screens
+import ./round_screen
+import ./rounds_screen
 import ./welcome { Welcome }
 
 // This takes a screen's place if there's no such address, or if a query that the screen awaits is

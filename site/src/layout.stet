@@ -35,6 +35,7 @@ pub view Shell(children: view()) in Layout {
       <a class="brand" href="/"><Icon name={icons.scale}/>"Tip It"</a>
       <nav>
         <NavLink section=""><Icon name={icons.vote}/>"This round"</NavLink>
+        <NavLink section="rounds"><Icon name={icons.microscope}/>"Rounds"</NavLink>
         <NavLink section="groups"><Icon name={icons.coins}/>"Groups"</NavLink>
         if @me.is_director {
           <NavLink section="people"><Icon name={icons.users}/>"People"</NavLink>

@@ -1,0 +1,27 @@
+// What a round is about: a term, and the instruments to choose from.
+import ./terms { Term }
+
+pub const min_candidates = 2
+pub const max_candidates = 8
+
+pub type InstrumentName = Text
+  where not it.is_blank() and it.char_count() <= 80, "Name the instrument, in up to 80 characters."
+
+pub type Description = Text where it.char_count() <= 500, "Keep this to 500 characters."
+pub type Won = Int where 0 <= it <= 10_000_000_000_000, "Enter a price in whole won."
+
+// `id` only tells the rows of a draft apart. A bid goes by a candidate's position.
+pub data Candidate {
+  key id: Int,
+  name: InstrumentName,
+  description: Description = "",
+  price: Won? = none,
+}
+
+pub type Candidates = List<Candidate>
+  where min_candidates <= it.size <= max_candidates, "List from 2 to 8 candidates."
+
+pub data Plan { term: Term, candidates: Candidates }
+
+// Candidates are lettered, so that a narrow column or a chart can name one.
+pub fn letter(position: Int) -> Str { "ABCDEFGH"[position..position + 1] }

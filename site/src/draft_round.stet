@@ -1,0 +1,38 @@
+// A round that hasn't opened yet.
+import calls
+import router
+import widgets/dialog
+import ../../share/terms
+import ../../src/drafts
+import ../../src/rounds { Round }
+import ./candidates { CandidateList }
+
+pub view DraftRound(round: Round, is_director: Bool) {
+  <header>
+    <hgroup>
+      <h1>"{terms.name(round.plan.term)} " <span class="badge">"Draft"</span></h1>
+      <p>"Bidding hasn't opened, and these candidates may still change."</p>
+    </hgroup>
+    if is_director { <DraftButtons round={round}/> }
+  </header>
+  <CandidateList candidates={round.plan.candidates}/>
+}
+
+view DraftButtons(round: Round) {
+  live decision = calls.deciding_on(round.plan)
+
+  <div class="row">
+    <button
+      class="ghost"
+      on.click={
+        if await dialog.confirm("Delete this draft?", accept: "Delete it", is_destructive: true) {
+          await Server.drafts.delete(round.id, @decision.seen)
+          router.replace("/rounds")
+        }
+      }
+    >
+      "Delete"
+    </button>
+    <a class="button" href="/rounds/{round.id}/edit">"Edit"</a>
+  </div>
+}

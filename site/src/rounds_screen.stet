@@ -1,0 +1,45 @@
+// Every round, past and planned.
+import fields
+import extra/data_table
+import ../../share/terms { Term }
+import ../../src/account
+import ../../src/rounds { Round }
+import ./layout { Shell }
+
+data Summary { id: Text, term: Term, status: Text, subject: Text }
+
+Summary is fields.Fields
+
+view RoundsScreen() at "/rounds" in Shell {
+  live me = await Server.account.profile()
+  live all_rounds = await Server.rounds.list()
+  live columns = [
+    data_table.column("term", "Term"),
+    data_table.column("status", "Status"),
+    data_table.column("subject", "Instrument", cell_class: "wrap"),
+  ]
+  live summaries = @all_rounds.map(round => summary_of(round))
+  live table = data_table.table(@summaries, row => row.id, @columns, is_paged: false)
+
+  <title>"Rounds"</title>
+  <header>
+    <hgroup><h1>"Rounds"</h1><p>"The lab chooses one instrument each term."</p></hgroup>
+    if @me.is_director {
+      <a class="button primary" href="/new-round">"Prepare a round"</a>
+    }
+  </header>
+  <data_table.Table table={@table} label="Rounds" empty="There are no rounds yet.">
+    view cell(row, field) {
+      match field {
+        "term" => <a class="row-link" href="/rounds/{row.id}">{terms.name(row.term)}</a>
+        "status" => <span class="badge">{row.status}</span>
+        else => "{row.subject}"
+      }
+    }
+  </data_table.Table>
+}
+
+fn summary_of(round: Round) -> Summary {
+  subject = round.plan.candidates.size.with_noun("candidate", "candidates")
+  Summary { id: round.id, term: round.plan.term, status: "Draft", subject }
+}

@@ -1,0 +1,59 @@
+import test_tabs { css }
+import server/scenarios
+import ../share/plans { Candidate }
+import ./account { signed_in }
+import ./lab { plan_for, spring }
+import ./main { play }
+import ./people { invited }
+import ./rounds
+
+test "a director prepares a draft, edits it and deletes it" with scenarios, test_tabs {
+  play(() => {
+    office = signed_in("director").open_tab("/rounds")
+    office.click("Prepare a round")
+    office.type("Instrument A", "ALD")
+    office.type("Price of A, in won", "420000000")
+    office.type("Instrument B", "ald")
+    office.click("Add a candidate")
+    office.type("Instrument C", "Prober")
+    office.click("Save the draft")
+    expect office.is_visible("Give each candidate a different name.")
+    office.type("Instrument B", "SEM")
+    office.click("Save the draft")
+
+    bench = invited("ann").0.open_tab("/rounds")
+    bench.click("Spring 2027")
+    expect bench.texts(css(".candidates h3")) == ["ALD", "SEM", "Prober"]
+    expect bench.is_visible("₩420,000,000") and not bench.is_visible("Edit")
+
+    office.click("Edit")
+    office.click("Remove A")
+    office.click("Save the draft")
+    expect office.texts(css(".candidates h3")) == ["SEM", "Prober"]
+    office.click("Delete")
+    office.click("Delete it")
+    expect office.is_visible("There are no rounds yet.")
+  })
+}
+
+test "a stale screen can't overwrite or delete a draft, and nor can a member" with scenarios {
+  play(() => {
+    (director, (ann, _), first) = (signed_in("director"), invited("ann"), plan_for(spring))
+    second = Plan {
+      ..first,
+      candidates: [Candidate { id: 7, name: "XRD" }, Candidate { id: 8, name: "AFM" }],
+    }
+
+    id = director.send(Server.drafts.add(first))
+    expect ann.send(Server.drafts.add(first)) fails e and e.kind is :forbidden
+    expect ann.send(Server.drafts.update(id, Edit.of(first, second))) fails e
+      and e.kind is :forbidden
+    expect ann.send(Server.drafts.delete(id, Seen.of(first))) fails e and e.kind is :forbidden
+
+    _ = director.send(Server.drafts.update(id, Edit.of(first, second)))
+    expect director.send(Server.drafts.update(id, Edit.of(first, plan_for(spring + 1)))) fails _
+    expect director.send(Server.drafts.delete(id, Seen.of(first))) fails e
+      and e.message.contains("changed since you saw it")
+    expect ann.send(Server.rounds.one(id)).plan == second
+  })
+}
