@@ -29,6 +29,7 @@ h1 .badge { vertical-align: middle }
 .candidates .about p { white-space: pre-line }
 .candidates .about :is(p, small) { color: var(--muted-foreground) }
 
+.pair { display: grid; grid-template-columns: 1fr 1fr; gap: 0.75rem }
 .term-field { max-width: 14rem }
 .candidate-fields { display: grid; flex: 1; grid-template-columns: 2fr 1fr auto; gap: 0.75rem; align-items: start; padding-block: 0.5rem }
 .candidate-fields > label { grid-column: 1 / -1 }

@@ -4,7 +4,7 @@ import calls
 import server/backend { User }
 import ../share/plans { Plan }
 import ./roles
-import ./state { Group, Round, State }
+import ./state { Group, Period, Round, State }
 
 pub fn is_director(user: User) -> Bool { roles.with_rank(user.role) is :director }
 
@@ -23,4 +23,20 @@ pub fn round(db: State, id: Str) -> Round {
 }
 
 // Returns the plan of a round that can still be edited.
-pub fn draft(db: State, id: Str) -> Plan { round(db, id).plan }
+pub fn draft(db: State, id: Str) -> Plan {
+  saved = round(db, id)
+  if saved.stage is not :draft { fail calls.invalid("This round has already been opened.") }
+  saved.plan
+}
+
+// Returns a round that's taking bids. The job that closes one may run late, so this goes by the
+// clock.
+pub fn open_round(db: State, id: Str, now: Moment) -> (Plan, Period) {
+  saved = round(db, id)
+  match saved.stage {
+    :open(period) if now < period.closes_at => (saved.plan, period)
+    :draft => fail calls.invalid("This round hasn't opened yet.")
+    :canceled(_) => fail calls.invalid("This round has been canceled.")
+    else => fail calls.invalid("This round has closed.")
+  }
+}

@@ -45,6 +45,7 @@ fn set_up_users(name: Str) -> Customer {
     staff_only: [
       "/_calls/people/*",
       "/_calls/drafts/*",
+      "/_calls/schedule/*",
       "/_calls/groups/* except /_calls/groups/list /_calls/groups/one",
       "/_calls/ledger/* except /_calls/ledger/statement /_calls/ledger/allowances",
     ],

@@ -1,14 +1,22 @@
 // The lab that most scenes begin with.
+import calls { Seen }
+import time
 import server/scenarios { TestClient }
 import ../share/plans { Candidate, Plan }
 import ../share/terms { Term }
 import ./account { signed_in }
+import ./drafts
 import ./groups { Details, GroupName }
 import ./people { invited }
+import ./schedule
 import ./ledger
 
 pub const spring: Term = 2 * 2027  // Scenes start on its first day.
 pub const fall: Term = spring + 1
+
+pub const six_pm = time.TimeOfDay { hour: 18, minute: 0, second: 0, ms: 0 }
+
+pub fn march(day: time.Day) -> time.Date { time.Date { year: 2027, month: 3, day } }
 
 pub data Leader { client: TestClient, user_id: Text, group_id: Text }
 
@@ -43,4 +51,11 @@ pub fn plan_for(term: Term) -> Plan {
       Candidate { id: 3, name: "Prober" },
     ],
   }
+}
+
+// Opens a round that closes a week after the scene began, and returns its id.
+pub fn Lab.open_round(self, term: Term = spring) -> Text {
+  id = @director.send(Server.drafts.add(plan_for(term)))
+  @director.send(Server.schedule.open(id, Seen.of(plan_for(term)), march(8), six_pm))
+  id
 }

@@ -79,6 +79,11 @@ export mutation adjust(
     fail calls.invalid("Enter at least 1 credit.", field: "amount")
   }
 
+  if direction is :take_back and db.has_open_round() {
+    // Refusing only what would undercut the group's bid would give that bid away.
+    fail calls.invalid("Credits can't be taken back while a round is open.")
+  }
+
   if direction is :take_back and amount > db.credits_of(group_id) {
     left = db.credits_of(group_id).with_commas()
     fail calls.invalid("{group.name} has only {left}.", field: "amount")

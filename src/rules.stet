@@ -2,7 +2,7 @@
 // data after it, and says whether the change is allowed.
 import server/saved_state { Tx }
 import ./roles { Role }
-import ./state { State }
+import ./state { Round, State }
 
 fn is_by_director(tx: Tx) -> Bool { tx.role >= Role.director.rank() }
 
@@ -46,8 +46,52 @@ pub fn allowance_is_given_once(before: State, after: State) -> Bool {
     })
 }
 
+// This keeps each sealed bid within its group's credits, without looking at the bid.
+pub fn credits_stay_while_open(before: State, after: State) -> Bool {
+  after.balances.all_changes(before.balances, (_, old_balance, new_balance) => {
+    (new_balance else 0) >= (old_balance else 0) or after.rounds.count_by(it => it.open, 1) == 0
+  })
+}
+
 // ## Rounds
 
 pub fn director_runs_rounds(before: State, after: State, tx: Tx) -> Bool {
   after.rounds.all_changes(before.rounds, (_, _, _) => is_by_director(tx))
+}
+
+pub fn rounds_move_forward(before: State, after: State, tx: Tx) -> Bool {
+  after.rounds.all_changes(before.rounds, (_, old_round, new_round) => {
+    match (old_round, new_round) {
+      (some(was), some(next)) => may_become(was, next, tx.now)
+      (some(only), none) | (none, some(only)) => only.stage is :draft
+      (none, none) => true
+    }
+  })
+}
+
+fn may_become(was: Round, next: Round, now: Moment) -> Bool {
+  match (was.stage, next.stage) {
+    (:draft, :draft) => true
+    (:draft, :open(period)) => now < period.closes_at
+    (:open(period), :open(extended)) =>
+      next.plan == was.plan and now < period.closes_at <= extended.closes_at
+    (:open(period), :canceled(_)) => next.plan == was.plan and now < period.closes_at
+    else => false
+  }
+}
+
+pub fn one_round_is_open(before: State, after: State) -> Bool {
+  after.rounds.all_new_values(
+    before.rounds,
+    round => round.stage is :open(_),
+    is_open => not is_open or after.rounds.count_by(it => it.open, 1) <= 1,
+  )
+}
+
+pub fn one_instrument_each_term(before: State, after: State) -> Bool {
+  after.rounds.all_new_values(
+    before.rounds,
+    round => (round.plan.term, round.stage is :open(_)),
+    ((term, uses_term)) => not uses_term or after.rounds.count_by(it => it.term, term) <= 1,
+  )
 }

@@ -2,8 +2,11 @@
 // rule were weakened or removed.
 import server/saved_state
 import ../share/credits { Credits }
+import ../share/terms { Term }
 import ./lab { fall, plan_for, spring }
-import ./state { Entry, Group, Reason, Round }
+import ./state { Cancellation, Entry, Group, Period, Reason, Round }
+
+const now = Moment.epoch() + 24h
 
 // Ann leads Etch, and Bo leads Optics. Each has the spring's allowance of 100.
 fn sample_lab() -> State {
@@ -16,14 +19,14 @@ fn sample_lab() -> State {
 }
 
 fn post(edit db: State, group_id: Str, change: Int, reason: Reason) {
-  db.entries.insert("{db.entries.size()}", Entry { group_id, change, reason, at: Moment.epoch() })
+  db.entries.insert("{db.entries.size()}", Entry { group_id, change, reason, at: now })
   db.balances.put(group_id, Credits.of(db.credits_of(group_id) + change) else panic("overdrawn"))
 }
 
 // Returns the name of the first rule that the edit breaks, or "" if it breaks none.
 fn broken_by(user_id: Str, before: State, make_edit: fn(edit State)) -> Text {
   role: Role = if user_id == "director" { :director } else { :member }
-  var after = copy before, tx = saved_state.fake_tx(user_id, Moment.epoch(), role.rank())
+  var after = copy before, tx = saved_state.fake_tx(user_id, now, role.rank())
   make_edit(edit after)
   saved_state.run_rules(before, after, edit tx)
   if tx.broken_rule is some(rule) { "{rule.text()}" } else { "" }
@@ -79,4 +82,59 @@ test "only a director runs a round" {
   expect broken_by("director", sample_lab(), db => db.rounds.put("1", draft)) == ""
   expect broken_by(each("ann", ""), sample_lab(), db => db.rounds.put("1", draft))
     == "only a director runs a round"
+}
+
+fn open_until(term: Term, closes_in: Duration) -> Round {
+  Round {
+    plan: plan_for(term),
+    stage: :open(Period { opened_at: now - 1h, closes_at: now + closes_in }),
+  }
+}
+
+// Round "1" is the spring's, and closes in an hour.
+fn bidding_lab(closes_in: Duration = 1h) -> State {
+  var db = sample_lab()
+  db.rounds.insert("1", open_until(spring, closes_in))
+  db
+}
+
+test "only one round is open at a time" {
+  var before = bidding_lab()
+  before.rounds.insert("2", Round { plan: plan_for(fall), stage: :draft })
+  expect broken_by("director", before, db => db.rounds.put("2", open_until(fall, 1h)))
+    == "only one round is open at a time"
+}
+
+test "an open round keeps its candidates, and one that has ended never changes" {
+  rule = "an open round keeps its candidates, and one that has ended never changes"
+  canceled = Round {
+    plan: plan_for(spring),
+    stage: :canceled(Cancellation { at: now, explanation: "x" }),
+  }
+
+  for allowed in [open_until(spring, 2h), copy canceled] {
+    expect broken_by("director", bidding_lab(), db => db.rounds.put("1", allowed)) == ""
+    expect broken_by("director", bidding_lab(closes_in: 0s), db => db.rounds.put("1", allowed))
+      == rule
+  }
+
+  for refused in [
+    open_until(spring, 30m),
+    open_until(fall, 1h),
+    Round { ..canceled, stage: :draft },
+  ] {
+    expect broken_by("director", bidding_lab(), db => db.rounds.put("1", refused)) == rule
+  }
+
+  var ended = sample_lab()
+  ended.rounds.insert("1", canceled)
+  expect broken_by("director", ended, db => db.rounds.put("1", open_until(spring, 1h))) == rule
+  expect broken_by("director", ended, db => db.rounds.remove("1")) == rule
+}
+
+test "no credits are taken away while a round is open" {
+  expect broken_by("director", bidding_lab(), db => post(edit db, "etch", 1, :adjustment("x")))
+    == ""
+  expect broken_by("director", bidding_lab(), db => post(edit db, "etch", -1, :adjustment("x")))
+    == "no credits are taken away while a round is open"
 }

@@ -42,9 +42,24 @@ pub EntryIndexes is store.Indexes<Text, Entry> {
   fn add_keys(edit self, _id: Text, entry: Entry) { @group.add(entry.group_id) }
 }
 
-pub type Stage = | draft
+pub data Period { opened_at: Moment, closes_at: Moment }
+pub data Cancellation { at: Moment, explanation: Explanation }
+pub type Stage = draft | open(Period) | canceled(Cancellation)
 
 pub data Round { plan: Plan, stage: Stage }
+
+// `open` has the round that's open, under the key 1. `term` has each round that is using up its
+// term.
+pub data RoundIndexes { open: store.Index<Int>, term: store.Index<Int> }
+
+pub RoundIndexes is store.Indexes<Text, Round> {
+  fn add_keys(edit self, _id: Text, round: Round) {
+    if round.stage is :open(_) {
+      @open.add(1)
+      @term.add(round.plan.term)
+    }
+  }
+}
 
 pub type State {
   // By user id. Show these to others, and not email addresses.
@@ -53,7 +68,7 @@ pub type State {
   pub balances: store.Table<Text, Credits> = store.Table(),  // by group id
   pub entries: store.Table<Text, Entry, store.InMemory, EntryIndexes> = store.Table(),
   pub allowances: store.Table<Term, Credits> = store.Table(),
-  pub rounds: store.Table<Text, Round> = store.Table(),
+  pub rounds: store.Table<Text, Round, store.InMemory, RoundIndexes> = store.Table(),
 }
 
 pub State is store.Tables
@@ -64,6 +79,8 @@ pub fn State.credits_of(self, group_id: Str) -> Credits {
 
   @balances.get(group_id) else 0
 }
+
+pub fn State.has_open_round(self) -> Bool { @rounds.count_by(it => it.open, 1) > 0 }
 
 pub fn State.active_group_ids(self) -> List<Text> {
   @groups.all().keys().filter(id => @groups.get(id)?.is_retired == false)
@@ -120,6 +137,18 @@ pub State is saved_state.Stored {
     rounds_kept =
       tx.keeps_rule("only a director runs a round", rules.director_runs_rounds(before, after, tx))
     proved require rounds_kept
+
+    stages_kept = tx.keeps_rule(
+      "an open round keeps its candidates, and one that has ended never changes",
+      rules.rounds_move_forward(before, after, tx),
+    )
+    proved require stages_kept
+
+    reserves_kept = tx.keeps_rule(
+      "no credits are taken away while a round is open",
+      rules.credits_stay_while_open(before, after),
+    )
+    proved require reserves_kept
   }
 
   // These are also tested on all the saved rows, when a new release starts.
@@ -129,5 +158,15 @@ pub State is saved_state.Stored {
       rules.statements_add_up(before, after),
     )
     proved require sums_kept
+
+    one_open_kept =
+      checks.keeps_rule("only one round is open at a time", rules.one_round_is_open(before, after))
+    proved require one_open_kept
+
+    one_a_term_kept = checks.keeps_rule(
+      "the lab chooses at most one instrument each term",
+      rules.one_instrument_each_term(before, after),
+    )
+    proved require one_a_term_kept
   }
 }

@@ -6,11 +6,12 @@ import ../../share/terms
 import ../../src/drafts
 import ../../src/rounds { Round }
 import ./candidates { CandidateList }
+import ./schedule_forms { OpenDialog }
 
 pub view DraftRound(round: Round, is_director: Bool) {
   <header>
     <hgroup>
-      <h1>"{terms.name(round.plan.term)} " <span class="badge">"Draft"</span></h1>
+      <h1>"{terms.name(round.plan.term)} " <span class="badge warning">"Draft"</span></h1>
       <p>"Bidding hasn't opened, and these candidates may still change."</p>
     </hgroup>
     if is_director { <DraftButtons round={round}/> }
@@ -20,6 +21,7 @@ pub view DraftRound(round: Round, is_director: Bool) {
 
 view DraftButtons(round: Round) {
   live decision = calls.deciding_on(round.plan)
+  var is_opening = false
 
   <div class="row">
     <button
@@ -34,5 +36,9 @@ view DraftButtons(round: Round) {
       "Delete"
     </button>
     <a class="button" href="/rounds/{round.id}/edit">"Edit"</a>
+    <button class="primary" on.click={@is_opening = true}>"Open the bidding"</button>
   </div>
+  if @is_opening {
+    <OpenDialog round={round} on.close={@is_opening = false}/>
+  }
 }

@@ -6,7 +6,13 @@ import ../../src/account
 import ../../src/rounds { Round }
 import ./layout { Shell }
 
-data Summary { id: Text, term: Term, status: Text, subject: Text }
+table Status | label: Str | tone: Literal {
+  draft      | "Draft"    | "warning"
+  open       | "Open"     | "success"
+  canceled   | "Canceled" | ""
+}
+
+data Summary { id: Text, term: Term, status: Status, subject: Text }
 
 Summary is fields.Fields
 
@@ -32,7 +38,7 @@ view RoundsScreen() at "/rounds" in Shell {
     view cell(row, field) {
       match field {
         "term" => <a class="row-link" href="/rounds/{row.id}">{terms.name(row.term)}</a>
-        "status" => <span class="badge">{row.status}</span>
+        "status" => <span class="badge {row.status.tone}">{row.status.label}</span>
         else => "{row.subject}"
       }
     }
@@ -40,6 +46,12 @@ view RoundsScreen() at "/rounds" in Shell {
 }
 
 fn summary_of(round: Round) -> Summary {
-  subject = round.plan.candidates.size.with_noun("candidate", "candidates")
-  Summary { id: round.id, term: round.plan.term, status: "Draft", subject }
+  candidates = round.plan.candidates.size.with_noun("candidate", "candidates")
+  (status, subject): (Status, Text) = match round.stage {
+    :draft => (:draft, candidates)
+    :open(_) => (:open, candidates)
+    :canceled(_) => (:canceled, "None")
+  }
+
+  Summary { id: round.id, term: round.plan.term, status, subject }
 }

@@ -1,0 +1,42 @@
+// A round that's taking bids.
+import widgets/relative_time { RelativeTime }
+import ../../share/korean_time
+import ../../share/terms
+import ../../src/account { Profile }
+import ../../src/rounds { Period, Round }
+import ./candidates { CandidateList }
+import ./schedule_forms { CancelDialog, ExtendDialog }
+
+pub view OpenRound(round: Round, period: Period, me: Profile) {
+  <header>
+    <hgroup>
+      <h1>"{terms.name(round.plan.term)} " <span class="badge success">"Open"</span></h1>
+      <p>
+        "Bidding closes "
+        <RelativeTime at={period.closes_at}/>
+        ", on "
+        <strong>{korean_time.text(period.closes_at)}</strong> "."
+      </p>
+    </hgroup>
+    if me.is_director {
+      <OpenRoundButtons round_id={round.id} closes_at={period.closes_at}/>
+    }
+  </header>
+  <CandidateList candidates={round.plan.candidates}/>
+}
+
+view OpenRoundButtons(round_id: Str, closes_at: Moment) {
+  var is_extending = false
+  var is_canceling = false
+
+  <div class="row">
+    <button class="ghost" on.click={@is_canceling = true}>"Call it off"</button>
+    <button on.click={@is_extending = true}>"Extend the deadline"</button>
+  </div>
+  if @is_extending {
+    <ExtendDialog round_id={round_id} closes_at={closes_at} on.close={@is_extending = false}/>
+  }
+  if @is_canceling {
+    <CancelDialog round_id={round_id} on.close={@is_canceling = false}/>
+  }
+}
