@@ -29,6 +29,16 @@ h1 .badge { vertical-align: middle }
 .candidates .about p { white-space: pre-line }
 .candidates .about :is(p, small) { color: var(--muted-foreground) }
 
+.with-aside { display: grid; grid-template-columns: minmax(0, 1fr); gap: 2rem; align-items: start }
+@media (width >= 60rem) { .with-aside { grid-template-columns: minmax(0, 1fr) 17rem } }
+.turnout progress { width: 100% }
+
+.amount { display: grid; flex: 0 1 12rem; gap: 0.375rem; margin-inline-start: auto }
+.amount .input input { min-width: 0; font-weight: 600; font-variant-numeric: tabular-nums; text-align: end }
+.bid-bar { display: flex; flex-wrap: wrap; align-items: center; gap: 0.75rem 1rem; padding: 1rem; border-radius: var(--radius); background: var(--muted) }
+.bid-bar > div { display: grid; flex: 1 1 16rem; gap: 0.25rem }
+.bid-bar small { color: var(--muted-foreground) }
+
 .pair { display: grid; grid-template-columns: 1fr 1fr; gap: 0.75rem }
 .term-field { max-width: 14rem }
 .candidate-fields { display: grid; flex: 1; grid-template-columns: 2fr 1fr auto; gap: 0.75rem; align-items: start; padding-block: 0.5rem }

@@ -1,7 +1,9 @@
 // Who may see and do what. Everyone in the lab may read the groups and rounds, and an export that
 // takes `Staff` is only for directors. Every other test of who the user is belongs here.
 import calls
-import server/backend { User }
+import server/backend { Tx, User }
+import server/private_rows
+import ../share/credits { Amounts }
 import ../share/plans { Plan }
 import ./roles
 import ./state { Group, Period, Round, State }
@@ -39,4 +41,19 @@ pub fn open_round(db: State, id: Str, now: Moment) -> (Plan, Period) {
     :canceled(_) => fail calls.invalid("This round has been canceled.")
     else => fail calls.invalid("This round has closed.")
   }
+}
+
+pub fn check_leads(db: State, tx: Tx, group_id: Str) {
+  saved = group(db, group_id)
+  if saved.leader_id != tx.user_id or roles.with_rank(tx.role) is :director {
+    fail calls.forbidden("Only the leader of {saved.name} can bid for it.")
+  }
+}
+
+// Returns a group's sealed amounts, if this person placed them.
+pub fn own_amounts(db: State, user_id: Str, round_id: Str, group_id: Str) -> Amounts? {
+  claim if result is not none { db.bids.row((round_id, group_id))?.amounts.owner == user_id }
+
+  bid = try db.bids.get((round_id, group_id))
+  copy (try bid.amounts.read(private_rows.read_as(user_id)))
 }

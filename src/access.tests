@@ -1,15 +1,22 @@
+import calls { Edit }
 import server/access_test { Customer }
 import server/scenarios { anonymous }
 import server/two_worlds
 import ./account { signed_in }
+import ./bids
+import ./groups { Details, GroupName }
+import ./lab { new_lab, new_leader, spring, start_round }
+import ./ledger
 import ./main { play }
 import ./people { invited }
+import ./rounds
+import ./schedule
 
 // This finds each export by itself, and fails if a user can see or change what's another's, or use
 // what's only for directors. What the whole lab is meant to see is listed here.
 test "each route keeps users apart" with scenarios {
   set_time_limit(5m)
-  access_test.run(play, set_up_users, [
+  access_test.run(play_with_open_round, set_up_users, [
     :shared("/_calls/reset/*"),
     :shared("/_calls/rounds/*"),
     :shared("/_calls/groups/list"),
@@ -34,13 +41,53 @@ test "only a director can tell what a member's email address is" with scenarios 
   })
 }
 
+test "nobody else can tell what a leader has bid, even in a round that's canceled" with scenarios {
+  set_time_limit(5m)
+  is_canceled = each(false, true)
+  two_worlds.run(play, worlds => {
+    (lab, (heir, heir_id)) = (new_lab(), invited("di"))
+    (id, etch) = (lab.open_round(), lab.ann.group_id)
+    lab.bo.bid(id, [0, 500, 0])
+    _ = worlds.secretly_either(
+      owner: lab.ann.client,
+      outsiders: [copy lab.director, copy lab.bo.client, copy heir, anonymous()],
+      () => lab.ann.client.post_call(Server.bids.place(id, etch, Edit.of([0, 0, 0], [900, 0, 5]))),
+      () => lab.ann.client.post_call(Server.bids.place(id, etch, Edit.of([0, 0, 0], [0, 0, 0]))),
+    )
+
+    _ = lab.ann.sealed()
+
+    // The director probes the bid by taking credits back, and by giving the group to someone who
+    // then guesses at it.
+    _ = lab.director.post_call(Server.ledger.adjust(etch, :take_back, 500, "Probe"))
+    handover = Edit.of(
+      Details { name: "Etch", leader_id: lab.ann.user_id },
+      Details { name: "Etch", leader_id: heir_id },
+    )
+    _ = lab.director.send(Server.groups.update(etch, handover))
+    _ = heir.post_call(Server.bids.place(id, etch, Edit.of([900, 0, 5], [1, 0, 0])))
+    if is_canceled { lab.director.send(Server.schedule.cancel(id, "Curious")) }
+  })
+}
+
+fn play_with_open_round(scene: fn()) {
+  play(() => {
+    _ = start_round(signed_in("director"), spring)
+    scene()
+  })
+}
+
 // This is called for each of two users, on one server.
 fn set_up_users(name: Str) -> Customer {
-  ((user, _), (signed_out, _)) = (invited(name), invited("old-{name}"))
+  group = GroupName.of("Group {name}") else panic("the name is short")
+  (leader, (signed_out, _)) = (new_leader(name, group), invited("old-{name}"))
   (director, (leaver, leaver_id)) = (signed_in("director"), invited("left-{name}"))
   expect signed_out.post("/_calls/sign_out", "").status() == 204
+  director.send(Server.ledger.adjust(leader.group_id, :give, 1_000, "To begin with"))
+  round_id = director.send(Server.rounds.current())?.round.id else panic("a round is open")
+  leader.bid(round_id, [1, 2, 3])
   Customer {
-    people: [user],
+    people: [copy leader.client],
     staff: [copy director],
     staff_only: [
       "/_calls/people/*",

@@ -54,6 +54,6 @@ test "a stale screen can't overwrite or delete a draft, and nor can a member" wi
     expect director.send(Server.drafts.update(id, Edit.of(first, plan_for(spring + 1)))) fails _
     expect director.send(Server.drafts.delete(id, Seen.of(first))) fails e
       and e.message.contains("changed since you saw it")
-    expect ann.send(Server.rounds.one(id)).plan == second
+    expect ann.send(Server.rounds.one(id)).round.plan == second
   })
 }

@@ -1,13 +1,16 @@
 // The lab that most scenes begin with.
-import calls { Seen }
+import calls { Edit, Seen }
 import time
 import server/scenarios { TestClient }
+import ../share/credits { Amounts }
 import ../share/plans { Candidate, Plan }
 import ../share/terms { Term }
 import ./account { signed_in }
+import ./bids
 import ./drafts
 import ./groups { Details, GroupName }
 import ./people { invited }
+import ./rounds
 import ./schedule
 import ./ledger
 
@@ -54,8 +57,19 @@ pub fn plan_for(term: Term) -> Plan {
 }
 
 // Opens a round that closes a week after the scene began, and returns its id.
-pub fn Lab.open_round(self, term: Term = spring) -> Text {
-  id = @director.send(Server.drafts.add(plan_for(term)))
-  @director.send(Server.schedule.open(id, Seen.of(plan_for(term)), march(8), six_pm))
+pub fn start_round(director: TestClient, term: Term) -> Text {
+  id = director.send(Server.drafts.add(plan_for(term)))
+  director.send(Server.schedule.open(id, Seen.of(plan_for(term)), march(8), six_pm))
   id
+}
+
+pub fn Lab.open_round(self, term: Term = spring) -> Text { start_round(@director, term) }
+
+// Returns what the leader's form shows.
+pub fn Leader.sealed(self) -> Amounts {
+  @client.send(Server.rounds.current())?.ballot?.amounts else [0, 0, 0]
+}
+
+pub fn Leader.bid(self, round_id: Str, amounts: Amounts) {
+  _ = @client.send(Server.bids.place(round_id, @group_id, Edit.of(@sealed(), amounts)))
 }

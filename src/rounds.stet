@@ -2,6 +2,7 @@
 import server/backend { User }
 import ../share/plans { Plan }
 import ./access
+import ./bids { Ballot, Participant }
 import ./state { State }
 
 pub type Stage = state.Stage
@@ -9,24 +10,39 @@ pub type Period = state.Period
 
 pub data Round { key id: Text, plan: Plan, stage: Stage }
 
+// Only an open round has `participants`, and only a leader has a `ballot`.
+pub data RoundDetail { round: Round, participants: List<Participant>, ballot: Ballot? }
+
 // Returns the newest first. A lab holds about two a year, so there are no pages.
-export query list(_user: User, db: State) -> List<Round> {
+export query list(_user: User, db: State) -> List<Round> { newest_first(db) }
+
+export query one(user: User, db: State, id: Text) -> RoundDetail {
+  detail(db, user, shown(id, access.round(db, id)))
+}
+
+// Returns the round that's open, or else the last one to end.
+export query current(user: User, db: State) -> RoundDetail? {
+  held = newest_first(db).filter(round => round.stage is not :draft)
+  latest = try held.max_by(round => (round.stage is :open(_), end_of(round.stage)))
+  detail(db, user, latest)
+}
+
+fn newest_first(db: State) -> List<Round> {
   db.rounds.all().reversed().map(row => shown(row.key(), row.value()))
 }
 
-export query one(_user: User, db: State, id: Text) -> Round { shown(id, access.round(db, id)) }
-
-// Returns the round that's open, or else the last one to end.
-export query current(_user: User, db: State) -> Round? {
-  held = db.rounds.all()
-    .map(row => shown(row.key(), row.value()))
-    .filter(round => end_of(round.stage) is not none)
-  held.max_by(round => (round.stage is :open(_), end_of(round.stage) else Moment.epoch()))
+fn detail(db: State, user: User, round: Round) -> RoundDetail {
+  if round.stage is not :open(_) { return RoundDetail { round, participants: [], ballot: none } }
+  RoundDetail {
+    round,
+    participants: bids.participants(db, round.id),
+    ballot: bids.ballot(db, user, round.id, round.plan),
+  }
 }
 
-fn end_of(stage: Stage) -> Moment? {
+fn end_of(stage: Stage) -> Moment {
   match stage {
-    :draft => none
+    :draft => Moment.epoch()
     :open(period) => period.closes_at
     :canceled(cancellation) => cancellation.at
   }

@@ -1,5 +1,6 @@
 // What each rule in `State.rules` means. Each function compares the data before a change with the
 // data after it, and says whether the change is allowed.
+import server/private_rows
 import server/saved_state { Tx }
 import ./roles { Role }
 import ./state { Round, State }
@@ -94,4 +95,28 @@ pub fn one_instrument_each_term(before: State, after: State) -> Bool {
     round => (round.plan.term, round.stage is :open(_)),
     ((term, uses_term)) => not uses_term or after.rounds.count_by(it => it.term, term) <= 1,
   )
+}
+
+// ## Bids
+
+// A bid is only removed once its round has ended.
+pub fn leaders_bid_in_time(before: State, after: State, tx: Tx) -> Bool {
+  after.bids.all_changes(before.bids, (key, _, new_bid) => {
+    (round_id, group_id) = key
+    stage = after.rounds.get(round_id)?.stage
+    bid = new_bid else return stage is not some(:open(_))
+    some(:open(period)) = stage else return false
+    tx.now < period.closes_at
+      and bid.amounts.owner == tx.user_id
+      and before.groups.get(group_id)?.leader_id == tx.user_id
+      and not is_by_director(tx)
+  })
+}
+
+pub fn bids_are_affordable(before: State, after: State) -> Bool {
+  after.bids.all_changes(before.bids, (key, _, new_bid) => {
+    bid = new_bid else return true
+    amounts = bid.amounts.read(private_rows.read_as(bid.amounts.owner)) else return false
+    amounts.all(amount => amount <= after.credits_of(key.1))
+  })
 }

@@ -1,10 +1,11 @@
 // These tests break each rule on purpose. The mutations never do, so nothing else would notice if a
 // rule were weakened or removed.
+import server/private_rows { Private }
 import server/saved_state
-import ../share/credits { Credits }
+import ../share/credits { Amounts, Credits }
 import ../share/terms { Term }
 import ./lab { fall, plan_for, spring }
-import ./state { Cancellation, Entry, Group, Period, Reason, Round }
+import ./state { Bid, Cancellation, Entry, Group, Period, Reason, Round }
 
 const now = Moment.epoch() + 24h
 
@@ -137,4 +138,31 @@ test "no credits are taken away while a round is open" {
     == ""
   expect broken_by("director", bidding_lab(), db => post(edit db, "etch", -1, :adjustment("x")))
     == "no credits are taken away while a round is open"
+}
+
+fn bid(edit db: State, by_id: Str, group_id: Str, amounts: Amounts) {
+  db.bids.put(("1", group_id), Bid { placed_at: now, amounts: Private(by_id, copy amounts) })
+}
+
+test "only a group's leader bids for it, and only before the deadline" {
+  rule = "only a group's leader bids for it, and only before the deadline"
+  expect broken_by("ann", bidding_lab(), db => bid(edit db, "ann", "etch", [1, 2, 3])) == ""
+  expect broken_by("ann", bidding_lab(), db => bid(edit db, "bo", "etch", [1, 2, 3])) == rule
+  for other in ["bo", "director", ""] {
+    expect broken_by(other, bidding_lab(), db => bid(edit db, other, "etch", [1, 2, 3])) == rule
+  }
+
+  for before in [sample_lab(), bidding_lab(closes_in: 0s)] {
+    expect broken_by("ann", before, db => bid(edit db, "ann", "etch", [1, 2, 3])) == rule
+  }
+
+  var with_bid = bidding_lab()
+  bid(edit with_bid, "ann", "etch", [1, 2, 3])
+  expect broken_by("director", with_bid, db => db.bids.remove(("1", "etch"))) == rule
+}
+
+test "no bid is more than its group's credits" {
+  expect broken_by("ann", bidding_lab(), db => bid(edit db, "ann", "etch", [100, 100, 100])) == ""
+  expect broken_by("ann", bidding_lab(), db => bid(edit db, "ann", "etch", [0, 0, 101]))
+    == "no bid is more than its group's credits"
 }

@@ -6,6 +6,7 @@ import ../share/korean_time
 import ../share/plans { Plan }
 import ../share/terms
 import ./access
+import ./bids
 import ./state { Cancellation, Explanation, Period, Round, State }
 
 // A deadline can't be brought forward, so this catches a mistyped year.
@@ -61,6 +62,7 @@ export mutation cancel(
 ) {
   (plan, _) = access.open_round(db, id, tx.now)
   db.rounds.put(id, Round { plan, stage: :canceled(Cancellation { at: tx.now, explanation }) })
+  bids.discard(edit db, id)
 }
 
 fn deadline(now: Moment, day: time.Date, hour: time.TimeOfDay) -> Moment {

@@ -42,7 +42,7 @@ test "only one round is open at a time" with scenarios {
       and e.message == "Another round is open. Only one can be open at a time."
     lab.director.send(Server.schedule.cancel(first, "Too early"))
     second = lab.open_round()
-    expect lab.director.send(Server.rounds.current())?.id == second
+    expect lab.director.send(Server.rounds.current())?.round.id == second
   })
 }
 

@@ -2,9 +2,10 @@
 // the reply is sent. The rules that every change has to follow are at the end.
 import unicode
 import server/members
+import server/private_rows { Private }
 import server/saved_state
 import server/store
-import ../share/credits { Credits }
+import ../share/credits { Amounts, Credits }
 import ../share/plans { Plan }
 import ../share/terms { Term }
 import ./roles { Role }
@@ -61,6 +62,10 @@ pub RoundIndexes is store.Indexes<Text, Round> {
   }
 }
 
+// The amounts belong to the person who placed them, and not to the group. Otherwise a director
+// could read them by making a second account its leader.
+pub data Bid { placed_at: Moment, amounts: Private<Amounts> }
+
 pub type State {
   // By user id. Show these to others, and not email addresses.
   pub names: store.Table<Text, UserName> = store.Table(),
@@ -69,6 +74,7 @@ pub type State {
   pub entries: store.Table<Text, Entry, store.InMemory, EntryIndexes> = store.Table(),
   pub allowances: store.Table<Term, Credits> = store.Table(),
   pub rounds: store.Table<Text, Round, store.InMemory, RoundIndexes> = store.Table(),
+  pub bids: store.Table<(Text, Text), Bid> = store.Table(),  // by round id and group id
 }
 
 pub State is store.Tables
@@ -106,7 +112,8 @@ pub State is saved_state.Stored {
   // is saved. `proved require` has the prover show that no mutation or job can break that rule.
   fn rules(before: State, after: State, edit tx: saved_state.Tx) {
     // A new table won't compile until it's listed here, as a reminder to give it a rule.
-    State { names: _, groups: _, balances: _, entries: _, allowances: _, rounds: _ } = after
+    State { names: _, groups: _, balances: _, entries: _, allowances: _, rounds: _, bids: _ } =
+      after
 
     tx.guard_rule("only a director names someone else", rules.names_are_own(before, after, tx))
 
@@ -149,6 +156,18 @@ pub State is saved_state.Stored {
       rules.credits_stay_while_open(before, after),
     )
     proved require reserves_kept
+
+    bidders_kept = tx.keeps_rule(
+      "only a group's leader bids for it, and only before the deadline",
+      rules.leaders_bid_in_time(before, after, tx),
+    )
+    proved require bidders_kept
+
+    amounts_kept = tx.keeps_rule(
+      "no bid is more than its group's credits",
+      rules.bids_are_affordable(before, after),
+    )
+    proved require amounts_kept
   }
 
   // These are also tested on all the saved rows, when a new release starts.

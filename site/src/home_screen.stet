@@ -9,8 +9,8 @@ view HomeScreen() at "/" in Shell {
   live current = await Server.rounds.current()
 
   <title>"This round"</title>
-  if @current is some(round) {
-    <RoundView key={round.id} round={round} me={@me}/>
+  if @current is some(detail) {
+    <RoundView key={detail.round.id} detail={detail} me={@me}/>
   } else {
     <h1>"No round is open"</h1>
   }

@@ -3,11 +3,15 @@ import widgets/relative_time { RelativeTime }
 import ../../share/korean_time
 import ../../share/terms
 import ../../src/account { Profile }
-import ../../src/rounds { Period, Round }
+import ../../src/rounds { Period, RoundDetail }
+import ./bid_form { BidForm }
 import ./candidates { CandidateList }
 import ./schedule_forms { CancelDialog, ExtendDialog }
+import ./turnout { Turnout }
 
-pub view OpenRound(round: Round, period: Period, me: Profile) {
+pub view OpenRound(detail: RoundDetail, period: Period, me: Profile) {
+  round = detail.round
+
   <header>
     <hgroup>
       <h1>"{terms.name(round.plan.term)} " <span class="badge success">"Open"</span></h1>
@@ -22,7 +26,19 @@ pub view OpenRound(round: Round, period: Period, me: Profile) {
       <OpenRoundButtons round_id={round.id} closes_at={period.closes_at}/>
     }
   </header>
-  <CandidateList candidates={round.plan.candidates}/>
+  <div class="with-aside">
+    if detail.ballot is some(ballot) {
+      <BidForm round={round} ballot={ballot}/>
+    } else {
+      <div class="stack">
+        <hgroup>
+          <h2>"Candidates"</h2><p>"Each group's leader bids what these are worth to it."</p>
+        </hgroup>
+        <CandidateList candidates={round.plan.candidates}/>
+      </div>
+    }
+    <Turnout participants={detail.participants}/>
+  </div>
 }
 
 view OpenRoundButtons(round_id: Str, closes_at: Moment) {

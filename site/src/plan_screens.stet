@@ -40,10 +40,11 @@ view NewPlanForm() {
 
 view EditPlanScreen(id: Text) at "/rounds/{id}/edit" in Shell {
   live me = await Server.account.profile()
-  live round = await Server.rounds.one(id)
+  live detail = await Server.rounds.one(id)
+  live plan = @detail.round.plan
   var coming_terms = terms.from(Clock.now())
-  var draft = Draft.of(@round.plan)
-  live offered_terms = [@round.plan.term] + @coming_terms.filter(term => term != @round.plan.term)
+  var draft = Draft.of(@plan)
+  live offered_terms = [@plan.term] + @coming_terms.filter(term => term != @plan.term)
 
   <title>"Edit the draft"</title>
   <h1>"Edit the draft"</h1>

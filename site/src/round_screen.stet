@@ -2,7 +2,7 @@
 import ../../share/korean_time
 import ../../share/terms
 import ../../src/account { Profile }
-import ../../src/rounds { Round }
+import ../../src/rounds { Round, RoundDetail }
 import ./candidates { CandidateList }
 import ./draft_round { DraftRound }
 import ./layout { Shell }
@@ -10,16 +10,18 @@ import ./open_round { OpenRound }
 
 view RoundScreen(id: Text) at "/rounds/{id}" in Shell {
   live me = await Server.account.profile()
-  live round = await Server.rounds.one(id)
+  live detail = await Server.rounds.one(id)
 
-  <title>{terms.name(@round.plan.term)}</title>
-  <RoundView round={@round} me={@me}/>
+  <title>{terms.name(@detail.round.plan.term)}</title>
+  <RoundView detail={@detail} me={@me}/>
 }
 
-pub view RoundView(round: Round, me: Profile) {
+pub view RoundView(detail: RoundDetail, me: Profile) {
+  round = detail.round
+
   match round.stage {
     :draft => <DraftRound round={round} is_director={me.is_director}/>
-    :open(period) => <OpenRound round={round} period={period} me={me}/>
+    :open(period) => <OpenRound detail={detail} period={period} me={me}/>
     :canceled(cancellation) => <UndecidedRound round={round} status="Canceled">
       "The director canceled this round on {korean_time.date_text(cancellation.at)}: “{cancellation.explanation}” Its bids were discarded unread, and nobody paid."
     </UndecidedRound>

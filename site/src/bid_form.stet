@@ -1,0 +1,104 @@
+// Where a leader says what each candidate is worth to their group.
+import editing { Draft }
+import icons { Icon }
+import widgets/toasts
+import ../../share/credits { Credits }
+import ../../share/korean_time
+import ../../src/bids { Ballot }
+import ../../src/rounds { Round }
+import ./candidates { CandidateRow }
+
+pub view BidForm(round: Round, ballot: Ballot) {
+  var draft = Draft.of(ballot.amounts)
+  live typed = @draft.value()
+  live is_saved = ballot.is_mine and @typed == ballot.amounts
+
+  // Labs share their computers, so the browser mustn't keep what's typed here.
+  <form
+    edits={edit @draft}
+    key={"{round.id} {ballot.group.group_id}"}
+    data-never-store=""
+    on.submit={
+      await Server.bids.place(round.id, ballot.group.group_id, form)
+      toasts.show("Your bid is sealed.", kind: :success)
+    }
+  >
+    <hgroup>
+      <h2>"What is each worth to {ballot.group.name}?"</h2>
+      <p>
+        "Bid up to " <strong>{ballot.group.credits.with_commas()}</strong>
+        " on each. Only one can win, so your bids aren't added together."
+      </p>
+    </hgroup>
+    <ol class="candidates">
+      for i, candidate in round.plan.candidates if i < @draft.size {
+        <CandidateRow candidate={candidate} position={i}>
+          <AmountField name={candidate.name} amount={edit @draft[i]} limit={ballot.group.credits}/>
+        </CandidateRow>
+      }
+    </ol>
+    <div class="bid-bar">
+      <div>
+        <BidStatus ballot={ballot} is_saved={@is_saved}/>
+        if @typed is some(amounts) {
+          <small class="at-risk">
+            "The most that you could pay is {most_at_risk(amounts).with_commas()}, and you pay nothing unless you tip the result."
+          </small>
+        }
+      </div>
+      <button class="primary">
+        <Icon name={icons.lock}/>
+        if ballot.group.placement is none { "Seal the bid" } else { "Replace the bid" }
+      </button>
+    </div>
+  </form>
+}
+
+// Adding the same to every bid changes nothing, so only the gap between them can be charged.
+fn most_at_risk(amounts: [Credits]) -> Int { (amounts.max() else 0) - (amounts.min() else 0) }
+
+view AmountField(name: Str, edit amount: Draft<Credits>, limit: Int) {
+  live entered = @amount.value() else 0
+
+  <div class="amount">
+    <label class="input">
+      <input
+        aria-label="Bid for {name}"
+        inputmode="numeric"
+        autocomplete="off"
+        required
+        value={edit @amount}
+      />
+      <span class="muted">"credits"</span>
+    </label>
+    <input
+      type="range"
+      aria-label="Slider for {name}"
+      tabindex="-1"
+      min="0"
+      max={limit}
+      value={min(@entered, limit)}
+      on.input={if Credits.of(value) is some(slid) { @amount.set(slid) }}
+    />
+    if @entered > limit {
+      <small class="danger">"You have only {limit.with_commas()}."</small>
+    }
+  </div>
+}
+
+view BidStatus(ballot: Ballot, is_saved: Bool) {
+  <p role="status">
+    match ballot.group.placement {
+      none => <span class="status warning">"Your group hasn't bid yet."</span>
+      some(placement) => if is_saved {
+        <span class="status success">"Sealed on {korean_time.text(placement.at)}"</span>
+      } else if ballot.is_mine {
+        <span class="status warning">"These changes aren't sealed yet."</span>
+      } else {
+        <span class="status warning">
+          "{placement.by_name} sealed a bid that you can't read. It counts unless you replace it."
+        </span>
+      }
+    }
+  </p>
+}

@@ -1,0 +1,106 @@
+import test_tabs { css }
+import server/scenarios { anonymous, kill, start, wait }
+import ./groups { Details }
+import ./lab { fall, new_lab }
+import ./main { play }
+import ./people { invited }
+import ./schedule
+
+test "a leader seals a bid and changes it, and others only see that they have"
+    with scenarios, test_tabs {
+  play(() => {
+    lab = new_lab()
+    _ = lab.open_round()
+    (tab, office) = (lab.ann.client.open_tab("/"), lab.director.open_tab("/"))
+    expect tab.is_visible("Your group hasn't bid yet.") and not office.is_visible("Seal the bid")
+    tab.type("Bid for ALD", "1001")
+    expect tab.is_visible("You have only 1,000.")
+    tab.click("Seal the bid")
+    expect tab.is_visible("No bid can be more than your group's credits, which are 1,000.")
+
+    tab.type("Bid for ALD", "1000")
+    tab.type("Slider for SEM", "735")
+    tab.type("Bid for Prober", "100")
+    expect tab.has_text(css(".at-risk"), "The most that you could pay is 900,")
+    tab.click("Seal the bid")
+    expect tab.is_visible("Sealed on Mon, Mar 1, 2027, 18:00 KST")
+    wait(5s)
+    expect office.texts(css(".turnout .badge")) == ["Sealed", "Waiting", "Waiting"]
+    expect office.is_visible("1 of 3 groups sealed") and not office.screen().contains("735")
+
+    tab.reload()
+    tab.type("Bid for Prober", "0")
+    expect tab.is_visible("These changes aren't sealed yet.")
+    tab.click("Replace the bid")
+    expect lab.ann.sealed() == [1_000, 735, 0]
+  })
+}
+
+test "a bid whose reply is lost is saved, and lasts through a restart" with scenarios, test_tabs {
+  play(() => {
+    lab = new_lab()
+    _ = lab.open_round()
+    tab = lab.ann.client.open_tab("/")
+    tab.type("Bid for SEM", "40")
+    tab.set_network(:lost_reply(1))
+    tab.click("Seal the bid")
+    wait(20s)
+    expect tab.has_text(css(".bid-bar"), "Sealed on")
+    kill()
+    start([])
+    expect lab.ann.sealed() == [0, 40, 0]
+  })
+}
+
+test "only a group's leader bids for it, with an amount for each candidate" with scenarios {
+  play(() => {
+    lab = new_lab()
+    id = lab.open_round()
+    for_etch = Server.bids.place(id, lab.ann.group_id, Edit.of([0, 0, 0], [5, 0, 0]))
+    for other in [copy lab.bo.client, copy lab.director, invited("di").0] {
+      expect other.send(for_etch) fails e and e.message == "Only the leader of Etch can bid for it."
+    }
+
+    expect anonymous().send(for_etch) fails e and e.kind is :signed_out
+    expect lab.ann.bid(id, [5, 0]) fails e and e.message == "Enter one bid for each candidate."
+    expect lab.ann.bid(id, [5, 0, 0, 0]) fails e
+      and e.message == "Enter one bid for each candidate."
+  })
+}
+
+test "a screen that's out of date can't undo a newer bid, or bid in a later round" with scenarios {
+  play(() => {
+    lab = new_lab()
+    first = lab.open_round()
+    stale = Server.bids.place(first, lab.ann.group_id, Edit.of([0, 0, 0], [5, 0, 0]))
+    lab.ann.bid(first, [0, 9, 0])
+    expect lab.ann.client.send(stale) fails _
+    expect lab.ann.sealed() == [0, 9, 0]
+
+    lab.director.send(Server.schedule.cancel(first, "Wrong term"))
+    _ = lab.open_round(term: fall)
+    expect lab.ann.client.send(stale) fails e and e.message == "This round has been canceled."
+    expect lab.ann.sealed() == [0, 0, 0] and scenarios.stored_rows("bids").is_empty()
+  })
+}
+
+test "a new leader can replace the group's bid, but can't read it" with scenarios, test_tabs {
+  play(() => {
+    (lab, (di, di_id)) = (new_lab(), invited("di"))
+    id = lab.open_round()
+    lab.ann.bid(id, [735, 0, 0])
+    (was, now) = (
+      Details { name: "Etch", leader_id: lab.ann.user_id },
+      Details { name: "Etch", leader_id: di_id },
+    )
+    _ = lab.director.send(Server.groups.update(lab.ann.group_id, Edit.of(was, now)))
+    expect lab.ann.bid(id, [1, 0, 0]) fails e and e.kind is :forbidden
+
+    tab = di.open_tab("/")
+    expect tab.is_visible("ann sealed a bid that you can't read. It counts unless you replace it.")
+    expect tab.value("Bid for ALD") == "0"
+    tab.type("Bid for SEM", "20")
+    tab.click("Replace the bid")
+    expect tab.has_text(css(".bid-bar"), "Sealed on")
+  })
+}
