@@ -44,30 +44,36 @@ test "only a director can tell what a member's email address is" with scenarios 
 test "nobody else can tell what a leader has bid, even in a round that's canceled" with scenarios {
   set_time_limit(5m)
   is_canceled = each(false, true)
-  two_worlds.run(play, worlds => {
-    (lab, (heir, heir_id)) = (new_lab(), invited("di"))
-    (id, etch) = (lab.open_round(), lab.ann.group_id)
-    lab.bo.bid(id, [0, 500, 0])
-    _ = worlds.secretly_either(
-      owner: lab.ann.client,
-      outsiders: [copy lab.director, copy lab.bo.client, copy heir, anonymous()],
-      () => lab.ann.client.post_call(Server.bids.place(id, etch, Edit.of([0, 0, 0], [900, 0, 5]))),
-      () => lab.ann.client.post_call(Server.bids.place(id, etch, Edit.of([0, 0, 0], [0, 0, 0]))),
-    )
+  two_worlds.run(
+    play,
+    worlds => {
+      (lab, (heir, heir_id)) = (new_lab(), invited("di"))
+      (id, etch) = (lab.open_round(), lab.ann.group_id)
+      lab.bo.bid(id, [0, 500, 0])
+      _ = worlds.secretly_either(
+        owner: lab.ann.client,
+        outsiders: [copy lab.director, copy lab.bo.client, copy heir, anonymous()],
+        () => lab.ann.client.post_call(
+          Server.bids.place(id, etch, Edit.of([0, 0, 0], [900, 0, 5]))
+        ),
+        () => lab.ann.client.post_call(Server.bids.place(id, etch, Edit.of([0, 0, 0], [0, 0, 0]))),
+      )
 
-    _ = lab.ann.sealed()
+      _ = lab.ann.sealed()
 
-    // The director probes the bid by taking credits back, and by giving the group to someone who
-    // then guesses at it.
-    _ = lab.director.post_call(Server.ledger.adjust(etch, :take_back, 500, "Probe"))
-    handover = Edit.of(
-      Details { name: "Etch", leader_id: lab.ann.user_id },
-      Details { name: "Etch", leader_id: heir_id },
-    )
-    _ = lab.director.send(Server.groups.update(etch, handover))
-    _ = heir.post_call(Server.bids.place(id, etch, Edit.of([900, 0, 5], [1, 0, 0])))
-    if is_canceled { lab.director.send(Server.schedule.cancel(id, "Curious")) }
-  })
+      // The director probes the bid by taking credits back, and by giving the group to someone who
+      // then guesses at it.
+      _ = lab.director.post_call(Server.ledger.adjust(etch, :take_back, 500, "Probe"))
+      handover = Edit.of(
+        Details { name: "Etch", leader_id: lab.ann.user_id },
+        Details { name: "Etch", leader_id: heir_id },
+      )
+      _ = lab.director.send(Server.groups.update(etch, handover))
+      _ = heir.post_call(Server.bids.place(id, etch, Edit.of([900, 0, 5], [1, 0, 0])))
+      if is_canceled { lab.director.send(Server.schedule.cancel(id, "Curious")) }
+    },
+    except: ["POST /_calls/closing/close_early"],
+  )  // Closing is meant to show the bids.
 }
 
 fn play_with_open_round(scene: fn()) {
@@ -91,6 +97,7 @@ fn set_up_users(name: Str) -> Customer {
     staff: [copy director],
     staff_only: [
       "/_calls/people/*",
+      "/_calls/closing/*",
       "/_calls/drafts/*",
       "/_calls/schedule/*",
       "/_calls/groups/* except /_calls/groups/list /_calls/groups/one",

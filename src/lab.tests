@@ -7,10 +7,11 @@ import ../share/plans { Candidate, Plan }
 import ../share/terms { Term }
 import ./account { signed_in }
 import ./bids
+import ./closing
 import ./drafts
 import ./groups { Details, GroupName }
 import ./people { invited }
-import ./rounds
+import ./rounds { Period }
 import ./schedule
 import ./ledger
 
@@ -72,4 +73,25 @@ pub fn Leader.sealed(self) -> Amounts {
 
 pub fn Leader.bid(self, round_id: Str, amounts: Amounts) {
   _ = @client.send(Server.bids.place(round_id, @group_id, Edit.of(@sealed(), amounts)))
+}
+
+// Opens a round in which the totals are 700, 850 and 450, so the SEM wins.
+// - Without Etch, they're 100, 850 and 400, so it pays nothing.
+// - Without Optics, they're 650, 300 and 250, so it pays 650 - 300 = 350.
+// - Without Memory, they're 650, 550 and 250, so it pays 650 - 550 = 100.
+pub fn Lab.hold_bidding(self) -> Text {
+  id = @open_round()
+  @ann.bid(id, [600, 0, 50])
+  @bo.bid(id, [50, 550, 200])
+  @cy.bid(id, [50, 300, 200])
+  id
+}
+
+pub fn Lab.period_of(self, id: Str) -> Period {
+  :open(period) = @director.send(Server.rounds.one(id)).round.stage else panic("it isn't open")
+  period
+}
+
+pub fn Lab.close(self, id: Str) {
+  @director.send(Server.closing.close_early(id, Seen.of(@period_of(id))))
 }

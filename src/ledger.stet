@@ -2,7 +2,7 @@
 import calls
 import fields
 import server/backend { Staff, Tx, User }
-import ../share/credits { Credits }
+import ../share/credits { Credits, max_credits }
 import ../share/terms { Term }
 import ./access
 import ./state { Entry, State }
@@ -11,11 +11,17 @@ pub type Reason = state.Reason
 pub type Explanation = state.Explanation
 
 pub fn post(edit db: State, edit tx: Tx, group_id: Str, change: Int, take reason: Reason) {
-  balance = Credits.of(db.credits_of(group_id) + change)
-    else fail calls.invalid("A group can't hold more than a billion credits.")
-
+  balance = Credits.of(db.credits_of(group_id) + change) else panic("callers check the balance")
   db.balances.put(group_id, balance)
   db.entries.insert(tx.new_id(), Entry { group_id, change, reason, at: tx.now })
+}
+
+fn give(edit db: State, edit tx: Tx, group_id: Str, amount: Credits, take reason: Reason) {
+  if db.credits_of(group_id) + amount > max_credits {
+    fail calls.invalid("A group can't hold more than a billion credits.")
+  }
+
+  post(edit db, edit tx, group_id, amount, reason)
 }
 
 pub data StatementLine { key id: Text, at: Moment, reason: Reason, change: Int, balance: Int }
@@ -59,7 +65,7 @@ export mutation give_allowance(
   group_ids = db.active_group_ids()
   if group_ids.is_empty() { fail calls.invalid("Add the groups first.") }
   db.allowances.insert(term, amount)
-  for id in group_ids { post(edit db, edit tx, id, amount, :allowance(term)) }
+  for id in group_ids { give(edit db, edit tx, id, amount, :allowance(term)) }
 }
 
 pub type Direction = give | take_back
@@ -79,16 +85,19 @@ export mutation adjust(
     fail calls.invalid("Enter at least 1 credit.", field: "amount")
   }
 
-  if direction is :take_back and db.has_open_round() {
-    // Refusing only what would undercut the group's bid would give that bid away.
+  if direction is :give {
+    return give(edit db, edit tx, group_id, amount, :adjustment(explanation))
+  }
+
+  // Refusing only what would undercut the group's bid would give that bid away.
+  if db.has_open_round() {
     fail calls.invalid("Credits can't be taken back while a round is open.")
   }
 
-  if direction is :take_back and amount > db.credits_of(group_id) {
-    left = db.credits_of(group_id).with_commas()
-    fail calls.invalid("{group.name} has only {left}.", field: "amount")
+  left = db.credits_of(group_id)
+  if amount > left {
+    fail calls.invalid("{group.name} has only {left.with_commas()}.", field: "amount")
   }
 
-  change: Int = if direction is :give { amount } else { -amount }
-  post(edit db, edit tx, group_id, change, :adjustment(explanation))
+  post(edit db, edit tx, group_id, -amount, :adjustment(explanation))
 }

@@ -13,12 +13,14 @@ import server/http
 import server/private_rows
 import server/saved_state
 import ./access
+import ./closing
 import ./people
 import ./routes
 import ./state { database }
 
-// Only these can look inside a sealed bid.
-claim never uses private_rows.read_as except [access.own_amounts, state.State.rules]
+// Only these can look inside a sealed bid: one shows it to whoever placed it, one ends its round,
+// and the rules only say whether a change is allowed.
+claim never uses private_rows.read_as except [access.own_amounts, closing.close, state.State.rules]
 
 fn main() {
   system.private_file_modes()  // so that this machine's other users can't read what it saves

@@ -44,6 +44,8 @@ fn end_of(stage: Stage) -> Moment {
   match stage {
     :draft => Moment.epoch()
     :open(period) => period.closes_at
+    :decided(decision) => decision.at
+    :lapsed(at) => at
     :canceled(cancellation) => cancellation.at
   }
 }

@@ -1,9 +1,11 @@
 // The server's routes.
 import server/backend
 import server/http
+import server/jobs
 import ./account
 import ./account_mail
 import ./bids
+import ./closing
 import ./drafts
 import ./groups
 import ./ledger
@@ -23,6 +25,7 @@ pub fn config() -> http.Config {
 pub fn add(edit router: backend.Router) {
   account.add_routes(edit router)
   bids.add_routes(edit router)
+  closing.add_routes(edit router)
   drafts.add_routes(edit router)
   groups.add_routes(edit router)
   ledger.add_routes(edit router)
@@ -32,6 +35,9 @@ pub fn add(edit router: backend.Router) {
   schedule.add_routes(edit router)
   backend.add_sign_out(edit router, database)
   router.background(() => account_mail.send_links(database))
+  router.background(
+    () => jobs.when_due(database, db => db.rounds.times(it => it.deadline), closing.close)
+  )
 }
 
 // Says who sent each request.

@@ -2,8 +2,11 @@
 // data after it, and says whether the change is allowed.
 import server/private_rows
 import server/saved_state { Tx }
+import ../share/credits { Amounts }
+import ../share/decisions { Decision }
+import ../share/tally
 import ./roles { Role }
-import ./state { Round, State }
+import ./state { Bid, Round, State }
 
 fn is_by_director(tx: Tx) -> Bool { tx.role >= Role.director.rank() }
 
@@ -20,7 +23,9 @@ pub fn director_runs_groups(before: State, after: State, tx: Tx) -> Bool {
 // ## Credits
 
 pub fn director_runs_credits(before: State, after: State, tx: Tx) -> Bool {
-  after.entries.all_changes(before.entries, (_, _, _) => is_by_director(tx))
+  after.entries.all_changes(before.entries, (_, _, entry) => {
+    is_by_director(tx) or entry?.reason is some(:charge(_))
+  })
 }
 
 pub fn statements_are_final(before: State, after: State) -> Bool {
@@ -57,7 +62,10 @@ pub fn credits_stay_while_open(before: State, after: State) -> Bool {
 // ## Rounds
 
 pub fn director_runs_rounds(before: State, after: State, tx: Tx) -> Bool {
-  after.rounds.all_changes(before.rounds, (_, _, _) => is_by_director(tx))
+  after.rounds.all_changes(before.rounds, (_, old_round, new_round) => {
+    is_due = old_round?.stage is some(:open(period)) and period.closes_at <= tx.now
+    is_by_director(tx) or (is_due and new_round?.stage is some(:decided(_) | :lapsed(_)))
+  })
 }
 
 pub fn rounds_move_forward(before: State, after: State, tx: Tx) -> Bool {
@@ -77,6 +85,7 @@ fn may_become(was: Round, next: Round, now: Moment) -> Bool {
     (:open(period), :open(extended)) =>
       next.plan == was.plan and now < period.closes_at <= extended.closes_at
     (:open(period), :canceled(_)) => next.plan == was.plan and now < period.closes_at
+    (:open(_), :decided(_) | :lapsed(_)) => next.plan == was.plan
     else => false
   }
 }
@@ -92,7 +101,7 @@ pub fn one_round_is_open(before: State, after: State) -> Bool {
 pub fn one_instrument_each_term(before: State, after: State) -> Bool {
   after.rounds.all_new_values(
     before.rounds,
-    round => (round.plan.term, round.stage is :open(_)),
+    round => (round.plan.term, round.stage is :open(_) | :decided(_)),
     ((term, uses_term)) => not uses_term or after.rounds.count_by(it => it.term, term) <= 1,
   )
 }
@@ -116,7 +125,63 @@ pub fn leaders_bid_in_time(before: State, after: State, tx: Tx) -> Bool {
 pub fn bids_are_affordable(before: State, after: State) -> Bool {
   after.bids.all_changes(before.bids, (key, _, new_bid) => {
     bid = new_bid else return true
-    amounts = bid.amounts.read(private_rows.read_as(bid.amounts.owner)) else return false
-    amounts.all(amount => amount <= after.credits_of(key.1))
+    amounts_in(bid).all(amount => amount <= after.credits_of(key.1))
+  })
+}
+
+fn amounts_in(bid: Bid) -> Amounts {
+  bid.amounts.read(private_rows.read_as(bid.amounts.owner))
+    else panic("the reader is for its owner")
+}
+
+// ## Results
+
+pub fn charges_come_with_a_decision(before: State, after: State) -> Bool {
+  after.entries.all_changes(before.entries, (_, _, entry) => {
+    some(:charge(charge)) = entry?.reason else return true
+    before.rounds.get(charge.round_id)?.stage is some(:open(_))
+      and after.rounds.get(charge.round_id)?.stage is some(:decided(_))
+  })
+}
+
+// The tally is proved, so this is about what goes into it and what's done with its answer.
+pub fn results_follow_from_bids(before: State, after: State) -> Bool {
+  after.rounds.all_changes(before.rounds, (id, _, new_round) => {
+    round = new_round else return true
+    match round.stage {
+      :decided(decision) => has_just_the_sealed_bids(decision, before, id)
+        and agrees_with_tally(decision, round.plan.candidates.size)
+        and is_paid_exactly(decision, before, after)
+      :lapsed(_) =>
+        before.bids.all().under(id).values().all(bid => amounts_in(bid).all(amount => amount == 0))
+      else => true
+    }
+  })
+}
+
+fn has_just_the_sealed_bids(decision: Decision, before: State, round_id: Str) -> Bool {
+  is_each_bid_counted_once = before.bids.all()
+    .under(round_id)
+    .keys()
+    .all(key => { decision.lines.count(line => line.group_id == key.1) == 1 })
+
+  is_each_bid_counted_once
+    and decision.lines.all(line => match before.bids.get((round_id, line.group_id)) {
+      some(bid) => line.amounts == amounts_in(bid)
+      none => line.amounts.all(amount => amount == 0)
+    })
+}
+
+fn agrees_with_tally(decision: Decision, candidate_count: Size) -> Bool {
+  bids: List<Amounts> = decision.lines.map(line => line.amounts)
+  charges = List.filled_by(bids.size, group => tally.rerun(bids, candidate_count, group).charge)
+  decision.winner == tally.choose(bids, candidate_count).winner
+    and decision.lines.map(line => line.charge) == charges
+}
+
+fn is_paid_exactly(decision: Decision, before: State, after: State) -> Bool {
+  after.groups.all().keys().all(id => {
+    charged = decision.lines.filter(line => line.group_id == id).sum(line => line.charge)
+    after.credits_of(id) == before.credits_of(id) - charged
   })
 }

@@ -3,9 +3,10 @@
 import server/private_rows { Private }
 import server/saved_state
 import ../share/credits { Amounts, Credits }
+import ../share/decisions { Decision, Line }
 import ../share/terms { Term }
 import ./lab { fall, plan_for, spring }
-import ./state { Bid, Cancellation, Entry, Group, Period, Reason, Round }
+import ./state { Bid, Cancellation, Charge, Entry, Group, Period, Reason, Round }
 
 const now = Moment.epoch() + 24h
 
@@ -82,7 +83,7 @@ test "only a director runs a round" {
   draft = Round { plan: plan_for(spring), stage: :draft }
   expect broken_by("director", sample_lab(), db => db.rounds.put("1", draft)) == ""
   expect broken_by(each("ann", ""), sample_lab(), db => db.rounds.put("1", draft))
-    == "only a director runs a round"
+    == "only a director runs a round, though it closes by itself"
 }
 
 fn open_until(term: Term, closes_in: Duration) -> Round {
@@ -165,4 +166,64 @@ test "no bid is more than its group's credits" {
   expect broken_by("ann", bidding_lab(), db => bid(edit db, "ann", "etch", [100, 100, 100])) == ""
   expect broken_by("ann", bidding_lab(), db => bid(edit db, "ann", "etch", [0, 0, 101]))
     == "no bid is more than its group's credits"
+}
+
+// Ann has bid 80 on the first candidate and Bo 30 on the second, so Etch owes 30.
+fn closing_lab(closes_in: Duration = 0s) -> State {
+  var db = bidding_lab(closes_in: closes_in)
+  bid(edit db, "ann", "etch", [80, 0, 0])
+  bid(edit db, "bo", "optics", [0, 30, 0])
+  db
+}
+
+fn line(group_id: Str, amounts: Amounts, charge: Credits) -> Line {
+  Line { group_id, group_name: group_id, bidder: none, amounts, credits_before: 100, charge }
+}
+
+fn decide(edit db: State, winner: Size, lines: List<Line>, etch_pays: Int) {
+  decision = Decision { at: now, was_early: false, winner, lines }
+  db.rounds.put("1", Round { plan: plan_for(spring), stage: :decided(decision) })
+  post(edit db, "etch", -etch_pays, :charge(Charge { round_id: "1", instrument: "ALD" }))
+}
+
+fn decide_rightly(edit db: State) {
+  decide(edit db, 0, [line("etch", [80, 0, 0], 30), line("optics", [0, 30, 0], 0)], 30)
+}
+
+test "only a director closes a round before its deadline" {
+  expect broken_by("", closing_lab(), db => decide_rightly(edit db)) == ""
+  expect broken_by("director", closing_lab(closes_in: 1h), db => decide_rightly(edit db)) == ""
+  expect broken_by(each("", "ann"), closing_lab(closes_in: 1h), db => decide_rightly(edit db))
+    == "only a director runs a round, though it closes by itself"
+}
+
+test "a round's result and charges follow from its sealed bids" {
+  rule = "a round's result and charges follow from its sealed bids"
+  (etch, optics) = (line("etch", [80, 0, 0], 30), line("optics", [0, 30, 0], 0))
+  mistakes: List<(Size, List<Line>, Int)> = [
+    (1, [etch, optics], 30),                                                // the wrong winner
+    (0, [etch, optics], 60),                                                // charged twice
+    (0, [Line { ..etch, charge: 80 }, optics], 80),                         // charged its whole bid
+    (0, [Line { ..etch, charge: 0 }], 0),                                   // a bid left out
+    (0, [Line { ..etch, charge: 40 }, line("optics", [0, 40, 0], 0)], 40),  // a bid altered
+    (0, [etch, optics, line("ghost", [0, 0, 5], 0)], 30),                   // a bid made up
+  ]
+
+  for (winner, lines, paid) in mistakes {
+    expect broken_by("", closing_lab(), db => decide(edit db, winner, lines, paid)) == rule
+  }
+
+  lapsed = Round { plan: plan_for(spring), stage: :lapsed(now) }
+  expect broken_by("", closing_lab(), db => db.rounds.put("1", lapsed)) == rule
+}
+
+test "a decided round isn't charged for again, and uses up its term" {
+  var decided = closing_lab()
+  decide_rightly(edit decided)
+  decided.rounds.insert("2", Round { plan: plan_for(spring), stage: :draft })
+  again: Reason = :charge(Charge { round_id: "1", instrument: "ALD" })
+  expect broken_by(each("", "director"), decided, db => post(edit db, "etch", -30, again))
+    == "a group is only charged as a round is decided"
+  expect broken_by("director", decided, db => db.rounds.put("2", open_until(spring, 1h)))
+    == "the lab chooses at most one instrument each term"
 }

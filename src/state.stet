@@ -6,6 +6,7 @@ import server/private_rows { Private }
 import server/saved_state
 import server/store
 import ../share/credits { Amounts, Credits }
+import ../share/decisions { Decision }
 import ../share/plans { Plan }
 import ../share/terms { Term }
 import ./roles { Role }
@@ -32,7 +33,8 @@ pub GroupIndexes is store.Indexes<Text, Group> {
   }
 }
 
-pub type Reason = allowance(Term) | adjustment(Explanation)
+pub data Charge { round_id: Text, instrument: Text }
+pub type Reason = allowance(Term) | adjustment(Explanation) | charge(Charge)
 
 // A line of a group's statement.
 pub data Entry { group_id: Text, change: Int, reason: Reason, at: Moment }
@@ -45,19 +47,28 @@ pub EntryIndexes is store.Indexes<Text, Entry> {
 
 pub data Period { opened_at: Moment, closes_at: Moment }
 pub data Cancellation { at: Moment, explanation: Explanation }
-pub type Stage = draft | open(Period) | canceled(Cancellation)
+
+pub type Stage =
+  | draft
+  | open(Period)
+  | decided(Decision)
+  | lapsed(Moment)  // It closed, but nobody had bid more than 0.
+  | canceled(Cancellation)
 
 pub data Round { plan: Plan, stage: Stage }
 
-// `open` has the round that's open, under the key 1. `term` has each round that is using up its
-// term.
-pub data RoundIndexes { open: store.Index<Int>, term: store.Index<Int> }
+pub data RoundIndexes {
+  open: store.Index<Int>,  // The round that's open has the key 1.
+  term: store.Index<Int>,  // A round uses up its term while it's open, and once it's decided.
+  deadline: store.Due,
+}
 
 pub RoundIndexes is store.Indexes<Text, Round> {
   fn add_keys(edit self, _id: Text, round: Round) {
-    if round.stage is :open(_) {
+    if round.stage is :open(_) | :decided(_) { @term.add(round.plan.term) }
+    if round.stage is :open(period) {
       @open.add(1)
-      @term.add(round.plan.term)
+      @deadline.add(period.closes_at)
     }
   }
 }
@@ -141,8 +152,10 @@ pub State is saved_state.Stored {
     )
     proved require allowances_kept
 
-    rounds_kept =
-      tx.keeps_rule("only a director runs a round", rules.director_runs_rounds(before, after, tx))
+    rounds_kept = tx.keeps_rule(
+      "only a director runs a round, though it closes by itself",
+      rules.director_runs_rounds(before, after, tx),
+    )
     proved require rounds_kept
 
     stages_kept = tx.keeps_rule(
@@ -168,6 +181,17 @@ pub State is saved_state.Stored {
       rules.bids_are_affordable(before, after),
     )
     proved require amounts_kept
+
+    charges_kept = tx.keeps_rule(
+      "a group is only charged as a round is decided",
+      rules.charges_come_with_a_decision(before, after),
+    )
+    proved require charges_kept
+
+    tx.guard_rule(
+      "a round's result and charges follow from its sealed bids",
+      rules.results_follow_from_bids(before, after),
+    )
   }
 
   // These are also tested on all the saved rows, when a new release starts.

@@ -85,5 +85,8 @@ view ReasonText(reason: Reason) {
   match reason {
     :allowance(term) => "Allowance for {terms.name(term)}"
     :adjustment(explanation) => "Adjusted: {explanation}"
+    :charge(charge) => <a href="/rounds/{charge.round_id}">
+      "Tipped the choice of {charge.instrument}"
+    </a>
   }
 }

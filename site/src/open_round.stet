@@ -1,8 +1,13 @@
 // A round that's taking bids.
+import calls
+import locale
+import widgets/dialog
 import widgets/relative_time { RelativeTime }
 import ../../share/korean_time
 import ../../share/terms
 import ../../src/account { Profile }
+import ../../src/bids { Participant }
+import ../../src/closing
 import ../../src/rounds { Period, RoundDetail }
 import ./bid_form { BidForm }
 import ./candidates { CandidateList }
@@ -23,7 +28,7 @@ pub view OpenRound(detail: RoundDetail, period: Period, me: Profile) {
       </p>
     </hgroup>
     if me.is_director {
-      <OpenRoundButtons round_id={round.id} closes_at={period.closes_at}/>
+      <OpenRoundButtons round_id={round.id} period={period} participants={detail.participants}/>
     }
   </header>
   <div class="with-aside">
@@ -41,18 +46,48 @@ pub view OpenRound(detail: RoundDetail, period: Period, me: Profile) {
   </div>
 }
 
-view OpenRoundButtons(round_id: Str, closes_at: Moment) {
+view OpenRoundButtons(round_id: Str, period: Period, participants: List<Participant>) {
+  live decision = calls.deciding_on(period)
   var is_extending = false
   var is_canceling = false
 
   <div class="row">
     <button class="ghost" on.click={@is_canceling = true}>"Call it off"</button>
     <button on.click={@is_extending = true}>"Extend the deadline"</button>
+    <button
+      class="primary"
+      on.click={
+        if await dialog.confirm(
+          "Close the bidding now?",
+          detail: warning(participants),
+          accept: "Close and decide",
+        ) {
+          await Server.closing.close_early(round_id, @decision.seen)
+        }
+      }
+    >
+      "Close now"
+    </button>
   </div>
   if @is_extending {
-    <ExtendDialog round_id={round_id} closes_at={closes_at} on.close={@is_extending = false}/>
+    <ExtendDialog
+      round_id={round_id}
+      closes_at={period.closes_at}
+      on.close={@is_extending = false}
+    />
   }
   if @is_canceling {
     <CancelDialog round_id={round_id} on.close={@is_canceling = false}/>
   }
+}
+
+fn warning(participants: [Participant]) -> Text {
+  waiting = participants.filter(group => group.placement is none).map(group => group.name)
+  turnout = if waiting.is_empty() {
+    "Every group has bid."
+  } else {
+    "There's no bid yet from {locale.list(waiting)}."
+  }
+
+  "{turnout} The bids will be shown to everyone and the charges paid, which can't be undone."
 }

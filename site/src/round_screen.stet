@@ -22,6 +22,10 @@ pub view RoundView(detail: RoundDetail, me: Profile) {
   match round.stage {
     :draft => <DraftRound round={round} is_director={me.is_director}/>
     :open(period) => <OpenRound detail={detail} period={period} me={me}/>
+    :decided(decision) => <h1>{round.plan.candidates[decision.winner].name}</h1>
+    :lapsed(at) => <UndecidedRound round={round} status="No bids">
+      "This round closed on {korean_time.date_text(at)} with no bid above 0, so nothing was chosen."
+    </UndecidedRound>
     :canceled(cancellation) => <UndecidedRound round={round} status="Canceled">
       "The director canceled this round on {korean_time.date_text(cancellation.at)}: “{cancellation.explanation}” Its bids were discarded unread, and nobody paid."
     </UndecidedRound>

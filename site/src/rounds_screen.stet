@@ -9,6 +9,8 @@ import ./layout { Shell }
 table Status | label: Str | tone: Literal {
   draft      | "Draft"    | "warning"
   open       | "Open"     | "success"
+  decided    | "Decided"  | "primary"
+  lapsed     | "No bids"  | ""
   canceled   | "Canceled" | ""
 }
 
@@ -50,6 +52,8 @@ fn summary_of(round: Round) -> Summary {
   (status, subject): (Status, Text) = match round.stage {
     :draft => (:draft, candidates)
     :open(_) => (:open, candidates)
+    :decided(decision) => (:decided, round.plan.candidates[decision.winner].name)
+    :lapsed(_) => (:lapsed, "None")
     :canceled(_) => (:canceled, "None")
   }
 

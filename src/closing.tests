@@ -1,0 +1,102 @@
+import test_tabs
+import server/scenarios { kill, power_loss, start, wait }
+import ./lab { Lab, fall, march, new_lab, six_pm }
+import ./main { play }
+import ./rounds
+import ./schedule
+
+fn decision_of(lab: Lab, id: Str) -> Decision {
+  :decided(decision) =
+    lab.director.send(Server.rounds.one(id)).round.stage else panic("it isn't decided")
+  decision
+}
+
+test "a round closes by itself at its deadline, and charges those who tipped it" with scenarios {
+  play(() => {
+    lab = new_lab()
+    id = lab.hold_bidding()
+    wait(7 * 24h - 1m)
+    expect lab.balances() == [1_000, 1_000, 1_000]
+    wait(2m)
+    decision = decision_of(lab, id)
+    expect decision.winner == 1 and not decision.was_early
+    expect decision.lines.map(line => line.charge) == [0, 350, 100]
+    expect lab.balances() == [1_000, 650, 900]
+    expect lab.ann.bid(id, [900, 0, 0]) fails e and e.message == "This round has closed."
+    expect scenarios.stored_rows("bids").is_empty()
+  })
+}
+
+test "an extended round stays open until its new deadline" with scenarios {
+  play(() => {
+    lab = new_lab()
+    id = lab.hold_bidding()
+    seen = lab.period_of(id)
+    lab.director.send(Server.schedule.extend(id, march(9), six_pm))
+    expect lab.director.send(Server.closing.close_early(id, Seen.of(seen))) fails e
+      and e.message.contains("changed since you saw it")
+    wait(7 * 24h + 1h)
+    lab.ann.bid(id, [900, 0, 0])
+    wait(24h)
+    expect decision_of(lab, id).winner == 0
+  })
+}
+
+test "a deadline that passes while the server is down still closes the round" with scenarios {
+  play(() => {
+    lab = new_lab()
+    id = lab.hold_bidding()
+    kill()
+    wait(8 * 24h)
+    start([])
+    expect lab.ann.bid(id, [900, 0, 0]) fails e and e.message == "This round has closed."
+    expect lab.director.send(Server.schedule.cancel(id, "Too late")) fails _
+    wait(1m)
+    expect "{decision_of(lab, id).at}".starts_with("2027-03-08T09:00:00")
+    expect lab.balances() == [1_000, 650, 900]
+  })
+}
+
+test "nobody is charged twice, whatever is sent again" with scenarios {
+  play(() => {
+    lab = new_lab()
+    id = lab.hold_bidding()
+    closing_it = Server.closing.close_early(id, Seen.of(lab.period_of(id)))
+    expect lab.bo.client.send(closing_it) fails e and e.kind is :forbidden
+    same_call = lab.director.with_header("idempotency-key", "k1")
+    same_call.send(closing_it)
+    power_loss()
+    start([])
+    same_call.send(closing_it)
+    expect lab.director.send(closing_it) fails e and e.message == "This round has closed."
+    wait(8 * 24h)
+    expect decision_of(lab, id).was_early and lab.balances() == [1_000, 650, 900]
+  })
+}
+
+test "a term has one instrument, and the next is bid for with what's left" with scenarios {
+  play(() => {
+    lab = new_lab()
+    lab.close(lab.hold_bidding())
+    expect lab.open_round() fails e
+      and e.message == "The lab has already chosen its instrument for Spring 2027."
+    id = lab.open_round(term: fall)
+    expect lab.bo.bid(id, [651, 0, 0]) fails e and e.message.contains("which are 650.")
+    lab.bo.bid(id, [650, 0, 0])
+    lab.ann.bid(id, [0, 650, 0])
+    lab.close(id)
+    expect lab.balances() == [1_000, 0, 900]
+  })
+}
+
+test "if nobody bids anything, nothing is chosen and the term can try again"
+    with scenarios, test_tabs {
+  play(() => {
+    lab = new_lab()
+    id = lab.open_round()
+    lab.ann.bid(id, [0, 0, 0])
+    lab.close(id)
+    expect lab.ann.client.open_tab("/").is_visible("No bids")
+    _ = lab.open_round()
+  })
+}
