@@ -4,6 +4,7 @@ import ../../share/terms
 import ../../src/account { Profile }
 import ../../src/rounds { Round, RoundDetail }
 import ./candidates { CandidateList }
+import ./decided_round { DecidedRound }
 import ./draft_round { DraftRound }
 import ./layout { Shell }
 import ./open_round { OpenRound }
@@ -22,7 +23,7 @@ pub view RoundView(detail: RoundDetail, me: Profile) {
   match round.stage {
     :draft => <DraftRound round={round} is_director={me.is_director}/>
     :open(period) => <OpenRound detail={detail} period={period} me={me}/>
-    :decided(decision) => <h1>{round.plan.candidates[decision.winner].name}</h1>
+    :decided(decision) => <DecidedRound round={round} decision={decision} own_group_id={me.group?.id}/>
     :lapsed(at) => <UndecidedRound round={round} status="No bids">
       "This round closed on {korean_time.date_text(at)} with no bid above 0, so nothing was chosen."
     </UndecidedRound>

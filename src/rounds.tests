@@ -1,0 +1,64 @@
+// What the page shows of a result. The figures are worked out by hand, beside `hold_bidding`.
+import test_tabs { css }
+import server/scenarios { wait }
+import ./lab { new_lab, new_leader }
+import ./main { play }
+
+test "when the director closes a round, a leader's screen explains it" with scenarios, test_tabs {
+  play(() => {
+    lab = new_lab()
+    _ = new_leader("di", "Packaging")
+    _ = lab.hold_bidding()
+    (office, tab) = (lab.director.open_tab("/"), lab.bo.client.open_tab("/"))
+    office.click("Close now")
+    expect office.has_text(css("dialog"), "There's no bid yet from Packaging.")
+    office.click("Close and decide")
+    wait(5s)
+
+    expect tab.texts(css(".winner-card h2")) == ["SEM"]
+    expect tab.texts(css(".payers"))
+      == ["Optics and Memory tipped it, and paid 450 credits in all."]
+    expect tab.texts(css(".own-charge dd")) == ["350", "That left 650"]
+    expect tab.texts(css(".margin")) == ["SEM has 850. That's 150 more than ALD."]
+    expect tab.texts(css(".totals .total")) == ["700", "850", "450"]
+    expect tab.texts(css(".totals .winner .name")) == ["SEM"]
+    expect tab.attribute(css(".winner [data-tip='Optics: 550']"), "style")?.contains("64.7") == true
+
+    expect tab.texts(css(".reruns h3"))
+      == ["Without Optics", "Without Memory", "Without Etch", "Without Packaging"]
+    expect tab.texts(css(".reruns .badge"))
+      == ["Pays 350", "Pays 100", "Pays nothing", "Pays nothing"]
+    expect tab.texts(css(".rerun-chart .total")).join(" ")
+      == "650 300 250 650 550 250 100 850 400 700 850 450"
+    expect tab.texts(css(".rerun-chart .leading .total")) == ["650", "650", "850", "850"]
+    expect tab.texts(css(".verdict")) == [
+      "ALD wins instead.",
+      "ALD wins instead.",
+      "SEM still wins.",
+      "It bid nothing, so nothing changes.",
+    ]
+    expect tab.texts(css(".charge-sum dd")) == ["650", "− 300", "350", "650", "− 550", "100"]
+    expect tab.is_visible("Charged, of its bid of 550")
+
+    expect tab.texts(css("td.bid")).join(" ") == "600 0 50 50 550 200 50 300 200 0 0 0"
+    expect tab.texts(css(".bidder small")) == ["ann", "bo", "cy", "Didn't bid"]
+    expect tab.texts(css("td.before")) == ["1,000", "1,000", "1,000", "0"]
+    expect tab.texts(css("td.paid")) == ["0", "350", "100", "0"]
+    expect tab.texts(css("td.left")) == ["1,000", "650", "900", "0"]
+    expect not office.is_visible("Your group paid")
+  })
+}
+
+test "a result is listed, and is linked from the statement that it charged"
+    with scenarios, test_tabs {
+  play(() => {
+    lab = new_lab()
+    lab.close(lab.hold_bidding())
+    tab = lab.ann.client.open_tab("/rounds")
+    expect tab.texts(css("tbody td")) == ["Spring 2027", "Decided", "SEM"]
+    tab.visit("/groups/{lab.cy.group_id}")
+    expect tab.texts(css("td.change")) == ["−100", "+1,000"]
+    tab.click("Tipped the choice of SEM")
+    expect tab.texts(css(".own-charge dd")) == ["0", "That left 1,000"]
+  })
+}
