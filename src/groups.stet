@@ -60,9 +60,24 @@ export mutation update(
 ) -> Details {
   group = access.group(db, id)
   details = change.over(details_of(group))
+  if group.is_retired and details.leader_id is not none {
+    fail calls.invalid("Bring this group back before you give it a leader.")
+  }
+
   check_details(db, tx, id, details)
   db.groups.put(id, Group { ..group, name: details.name, leader_id: details.leader_id })
   details
+}
+
+// A retired group keeps its statement, and its leader is free to lead another.
+export mutation set_retired(_director: Staff, edit db: State, id: Text, is_retired: Bool) {
+  group = access.group(db, id)
+  if group.is_retired == is_retired { return }
+  if is_retired and db.has_open_round() {
+    fail calls.invalid("A group can't be retired while a round is open.")
+  }
+
+  db.groups.put(id, Group { name: group.name, leader_id: none, is_retired })
 }
 
 fn check_details(db: State, tx: Tx, id: Str, details: Details) {

@@ -1,8 +1,11 @@
 import test_tabs { css }
 import server/scenarios { anonymous, wait }
 import ./account { signed_in }
+import ./lab { fall, new_lab }
+import ./ledger
 import ./main { play }
 import ./people { id_of, invited }
+import ./rounds
 
 test "a director adds a group and changes its leader, and members see it"
     with scenarios, test_tabs {
@@ -60,5 +63,29 @@ test "a member can't change a group, and a visitor can't see one" with scenarios
     expect ann.send(Server.groups.add(taken)) fails e and e.kind is :forbidden
     expect ann.send(Server.groups.update(id, Edit.of(etch, taken))) fails e and e.kind is :forbidden
     expect anonymous().send(Server.groups.list()) fails e and e.kind is :signed_out
+  })
+}
+
+test "a retired group keeps its credits, but gets no more and doesn't bid"
+    with scenarios, test_tabs {
+  play(() => {
+    lab = new_lab()
+    (etch, optics) = (lab.ann.group_id, lab.bo.group_id)
+    expect lab.bo.client.send(Server.groups.set_retired(etch, true)) fails e
+      and e.kind is :forbidden
+    office = lab.director.open_tab("/groups/{etch}")
+    office.click("Retire")
+    office.click("Retire it")
+    expect office.is_visible("This group is retired.")
+    lab.director.send(Server.ledger.give_allowance(fall, 5))
+    expect lab.balances() == [1_000, 1_005, 1_005]
+
+    id = lab.open_round()
+    expect lab.ann.bid(id, [1, 0, 0]) fails e and e.kind is :forbidden
+    expect lab.director.send(Server.rounds.one(id)).participants.size == 2
+    expect lab.director.send(Server.groups.set_retired(optics, true)) fails e
+      and e.message == "A group can't be retired while a round is open."
+    office.click("Bring back")
+    expect office.is_visible("It has no leader, so it can't bid.")
   })
 }

@@ -20,6 +20,15 @@ pub fn director_runs_groups(before: State, after: State, tx: Tx) -> Bool {
   after.groups.all_changes(before.groups, (_, _, group) => is_by_director(tx) and group is not none)
 }
 
+// A retired group is left out of the tally, so retiring one would throw away its bid.
+pub fn groups_stay_while_open(before: State, after: State) -> Bool {
+  after.groups.all_new_values(
+    before.groups,
+    group => group.is_retired,
+    is_retired => not is_retired or before.rounds.count_by(it => it.open, 1) == 0,
+  )
+}
+
 // ## Credits
 
 pub fn director_runs_credits(before: State, after: State, tx: Tx) -> Bool {

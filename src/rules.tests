@@ -134,6 +134,13 @@ test "an open round keeps its candidates, and one that has ended never changes" 
   expect broken_by("director", ended, db => db.rounds.remove("1")) == rule
 }
 
+test "no group is retired while a round is open" {
+  retired = Group { name: "Etch", leader_id: none, is_retired: true }
+  expect broken_by("director", sample_lab(), db => db.groups.put("etch", retired)) == ""
+  expect broken_by("director", bidding_lab(), db => db.groups.put("etch", retired))
+    == "no group is retired while a round is open"
+}
+
 test "no credits are taken away while a round is open" {
   expect broken_by("director", bidding_lab(), db => post(edit db, "etch", 1, :adjustment("x")))
     == ""

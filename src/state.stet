@@ -23,6 +23,7 @@ pub type Explanation = Text
   where not it.is_blank() and it.char_count() <= 200, "Give a reason, in up to 200 characters."
 
 pub data Group { name: GroupName, leader_id: Text?, is_retired: Bool = false }
+  where not is_retired or leader_id is none
 
 pub data GroupIndexes { name: store.Index<Text>, leader: store.Index<Text> }
 
@@ -133,6 +134,12 @@ pub State is saved_state.Stored {
       rules.director_runs_groups(before, after, tx),
     )
     proved require groups_kept
+
+    retirements_kept = tx.keeps_rule(
+      "no group is retired while a round is open",
+      rules.groups_stay_while_open(before, after),
+    )
+    proved require retirements_kept
 
     credits_kept = tx.keeps_rule(
       "only a director gives credits or takes them back",

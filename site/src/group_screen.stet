@@ -1,4 +1,5 @@
 // One group, and its statement.
+import widgets/dialog
 import extra/data_table
 import ../../share/korean_time
 import ../../share/terms
@@ -44,7 +45,19 @@ view GroupButtons(group: ListedGroup) {
   var is_editing = false
   var is_adjusting = false
 
+  fn retire() {
+    detail = "It will have no leader and get no allowance. You can bring it back later."
+    if await dialog.confirm("Retire {group.details.name}?", detail: detail, accept: "Retire it") {
+      await Server.groups.set_retired(group.id, true)
+    }
+  }
+
   <div class="row">
+    if group.is_retired {
+      <button class="ghost" on.click={await Server.groups.set_retired(group.id, false)}>"Bring back"</button>
+    } else {
+      <button class="ghost" on.click={await retire()}>"Retire"</button>
+    }
     <button on.click={@is_editing = true}>"Edit name or leader"</button>
     <button on.click={@is_adjusting = true}>"Adjust credits"</button>
   </div>
