@@ -29,6 +29,10 @@ h1 .badge { vertical-align: middle }
 .candidates .about p { white-space: pre-line }
 .candidates .about :is(p, small) { color: var(--muted-foreground) }
 
+.first-steps { max-width: 40rem }
+.first-steps .done .letter { background: var(--success-soft); color: var(--success) }
+.coming-up { display: flex; flex-wrap: wrap; justify-content: space-between; gap: 0.25rem 1rem; max-width: none; padding: 0.75rem 1rem; border-radius: var(--radius); background: var(--muted) }
+
 .with-aside { display: grid; grid-template-columns: minmax(0, 1fr); gap: 2rem; align-items: start }
 @media (width >= 60rem) { .with-aside { grid-template-columns: minmax(0, 1fr) 17rem } }
 .turnout progress { width: 100% }

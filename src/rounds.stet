@@ -27,6 +27,13 @@ export query current(user: User, db: State) -> RoundDetail? {
   detail(db, user, latest)
 }
 
+// Returns the draft for the earliest term that hasn't had its round.
+export query next_draft(_user: User, db: State) -> Round? {
+  drafts =
+    newest_first(db).filter(round => round.stage is :draft and not db.is_used(round.plan.term))
+  copy (try drafts.min_by(round => round.plan.term))
+}
+
 fn newest_first(db: State) -> List<Round> {
   db.rounds.all().reversed().map(row => shown(row.key(), row.value()))
 }

@@ -1,7 +1,10 @@
-// What the page shows of a result. The figures are worked out by hand, beside `hold_bidding`.
+// What the page shows of the rounds. A result's figures are worked out by hand, beside
+// `hold_bidding`.
 import test_tabs { css }
 import server/scenarios { wait }
-import ./lab { new_lab, new_leader }
+import ./account { signed_in }
+import ./drafts
+import ./lab { fall, new_lab, new_leader, plan_for, spring }
 import ./main { play }
 
 test "when the director closes a round, a leader's screen explains it" with scenarios, test_tabs {
@@ -60,5 +63,28 @@ test "a result is listed, and is linked from the statement that it charged"
     expect tab.texts(css("td.change")) == ["−100", "+1,000"]
     tab.click("Tipped the choice of SEM")
     expect tab.texts(css(".own-charge dd")) == ["0", "That left 1,000"]
+  })
+}
+
+test "between rounds, the first screen says what comes next" with scenarios, test_tabs {
+  play(() => {
+    office = signed_in("director").open_tab("/")
+    expect office.is_visible("Get the lab ready") and office.count(css(".done")) == 0
+    lab = new_lab()
+    tab = lab.ann.client.open_tab("/")
+    wait(5s)
+    expect office.texts(css(".done h3"))
+      == ["Invite the group leaders", "Add the research groups", "Give the term's allowance"]
+    expect tab.is_visible("The first round hasn't opened yet")
+
+    lab.close(lab.hold_bidding())
+    wait(5s)
+    expect office.is_visible("Prepare the next round") and tab.count(css(".coming-up")) == 0
+    for term in [fall, spring, fall + 1] {
+      _ = lab.director.send(Server.drafts.add(plan_for(term)))
+    }
+
+    wait(5s)
+    expect tab.is_visible("A round for Fall 2027 is being prepared.")
   })
 }

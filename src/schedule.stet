@@ -28,7 +28,7 @@ export mutation open(
     fail calls.invalid("Another round is open. Only one can be open at a time.")
   }
 
-  if db.rounds.count_by(it => it.term, plan.term) > 0 {
+  if db.is_used(plan.term) {
     fail calls.invalid("The lab has already chosen its instrument for {terms.name(plan.term)}.")
   }
 

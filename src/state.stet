@@ -100,6 +100,8 @@ pub fn State.credits_of(self, group_id: Str) -> Credits {
 
 pub fn State.has_open_round(self) -> Bool { @rounds.count_by(it => it.open, 1) > 0 }
 
+pub fn State.is_used(self, term: Term) -> Bool { @rounds.count_by(it => it.term, term) > 0 }
+
 pub fn State.active_group_ids(self) -> List<Text> {
   @groups.all().keys().filter(id => @groups.get(id)?.is_retired == false)
 }

@@ -33,6 +33,7 @@ pub view BidForm(round: Round, ballot: Ballot) {
     <ol class="candidates">
       for i, candidate in round.plan.candidates if i < @draft.size {
         <CandidateRow candidate={candidate} position={i}>
+          // allow(old-index): An open round's candidates never move.
           <AmountField name={candidate.name} amount={edit @draft[i]} limit={ballot.group.credits}/>
         </CandidateRow>
       }

@@ -9,6 +9,7 @@ pub view AllowanceDialog(given: List<Allowance>, on.close) {
   var coming_terms = terms.from(Clock.now())
 
   <FormDialog title="Give an allowance" on.close={on.close()}>
+    // allow(unchecked-edit): The last allowance is only a suggestion, and isn't replaced.
     <form
       on.submit={
         await Server.ledger.give_allowance(form)

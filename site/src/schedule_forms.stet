@@ -33,6 +33,7 @@ pub view OpenDialog(round: Round, on.close) {
 
 pub view ExtendDialog(round_id: Str, closes_at: Moment, on.close) {
   <FormDialog title="Extend the deadline" on.close={on.close()}>
+    // allow(unchecked-edit): The server refuses an earlier time, so this can't undo an extension.
     <form
       on.submit={
         await Server.schedule.extend(round_id, form)
