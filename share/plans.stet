@@ -25,3 +25,4 @@ pub data Plan { term: Term, candidates: Candidates }
 
 // Candidates are lettered, so that a narrow column or a chart can name one.
 pub fn letter(position: Int) -> Str { "ABCDEFGH"[position..position + 1] }
+pub fn letters(count: Size) -> List<Text> { List.filled_by(count, i => Text(letter(i))) }

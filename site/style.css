@@ -43,6 +43,9 @@ h1 .badge { vertical-align: middle }
 .bid-bar > div { display: grid; flex: 1 1 16rem; gap: 0.25rem }
 .bid-bar small { color: var(--muted-foreground) }
 
+.sandbox { --column-width: 26rem }
+.sandbox td input { width: 5rem; text-align: end }
+
 .pair { display: grid; grid-template-columns: 1fr 1fr; gap: 0.75rem }
 .term-field { max-width: 14rem }
 .candidate-fields { display: grid; flex: 1; grid-template-columns: 2fr 1fr auto; gap: 0.75rem; align-items: start; padding-block: 0.5rem }

@@ -88,3 +88,36 @@ test "between rounds, the first screen says what comes next" with scenarios, tes
     expect tab.is_visible("A round for Fall 2027 is being prepared.")
   })
 }
+
+test "the example does what its hint says" with scenarios, test_tabs {
+  play(() => {
+    tab = signed_in("director").open_tab("/practice")
+    expect tab.texts(css("td.paid")) == ["0", "350", "100"]
+    tab.type("Optics on B", "900")
+    expect tab.texts(css("td.paid")) == ["0", "350", "0"]
+    tab.type("Optics on B", "350")
+    expect tab.texts(css(".margin"))
+      == ["ALD system has 700. That's 50 more than Electron microscope."]
+    expect tab.texts(css("td.paid")) == ["550", "0", "0"]
+    tab.type("Optics on B", "-5")  // This counts as 0.
+    expect tab.texts(css("td.paid")) == ["300", "0", "0"]
+    tab.click("Start again")
+    expect tab.value("Optics on B") == "550"
+  })
+}
+
+test "a round can be replayed once it's decided, and that changes nothing"
+    with scenarios, test_tabs {
+  play(() => {
+    lab = new_lab()
+    id = lab.hold_bidding()
+    tab = lab.ann.client.open_tab("/rounds/{id}/what-if")
+    expect tab.is_visible("Only a round that has been decided can be replayed.")
+    lab.close(id)
+    tab.visit("/")
+    tab.click("Try other bids")
+    tab.type("Etch on A", "1000")
+    expect tab.texts(css("td.paid")) == ["750", "0", "0"]
+    expect lab.balances() == [1_000, 650, 900]
+  })
+}

@@ -7,6 +7,7 @@ import ./groups_screen
 import ./home_screen
 import ./people_screen
 import ./plan_screens
+import ./practice_screens
 import ./reset_screens
 import ./round_screen
 import ./rounds_screen

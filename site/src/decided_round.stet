@@ -8,13 +8,13 @@ import ../../share/korean_time
 import ../../share/plans { Candidate }
 import ../../share/terms
 import ../../src/rounds { Round }
-import ./outcome { Bidder, Outcome }
+import ./outcome
 import ./reasoning { Reruns, TotalsChart }
 
 pub view DecidedRound(round: Round, decision: Decision, own_group_id: Text?) {
   live result = outcome.of(
     round.plan.candidates.map(candidate => candidate.name),
-    decision.lines.map(line => Bidder { name: line.group_name, amounts: line.amounts }),
+    outcome.bidders_in(decision),
   )
 
   <header>
@@ -25,6 +25,7 @@ pub view DecidedRound(round: Round, decision: Decision, own_group_id: Text?) {
         "{korean_time.text(decision.at)}."
       </p>
     </hgroup>
+    <a class="button" href="/rounds/{round.id}/what-if">"Try other bids"</a>
   </header>
   <div class="winner-card">
     <Winner candidate={round.plan.candidates[decision.winner]} lines={decision.lines}/>
@@ -35,7 +36,7 @@ pub view DecidedRound(round: Round, decision: Decision, own_group_id: Text?) {
   <section>
     <hgroup>
       <h2>"1. The highest total wins"</h2>
-      <p class="margin">"{@result.winner_name()} has {@result.highest_total().with_commas()}. {@result.margin_text()}"</p>
+      <p class="margin">{@result.summary()}</p>
     </hgroup>
     <TotalsChart outcome={@result}/>
   </section>
@@ -84,7 +85,7 @@ data BidRow { position: Int, name: Text, before: Int, paid: Int, left: Int }
 BidRow is fields.Fields
 
 view BidTable(decision: Decision, candidate_count: Size) {
-  live letters: List<Text> = List.filled_by(candidate_count, i => Text(plans.letter(i)))
+  live letters = plans.letters(candidate_count)
   live columns = [data_table.column("name", "Group")]
     + @letters.map(letter => data_table.column(letter, "Bid on {letter}", numeric: true, cell_class: "bid", has_data: false))
     + [

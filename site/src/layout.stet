@@ -39,6 +39,7 @@ pub view Shell(children: view()) in Layout {
         <NavLink section=""><Icon name={icons.vote}/>"This round"</NavLink>
         <NavLink section="rounds"><Icon name={icons.microscope}/>"Rounds"</NavLink>
         <NavLink section="groups"><Icon name={icons.coins}/>"Groups"</NavLink>
+        <NavLink section="practice"><Icon name={icons.flask_conical}/>"How it works"</NavLink>
         if @me.is_director {
           <NavLink section="people"><Icon name={icons.users}/>"People"</NavLink>
         }

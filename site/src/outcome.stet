@@ -1,8 +1,13 @@
 // Works out all that's shown about a set of bids, for a real round or a practice one.
 import ../../share/credits { Amounts }
+import ../../share/decisions { Decision }
 import ../../share/tally { Choice }
 
 pub data Bidder { name: Text, amounts: Amounts }
+
+pub fn bidders_in(decision: Decision) -> List<Bidder> {
+  decision.lines.map(line => Bidder { name: line.group_name, amounts: line.amounts })
+}
 
 // What a group's bid did.
 pub type Effect =
@@ -37,11 +42,15 @@ fn effect_of(amounts: Amounts, rerun: tally.Rerun, winner: Size) -> Effect {
   if rerun.without.winner == winner { :no_change } else { :broke_tie }
 }
 
-pub fn Outcome.winner_name(self) -> Text { @candidates[@choice.winner] }
+fn Outcome.winner_name(self) -> Text { @candidates[@choice.winner] }
 pub fn Outcome.highest_total(self) -> Int { @choice.totals[@choice.winner] }
 
+pub fn Outcome.summary(self) -> Text {
+  "{@winner_name()} has {@highest_total().with_commas()}. {@margin_text()}"
+}
+
 // Says how the winner compares with the runner-up.
-pub fn Outcome.margin_text(self) -> Text {
+fn Outcome.margin_text(self) -> Text {
   others = List.filled_by(@candidates.size, i => i).filter(i => i != @choice.winner)
   second = others.min_by(i => (-@choice.totals[i], i)) else panic("a round has two candidates")
   lead = @highest_total() - @choice.totals[second]
