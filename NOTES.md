@@ -13,7 +13,7 @@ Each has the answer that the app gives today.
 ## Rules that must always hold
 
 ### Who may see and do what
-- A **visitor** sees nothing but the sign-in form and how the rule works. People join by invitation.
+- A **visitor** sees nothing but the sign-in screen. People join by invitation.
 - A **member** of the lab sees the groups, their credits and statements, the rounds and the results.
 - A **group leader** is a member who also bids for one group. Nobody else can bid for it.
 - Only a **director** invites people, changes groups, gives or takes credits, and prepares, opens, extends, closes or cancels a round. A round also closes by itself at its deadline.
@@ -45,6 +45,7 @@ Each has the answer that the app gives today.
 ## Other rules that a user would notice
 - Times are Korean time (KST). The spring term begins on March 1, and the fall term on September 1.
 - A round has 2 to 8 candidates, with different names. Everyone can read its draft.
+- Leaders get an email when a round opens, is extended or ends.
 - A leader can change their bid until the close. A group that doesn't bid counts as bidding 0.
 - A new leader can replace the bid that the last one placed, but can't read it. If they don't, it counts.
 - A person leads at most one group, and no two groups have the same name.

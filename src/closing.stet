@@ -10,6 +10,7 @@ import ./access
 import ./account
 import ./bids
 import ./ledger
+import ./notices
 import ./state { Charge, Period, Round, State }
 
 // `seen` stops a director from closing a round that another has just extended.
@@ -32,6 +33,7 @@ pub fn close(edit db: State, edit tx: Tx, id: Str) {
   at = min(tx.now, period.closes_at)
   unsealed = db.active_group_ids().map(group_id => unseal(db, id, plan, group_id))
   bids.discard(edit db, id)
+  notices.tell_leaders(db, edit tx, id)
   if unsealed.all(line => line.amounts.all(amount => amount == 0)) {
     db.rounds.put(id, Round { plan, stage: :lapsed(at) })
     return

@@ -9,6 +9,7 @@ import ./closing
 import ./drafts
 import ./groups
 import ./ledger
+import ./notices
 import ./people
 import ./reset
 import ./rounds
@@ -35,6 +36,7 @@ pub fn add(edit router: backend.Router) {
   schedule.add_routes(edit router)
   backend.add_sign_out(edit router, database)
   router.background(() => account_mail.send_links(database))
+  router.background(() => notices.send_queued())
   router.background(
     () => jobs.when_due(database, db => db.rounds.times(it => it.deadline), closing.close)
   )

@@ -7,6 +7,7 @@ import ../share/plans { Plan }
 import ../share/terms
 import ./access
 import ./bids
+import ./notices
 import ./state { Cancellation, Explanation, Period, Round, State }
 
 // A deadline can't be brought forward, so this catches a mistyped year.
@@ -34,6 +35,7 @@ export mutation open(
 
   period = Period { opened_at: tx.now, closes_at: deadline(tx.now, day, hour) }
   db.rounds.put(id, Round { plan, stage: :open(period) })
+  notices.tell_leaders(db, edit tx, id)
 }
 
 export mutation extend(
@@ -51,6 +53,7 @@ export mutation extend(
   }
 
   db.rounds.put(id, Round { plan, stage: :open(Period { ..period, closes_at }) })
+  notices.tell_leaders(db, edit tx, id)
 }
 
 export mutation cancel(
@@ -63,6 +66,7 @@ export mutation cancel(
   (plan, _) = access.open_round(db, id, tx.now)
   db.rounds.put(id, Round { plan, stage: :canceled(Cancellation { at: tx.now, explanation }) })
   bids.discard(edit db, id)
+  notices.tell_leaders(db, edit tx, id)
 }
 
 fn deadline(now: Moment, day: time.Date, hour: time.TimeOfDay) -> Moment {

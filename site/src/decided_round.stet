@@ -12,10 +12,8 @@ import ./outcome
 import ./reasoning { Reruns, TotalsChart }
 
 pub view DecidedRound(round: Round, decision: Decision, own_group_id: Text?) {
-  live result = outcome.of(
-    round.plan.candidates.map(candidate => candidate.name),
-    outcome.bidders_in(decision),
-  )
+  live result =
+    outcome.of(round.plan.candidates.map(candidate => candidate.name), outcome.bidders_in(decision))
 
   <header>
     <hgroup>
@@ -43,7 +41,9 @@ pub view DecidedRound(round: Round, decision: Decision, own_group_id: Text?) {
   <section>
     <hgroup>
       <h2>"2. The choice is rerun without each group"</h2>
-      <p>"If the winner changes, that group pays what the others gave up. The outlines show the bids that were taken out."</p>
+      <p>
+        "If the winner changes, that group pays what the others gave up. The outlines show the bids that were taken out."
+      </p>
     </hgroup>
     <Reruns outcome={@result}/>
   </section>
@@ -87,7 +87,15 @@ BidRow is fields.Fields
 view BidTable(decision: Decision, candidate_count: Size) {
   live letters = plans.letters(candidate_count)
   live columns = [data_table.column("name", "Group")]
-    + @letters.map(letter => data_table.column(letter, "Bid on {letter}", numeric: true, cell_class: "bid", has_data: false))
+    + @letters.map(
+      letter => data_table.column(
+        letter,
+        "Bid on {letter}",
+        numeric: true,
+        cell_class: "bid",
+        has_data: false,
+      )
+    )
     + [
       data_table.column("before", "Had", cell_class: "before"),
       data_table.column("paid", "Paid", cell_class: "paid"),

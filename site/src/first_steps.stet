@@ -27,7 +27,12 @@ pub view FirstSteps(draft_id: Text?) {
     <Step number={4} title="List the candidates" href="/new-round" is_done={draft_id is not none}>
       "These are the instruments that the lab could buy."
     </Step>
-    <Step number={5} title="Open the bidding" href={if draft_id is some(id) { "/rounds/{id}" } else { "/rounds" }} is_done={false}>
+    <Step
+      number={5}
+      title="Open the bidding"
+      href={if draft_id is some(id) { "/rounds/{id}" } else { "/rounds" }}
+      is_done={false}
+    >
       "Set a deadline, and the round closes and settles itself."
     </Step>
   </ol>
@@ -36,7 +41,11 @@ pub view FirstSteps(draft_id: Text?) {
 view Step(number: Int, title: Str, href: Href, is_done: Bool, children: view()) {
   <li class.done={is_done}>
     <span class="letter">
-      if is_done { <Icon name={icons.check}/><span class="sr-only">"Done"</span> } else { "{number}" }
+      if is_done {
+        <Icon name={icons.check}/><span class="sr-only">"Done"</span>
+      } else {
+        "{number}"
+      }
     </span>
     <div class="about">
       <h3><a href={href}>{title}</a></h3>

@@ -1,6 +1,6 @@
 // One group, and its statement.
-import widgets/dialog
 import extra/data_table
+import widgets/dialog
 import ../../share/korean_time
 import ../../share/terms
 import ../../src/account
@@ -54,7 +54,9 @@ view GroupButtons(group: ListedGroup) {
 
   <div class="row">
     if group.is_retired {
-      <button class="ghost" on.click={await Server.groups.set_retired(group.id, false)}>"Bring back"</button>
+      <button class="ghost" on.click={await Server.groups.set_retired(group.id, false)}>
+        "Bring back"
+      </button>
     } else {
       <button class="ghost" on.click={await retire()}>"Retire"</button>
     }

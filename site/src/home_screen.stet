@@ -14,7 +14,9 @@ view HomeScreen() at "/" in Shell {
 
   <title>"This round"</title>
   if @current is some(detail) {
-    if detail.round.stage is not :open(_) { <ComingUp draft={@next} is_director={@me.is_director}/> }
+    if detail.round.stage is not :open(_) {
+      <ComingUp draft={@next} is_director={@me.is_director}/>
+    }
     <RoundView key={detail.round.id} detail={detail} me={@me}/>
   } else if @me.is_director {
     <FirstSteps draft_id={@next?.id}/>

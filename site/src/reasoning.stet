@@ -72,7 +72,10 @@ view RerunChart(outcome: Outcome, part: Part, group: Int) {
         <div class="bar" aria-hidden="true">
           <span class="others" style.width="{percent(total, outcome)}%"></span>
           if part.amounts[i] > 0 {
-            <span class="removed series-{group % 8 + 1}" style.width="{percent(part.amounts[i], outcome)}%"></span>
+            <span
+              class="removed series-{group % 8 + 1}"
+              style.width="{percent(part.amounts[i], outcome)}%"
+            ></span>
           }
         </div>
         <span class="total">{total.with_commas()}</span>

@@ -19,19 +19,26 @@ pub view Sandbox(candidates: List<Text>, original: List<Bidder>, hint: Str) {
     name: original[group].name,
     amounts: @typed[group].map(amount => amount else 0),
   })
+
   live result = outcome.of(candidates, @bidders)
 
   <section>
     <header>
       <hgroup><h2>"Try it"</h2><p>{hint}</p></hgroup>
-      <button disabled={@bidders == original} on.click={@typed = typed_from(original)}>"Start again"</button>
+      <button disabled={@bidders == original} on.click={@typed = typed_from(original)}>
+        "Start again"
+      </button>
     </header>
     <div class="columns top sandbox">
       <BidGrid typed={edit @typed} outcome={@result}/>
       <div class="stack">
         <TotalsChart outcome={@result}/>
         <p class="margin" role="status">
-          if @result.highest_total() == 0 { "With no bids, nothing is chosen." } else { {@result.summary()} }
+          if @result.highest_total() == 0 {
+            "With no bids, nothing is chosen."
+          } else {
+            {@result.summary()}
+          }
         </p>
       </div>
     </div>
@@ -49,13 +56,16 @@ GridRow is fields.Fields
 view BidGrid(edit typed: Typed, outcome: Outcome) {
   live letters = plans.letters(outcome.candidates.size)
   live columns = [data_table.column("name", "Group", sortable: false)]
-    + @letters.map(letter => data_table.column(letter, "Bid on {letter}", numeric: true, has_data: false))
+    + @letters.map(
+      letter => data_table.column(letter, "Bid on {letter}", numeric: true, has_data: false)
+    )
     + [data_table.column("charge", "Pays", sortable: false, cell_class: "paid")]
   live rows = List.filled_by(outcome.parts.size, group => GridRow {
     group,
     name: outcome.parts[group].name,
     charge: outcome.parts[group].charge,
   })
+
   live table = data_table.table(@rows, row => "{row.group}", @columns, is_paged: false)
 
   <data_table.Table table={@table} label="Practice bids" cards={false}>
@@ -64,7 +74,13 @@ view BidGrid(edit typed: Typed, outcome: Outcome) {
         "name" => "{row.name}"
         "charge" => if row.charge > 0 { <mark>{row.charge.with_commas()}</mark> } else { "0" }
         else => if @letters.find(field) is some(i) {
-          <input aria-label="{row.name} on {field}" inputmode="numeric" autocomplete="off" data-never-store="" value={edit @typed[row.group][i]}/>
+          <input
+            aria-label="{row.name} on {field}"
+            inputmode="numeric"
+            autocomplete="off"
+            data-never-store=""
+            value={edit @typed[row.group][i]}
+          />
         }
       }
     }

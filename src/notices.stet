@@ -1,0 +1,82 @@
+// Mail that tells the leaders when a round opens, is extended or ends.
+import error
+import json { Json }
+import smtp
+import server/backend { Tx }
+import server/jobs
+import server/mail
+import ../share/decisions { Decision }
+import ../share/korean_time
+import ../share/plans { Plan }
+import ../share/terms
+import ./mail_settings { Mailer }
+import ./state { database, Round, State }
+
+// The words are chosen as the mail is sent, so a late one never invites bids on a round that's
+// over.
+data Notice { round_id: Text, group_id: Text }
+
+Notice is Json { is_saved = true }
+
+data Notices {}
+
+Notices is jobs.Queue {
+  name = "notices"
+  Value = Notice
+}
+
+pub fn tell_leaders(db: State, edit tx: Tx, round_id: Str) {
+  for group_id in db.active_group_ids() {
+    Notices {}.add(edit tx, round_id, Notice { round_id, group_id })
+  }
+}
+
+// Sends the notices until the server stops. `account_mail` logs what's wrong with the settings.
+pub fn send_queued() {
+  (mailer, site_url) = (mail_settings.mailer(), mail_settings.site_url()) catch _ { return }
+  Notices {}.run_calls(database, :one_peer, job => send(mailer, site_url, job.value))
+}
+
+fn send(mailer: Mailer, site_url: Href, notice: Notice) {
+  leader_id = database.state().groups.get(notice.group_id)?.leader_id else return
+  leader = database.members().get(leader_id) else return
+  if leader.disabled { return }
+  address = smtp.Address.parse_international(leader.name)
+    else fail jobs.give_up(error.other("a leader's address isn't valid"))
+
+  round = database.state().rounds.get(notice.round_id) else panic("only a draft is ever deleted")
+  (news, details) = wording(round, notice.group_id)
+  link: Href = "{site_url}/rounds/{notice.round_id}"
+  message = smtp.Mail {
+    sender: smtp.Mailbox { name: "", address: mailer.sender },
+    to: [smtp.Mailbox { name: "", address }],
+    subject: "{terms.name(round.plan.term)}: {news}",
+    text: "{details}\n\n{link}\n",
+  }
+
+  with mail.Transport = mailer.relay { jobs.require_sent(mail.try_send("", message)) }
+}
+
+fn wording(round: Round, group_id: Str) -> (Text, Text) {
+  match round.stage {
+    :draft => panic("a round never goes back to being a draft")
+    :open(period) =>
+      ("bidding is open until {korean_time.text(period.closes_at)}", invitation(round.plan))
+    :decided(decision) =>
+      ("the instrument has been chosen", result_for(round.plan, decision, group_id))
+    :lapsed(_) => ("nothing was chosen", "The round closed with no bid above 0.")
+    :canceled(cancellation) => ("the round was canceled", cancellation.explanation)
+  }
+}
+
+fn invitation(plan: Plan) -> Text {
+  names = plan.candidates.map(candidate => "- {candidate.name}").join("\n")
+  "Bid what each of these is worth to your group. You pay only if you tip the result.\n\n{names}"
+}
+
+fn result_for(plan: Plan, decision: Decision, group_id: Str) -> Text {
+  winner = "The lab chose {plan.candidates[decision.winner].name}."
+  line = decision.lines.first_where(it => it.group_id == group_id) else return winner
+  left = (line.credits_before - line.charge).with_commas()
+  "{winner} {line.group_name} paid {line.charge.with_noun("credit", "credits")}, which left {left}."
+}

@@ -1,0 +1,47 @@
+import server/scenarios { Checkpoint, checkpoint, set_peer, wait }
+import ./lab { march, new_lab, six_pm }
+import ./main { play }
+import ./people
+import ./schedule
+
+fn subjects(since: Checkpoint, name: Str) -> List<Text> {
+  since.outgoing_calls("MAIL {name}@example.com").map(call => call.header("subject"))
+}
+
+test "leaders hear when a round opens, is extended and is decided" with scenarios {
+  play(() => {
+    (lab, since) = (new_lab(), checkpoint())
+    id = lab.hold_bidding()
+    wait(10s)
+    lab.director.send(Server.people.set_disabled(lab.cy.user_id, true))
+    lab.director.send(Server.schedule.extend(id, march(9), six_pm))
+    wait(10s)
+    lab.close(id)
+    wait(10s)
+    expect subjects(since, "bo") == [
+      "Spring 2027: bidding is open until Mon, Mar 8, 2027, 18:00 KST",
+      "Spring 2027: bidding is open until Tue, Mar 9, 2027, 18:00 KST",
+      "Spring 2027: the instrument has been chosen",
+    ]
+    expect since.outgoing_calls("MAIL bo@example.com")[2].body.lines() == [
+      "The lab chose SEM. Optics paid 350 credits, which left 650.",
+      "",
+      "https://app.example/rounds/{id}",
+    ]
+    expect subjects(since, "cy").size == 1  // Cy's account was disabled after the first.
+  })
+}
+
+test "mail that's held up tells of the round as it is by then" with scenarios {
+  play(() => {
+    lab = new_lab()
+    set_peer("smtp", :down)
+    id = lab.open_round()
+    wait(10s)
+    lab.director.send(Server.schedule.cancel(id, "No budget"))
+    since = checkpoint()
+    set_peer("smtp", :ok)
+    wait(20m)
+    expect Set.of(subjects(since, "ann")) == Set.of(["Spring 2027: the round was canceled"])
+  })
+}
