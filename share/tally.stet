@@ -61,6 +61,9 @@ pub fn rerun(bids: [Amounts], candidate_count: Size, group: Size) -> Rerun {
   claim result.charge <= bids[group][winner]
   claim if others_choice == winner { result.charge == 0 }
 
+  // Nor does it pay more than the gap between its own bids, which the bid form relies on.
+  claim result.charge <= bids[group][winner] - bids[group][others_choice]
+
   choice = choose(bids, candidate_count)
   without = highest_of(List.filled_by(candidate_count, i => choice.totals[i] - bids[group][i]))
   charge = without.totals[without.winner] - without.totals[choice.winner]

@@ -79,6 +79,4 @@ fn check_amounts(amounts: Amounts, candidate_count: Int, credits: Credits) {
 }
 
 // Removes the bids of a round that is ending.
-pub fn discard(edit db: State, round_id: Str) {
-  for key in db.bids.all().under(round_id).keys() { db.bids.remove(key) }
-}
+pub fn discard(edit db: State, round_id: Str) { _ = db.bids.remove_range(:under(round_id)) }

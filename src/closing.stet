@@ -26,7 +26,13 @@ export mutation close_early(
   close(edit db, edit tx, id)
 }
 
-// This also runs by itself at the deadline, or as soon after it as the server is up.
+// This runs by itself at a round's deadline, or as soon after it as the server is up.
+pub fn close_if_due(edit db: State, edit tx: Tx, id: Str) {
+  if db.rounds.get(id)?.stage is some(:open(period)) and period.closes_at <= tx.now {
+    close(edit db, edit tx, id)
+  }
+}
+
 pub fn close(edit db: State, edit tx: Tx, id: Str) {
   Round { plan, stage } = db.rounds.get(id) else panic("a round that's closing is there")
   :open(period) = stage else panic("only an open round is closed")
@@ -40,15 +46,11 @@ pub fn close(edit db: State, edit tx: Tx, id: Str) {
   }
 
   (winner, lines) = settle(unsealed, plan.candidates.size)
-  charge = Charge { round_id: id, instrument: plan.candidates[winner].name }
-  for line in lines {
-    if line.charge > 0 {
-      ledger.post(edit db, edit tx, line.group_id, -line.charge, :charge(charge))
-    }
-  }
-
   decision = Decision { at, was_early: at < period.closes_at, winner, lines }
   db.rounds.put(id, Round { plan, stage: :decided(decision) })
+  if db.has_open_round() { panic("only one round is open at a time") }
+  charge = Charge { round_id: id, instrument: plan.candidates[winner].name }
+  ledger.collect(edit db, edit tx, lines, charge)
 }
 
 // Returns a group's line, with no charge yet.

@@ -3,14 +3,15 @@ import calls
 import fields
 import server/backend { Staff, Tx, User }
 import ../share/credits { Credits, max_credits }
+import ../share/decisions { Line }
 import ../share/terms { Term }
 import ./access
-import ./state { Entry, State }
+import ./state { Charge, Entry, State }
 
 pub type Reason = state.Reason
 pub type Explanation = state.Explanation
 
-pub fn post(edit db: State, edit tx: Tx, group_id: Str, change: Int, take reason: Reason) {
+fn post(edit db: State, edit tx: Tx, group_id: Str, change: Int, take reason: Reason) {
   balance = Credits.of(db.credits_of(group_id) + change) else panic("callers check the balance")
   db.balances.put(group_id, balance)
   db.entries.insert(tx.new_id(), Entry { group_id, change, reason, at: tx.now })
@@ -22,6 +23,20 @@ fn give(edit db: State, edit tx: Tx, group_id: Str, amount: Credits, take reason
   }
 
   post(edit db, edit tx, group_id, amount, reason)
+}
+
+// Charges the groups that tipped a round.
+pub fn collect(edit db: State, edit tx: Tx, lines: [Line], charge: Charge) {
+  for line in lines {
+    invariant every key: Text {
+      db.entries.row(key) == (old db).entries.row(key)
+        or db.entries.row(key)?.reason == some(:charge(charge))
+    }
+
+    if line.charge > 0 {
+      post(edit db, edit tx, line.group_id, -line.charge, :charge(charge))
+    }
+  }
 }
 
 pub data StatementLine { key id: Text, at: Moment, reason: Reason, change: Int, balance: Int }
@@ -65,7 +80,13 @@ export mutation give_allowance(
   group_ids = db.active_group_ids()
   if group_ids.is_empty() { fail calls.invalid("Add the groups first.") }
   db.allowances.insert(term, amount)
-  for id in group_ids { give(edit db, edit tx, id, amount, :allowance(term)) }
+  for id in group_ids {
+    invariant every key: Text {
+      (db.balances.row(key) else 0) >= ((old db).balances.row(key) else 0)
+    }
+
+    give(edit db, edit tx, id, amount, :allowance(term))
+  }
 }
 
 pub type Direction = give | take_back

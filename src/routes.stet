@@ -38,7 +38,7 @@ pub fn add(edit router: backend.Router) {
   router.background(() => account_mail.send_links(database))
   router.background(() => notices.send_queued())
   router.background(
-    () => jobs.when_due(database, db => db.rounds.times(it => it.deadline), closing.close)
+    () => jobs.when_due(database, db => db.rounds.times(it => it.deadline), closing.close_if_due)
   )
 }
 
