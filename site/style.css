@@ -21,7 +21,7 @@ mark { padding-inline: 0.2em; border-radius: 0.2em; background: var(--tip); colo
 .form-dialog > h2 { margin-block-end: 1rem }
 
 .letter { display: inline-grid; flex: none; place-items: center; width: 1.75em; height: 1.75em; border-radius: 50%; background: var(--selected); color: var(--primary-text); font-weight: 700 }
-h1 .badge { vertical-align: middle }
+h1 .badge { letter-spacing: normal; vertical-align: middle }
 
 .candidates { display: grid; gap: 0.75rem; margin: 0; padding: 0; list-style: none }
 .candidates > li { display: flex; flex-wrap: wrap; align-items: start; gap: 0.75rem 1rem; margin: 0; padding: 1rem; border: 1px solid var(--border); border-radius: var(--radius); background: var(--card) }
@@ -38,18 +38,29 @@ h1 .badge { vertical-align: middle }
 .turnout progress { width: 100% }
 
 .amount { display: grid; flex: 0 1 12rem; gap: 0.375rem; margin-inline-start: auto }
+@media (width < 36rem) { .amount { flex-basis: 100% } }
 .amount .input input { min-width: 0; font-weight: 600; font-variant-numeric: tabular-nums; text-align: end }
 .bid-bar { display: flex; flex-wrap: wrap; align-items: center; gap: 0.75rem 1rem; padding: 1rem; border-radius: var(--radius); background: var(--muted) }
 .bid-bar > div { display: grid; flex: 1 1 16rem; gap: 0.25rem }
+.bid-bar p { margin: 0 }
 .bid-bar small { color: var(--muted-foreground) }
 
-.sandbox { --column-width: 26rem }
-.sandbox td input { width: 5rem; text-align: end }
+.credit-level { display: inline-flex; align-items: center; gap: 1rem }
+.credit-level progress { width: 14rem }
+.credit-level strong { min-width: 3rem }
+
+.sandbox { --column-width: 26rem; --gap: 2.5rem }
+.sandbox td input { width: 3.75rem; padding-inline: 0.375rem; text-align: end }
 
 .pair { display: grid; grid-template-columns: 1fr 1fr; gap: 0.75rem }
+.plan-form { max-width: 48rem }
 .term-field { max-width: 14rem }
 .candidate-fields { display: grid; flex: 1; grid-template-columns: 2fr 1fr auto; gap: 0.75rem; align-items: start; padding-block: 0.5rem }
 .candidate-fields > label { grid-column: 1 / -1 }
+@media (width < 36rem) {
+  .candidate-fields { grid-template-columns: 1fr auto }
+  .candidate-fields > :first-child { grid-column: 1 / -1 }
+}
 
 .welcome { display: grid; grid-template-columns: repeat(auto-fit, minmax(min(100%, 22rem), 1fr)); gap: 3rem; place-content: center; align-items: center; max-width: 62rem; min-height: 100dvh; margin-inline: auto; padding: 1.5rem }
 .welcome h1 { font-size: clamp(2rem, 5vw, 2.75rem); line-height: 1.15 }

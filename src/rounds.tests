@@ -61,6 +61,7 @@ test "a result is listed, and is linked from the statement that it charged"
     expect tab.texts(css("tbody td")) == ["Spring 2027", "Decided", "SEM"]
     tab.visit("/groups/{lab.cy.group_id}")
     expect tab.texts(css("td.change")) == ["−100", "+1,000"]
+    expect tab.texts(css(".stats dd")) == ["900", "100", "1"]
     tab.click("Tipped the choice of SEM")
     expect tab.texts(css(".own-charge dd")) == ["0", "That left 1,000"]
   })

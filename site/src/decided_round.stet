@@ -104,7 +104,7 @@ view BidTable(decision: Decision, candidate_count: Size) {
   live rows = List.filled_by(decision.lines.size, i => row_of(i, decision.lines[i]))
   live table = data_table.table(@rows, row => "{row.position}", @columns, is_paged: false)
 
-  <data_table.Table table={@table} label="Bids and credits" cards={false} class="pin-first">
+  <data_table.Table table={@table} label="Bids and credits">
     view cell(row, field) {
       line = decision.lines[row.position]
       match field {

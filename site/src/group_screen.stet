@@ -14,6 +14,7 @@ view GroupScreen(id: Text) at "/groups/{id}" in Shell {
   live me = await Server.account.profile()
   live group = await Server.groups.one(id)
   live lines = await Server.ledger.statement(id)
+  live charges = @lines.filter(line => line.reason is :charge(_))
 
   <title>{@group.details.name}</title>
   <header>
@@ -25,6 +26,8 @@ view GroupScreen(id: Text) at "/groups/{id}" in Shell {
   </header>
   <dl class="stats">
     <div><dt>"Credits left"</dt><dd>{@group.credits.with_commas()}</dd></div>
+    <div><dt>"Paid so far"</dt><dd>{(-@charges.sum(line => line.change)).with_commas()}</dd></div>
+    <div><dt>"Rounds tipped"</dt><dd>"{@charges.size}"</dd></div>
   </dl>
   <section>
     <h2>"Statement"</h2>
@@ -74,9 +77,9 @@ view GroupButtons(group: ListedGroup) {
 view Statement(lines: List<StatementLine>) {
   live columns = [
     data_table.column("reason", "What for", cell_class: "reason wrap", has_data: false),
-    data_table.column("at", "Date", sortable: false),
-    data_table.column("change", "Change", sortable: false, cell_class: "change"),
-    data_table.column("balance", "Balance", sortable: false, cell_class: "balance"),
+    data_table.column("at", "Date", sortable: false, width: 130),
+    data_table.column("change", "Change", sortable: false, width: 130, cell_class: "change"),
+    data_table.column("balance", "Balance", sortable: false, width: 130, cell_class: "balance"),
   ]
   live table = data_table.table(lines, line => line.id, @columns, is_paged: false)
 

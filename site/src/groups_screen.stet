@@ -45,6 +45,7 @@ view GroupTable(rows: List<ListedGroup>) {
     data_table.column("credits", "Credits left", cell_class: "credits"),
   ]
   live table = data_table.table(rows, group => group.id, @columns, is_paged: false)
+  live most_credits = rows.map(group => group.credits).max() else 0
 
   <data_table.Table table={@table} label="Groups" empty="There are no groups yet.">
     view cell(group, field) {
@@ -58,7 +59,10 @@ view GroupTable(rows: List<ListedGroup>) {
         } else {
           <span class="muted">"Nobody"</span>
         }
-        else => <strong>{group.credits.with_commas()}</strong>
+        else => <span class="credit-level">
+          <progress class="wide-only" aria-hidden="true" max={max(1, @most_credits)} value={group.credits}></progress>
+          <strong>{group.credits.with_commas()}</strong>
+        </span>
       }
     }
   </data_table.Table>

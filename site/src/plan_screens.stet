@@ -25,7 +25,7 @@ view NewPlanForm() {
     for id in 0..min_candidates { plan.candidates.add().id.set(id) }
   })
 
-  <form
+  <form class="plan-form"
     edits={edit @draft}
     key={1}
     on.submit={
@@ -49,7 +49,7 @@ view EditPlanScreen(id: Text) at "/rounds/{id}/edit" in Shell {
   <title>"Edit the draft"</title>
   <h1>"Edit the draft"</h1>
   if @me.is_director {
-    <form
+    <form class="plan-form"
       edits={edit @draft}
       key={id}
       on.submit={

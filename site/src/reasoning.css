@@ -26,6 +26,7 @@ li { margin: 0 }
 
 .reruns { display: grid; grid-template-columns: repeat(auto-fill, minmax(min(100%, 20rem), 1fr)); gap: 1rem }
 .reruns > li { display: flex; flex-direction: column; gap: 0.75rem; break-inside: avoid }
+.reruns > li > * { margin-block: 0 }
 .reruns > .tipped { border-color: var(--warning-mark) }
 .reruns header { display: flex; align-items: start; justify-content: space-between; gap: 0.5rem }
 .badge { flex: none }
@@ -39,6 +40,6 @@ li { margin: 0 }
 .leading .others { background: var(--foreground) }
 .removed { border: 1px dashed var(--series); border-radius: 3px; background: color-mix(in srgb, var(--series) 12%, transparent) }
 
-.charge-sum { display: grid; grid-template-columns: 1fr auto; gap: 0.125rem 0; margin-block-start: auto; font-size: 0.875rem }
-.charge-sum > * { margin: 0; font-weight: 400 }
+.charge-sum { display: grid; grid-template-columns: 1fr auto; gap: 0.125rem 0; font-size: 0.875rem }
+.charge-sum > * { margin: 0; font-size: inherit; font-weight: 400 }
 .charge-sum > :nth-last-child(-n + 2) { padding-block-start: 0.25rem; border-block-start: 1px solid var(--border); color: var(--foreground); font-weight: 600 }

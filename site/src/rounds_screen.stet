@@ -22,8 +22,8 @@ view RoundsScreen() at "/rounds" in Shell {
   live me = await Server.account.profile()
   live all_rounds = await Server.rounds.list()
   live columns = [
-    data_table.column("term", "Term"),
-    data_table.column("status", "Status"),
+    data_table.column("term", "Term", width: 160),
+    data_table.column("status", "Status", width: 140),
     data_table.column("subject", "Instrument", cell_class: "wrap"),
   ]
   live summaries = @all_rounds.map(round => summary_of(round))

@@ -55,11 +55,11 @@ GridRow is fields.Fields
 
 view BidGrid(edit typed: Typed, outcome: Outcome) {
   live letters = plans.letters(outcome.candidates.size)
-  live columns = [data_table.column("name", "Group", sortable: false)]
+  live columns = [data_table.column("name", "Group", sortable: false, width: if @letters.size > 3 { 160 } else { 88 })]
     + @letters.map(
-      letter => data_table.column(letter, "Bid on {letter}", numeric: true, has_data: false)
+      letter => data_table.column(letter, letter, width: 72, numeric: true, has_data: false)
     )
-    + [data_table.column("charge", "Pays", sortable: false, cell_class: "paid")]
+    + [data_table.column("charge", "Pays", sortable: false, width: 54, cell_class: "paid")]
   live rows = List.filled_by(outcome.parts.size, group => GridRow {
     group,
     name: outcome.parts[group].name,

@@ -1,5 +1,6 @@
 // Which groups have bid so far.
 import icons { Icon }
+import ../../share/korean_time
 import ../../src/bids { Participant }
 
 pub view Turnout(participants: List<Participant>) {
@@ -17,7 +18,7 @@ pub view Turnout(participants: List<Participant>) {
         <li>
           <div>{group.name}<small>{group.credits.with_noun("credit", "credits")}</small></div>
           if group.placement is some(placement) {
-            <span class="badge success" title="By {placement.by_name}">
+            <span class="badge success" data-tip="By {placement.by_name}, on {korean_time.text(placement.at)}">
               <Icon name={icons.lock}/>"Sealed"
             </span>
           } else {
