@@ -1,6 +1,7 @@
 // The rounds, as everyone in the lab sees them.
-import server/backend { User }
+import server/backend { Now, User }
 import ../share/plans { Plan }
+import ../share/terms { Term }
 import ./access
 import ./bids { Ballot, Participant }
 import ./state { State }
@@ -32,6 +33,11 @@ export query next_draft(_user: User, db: State) -> Round? {
   drafts =
     newest_first(db).filter(round => round.stage is :draft and not db.is_used(round.plan.term))
   copy (try drafts.min_by(round => round.plan.term))
+}
+
+// Returns the coming terms that a new round could be for.
+export query free_terms(_user: User, db: State, now: Now) -> List<Term> {
+  terms.from(now).filter(term => not db.is_used(term))
 }
 
 fn newest_first(db: State) -> List<Round> {

@@ -122,3 +122,19 @@ test "a round can be replayed once it's decided, and that changes nothing"
     expect lab.balances() == [1_000, 650, 900]
   })
 }
+
+test "the next round is offered the next term, and a reminder of its allowance"
+    with scenarios, test_tabs {
+  play(() => {
+    lab = new_lab()
+    lab.close(lab.hold_bidding())
+    office = lab.director.open_tab("/")
+    office.click("Prepare the next round")
+    expect office.texts(css("option")) == ["Fall 2027", "Spring 2028", "Fall 2028"]
+    office.type("Instrument A", "XRD")
+    office.type("Instrument B", "AFM")
+    office.click("Save the draft")
+    office.click("Open the bidding")
+    expect office.is_visible("You haven't given the allowance for Fall 2027 yet.")
+  })
+}

@@ -12,16 +12,16 @@ import ./layout { Field, FormButtons, Shell }
 
 view NewPlanScreen() at "/new-round" in Shell {
   live me = await Server.account.profile()
+  live free_terms = await Server.rounds.free_terms()
 
   <title>"Prepare a round"</title>
   <h1>"Prepare a round"</h1>
-  if @me.is_director { <NewPlanForm/> } else { <p>"Only a director can prepare a round."</p> }
+  if @me.is_director { <NewPlanForm free_terms={@free_terms}/> } else { <p>"Only a director can prepare a round."</p> }
 }
 
-view NewPlanForm() {
-  var coming_terms = terms.from(Clock.now())
+view NewPlanForm(free_terms: List<Term>) {
   var draft = Draft<Plan>.blank().preset((edit plan) => {
-    if @coming_terms.first() is some(term) { plan.term.set(term) }
+    if free_terms.first() is some(term) { plan.term.set(term) }
     for id in 0..min_candidates { plan.candidates.add().id.set(id) }
   })
 
@@ -33,7 +33,7 @@ view NewPlanForm() {
       router.push("/rounds/{id}")
     }
   >
-    <PlanFields plan={edit @draft} offered_terms={@coming_terms}/>
+    <PlanFields plan={edit @draft} offered_terms={free_terms}/>
     <FormButtons accept="Save the draft" on.cancel={router.push("/rounds")}/>
   </form>
 }
@@ -41,10 +41,10 @@ view NewPlanForm() {
 view EditPlanScreen(id: Text) at "/rounds/{id}/edit" in Shell {
   live me = await Server.account.profile()
   live detail = await Server.rounds.one(id)
+  live free_terms = await Server.rounds.free_terms()
   live plan = @detail.round.plan
-  var coming_terms = terms.from(Clock.now())
   var draft = Draft.of(@plan)
-  live offered_terms = [@plan.term] + @coming_terms.filter(term => term != @plan.term)
+  live offered_terms = [@plan.term] + @free_terms.filter(term => term != @plan.term)
 
   <title>"Edit the draft"</title>
   <h1>"Edit the draft"</h1>

@@ -2,7 +2,9 @@
 import calls
 import locale
 import ../../share/korean_time
+import ../../share/terms
 import ../../src/groups
+import ../../src/ledger
 import ../../src/rounds { Round }
 import ../../src/schedule
 import ./layout { Field, FormButtons, FormDialog }
@@ -13,6 +15,7 @@ pub view OpenDialog(round: Round, on.close) {
   live left_out = (@all_groups else [])
     .filter(group => not group.is_retired and (group.leader_name is none or group.credits == 0))
     .map(group => "{group.details.name}")
+  live allowances = Server.ledger.allowances()
   var in_a_week = Clock.now() + 7 * 24h
 
   <FormDialog title="Open the bidding" on.close={on.close()}>
@@ -21,6 +24,9 @@ pub view OpenDialog(round: Round, on.close) {
       <p class="muted">
         "The round closes by itself at that time. Once it's open, its candidates can't change."
       </p>
+      if @allowances is some(given) and not given.any(it => it.term == round.plan.term) {
+        <p class="alert warning">"You haven't given the allowance for {terms.name(round.plan.term)} yet."</p>
+      }
       if not @left_out.is_empty() {
         <p class="alert warning">
           "No leader or no credits to bid with: {locale.list(@left_out)}."
