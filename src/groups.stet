@@ -95,7 +95,11 @@ fn check_leader(db: State, tx: Tx, group_id: Str, leader_id: Str) {
     fail calls.invalid("A director can't lead a group.")
   }
 
-  if access.group_led_by(db, leader_id) is some((led_id, led)) and led_id != group_id {
-    fail calls.invalid("{account.name_of(db, leader_id)} already leads {led.name}.")
+  name = account.name_of(db, leader_id)
+  match access.group_led_by(db, leader_id) {
+    some((led_id, led)) if led_id != group_id =>
+      fail calls.invalid("{name} already leads {led.name}.")
+    none if member.disabled => fail calls.invalid("The account of {name} is disabled.")
+    else => {}
   }
 }
