@@ -23,6 +23,10 @@ pub type Candidates = List<Candidate>
 
 pub data Plan { term: Term, candidates: Candidates }
 
-// Candidates are lettered, so that a narrow column or a chart can name one.
-pub fn letter(position: Int) -> Str { "ABCDEFGH"[position..position + 1] }
-pub fn letters(count: Size) -> List<Text> { List.filled_by(count, i => Text(letter(i))) }
+// Candidates are lettered, so that a narrow column or a chart can name one. A form may have more
+// than `max_candidates` rows for a while, if two directors have each added some.
+pub fn letter(position: Int) -> Text { "{Char(u8(Int(u8('A')) + position))}" }
+
+pub fn letters(count: Size) -> List<Text> { List.filled_by(count, i => letter(i)) }
+
+expect letters(9).join("") == "ABCDEFGHI"

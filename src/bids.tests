@@ -52,6 +52,22 @@ test "a bid whose reply is lost is saved, and lasts through a restart" with scen
   })
 }
 
+test "a bid from a screen that missed the close is refused, and not charged"
+    with scenarios, test_tabs {
+  play(() => {
+    lab = new_lab()
+    id = lab.hold_bidding()
+    tab = lab.ann.client.open_tab("/")
+    tab.type("Bid for ALD", "1,000")
+    tab.set_network(:late_request(5s))
+    tab.click("Replace the bid")
+    lab.close(id)
+    expect scenarios.becomes_true(20s, () => tab.has_text(css("body"), "This round has closed."))
+    wait(20s)  // The first try reaches the server in this time.
+    expect not tab.is_visible("Your bid is sealed.") and lab.balances() == [1_000, 650, 900]
+  })
+}
+
 test "only a group's leader bids for it, with an amount for each candidate" with scenarios {
   play(() => {
     lab = new_lab()

@@ -28,8 +28,11 @@ test "a director prepares a draft, edits it and deletes it" with scenarios, test
 
     office.click("Edit")
     office.click("Remove A")
+    office.press_in("Move Candidate A", "space")
+    office.press("down")
+    office.press("space")
     office.click("Save the draft")
-    expect office.texts(css(".candidates h3")) == ["SEM", "Prober"]
+    expect office.texts(css(".candidates h3")) == ["Prober", "SEM"]
     office.click("Delete")
     office.click("Delete it")
     expect office.is_visible("There are no rounds yet.")
