@@ -33,6 +33,7 @@ pub fn close_if_due(edit db: State, edit tx: Tx, id: Str) {
   }
 }
 
+// This is only public so that main.stet can name it as the place where bids are unsealed.
 pub fn close(edit db: State, edit tx: Tx, id: Str) {
   Round { plan, stage } = db.rounds.get(id) else panic("a round that's closing is there")
   :open(period) = stage else panic("only an open round is closed")

@@ -33,6 +33,9 @@ test "when the director closes a round, a leader's screen explains it" with scen
       == ["Pays 350", "Pays 100", "Pays nothing", "Pays nothing"]
     expect tab.texts(css(".rerun-chart .total")).join(" ")
       == "650 300 250 650 550 250 100 850 400 700 850 450"
+    first_leader = ".reruns > li:first-child .leading"  // 650 and 50, of the highest total of 850
+    expect tab.attribute(css("{first_leader} .others"), "style")?.contains("76.4") == true
+    expect tab.attribute(css("{first_leader} .removed"), "style")?.contains("5.88") == true
     expect tab.texts(css(".rerun-chart .leading .total")) == ["650", "650", "850", "850"]
     expect tab.texts(css(".verdict")) == [
       "ALD wins instead.",
