@@ -35,7 +35,7 @@ Each has the answer that the app gives today.
 - A group pays the others' highest total for any instrument, minus their total for the winner.
 - A group pays only if a different instrument would have won without it.
 - A group never pays more than it bid for the winner, and is never charged twice for a round.
-- No group can do better than by bidding what each instrument is really worth to it.
+- In a round, a group that acts alone can't do better than to bid what each instrument is really worth to it, if its credits allow.
 
 ### Credits
 - No group's credits go below zero.
@@ -47,8 +47,10 @@ Each has the answer that the app gives today.
 - A round has 2 to 8 candidates, with different names. Everyone can read its draft.
 - Leaders get an email when a round opens, is extended or ends.
 - A leader can change their bid until the close. A group that doesn't bid counts as bidding 0.
-- A new leader can replace the bid that the last one placed, but can't read it. If they don't, it counts.
+- A new leader can replace the bid that the last one placed, but can't read it. If they don't, it counts. So does the bid of a leader whose account is disabled.
+- Someone who leads a group can't be made a director, or have their invitation withdrawn.
 - A person leads at most one group, and no two groups have the same name.
 - A group is retired, and not deleted, and only between rounds. It keeps its statement, but has no leader, gets no allowance and can't bid.
 - A group that's added after an allowance doesn't get it. The director adjusts its credits instead, and gives a reason that everyone can read.
+- A deadline is at most a year away, and a group holds at most a billion credits.
 - Once its deadline has passed, a round can't be extended or canceled.
