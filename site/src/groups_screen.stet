@@ -60,7 +60,12 @@ view GroupTable(rows: List<ListedGroup>) {
           <span class="muted">"Nobody"</span>
         }
         else => <span class="credit-level">
-          <progress class="wide-only" aria-hidden="true" max={max(1, @most_credits)} value={group.credits}></progress>
+          <progress
+            class="wide-only"
+            aria-hidden="true"
+            max={max(1, @most_credits)}
+            value={group.credits}
+          ></progress>
           <strong>{group.credits.with_commas()}</strong>
         </span>
       }

@@ -16,7 +16,11 @@ view NewPlanScreen() at "/new-round" in Shell {
 
   <title>"Prepare a round"</title>
   <h1>"Prepare a round"</h1>
-  if @me.is_director { <NewPlanForm free_terms={@free_terms}/> } else { <p>"Only a director can prepare a round."</p> }
+  if @me.is_director {
+    <NewPlanForm free_terms={@free_terms}/>
+  } else {
+    <p>"Only a director can prepare a round."</p>
+  }
 }
 
 view NewPlanForm(free_terms: List<Term>) {
@@ -25,7 +29,8 @@ view NewPlanForm(free_terms: List<Term>) {
     for id in 0..min_candidates { plan.candidates.add().id.set(id) }
   })
 
-  <form class="plan-form"
+  <form
+    class="plan-form"
     edits={edit @draft}
     key={1}
     on.submit={
@@ -49,7 +54,8 @@ view EditPlanScreen(id: Text) at "/rounds/{id}/edit" in Shell {
   <title>"Edit the draft"</title>
   <h1>"Edit the draft"</h1>
   if @me.is_director {
-    <form class="plan-form"
+    <form
+      class="plan-form"
       edits={edit @draft}
       key={id}
       on.submit={

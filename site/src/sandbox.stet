@@ -55,7 +55,14 @@ GridRow is fields.Fields
 
 view BidGrid(edit typed: Typed, outcome: Outcome) {
   live letters = plans.letters(outcome.candidates.size)
-  live columns = [data_table.column("name", "Group", sortable: false, width: if @letters.size > 3 { 160 } else { 88 })]
+  live columns = [
+    data_table.column(
+      "name",
+      "Group",
+      sortable: false,
+      width: if @letters.size > 3 { 160 } else { 88 },
+    ),
+  ]
     + @letters.map(
       letter => data_table.column(letter, letter, width: 72, numeric: true, has_data: false)
     )

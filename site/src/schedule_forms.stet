@@ -25,7 +25,9 @@ pub view OpenDialog(round: Round, on.close) {
         "The round closes by itself at that time. Once it's open, its candidates can't change."
       </p>
       if @allowances is some(given) and not given.any(it => it.term == round.plan.term) {
-        <p class="alert warning">"You haven't given the allowance for {terms.name(round.plan.term)} yet."</p>
+        <p class="alert warning">
+          "You haven't given the allowance for {terms.name(round.plan.term)} yet."
+        </p>
       }
       if not @left_out.is_empty() {
         <p class="alert warning">

@@ -18,7 +18,10 @@ pub view Turnout(participants: List<Participant>) {
         <li>
           <div>{group.name}<small>{group.credits.with_noun("credit", "credits")}</small></div>
           if group.placement is some(placement) {
-            <span class="badge success" data-tip="By {placement.by_name}, on {korean_time.text(placement.at)}">
+            <span
+              class="badge success"
+              data-tip="By {placement.by_name}, on {korean_time.text(placement.at)}"
+            >
               <Icon name={icons.lock}/>"Sealed"
             </span>
           } else {
