@@ -2,6 +2,7 @@ import test_tabs { css }
 import server/scenarios { anonymous, kill, start, wait }
 import ./groups { Details }
 import ./lab { fall, new_lab }
+import ./ledger
 import ./main { play }
 import ./people { invited }
 import ./schedule
@@ -33,6 +34,18 @@ test "a leader seals a bid and changes it, and others only see that they have"
     expect tab.is_visible("These changes aren't sealed yet.")
     tab.click("Replace the bid")
     expect lab.ann.sealed() == [1_000, 735, 0]
+  })
+}
+
+test "the next round shows what each group has left to bid with" with scenarios, test_tabs {
+  play(() => {
+    lab = new_lab()
+    lab.close(lab.hold_bidding())
+    lab.director.send(Server.ledger.give_allowance(fall, 200))
+    _ = lab.open_round(term: fall)
+    tab = lab.bo.client.open_tab("/")
+    expect tab.texts(css(".turnout small")) == ["1,200 credits", "850 credits", "1,100 credits"]
+    expect tab.has_text(css("form"), "Bid up to 850 on each.")
   })
 }
 

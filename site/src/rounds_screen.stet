@@ -22,7 +22,7 @@ view RoundsScreen() at "/rounds" in Shell {
   live me = await Server.account.profile()
   live all_rounds = await Server.rounds.list()
   live columns = [
-    data_table.column("term", "Term", width: 160),
+    data_table.column("term", "Term", width: 160, has_data: false),
     data_table.column("status", "Status", width: 140),
     data_table.column("subject", "Instrument", cell_class: "wrap"),
   ]
