@@ -20,7 +20,12 @@ import ./state { database }
 
 // Only these can look inside a sealed bid: one shows it to whoever placed it, one ends its round,
 // and the rules only say whether a change is allowed.
-claim never uses private_rows.read_as except [access.own_amounts, closing.close, state.State.rules]
+claim never uses private_rows.read_as except [
+  access.own_amounts,
+  closing.close,
+  state.State.rules,
+  state.State.invariants,
+]
 
 fn main() {
   system.private_file_modes()  // so that this machine's other users can't read what it saves

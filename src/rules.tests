@@ -6,7 +6,7 @@ import ../share/credits { Amounts, Credits }
 import ../share/decisions { Decision, Line }
 import ../share/terms { Term }
 import ./lab { fall, plan_for, spring }
-import ./state { Bid, Cancellation, Charge, Entry, Group, Period, Reason, Round }
+import ./state { Bid, Cancellation, Charge, Entry, Group, Period, Reason, Round, Stage }
 
 const now = Moment.epoch() + 24h
 
@@ -175,6 +175,36 @@ test "no bid is more than its group's credits" {
     == "no bid is more than its group's credits"
 }
 
+test "an open round can always close" {
+  rule = "an open round can always close"
+  misfits: List<Amounts> = [[], [1, 2], [1, 2, 3, 4]]
+  for amounts in misfits {
+    expect broken_by("ann", bidding_lab(), db => bid(edit db, "ann", "etch", amounts)) == rule
+  }
+
+  // A bid doesn't outlast its round.
+  stage: Stage = :canceled(Cancellation { at: now, explanation: "x" })
+  canceled = Round { plan: plan_for(spring), stage }
+  expect broken_by("director", closing_lab(closes_in: 1h), db => db.rounds.put("1", canceled))
+    == rule
+}
+
+// No single change gets this far, since another rule refuses it first. But a backup or another
+// release could leave such rows.
+test "saved rows that would stop a close are noticed" {
+  expect open_round_can_close(closing_lab())
+  var db = closing_lab()
+  match each(0..5) {
+    0 => db.balances.put("etch", 79)
+    1 => db.groups.put("etch", Group { name: "Etch", leader_id: none, is_retired: true })
+    2 => db.groups.remove("etch")
+    3 => db.rounds.remove("1")
+    else => db.rounds.put("2", open_until(fall, 1h))
+  }
+
+  expect not open_round_can_close(db)
+}
+
 // Ann has bid 80 on the first candidate and Bo 30 on the second, so Etch owes 30.
 fn closing_lab(closes_in: Duration = 0s) -> State {
   var db = bidding_lab(closes_in: closes_in)
@@ -190,6 +220,7 @@ fn line(group_id: Str, amounts: Amounts, charge: Credits) -> Line {
 fn decide(edit db: State, winner: Size, lines: List<Line>, etch_pays: Int) {
   decision = Decision { at: now, was_early: false, winner, lines }
   db.rounds.put("1", Round { plan: plan_for(spring), stage: :decided(decision) })
+  _ = db.bids.remove_range(:under("1"))
   post(edit db, "etch", -etch_pays, :charge(Charge { round_id: "1", instrument: "ALD" }))
 }
 

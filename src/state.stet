@@ -201,6 +201,11 @@ pub State is saved_state.Stored {
       "a round's result and charges follow from its sealed bids",
       rules.results_follow_from_bids(before, after),
     )
+
+    // Only a test that breaks a rule on purpose skips its proof.
+    if not tx.skips_proof {
+      proved require if rules.is_valid(before) { rules.is_valid(after) }
+    }
   }
 
   // These are also tested on all the saved rows, when a new release starts.
@@ -220,5 +225,10 @@ pub State is saved_state.Stored {
       rules.one_instrument_each_term(before, after),
     )
     proved require one_a_term_kept
+
+    can_close = rules.open_round_can_close(after)
+    checks.guard_rule("an open round can always close", can_close)
+    prove if can_close { rules.is_valid(after) }
+    proved require if rules.is_valid(before) and checks.have_passed() { rules.is_valid(after) }
   }
 }
