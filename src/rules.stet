@@ -3,10 +3,10 @@
 import server/private_rows
 import server/saved_state { Tx }
 import ../share/credits { Amounts }
-import ../share/decisions { Decision }
+import ../share/decisions { Line }
 import ../share/tally
 import ./roles { Role }
-import ./state { Bid, Round, State }
+import ./state { Bid, Charge, Round, State }
 
 fn is_by_director(tx: Tx) -> Bool { tx.role >= Role.director.rank() }
 
@@ -158,41 +158,68 @@ pub fn results_follow_from_bids(before: State, after: State) -> Bool {
   after.rounds.all_changes(before.rounds, (id, _, new_round) => {
     round = new_round else return true
     match round.stage {
-      :decided(decision) => has_just_the_sealed_bids(decision, before, id)
-        and agrees_with_tally(decision, round.plan.candidates.size)
-        and is_paid_exactly(decision, before, after)
-      :lapsed(_) =>
-        before.bids.all().under(id).values().all(bid => amounts_in(bid).all(amount => amount == 0))
+      :decided(decision) => decision.lines.map(line => line.group_id) == before.active_group_ids()
+        and has_a_line_for_each_bid(decision.lines, before, id)
+        and decision.lines.all(line => is_true_line(line, before, id))
+        and agrees_with_tally(decision.winner, decision.lines, round.plan.candidates.size)
+        and is_paid_exactly(decision.lines, before, after)
+        and is_on_the_statements(
+          decision.lines,
+          Charge { round_id: id, instrument: round.plan.candidates[decision.winner].name },
+          before,
+          after,
+        )
+      :lapsed(_) => has_only_zero_bids(before, id)
       else => true
     }
   })
 }
 
-fn has_just_the_sealed_bids(decision: Decision, before: State, round_id: Str) -> Bool {
-  is_each_bid_counted_once = before.bids.all()
-    .under(round_id)
-    .keys()
-    .all(key => { decision.lines.count(line => line.group_id == key.1) == 1 })
+fn has_line(lines: [Line], group_id: Str) -> Bool { lines.any(line => line.group_id == group_id) }
 
-  is_each_bid_counted_once
-    and decision.lines.all(line => match before.bids.get((round_id, line.group_id)) {
-      some(bid) => line.amounts == amounts_in(bid)
-      none => line.amounts.all(amount => amount == 0)
-    })
+fn has_a_line_for_each_bid(lines: [Line], db: State, round_id: Str) -> Bool {
+  db.bids.all().under(round_id).keys().all(key => has_line(lines, key.1))
 }
 
-fn agrees_with_tally(decision: Decision, candidate_count: Size) -> Bool {
-  bids: List<Amounts> = decision.lines.map(line => line.amounts)
-  charges = List.filled_by(bids.size, group => tally.rerun(bids, candidate_count, group).charge)
-  decision.winner == tally.choose(bids, candidate_count).winner
-    and decision.lines.map(line => line.charge) == charges
+// Whether a line has its group's name, credits and bid, as they were just before the close.
+fn is_true_line(line: Line, db: State, round_id: Str) -> Bool {
+  db.groups.get(line.group_id)?.name == line.group_name
+    and line.credits_before == db.credits_of(line.group_id)
+    and match db.bids.get((round_id, line.group_id)) {
+      some(bid) =>
+        line.amounts == amounts_in(bid) and line.bidder == (db.names.get(bid.amounts.owner) else "")
+      none => line.amounts.all(amount => amount == 0) and line.bidder is none
+    }
 }
 
-fn is_paid_exactly(decision: Decision, before: State, after: State) -> Bool {
-  after.groups.all().keys().all(id => {
-    charged = decision.lines.filter(line => line.group_id == id).sum(line => line.charge)
-    after.credits_of(id) == before.credits_of(id) - charged
+// Nothing is chosen unless someone bid more than 0.
+fn agrees_with_tally(winner: Size, lines: [Line], candidate_count: Size) -> Bool {
+  bids: List<Amounts> = lines.map(line => line.amounts)
+  tally.is_complete(bids, candidate_count)
+    and bids.any(amounts => amounts.any(amount => amount > 0))
+    and winner == tally.choose(bids, candidate_count).winner
+    and lines.map(line => line.charge)
+      == List.filled_by(bids.size, group => tally.rerun(bids, candidate_count, group).charge)
+}
+
+// The page and the mail both show `credits_before - charge` as what a group has left.
+fn is_paid_exactly(lines: [Line], before: State, after: State) -> Bool {
+  lines.all(line => after.credits_of(line.group_id) == line.credits_before - line.charge)
+    and after.balances.all_changes(before.balances, (group_id, _, _) => has_line(lines, group_id))
+}
+
+// A statement adds up to the credits, so this leaves a payer just one new line, and others none.
+fn is_on_the_statements(lines: [Line], charge: Charge, before: State, after: State) -> Bool {
+  after.entries.all_changes(before.entries, (_, _, new_entry) => {
+    entry = new_entry else return false
+    entry.reason == :charge(charge)
+      and entry.change < 0
+      and lines.any(line => line.group_id == entry.group_id and line.charge == -entry.change)
   })
+}
+
+fn has_only_zero_bids(db: State, round_id: Str) -> Bool {
+  db.bids.all().under(round_id).values().all(bid => amounts_in(bid).all(amount => amount == 0))
 }
 
 // ## What a close relies on

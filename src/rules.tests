@@ -205,28 +205,59 @@ test "saved rows that would stop a close are noticed" {
   expect not open_round_can_close(db)
 }
 
-// Ann has bid 80 on the first candidate and Bo 30 on the second, so Etch owes 30.
+// Ann has bid 80 on the first candidate and Bo 30 on the second, so Etch owes 30. Plasma hasn't
+// bid, and Wet has been retired.
 fn closing_lab(closes_in: Duration = 0s) -> State {
   var db = bidding_lab(closes_in: closes_in)
+  db.groups.insert("plasma", Group { name: "Plasma", leader_id: none })
+  db.groups.insert("wet", Group { name: "Wet", leader_id: none, is_retired: true })
+  db.names.insert("ann", "Ann")
+  db.names.insert("bo", "Bo")
   bid(edit db, "ann", "etch", [80, 0, 0])
   bid(edit db, "bo", "optics", [0, 30, 0])
   db
 }
 
-fn line(group_id: Str, amounts: Amounts, charge: Credits) -> Line {
-  Line { group_id, group_name: group_id, bidder: none, amounts, credits_before: 100, charge }
+const etch = Line {
+  group_id: "etch",
+  group_name: "Etch",
+  bidder: "Ann",
+  amounts: [80, 0, 0],
+  credits_before: 100,
+  charge: 30,
+}
+
+const optics = Line {
+  ..etch,
+  group_id: "optics",
+  group_name: "Optics",
+  bidder: "Bo",
+  amounts: [0, 30, 0],
+  charge: 0,
+}
+
+const plasma = Line {
+  group_id: "plasma",
+  group_name: "Plasma",
+  bidder: none,
+  amounts: [0, 0, 0],
+  credits_before: 0,
+  charge: 0,
+}
+
+const for_the_ald: Reason = :charge(Charge { round_id: "1", instrument: "ALD" })
+
+fn end_round(edit db: State, stage: Stage) {
+  db.rounds.put("1", Round { plan: plan_for(spring), stage })
+  _ = db.bids.remove_range(:under("1"))
 }
 
 fn decide(edit db: State, winner: Size, lines: List<Line>, etch_pays: Int) {
-  decision = Decision { at: now, was_early: false, winner, lines }
-  db.rounds.put("1", Round { plan: plan_for(spring), stage: :decided(decision) })
-  _ = db.bids.remove_range(:under("1"))
-  post(edit db, "etch", -etch_pays, :charge(Charge { round_id: "1", instrument: "ALD" }))
+  end_round(edit db, :decided(Decision { at: now, was_early: false, winner, lines }))
+  if etch_pays > 0 { post(edit db, "etch", -etch_pays, for_the_ald) }
 }
 
-fn decide_rightly(edit db: State) {
-  decide(edit db, 0, [line("etch", [80, 0, 0], 30), line("optics", [0, 30, 0], 0)], 30)
-}
+fn decide_rightly(edit db: State) { decide(edit db, 0, [etch, optics, plasma], 30) }
 
 test "only a director closes a round before its deadline" {
   expect broken_by("", closing_lab(), db => decide_rightly(edit db)) == ""
@@ -235,32 +266,80 @@ test "only a director closes a round before its deadline" {
     == "only a director runs a round, though it closes by itself"
 }
 
-test "a round's result and charges follow from its sealed bids" {
-  rule = "a round's result and charges follow from its sealed bids"
-  (etch, optics) = (line("etch", [80, 0, 0], 30), line("optics", [0, 30, 0], 0))
+const results_rule = "a round's result and charges follow from its sealed bids"
+
+test "a result has the sealed bids, and the tally's winner and charges" {
+  altered = Line { ..optics, amounts: [0, 40, 0] }
   mistakes: List<(Size, List<Line>, Int)> = [
-    (1, [etch, optics], 30),                                                // the wrong winner
-    (0, [etch, optics], 60),                                                // charged twice
-    (0, [Line { ..etch, charge: 80 }, optics], 80),                         // charged its whole bid
-    (0, [Line { ..etch, charge: 0 }], 0),                                   // a bid left out
-    (0, [Line { ..etch, charge: 40 }, line("optics", [0, 40, 0], 0)], 40),  // a bid altered
-    (0, [etch, optics, line("ghost", [0, 0, 5], 0)], 30),                   // a bid made up
+    (1, [etch, optics, plasma], 30),                                 // the wrong winner
+    (3, [etch, optics, plasma], 30),                                 // no such candidate
+    (0, [etch, optics, plasma], 60),                                 // charged double
+    (0, [etch, optics, plasma], 0),                                  // not charged
+    (0, [Line { ..etch, charge: 80 }, optics, plasma], 80),          // charged its whole bid
+    (0, [Line { ..etch, charge: 0 }, plasma], 0),                    // a bid left out
+    (0, [Line { ..etch, charge: 60 }, optics, optics, plasma], 60),  // a bid counted twice
+    (0, [Line { ..etch, charge: 40 }, altered, plasma], 40),         // a bid altered
+    (0, [etch, optics, Line { ..plasma, amounts: [0, 0, 5] }], 30),  // a bid made up
   ]
 
   for (winner, lines, paid) in mistakes {
-    expect broken_by("", closing_lab(), db => decide(edit db, winner, lines, paid)) == rule
+    expect broken_by("", closing_lab(), db => decide(edit db, winner, lines, paid)) == results_rule
   }
+}
 
-  lapsed = Round { plan: plan_for(spring), stage: :lapsed(now) }
-  expect broken_by("", closing_lab(), db => db.rounds.put("1", lapsed)) == rule
+test "a result has one line for each active group, with its name, bidder and credits" {
+  mistakes: List<List<Line>> = [
+    [etch, optics],
+    [etch, optics, plasma, plasma],
+    [etch, optics, plasma, Line { ..plasma, group_id: "wet", group_name: "Wet" }],
+    [etch, optics, plasma, Line { ..plasma, group_id: "ghost" }],
+    [etch, optics, Line { ..plasma, amounts: [0, 0] }],
+    [etch, optics, Line { ..plasma, bidder: "Cy" }],
+    [etch, Line { ..optics, bidder: "Ann" }, plasma],
+    [etch, Line { ..optics, group_name: "Etch" }, plasma],
+    [etch, Line { ..optics, credits_before: 99 }, plasma],
+    [Line { ..etch, credits_before: 70 }, optics, plasma],
+  ]
+
+  for lines in mistakes {
+    expect broken_by("", closing_lab(), db => decide(edit db, 0, lines, 30)) == results_rule
+  }
+}
+
+test "a payer's statement gets one line that names the winner, and no other changes" {
+  for_the_sem: Reason = :charge(Charge { round_id: "1", instrument: "SEM" })
+  mistakes: List<List<(Text, Int, Reason)>> = [
+    [("etch", -30, for_the_sem)],
+    [("etch", -30, :adjustment("x"))],
+    [("etch", -15, for_the_ald), ("etch", -15, for_the_ald)],
+    [("etch", -30, for_the_ald), ("etch", -30, for_the_ald), ("etch", 30, :adjustment("x"))],
+    [("etch", -30, for_the_ald), ("optics", 0, for_the_ald)],
+    [("etch", -30, for_the_ald), ("wet", 30, for_the_ald)],
+  ]
+
+  for posts in mistakes {
+    expect broken_by("director", closing_lab(), db => {
+      decide(edit db, 0, [etch, optics, plasma], 0)
+      for (group_id, change, reason) in posts { post(edit db, group_id, change, reason) }
+    }) == results_rule
+  }
+}
+
+test "a round lapses if nobody bid more than 0, and only then" {
+  var zeros = closing_lab()
+  bid(edit zeros, "ann", "etch", [0, 0, 0])
+  bid(edit zeros, "bo", "optics", [0, 0, 0])
+  lines = [etch, optics, plasma].map(line => Line { ..line, amounts: [0, 0, 0], charge: 0 })
+  expect broken_by("", zeros, db => end_round(edit db, :lapsed(now))) == ""
+  expect broken_by("", zeros, db => decide(edit db, 0, lines, 0)) == results_rule
+  expect broken_by("", closing_lab(), db => end_round(edit db, :lapsed(now))) == results_rule
 }
 
 test "a decided round isn't charged for again, and uses up its term" {
   var decided = closing_lab()
   decide_rightly(edit decided)
   decided.rounds.insert("2", Round { plan: plan_for(spring), stage: :draft })
-  again: Reason = :charge(Charge { round_id: "1", instrument: "ALD" })
-  expect broken_by(each("", "director"), decided, db => post(edit db, "etch", -30, again))
+  expect broken_by(each("", "director"), decided, db => post(edit db, "etch", -30, for_the_ald))
     == "a group is only charged as a round is decided"
   expect broken_by("director", decided, db => db.rounds.put("2", open_until(spring, 1h)))
     == "the lab chooses at most one instrument each term"

@@ -103,6 +103,10 @@ pub fn State.has_open_round(self) -> Bool { @rounds.count_by(it => it.open, 1) >
 pub fn State.is_used(self, term: Term) -> Bool { @rounds.count_by(it => it.term, term) > 0 }
 
 pub fn State.active_group_ids(self) -> List<Text> {
+  // The rules and the code both call this too. It has each group that isn't retired, just once.
+  claim every id: Text { result.has(id) == (@groups.row(id)?.is_retired == false) }
+  claim result.all_distinct(id => id)
+
   @groups.all().keys().filter(id => @groups.get(id)?.is_retired == false)
 }
 
