@@ -13,3 +13,9 @@ pub data Line {
 }
 
 pub data Decision { at: Moment, was_early: Bool, winner: Size, lines: List<Line> }
+
+pub fn bids_in(lines: [Line]) -> List<Amounts> {
+  claim result.size == lines.size and every i, line in lines { identical(result[i], line.amounts) }
+
+  lines.map(line => line.amounts)
+}

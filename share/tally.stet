@@ -3,6 +3,9 @@
 // positions.
 import ./credits { Amounts, Credits }
 
+// More than a table can list, and few enough that no total overflows.
+pub const max_groups = 1 << 32
+
 pub data Choice { totals: List<Int>, winner: Size }
 
 // What would have happened without one group, and what that group pays.
@@ -10,7 +13,9 @@ pub data Rerun { without: Choice, charge: Credits }
 
 // Whether there's something to choose from, and each group has an amount for each candidate.
 pub fn is_complete(bids: [Amounts], candidate_count: Int) -> Bool {
-  candidate_count > 0 and bids.all(amounts => amounts.size == candidate_count)
+  candidate_count > 0
+    and bids.size <= max_groups
+    and bids.all(amounts => amounts.size == candidate_count)
 }
 
 spec fn total(bids: [Amounts], candidate: Int) -> Int {
@@ -26,6 +31,7 @@ spec fn others_total(bids: [Amounts], group: Int, candidate: Int) -> Int {
 pub fn choose(bids: [Amounts], candidate_count: Size) -> Choice {
   require is_complete(bids, candidate_count)
 
+  claim never panics
   claim result.totals.size == candidate_count and result.winner < candidate_count
   claim every i in 0..candidate_count { result.totals[i] == total(bids, i) }
 
@@ -41,6 +47,8 @@ pub fn rerun(bids: [Amounts], candidate_count: Size, group: Size) -> Rerun {
 
   spec winner = choose(bids, candidate_count).winner
   spec others_choice = result.without.winner
+
+  claim never panics
 
   // The rerun is the same choice, made from the other groups' bids.
   claim result.without.totals.size == candidate_count and others_choice < candidate_count

@@ -2,7 +2,6 @@
 import calls { Seen }
 import server/backend { Staff, Tx }
 import server/private_rows
-import ../share/credits { Amounts }
 import ../share/decisions { Decision, Line }
 import ../share/plans { Plan }
 import ../share/tally
@@ -11,7 +10,8 @@ import ./account
 import ./bids
 import ./ledger
 import ./notices
-import ./state { Charge, Period, Round, State }
+import ./rules
+import ./state { Charge, Period, Round, Stage, State }
 
 // `seen` stops a director from closing a round that another has just extended.
 export mutation close_early(
@@ -37,25 +37,69 @@ pub fn close_if_due(edit db: State, edit tx: Tx, id: Str) {
 pub fn close(edit db: State, edit tx: Tx, id: Str) {
   Round { plan, stage } = db.rounds.get(id) else panic("a round that's closing is there")
   :open(period) = stage else panic("only an open round is closed")
-  at = min(tx.now, period.closes_at)
-  unsealed = db.active_group_ids().map(group_id => unseal(db, id, plan, group_id))
+  ending = outcome(db, id, plan, period, tx.now)
   bids.discard(edit db, id)
   notices.tell_leaders(db, edit tx, id)
-  if unsealed.all(line => line.amounts.all(amount => amount == 0)) {
-    db.rounds.put(id, Round { plan, stage: :lapsed(at) })
-    return
+  db.rounds.put(id, Round { plan, stage: ending })
+  :decided(decision) = ending else return
+  if db.has_open_round() { panic("only one round is open at a time") }
+  charge = Charge { round_id: id, instrument: plan.candidates[decision.winner].name }
+  ledger.collect(edit db, edit tx, decision.lines, charge)
+}
+
+// Returns how an open round ends.
+fn outcome(db: State, id: Str, plan: Plan, period: Period, now: Moment) -> Stage {
+  claim result is :decided(_) | :lapsed(_)
+  spec is_ready = rules.is_valid(db) and db.rounds.row(id)?.plan == plan
+  claim if is_ready and result is :lapsed(_) { rules.has_only_zero_bids(db, id) }
+  claim if is_ready and result is :decided(decision) {
+    rules.is_right(decision, db, id, plan.candidates.size)
   }
 
+  claim if is_ready and result is :decided(decision) {
+    decision.winner < plan.candidates.size
+      and decision.lines.all_distinct(line => line.group_id)
+      and every line in decision.lines {
+        line.charge <= line.credits_before and line.credits_before == db.credits_of(line.group_id)
+      }
+  }
+
+  at = min(now, period.closes_at)
+  group_ids = db.active_group_ids()
+  unsealed = group_ids.map(group_id => unseal(db, id, plan, group_id))
+  prove unsealed.size == group_ids.size
+  prove every i, line in unsealed {
+    line.group_id == group_ids[i] and rules.is_true_line(line, db, id)
+  }
+
+  prove if is_ready {
+    every group_id: Text {
+      db.bids.row((id, group_id)) is none or group_ids.has(group_id)
+    }
+  }
+
+  if unsealed.all(line => line.amounts.all(amount => amount == 0)) { return :lapsed(at) }
+
   (winner, lines) = settle(unsealed, plan.candidates.size)
-  decision = Decision { at, was_early: at < period.closes_at, winner, lines }
-  db.rounds.put(id, Round { plan, stage: :decided(decision) })
-  if db.has_open_round() { panic("only one round is open at a time") }
-  charge = Charge { round_id: id, instrument: plan.candidates[winner].name }
-  ledger.collect(edit db, edit tx, lines, charge)
+  prove every i, line in lines {
+    line.group_id == group_ids[i] and rules.is_true_line(line, db, id)
+  }
+
+  prove lines.map(line => line.group_id) == group_ids
+  prove lines.all_distinct(line => line.group_id)
+  prove every group_id in group_ids { rules.has_line(lines, group_id) }
+  prove rules.agrees_with_tally(winner, lines, plan.candidates.size)
+  :decided(Decision { at, was_early: at < period.closes_at, winner, lines })
 }
 
 // Returns a group's line, with no charge yet.
 fn unseal(db: State, round_id: Str, plan: Plan, group_id: Str) -> Line {
+  claim result.group_id == group_id and rules.is_true_line(result, db, round_id)
+  claim if rules.is_valid(db) and db.rounds.row(round_id)?.plan == plan {
+    result.amounts.size == plan.candidates.size
+      and every amount in result.amounts { amount <= result.credits_before }
+  }
+
   var line = Line {
     group_id,
     group_name: db.groups.get(group_id)?.name else panic("an active group is there"),
@@ -76,11 +120,23 @@ fn unseal(db: State, round_id: Str, plan: Plan, group_id: Str) -> Line {
 
 // Returns the winner, and the lines with their charges.
 fn settle(lines: [Line], candidate_count: Size) -> (Size, List<Line>) {
-  all_bids: List<Amounts> = lines.map(line => line.amounts)
+  spec winner = result.0
+  spec settled = result.1
+  claim settled.size == lines.size and winner < candidate_count
+  claim every i, line in settled { identical(line, Line { ..lines[i], charge: line.charge }) }
+  claim every line in settled { line.charge <= line.amounts[winner] }
+  claim if any line in lines {
+    any amount in line.amounts { amount > 0 }
+  } {
+    rules.agrees_with_tally(winner, settled, candidate_count)
+  }
+
+  all_bids = decisions.bids_in(lines)
   charged = List.filled_by(lines.size, group => Line {
     ..lines[group],
     charge: tally.rerun(all_bids, candidate_count, group).charge,
   })
 
+  prove identical(decisions.bids_in(charged), all_bids)
   (tally.choose(all_bids, candidate_count).winner, charged)
 }

@@ -27,10 +27,32 @@ fn give(edit db: State, edit tx: Tx, group_id: Str, amount: Credits, take reason
 
 // Charges the groups that tipped a round.
 pub fn collect(edit db: State, edit tx: Tx, lines: [Line], charge: Charge) {
-  for line in lines {
+  claim if lines.all_distinct(line => line.group_id) {
+    every line in lines {
+      db.credits_of(line.group_id) == (old db).credits_of(line.group_id) - line.charge
+    }
+  }
+
+  for done, line in lines {
     invariant every key: Text {
       db.entries.row(key) == (old db).entries.row(key)
-        or db.entries.row(key)?.reason == some(:charge(charge))
+        or (db.entries.row(key) is some(entry)
+          and entry.reason == :charge(charge)
+          and entry.change < 0
+          and any paid in lines {
+            paid.group_id == entry.group_id and paid.charge == -entry.change
+          })
+    }
+
+    invariant every id: Text {
+      db.balances.row(id) == (old db).balances.row(id)
+        or any i in 0..done { lines[i].group_id == id }
+    }
+
+    invariant if lines.all_distinct(it => it.group_id) {
+      every i in 0..done {
+        db.credits_of(lines[i].group_id) == (old db).credits_of(lines[i].group_id) - lines[i].charge
+      }
     }
 
     if line.charge > 0 {

@@ -3,7 +3,7 @@
 import server/private_rows
 import server/saved_state { Tx }
 import ../share/credits { Amounts }
-import ../share/decisions { Line }
+import ../share/decisions { Decision, Line }
 import ../share/tally
 import ./roles { Role }
 import ./state { Bid, Charge, Round, State }
@@ -158,10 +158,7 @@ pub fn results_follow_from_bids(before: State, after: State) -> Bool {
   after.rounds.all_changes(before.rounds, (id, _, new_round) => {
     round = new_round else return true
     match round.stage {
-      :decided(decision) => decision.lines.map(line => line.group_id) == before.active_group_ids()
-        and has_a_line_for_each_bid(decision.lines, before, id)
-        and decision.lines.all(line => is_true_line(line, before, id))
-        and agrees_with_tally(decision.winner, decision.lines, round.plan.candidates.size)
+      :decided(decision) => is_right(decision, before, id, round.plan.candidates.size)
         and is_paid_exactly(decision.lines, before, after)
         and is_on_the_statements(
           decision.lines,
@@ -175,14 +172,28 @@ pub fn results_follow_from_bids(before: State, after: State) -> Bool {
   })
 }
 
-fn has_line(lines: [Line], group_id: Str) -> Bool { lines.any(line => line.group_id == group_id) }
+// Whether `decision` is what the bids in `db` come to.
+pub fn is_right(decision: Decision, db: State, round_id: Str, candidate_count: Size) -> Bool {
+  decision.lines.map(line => line.group_id) == db.active_group_ids()
+    and has_a_line_for_each_bid(decision.lines, db, round_id)
+    and decision.lines.all(line => is_true_line(line, db, round_id))
+    and agrees_with_tally(decision.winner, decision.lines, candidate_count)
+}
+
+pub fn has_line(lines: [Line], group_id: Str) -> Bool {
+  lines.any(line => line.group_id == group_id)
+}
 
 fn has_a_line_for_each_bid(lines: [Line], db: State, round_id: Str) -> Bool {
+  claim result == every group_id: Text {
+    db.bids.row((round_id, group_id)) is none or has_line(lines, group_id)
+  }
+
   db.bids.all().under(round_id).keys().all(key => has_line(lines, key.1))
 }
 
 // Whether a line has its group's name, credits and bid, as they were just before the close.
-fn is_true_line(line: Line, db: State, round_id: Str) -> Bool {
+pub fn is_true_line(line: Line, db: State, round_id: Str) -> Bool {
   db.groups.get(line.group_id)?.name == line.group_name
     and line.credits_before == db.credits_of(line.group_id)
     and match db.bids.get((round_id, line.group_id)) {
@@ -193,8 +204,10 @@ fn is_true_line(line: Line, db: State, round_id: Str) -> Bool {
 }
 
 // Nothing is chosen unless someone bid more than 0.
-fn agrees_with_tally(winner: Size, lines: [Line], candidate_count: Size) -> Bool {
-  bids: List<Amounts> = lines.map(line => line.amounts)
+pub fn agrees_with_tally(winner: Size, lines: [Line], candidate_count: Size) -> Bool {
+  claim never panics
+
+  bids = decisions.bids_in(lines)
   tally.is_complete(bids, candidate_count)
     and bids.any(amounts => amounts.any(amount => amount > 0))
     and winner == tally.choose(bids, candidate_count).winner
@@ -218,8 +231,15 @@ fn is_on_the_statements(lines: [Line], charge: Charge, before: State, after: Sta
   })
 }
 
-fn has_only_zero_bids(db: State, round_id: Str) -> Bool {
-  db.bids.all().under(round_id).values().all(bid => amounts_in(bid).all(amount => amount == 0))
+pub fn has_only_zero_bids(db: State, round_id: Str) -> Bool {
+  claim result == every group_id: Text { bids_nothing(db, round_id, group_id) }
+
+  db.bids.all().under(round_id).keys().all(key => bids_nothing(db, round_id, key.1))
+}
+
+fn bids_nothing(db: State, round_id: Str, group_id: Str) -> Bool {
+  bid = db.bids.get((round_id, group_id)) else return true
+  amounts_in(bid).all(amount => amount == 0)
 }
 
 // ## What a close relies on

@@ -201,14 +201,13 @@ pub State is saved_state.Stored {
     )
     proved require charges_kept
 
-    tx.guard_rule(
-      "a round's result and charges follow from its sealed bids",
-      rules.results_follow_from_bids(before, after),
-    )
+    results_follow = rules.results_follow_from_bids(before, after)
+    tx.guard_rule("a round's result and charges follow from its sealed bids", results_follow)
 
     // Only a test that breaks a rule on purpose skips its proof.
     if not tx.skips_proof {
       proved require if rules.is_valid(before) { rules.is_valid(after) }
+      proved require if rules.is_valid(before) { results_follow }
     }
   }
 
