@@ -1,6 +1,6 @@
 // Signing in, and a user's own account. Nobody joins by themselves: a director invites them.
 import calls { Edit }
-import server/backend { Password, Session, User }
+import server/backend { Password, Session, Tx, User }
 import ./access
 import ./state { database, State }
 
@@ -21,9 +21,9 @@ export query profile(user: User, db: State) -> Profile {
   }
 }
 
-export mutation rename(user: User, edit db: State, name: Edit<UserName>) -> UserName {
-  new_name = name.over(db.names.get(user.id) else panic("every account has a name"))
-  db.names.put(user.id, new_name)
+export mutation rename(edit db: State, edit tx: Tx, name: Edit<UserName>) -> UserName {
+  new_name = name.over(db.names.get(tx.user_id) else panic("every account has a name"))
+  db.names.put(tx.user_id, new_name)
   new_name
 }
 

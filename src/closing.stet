@@ -35,33 +35,33 @@ pub fn close_if_due(edit db: State, edit tx: Tx, id: Str) {
 
 // This is only public so that main.stet can name it as the place where bids are unsealed.
 pub fn close(edit db: State, edit tx: Tx, id: Str) {
+  // closing_proof.stet shows that this holds at every deadline.
+  require rules.open_round_can_close(db) and db.rounds.get(id)?.stage is some(:open(_))
+
+  prove db.rounds.count_by(it => it.open, 1) <= 1
   Round { plan, stage } = db.rounds.get(id) else panic("a round that's closing is there")
   :open(period) = stage else panic("only an open round is closed")
   ending = outcome(db, id, plan, period, tx.now)
   bids.discard(edit db, id)
   notices.tell_leaders(db, edit tx, id)
   db.rounds.put(id, Round { plan, stage: ending })
+
+  // Credits may only be taken once no round is open.
+  prove db.rounds.count_by(it => it.open, 1) == 0
   :decided(decision) = ending else return
-  if db.has_open_round() { panic("only one round is open at a time") }
   charge = Charge { round_id: id, instrument: plan.candidates[decision.winner].name }
   ledger.collect(edit db, edit tx, decision.lines, charge)
 }
 
 // Returns how an open round ends.
 fn outcome(db: State, id: Str, plan: Plan, period: Period, now: Moment) -> Stage {
-  claim result is :decided(_) | :lapsed(_)
-  spec is_ready = rules.is_valid(db) and db.rounds.row(id)?.plan == plan
-  claim if is_ready and result is :lapsed(_) { rules.has_only_zero_bids(db, id) }
-  claim if is_ready and result is :decided(decision) {
-    rules.is_right(decision, db, id, plan.candidates.size)
-  }
+  proved require rules.is_valid(db) and db.rounds.row(id)?.plan == plan
 
-  claim if is_ready and result is :decided(decision) {
-    decision.winner < plan.candidates.size
-      and decision.lines.all_distinct(line => line.group_id)
-      and every line in decision.lines {
-        line.charge <= line.credits_before and line.credits_before == db.credits_of(line.group_id)
-      }
+  claim result is :decided(_) | :lapsed(_)
+  claim if result is :lapsed(_) { rules.has_only_zero_bids(db, id) }
+  claim if result is :decided(decision) { rules.is_right(decision, db, id, plan.candidates.size) }
+  claim if result is :decided(decision) {
+    decision.winner < plan.candidates.size and ledger.can_pay(db, decision.lines)
   }
 
   at = min(now, period.closes_at)
@@ -72,10 +72,8 @@ fn outcome(db: State, id: Str, plan: Plan, period: Period, now: Moment) -> Stage
     line.group_id == group_ids[i] and rules.is_true_line(line, db, id)
   }
 
-  prove if is_ready {
-    every group_id: Text {
-      db.bids.row((id, group_id)) is none or group_ids.has(group_id)
-    }
+  prove every group_id: Text {
+    db.bids.row((id, group_id)) is none or group_ids.has(group_id)
   }
 
   if unsealed.all(line => line.amounts.all(amount => amount == 0)) { return :lapsed(at) }
@@ -94,11 +92,13 @@ fn outcome(db: State, id: Str, plan: Plan, period: Period, now: Moment) -> Stage
 
 // Returns a group's line, with no charge yet.
 fn unseal(db: State, round_id: Str, plan: Plan, group_id: Str) -> Line {
+  proved require rules.is_valid(db) and db.rounds.row(round_id)?.plan == plan
+  proved require db.groups.row(group_id) is not none
+
+  claim never panics
   claim result.group_id == group_id and rules.is_true_line(result, db, round_id)
-  claim if rules.is_valid(db) and db.rounds.row(round_id)?.plan == plan {
-    result.amounts.size == plan.candidates.size
-      and every amount in result.amounts { amount <= result.credits_before }
-  }
+  claim result.amounts.size == plan.candidates.size
+  claim every amount in result.amounts { amount <= result.credits_before }
 
   var line = Line {
     group_id,
@@ -120,6 +120,10 @@ fn unseal(db: State, round_id: Str, plan: Plan, group_id: Str) -> Line {
 
 // Returns the winner, and the lines with their charges.
 fn settle(lines: [Line], candidate_count: Size) -> (Size, List<Line>) {
+  proved require 0 < candidate_count <= plans.max_candidates and lines.size <= tally.max_groups
+  proved require every line in lines { line.amounts.size == candidate_count }
+
+  claim never panics
   spec winner = result.0
   spec settled = result.1
   claim settled.size == lines.size and winner < candidate_count

@@ -25,12 +25,17 @@ fn give(edit db: State, edit tx: Tx, group_id: Str, amount: Credits, take reason
   post(edit db, edit tx, group_id, amount, reason)
 }
 
+pub spec fn can_pay(db: State, lines: [Line]) -> Bool {
+  lines.all_distinct(line => line.group_id)
+    and every line in lines { line.charge <= db.credits_of(line.group_id) }
+}
+
 // Charges the groups that tipped a round.
 pub fn collect(edit db: State, edit tx: Tx, lines: [Line], charge: Charge) {
-  claim if lines.all_distinct(line => line.group_id) {
-    every line in lines {
-      db.credits_of(line.group_id) == (old db).credits_of(line.group_id) - line.charge
-    }
+  proved require can_pay(db, lines)
+
+  claim every line in lines {
+    db.credits_of(line.group_id) == (old db).credits_of(line.group_id) - line.charge
   }
 
   for done, line in lines {
@@ -40,7 +45,7 @@ pub fn collect(edit db: State, edit tx: Tx, lines: [Line], charge: Charge) {
           and entry.reason == :charge(charge)
           and entry.change < 0
           and any paid in lines {
-            paid.group_id == entry.group_id and paid.charge == -entry.change
+            paid.group_id == entry.group_id and entry.change == -paid.charge
           })
     }
 
@@ -49,12 +54,12 @@ pub fn collect(edit db: State, edit tx: Tx, lines: [Line], charge: Charge) {
         or any i in 0..done { lines[i].group_id == id }
     }
 
-    invariant if lines.all_distinct(it => it.group_id) {
-      every i in 0..done {
-        db.credits_of(lines[i].group_id) == (old db).credits_of(lines[i].group_id) - lines[i].charge
-      }
+    invariant every i in 0..done {
+      db.credits_of(lines[i].group_id) == (old db).credits_of(lines[i].group_id) - lines[i].charge
     }
 
+    prove db.credits_of(line.group_id) == (old db).credits_of(line.group_id)
+    prove line.charge <= db.credits_of(line.group_id)
     if line.charge > 0 {
       post(edit db, edit tx, line.group_id, -line.charge, :charge(charge))
     }

@@ -14,6 +14,7 @@ import server/private_rows
 import server/saved_state
 import ./access
 import ./closing
+import ./closing_proof
 import ./people
 import ./routes
 import ./state { database }

@@ -24,7 +24,7 @@ pub fn add_first_director() {
     "ADMIN_PASSWORD",
     database,
     Role.director.rank(),
-    (draft, director) => { draft.state.names.insert(director.id, "Director") },
+    (draft, _) => { draft.state.names.insert(draft.tx.user_id, "Director") },
   )
 }
 

@@ -227,7 +227,7 @@ fn is_on_the_statements(lines: [Line], charge: Charge, before: State, after: Sta
     entry = new_entry else return false
     entry.reason == :charge(charge)
       and entry.change < 0
-      and lines.any(line => line.group_id == entry.group_id and line.charge == -entry.change)
+      and lines.any(line => line.group_id == entry.group_id and entry.change == -line.charge)
   })
 }
 

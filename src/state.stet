@@ -105,7 +105,7 @@ pub fn State.is_used(self, term: Term) -> Bool { @rounds.count_by(it => it.term,
 pub fn State.active_group_ids(self) -> List<Text> {
   // The rules and the code both call this too. It has each group that isn't retired, just once.
   claim every id: Text { result.has(id) == (@groups.row(id)?.is_retired == false) }
-  claim result.all_distinct(id => id)
+  claim result.all_distinct(id => id) and result.size < 1 << 32
 
   @groups.all().keys().filter(id => @groups.get(id)?.is_retired == false)
 }
@@ -129,11 +129,23 @@ pub State is saved_state.Stored {
   // This runs after every change, whichever mutation or job made it. If a rule is broken, nothing
   // is saved. `proved require` has the prover show that no mutation or job can break that rule.
   fn rules(before: State, after: State, edit tx: saved_state.Tx) {
+    // A panic here would stop a close too. The exceptions are the store's checks on itself.
+    claim never panics except [
+      store.RawIndexes.check_has_all_entries,
+      store.panic_index_is_not_built,
+      store.panic_key_has_wrong_type,
+      store.panic_row_holds_nan,
+      store.panic_rule_is_inconsistent,
+      store.panic_too_many_rows,
+    ]
+
     // A new table won't compile until it's listed here, as a reminder to give it a rule.
     State { names: _, groups: _, balances: _, entries: _, allowances: _, rounds: _, bids: _ } =
       after
 
-    tx.guard_rule("only a director names someone else", rules.names_are_own(before, after, tx))
+    names_kept =
+      tx.keeps_rule("only a director names someone else", rules.names_are_own(before, after, tx))
+    proved require names_kept
 
     groups_kept = tx.keeps_rule(
       "only a director changes a group, and nobody deletes one",
@@ -201,18 +213,30 @@ pub State is saved_state.Stored {
     )
     proved require charges_kept
 
-    results_follow = rules.results_follow_from_bids(before, after)
-    tx.guard_rule("a round's result and charges follow from its sealed bids", results_follow)
+    results_kept = tx.keeps_rule(
+      "a round's result and charges follow from its sealed bids",
+      rules.results_follow_from_bids(before, after),
+    )
+    proved require results_kept
 
-    // Only a test that breaks a rule on purpose skips its proof.
+    // So every saved state is one in which an open round can close. Only a test that breaks a rule
+    // on purpose skips its proof.
     if not tx.skips_proof {
       proved require if rules.is_valid(before) { rules.is_valid(after) }
-      proved require if rules.is_valid(before) { results_follow }
     }
   }
 
   // These are also tested on all the saved rows, when a new release starts.
   fn invariants(before: State, after: State, edit checks: saved_state.Checks) {
+    claim never panics except [
+      store.RawIndexes.check_has_all_entries,
+      store.panic_index_is_not_built,
+      store.panic_key_has_wrong_type,
+      store.panic_row_holds_nan,
+      store.panic_rule_is_inconsistent,
+      store.panic_too_many_rows,
+    ]
+
     sums_kept = checks.keeps_rule(
       "a group's credits are the sum of its statement",
       rules.statements_add_up(before, after),
@@ -229,6 +253,7 @@ pub State is saved_state.Stored {
     )
     proved require one_a_term_kept
 
+    // No change can break this (see the end of `rules`), but a release may find older rows that do.
     can_close = rules.open_round_can_close(after)
     checks.guard_rule("an open round can always close", can_close)
     prove if can_close { rules.is_valid(after) }
