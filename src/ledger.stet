@@ -107,9 +107,18 @@ export mutation give_allowance(
   group_ids = db.active_group_ids()
   if group_ids.is_empty() { fail calls.invalid("Add the groups first.") }
   db.allowances.insert(term, amount)
-  for id in group_ids {
+  for done, id in group_ids {
     invariant every key: Text {
-      (db.balances.row(key) else 0) >= ((old db).balances.row(key) else 0)
+      (db.balances.row(key) else 0)
+        == ((old db).balances.row(key) else 0) + if group_ids[..done].has(key) { amount } else { 0 }
+    }
+
+    invariant every key: Text {
+      db.entries.row(key) == (old db).entries.row(key)
+        or (db.entries.row(key) is some(entry)
+          and entry.reason == :allowance(term)
+          and entry.change == amount
+          and group_ids.has(entry.group_id))
     }
 
     give(edit db, edit tx, id, amount, :allowance(term))

@@ -61,6 +61,21 @@ pub fn allowance_is_given_once(before: State, after: State) -> Bool {
     })
 }
 
+// Each new line is for the whole amount, and a statement adds up to the credits. So this leaves an
+// active group just one new line, and a retired one none.
+pub fn allowance_reaches_each_group_once(before: State, after: State) -> Bool {
+  after.allowances.all_changes(before.allowances, (term, _, new_amount) => {
+    amount = new_amount else return true
+    group_ids = after.active_group_ids()
+    amount > 0
+      and group_ids.all(id => after.credits_of(id) == before.credits_of(id) + amount)
+      and after.entries.all_changes(before.entries, (_, _, new_entry) => {
+        entry = new_entry else return false
+        entry.reason == :allowance(term) and group_ids.has(entry.group_id)
+      })
+  })
+}
+
 // This keeps each sealed bid within its group's credits, without looking at the bid.
 pub fn credits_stay_while_open(before: State, after: State) -> Bool {
   after.balances.all_changes(before.balances, (_, old_balance, new_balance) => {

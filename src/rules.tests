@@ -79,6 +79,39 @@ test "a term's allowance is given once, at one amount" {
   }) == rule
 }
 
+test "every active group gets an allowance, just once" {
+  var before = sample_lab()
+  before.groups.insert("wet", Group { name: "Wet", leader_id: none, is_retired: true })
+  rule = "every active group gets an allowance, just once"
+  cases: List<(List<Text>, Credits, Text)> = [
+    (["etch", "optics"], 5, ""),
+    (["optics", "etch"], 5, ""),
+    ([], 5, rule),
+    (["etch"], 5, rule),
+    (["etch", "etch"], 5, rule),
+    (["etch", "optics", "etch"], 5, rule),
+    (["etch", "optics", "wet"], 5, rule),
+    (["etch", "optics", "ghost"], 5, rule),
+    (["etch", "etch"], 0, rule),
+  ]
+
+  for (group_ids, amount, broken) in cases {
+    expect broken_by("director", before, db => {
+      db.allowances.insert(fall, amount)
+      for id in group_ids { post(edit db, id, amount, :allowance(fall)) }
+    }) == broken
+  }
+
+  // Nor can another line stand in for it.
+  stand_in: Reason = each(Reason.adjustment("x"), Reason.allowance(fall + 1))
+  expect broken_by("director", before, db => {
+    db.allowances.insert(fall, 5)
+    if stand_in is :allowance(term) { db.allowances.insert(term, 5) }
+    post(edit db, "etch", 5, :allowance(fall))
+    post(edit db, "optics", 5, stand_in)
+  }) == rule
+}
+
 test "only a director runs a round" {
   draft = Round { plan: plan_for(spring), stage: :draft }
   expect broken_by("director", sample_lab(), db => db.rounds.put("1", draft)) == ""

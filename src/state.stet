@@ -177,6 +177,12 @@ pub State is saved_state.Stored {
     )
     proved require allowances_kept
 
+    shares_kept = tx.keeps_rule(
+      "every active group gets an allowance, just once",
+      rules.allowance_reaches_each_group_once(before, after),
+    )
+    proved require shares_kept
+
     rounds_kept = tx.keeps_rule(
       "only a director runs a round, though it closes by itself",
       rules.director_runs_rounds(before, after, tx),
