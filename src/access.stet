@@ -50,10 +50,11 @@ pub fn check_leads(db: State, tx: Tx, group_id: Str) {
   }
 }
 
-// Returns a group's sealed amounts, if this person placed them.
-pub fn own_amounts(db: State, user_id: Str, round_id: Str, group_id: Str) -> Amounts? {
-  claim if result is not none { db.bids.row((round_id, group_id))?.amounts.owner == user_id }
+// Returns a group's sealed amounts, if this person placed them. It takes a User, which only signing
+// in makes, since anyone could pass the id of a bid's owner.
+pub fn own_amounts(db: State, user: User, round_id: Str, group_id: Str) -> Amounts? {
+  claim (result is not none) == (db.bids.row((round_id, group_id))?.amounts.owner == user.id)
 
   bid = try db.bids.get((round_id, group_id))
-  copy (try bid.amounts.read(private_rows.read_as(user_id)))
+  copy (try bid.amounts.read(private_rows.read_as(user.id)))
 }

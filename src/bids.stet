@@ -33,7 +33,7 @@ fn participant(db: State, round_id: Str, group_id: Str) -> Participant {
 // Returns none for someone who doesn't lead a group.
 pub fn ballot(db: State, user: User, round_id: Str, plan: Plan) -> Ballot? {
   (group_id, _) = try access.group_led_by(db, user.id)
-  mine = access.own_amounts(db, user.id, round_id, group_id)
+  mine = access.own_amounts(db, user, round_id, group_id)
   Ballot {
     group: participant(db, round_id, group_id),
     is_mine: mine is not none,
@@ -45,6 +45,7 @@ pub fn zeros(plan: Plan) -> Amounts { List.filled(plan.candidates.size, Credits(
 
 // The page names the round and the group, so that a screen that's out of date can't bid in another.
 export mutation place(
+  user: User,
   edit db: State,
   edit tx: Tx,
   round_id: Text,
@@ -55,7 +56,7 @@ export mutation place(
   (plan, _) = access.open_round(db, round_id, tx.now)
 
   // An earlier leader's bid counts as zeros here, or a guess at it could be tested.
-  amounts = change.over(access.own_amounts(db, tx.user_id, round_id, group_id) else zeros(plan))
+  amounts = change.over(access.own_amounts(db, user, round_id, group_id) else zeros(plan))
   check_amounts(amounts, plan.candidates.size, db.credits_of(group_id))
   db.bids.put((round_id, group_id), Bid {
     placed_at: tx.now,

@@ -17,6 +17,7 @@ import ./closing
 import ./closing_proof
 import ./people
 import ./routes
+import ./secrecy_proof
 import ./state { database }
 
 // Only these can look inside a sealed bid: one shows it to whoever placed it, one ends its round,
@@ -27,6 +28,9 @@ claim never uses private_rows.read_as except [
   state.State.rules,
   state.State.invariants,
 ]
+
+// Otherwise a new export could close a copy of the round, and send its result.
+claim never uses closing.close except [closing.close_early, closing.close_if_due]
 
 fn main() {
   system.private_file_modes()  // so that this machine's other users can't read what it saves
