@@ -1,12 +1,15 @@
 // Proves that what a person is sent doesn't depend on the amounts that someone else has sealed.
 // Nothing calls this code.
-import server/backend { Now, User }
+import calls { Edit }
+import server/backend { Now, Staff, Tx, User }
 import server/private_rows { Private }
-import ../share/credits { Amounts }
+import ../share/credits { Amounts, Credits }
 import ./account
+import ./bids
 import ./groups
-import ./ledger
+import ./ledger { Direction, Explanation }
 import ./rounds
+import ./schedule
 import ./state { Bid, State }
 
 // Other amounts for a group's bid in a round.
@@ -25,7 +28,7 @@ fn swapped(db: State, user_id: Str, swap: Swap) -> State {
 
 type Outcome<T, E> = replied(T) | refused(E)
 
-fn outcome<T, E>(call: fn() -> T fails E) -> Outcome<T, E> {
+inline fn outcome<T, E>(call: fn() -> T fails E) -> Outcome<T, E> {
   :replied(call() catch refusal { return :refused(refusal) })
 }
 
@@ -67,4 +70,110 @@ pub fn no_query_tells(db: State, swap: Swap, user: User, now: Now, query: Query)
 inline fn is_same<T, E>(one: State, other: State, ask: fn(State) -> T fails E) -> ProofOnly<Bool> {
   (first, second) = (outcome(() => ask(one)), outcome(() => ask(other)))
   proof_only(identical(first, second))
+}
+
+// ## Mutations
+// These are the three that have a reason to look at a bid, apart from the close, which is meant to
+// tell. access.tests tries the rest.
+
+pub fn bidding_doesnt_tell(
+  db: State,
+  tx: Tx,
+  swap: Swap,
+  user: User,
+  round_id: Text,
+  group_id: Text,
+  change: Edit<Amounts>,
+) -> ProofOnly<Bool> fails nothing {
+  claim result
+
+  acts_the_same(
+    db,
+    tx,
+    user.id,
+    swap,
+    (it, its_tx) => bids.place(user, edit it, edit its_tx, round_id, group_id, change),
+  )
+}
+
+pub fn adjusting_doesnt_tell(
+  db: State,
+  tx: Tx,
+  swap: Swap,
+  staff: Staff,
+  group_id: Text,
+  direction: Direction,
+  amount: Credits,
+  why: Explanation,
+) -> ProofOnly<Bool> fails nothing {
+  claim result by { cases direction }
+
+  acts_the_same(
+    db,
+    tx,
+    staff.id,
+    swap,
+    (it, its_tx) => ledger.adjust(staff, edit it, edit its_tx, group_id, direction, amount, why),
+  )
+}
+
+pub fn canceling_doesnt_tell(
+  db: State,
+  tx: Tx,
+  swap: Swap,
+  staff: Staff,
+  id: Text,
+  why: Explanation,
+) -> ProofOnly<Bool> fails nothing {
+  claim result
+
+  acts_the_same(
+    db,
+    tx,
+    staff.id,
+    swap,
+    (it, its_tx) => schedule.cancel(staff, edit it, edit its_tx, id, why),
+  )
+}
+
+// Whether a mutation gets the same reply or the same refusal after a swap. Nor may it copy the
+// amounts to a table where a later call could find them.
+inline fn acts_the_same<T: Owned, E>(
+  db: State,
+  tx: Tx,
+  user_id: Str,
+  swap: Swap,
+  mutate: fn(edit State, edit Tx) -> T fails E,
+) -> ProofOnly<Bool> {
+  other = swapped(db, user_id, swap)
+  first = outcome(() => dry_run(copy db, copy tx, mutate))
+  second = outcome(() => dry_run(copy other, copy tx, mutate))
+  match (first, second) {
+    (:replied((reply, saved)), :replied((other_reply, other_saved))) => proof_only(
+      identical(reply, other_reply) and differ_only_in_secret(saved, other_saved, user_id, swap)
+    )
+    else => proof_only(identical(first, second))
+  }
+}
+
+inline fn dry_run<T: Owned, E>(
+  take db: State,
+  take tx: Tx,
+  mutate: fn(edit State, edit Tx) -> T fails E,
+) -> (T, State) {
+  // allow(lost-edit): nothing is meant to be saved.
+  reply = mutate(edit db, edit tx)
+  (reply, db)
+}
+
+spec fn differ_only_in_secret(one: State, other: State, user_id: Str, swap: Swap) -> Bool {
+  identical(State { ..one, bids: other.bids }, other) and every key: (Text, Text) {
+    identical(one.bids.row(key), other.bids.row(key))
+      or (key == (swap.round_id, swap.group_id)
+        and one.bids.row(key) is some(bid)
+        and other.bids.row(key) is some(twin)
+        and bid.amounts.owner != user_id
+        and twin.amounts.owner == bid.amounts.owner
+        and identical(Bid { ..bid, amounts: twin.amounts }, twin))
+  }
 }
