@@ -28,9 +28,11 @@ Each has the answer that the app gives today.
 - Only one round is open at a time.
 - The lab chooses at most one instrument each term.
 - Once a round is open, its candidates don't change, and its deadline only moves later.
+- An open round can always close.
 - A round that has ended never changes.
 
 ### The outcome
+- A result has one line for each active group, with its sealed bid and the credits that it had at the close.
 - The instrument with the highest total wins.
 - A group pays the others' highest total for any instrument, minus their total for the winner.
 - A group pays only if a different instrument would have won without it.
@@ -40,7 +42,7 @@ Each has the answer that the app gives today.
 ### Credits
 - No group's credits go below zero.
 - A group's credits are the sum of its statement, and no line of a statement is changed or removed.
-- A term's allowance is given once, and is the same for every active group.
+- A term's allowance is given once, and every active group gets the same amount, just once.
 
 ## Other rules that a user would notice
 - Times are Korean time (KST). The spring term begins on March 1, and the fall term on September 1.

@@ -24,19 +24,26 @@ Start reading at share/tally.stet, which decides a round. src/state.stet has the
 - In a round, no other bid does better for a group than what each candidate is really worth to it. That says nothing about groups that collude, or a group whose credits are less than that worth.
 
 **Proved of every change that the server saves:**
-- Only one round is open at a time, and a term has at most one decided round.
-- Only a group's leader places its bid, only before the deadline, and no amount is more than the group's credits then.
-- No credits are taken away and no group is retired while a round is open. For the charges at the close, that rests on a check on every call that no other round is open.
+- Only one round is open at a time. A term has at most one decided round, as counted by an index of terms that's only tested.
+- Only a group's leader places its bid, and only before the deadline. Each saved bid is for the open round and an active group, has an amount for each candidate, and stays within the group's credits. So a canceled round's bids are gone.
+- No credits are taken away and no group is retired while a round is open.
 - An open round's candidates never change, its deadline never moves earlier, and a round that has ended never changes.
-- Only a director changes a group, gives or takes back credits, or changes a round, except that one may close once its deadline has passed.
-- A group is only charged for a round in the change that decides it.
-- A group's credits are the sum of its statement, whose lines are never changed or removed. A term's allowance is only given in one change, at one amount.
+- Only a director changes a group or someone else's name, gives or takes back credits, or changes a round, except that one may close once its deadline has passed.
+- A result has one line for each active group, with its name, bidder, sealed bid and credits at the close. Its winner and charges are the tally's. A round lapses if nobody bid more than 0, and only then. The time on a result is only tested.
+- A group is only charged for a round in the change that decides it. Its credits fall by just its charge, so what's left is what the result says it had, less what it paid.
+- A group's credits are the sum of its statement, whose lines are never changed or removed. A term's allowance is only given in one change, in which every active group gets the same amount, once.
 
-**Checked on every save, and not proved:** a saved result has exactly the sealed bids, its winner and charges are the tally's, and each group's credits fall by just its charge.
+**Proved of the close:** on any data that the server can save, the deadline's job ends a round that's due. It doesn't fail, no rule refuses it, and neither it nor the rules panic. That trusts the store's checks on itself, such as that a new id isn't taken, and says nothing of a full disk or memory. That the job is started on time is only tested.
 
-**Sealed bids.** The compiler checks that only three places can read one: the rules, the close, and a function that's proved to return it only for the id of whoever placed it. That nothing else gives it away is only tested, by playing a round with two different bids and comparing all that the director, another leader, a new leader and a visitor are sent. Bids aren't encrypted, so whoever can read the server's disk can read them.
+These proofs start from an empty server. Rows from a backup or another release are tested as a release starts, which it won't if they would stop a close.
 
-**Only tested:** everything else. That includes that a valid call is accepted, that every active group gets the allowance, that a round closes on time, accounts, mail, races, crashes, and all that the page shows.
+**Sealed bids:**
+- The compiler checks that only three places can read one: the rules, the close, and a function that's proved to return it only to the signed-in person who placed it.
+- It's proved that changing someone else's sealed amounts makes no difference to the reply or the refusal from any query about the groups, credits or rounds, or from bidding, adjusting credits or canceling a round. Nor do those three copy the amounts into another table. src/secrecy_proof.stet lists the calls, so a new one has to be added there.
+- The other calls are only tested, by playing a round with two different bids and comparing all that the director, another leader, a new leader and a visitor are sent. Nothing checks how long a reply takes.
+- Bids aren't encrypted, so whoever can read the server's disk can read them.
+
+**Only tested:** everything else. That includes that a valid call is accepted and saves what was sent, closing early, accounts, mail, races, crashes, and all that the page shows.
 
 The director is trusted to run the lab fairly. They can't read a sealed bid, but can give credits, change a leader or close early, and everyone sees the effect. Any director can demote or disable another.
 
