@@ -1,11 +1,13 @@
-import calls { Edit }
+import calls { Edit, Seen }
 import server/access_test { Customer }
-import server/scenarios { anonymous }
+import server/scenarios { TestClient, anonymous }
 import server/two_worlds
 import ./account { signed_in }
 import ./bids
+import ./closing
+import ./drafts
 import ./groups { Details, GroupName }
-import ./lab { new_lab, new_leader, spring, start_round }
+import ./lab { fall, march, new_lab, new_leader, plan_for, six_pm, spring, start_round }
 import ./ledger
 import ./main { play }
 import ./people { invited }
@@ -38,6 +40,14 @@ test "only a director can tell what a member's email address is" with scenarios 
       () => director.post_call(Server.people.invite("Ann", "ann@example.com", :member)),
       () => director.post_call(Server.people.invite("Ann", "amy@example.com", :member)),
     )
+
+    id = start_round(director, spring)
+    outsiders = [copy bo, anonymous()]
+    try_scheduling(outsiders, director, id)
+    :open(period) = director.send(Server.rounds.one(id)).round.stage else panic("it's open")
+    for client in outsiders {
+      _ = client.post_call(Server.closing.close_early(id, Seen.of(period)))
+    }
   })
 }
 
@@ -70,10 +80,28 @@ test "nobody else can tell what a leader has bid, even in a round that's cancele
       )
       _ = lab.director.send(Server.groups.update(etch, handover))
       _ = heir.post_call(Server.bids.place(id, etch, Edit.of([900, 0, 5], [1, 0, 0])))
+      _ = lab.director.post_call(Server.ledger.give_allowance(fall, 7))
+      try_scheduling(
+        [copy lab.bo.client, copy heir, anonymous(), copy lab.director],
+        lab.director,
+        id,
+      )
       if is_canceled { lab.director.send(Server.schedule.cancel(id, "Curious")) }
     },
     except: ["POST /_calls/closing/close_early"],
   )  // Closing is meant to show the bids.
+}
+
+// Each client tries the calls whose arguments have to agree, which `two_worlds` can't make up.
+fn try_scheduling(clients: [TestClient], director: TestClient, open_id: Str) {
+  plan = plan_for(fall)
+  draft_id = director.send(Server.drafts.add(plan))
+  for client in clients {
+    _ = client.post_call(Server.schedule.extend(open_id, march(9), six_pm))
+    _ = client.post_call(Server.schedule.open(draft_id, Seen.of(plan), march(9), six_pm))
+    _ = client.post_call(Server.drafts.update(draft_id, Edit.of(plan, plan)))
+    _ = client.post_call(Server.drafts.delete(draft_id, Seen.of(plan)))
+  }
 }
 
 fn play_with_open_round(scene: fn()) {
