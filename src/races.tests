@@ -11,6 +11,18 @@ import ./people { invited }
 import ./rounds
 import ./schedule
 
+// A whole server is only simulated in a few orders. So each race is also run with several head
+// starts, and with a disk that's slow enough for a call to arrive during another's save.
+// This returns how many milliseconds the first caller is late by.
+fn choose_timing() -> Int {
+  if each(false, true) { scenarios.set_disk_fault(:slow(4ms)) }
+  each(-6, -2, 0, 2, 6)
+}
+
+fn hold_back(ms: Int) {
+  if ms > 0 { wait(1ms * ms) }
+}
+
 test "a bid that races the close is either counted or refused" with scenarios {
   set_time_limit(2m)
   play(() => {
@@ -18,11 +30,21 @@ test "a bid that races the close is either counted or refused" with scenarios {
     id = lab.hold_bidding()
     raise = Server.bids.place(id, lab.ann.group_id, Edit.of([600, 0, 50], [1_000, 0, 50]))
     closing_it = Server.closing.close_early(id, Seen.of(lab.period_of(id)))
+    lag = choose_timing()
     simulate(only: [], () => {
       (bid, first, second) = tasks.all(
-        () => lab.ann.client.post_call(raise),
-        () => lab.director.post_call(closing_it),
-        () => lab.director.post_call(closing_it),
+        () => {
+          hold_back(lag)
+          lab.ann.client.post_call(raise)
+        },
+        () => {
+          hold_back(-lag)
+          lab.director.post_call(closing_it)
+        },
+        () => {
+          hold_back(-lag)
+          lab.director.post_call(closing_it)
+        },
       )
 
       expect (first.status() == 200) != (second.status() == 200)
@@ -43,8 +65,10 @@ test "of two directors who act at once, one opens a round and one allowance is g
     directors = [copy lab.director, invited("di", :director).0]
     plans = [plan_for(spring), plan_for(fall)]
     ids = plans.map(plan => lab.director.send(Server.drafts.add(plan)))
+    lag = choose_timing()
     simulate(only: [], () => {
       replies = tasks.map_index(2, i => {
+        hold_back(if i == 0 { lag } else { -lag })
         _ = directors[i].post_call(Server.ledger.give_allowance(fall, 7))
         directors[i].post_call(Server.schedule.open(ids[i], Seen.of(plans[i]), march(8), six_pm))
       })
@@ -67,5 +91,45 @@ test "whatever fails around the deadline, each group is charged once" with scena
     wait(3m)
     expect lab.director.send(Server.rounds.one(id)).round.stage is :decided(_)
     expect lab.balances() == [1_000, 650, 900]
+  })
+}
+
+type Move = raise | close | cancel | take_back
+
+// The store makes one change at a time, so each race ends as one of these 24 orders does.
+test "a bid, a close, a cancellation and a withdrawal of credits, in every order" with scenarios {
+  set_time_limit(2m)
+  var left: List<Move> = [:raise, :close, :cancel, :take_back]
+  moves = [left.remove(each(0..4)), left.remove(each(0..3)), left.remove(each(0..2)), left[0]]
+  play(() => {
+    lab = new_lab()
+    (id, etch) = (lab.hold_bidding(), lab.ann.group_id)
+    seen = Seen.of(lab.period_of(id))
+    var is_open = true, is_raised = false
+    var balances: List<Int> = [1_000, 1_000, 1_000]
+    for move in moves {
+      reply = match move {
+        :raise => lab.ann.client.post_call(
+          Server.bids.place(id, etch, Edit.of([600, 0, 50], [1_000, 0, 50]))
+        )
+        :close => lab.director.post_call(Server.closing.close_early(id, seen))
+        :cancel => lab.director.post_call(Server.schedule.cancel(id, "No budget"))
+        :take_back => lab.director.post_call(Server.ledger.adjust(etch, :take_back, 200, "Lent"))
+      }
+
+      is_allowed = is_open != (move is :take_back)
+      expect reply.status() == if is_allowed { 200 } else { 400 }
+      if not is_allowed { continue }
+      match move {
+        :raise => is_raised = true
+        :close => balances = if is_raised { [250, 1_000, 1_000] } else { [1_000, 650, 900] }
+        :cancel => {}
+        :take_back => balances[0] -= 200
+      }
+
+      if move is :close | :cancel { is_open = false }
+    }
+
+    expect lab.balances() == balances
   })
 }
