@@ -1,0 +1,114 @@
+// Plays generated histories on the real server and on a plain model of SPEC.md. The proofs say what
+// can't be saved. This checks that whatever should be accepted is, and does what was asked.
+import calls { Edit, Seen }
+import server/scenarios { kill, start, wait }
+import ../share/credits { Amounts }
+import ../share/terms { Term }
+import ./bids
+import ./lab { Lab, march, new_lab, plan_for, six_pm, spring }
+import ./ledger
+import ./main { play }
+import ./rounds
+import ./schedule
+
+type Who = Int where 0 <= it <= 2
+
+// In steps of 250, so that ties are common, and 1,250 is more than a group starts with.
+type Quarters = Int where 0 <= it <= 5
+
+type Action =
+  | bid(Who, Quarters, Quarters, Quarters)
+  | give(Who)
+  | take_back(Who)
+  | give_allowance
+  | restart
+
+type Ending = close | cancel
+data Session { actions: List<Action>, ending: Ending } where actions.size <= 8
+type History = List<Session> where it.size <= 3
+
+type Model {
+  credits: List<Int> = [1_000, 1_000, 1_000],
+  bids: List<Amounts> = [[0, 0, 0], [0, 0, 0], [0, 0, 0]],
+  term: Term = spring,
+  last_allowance: Term = spring,
+}
+
+fn Model.totals(self, without: Int = -1) -> List<Int> {
+  [0, 1, 2].map(candidate => [0, 1, 2].filter(g => g != without).sum(g => @bids[g][candidate]))
+}
+
+// Returns the winner, or none if nobody bid anything.
+fn Model.close(edit self) -> Size? {
+  highest = @totals().max() else 0
+  if highest == 0 { return none }
+  winner = try @totals().find(highest)
+  for group in 0..3 {
+    others = @totals(without: group)
+    @credits[group] -= (others.max() else 0) - others[winner]
+  }
+
+  @term += 1
+  winner
+}
+
+fn act(lab: Lab, edit model: Model, id: Str, action: Action) {
+  leaders = [copy lab.ann, copy lab.bo, copy lab.cy]
+  match action {
+    :bid(who, a, b, c) => {
+      amounts: Amounts = [a * 250, b * 250, c * 250]
+      placing = Server.bids.place(id, leaders[who].group_id, Edit.of(model.bids[who], amounts))
+      is_affordable = amounts.all(amount => amount <= model.credits[who])
+      expect leaders[who].client.post_call(placing).status()
+        == if is_affordable { 200 } else { 400 }
+      if is_affordable { model.bids[who] = amounts }
+      expect leaders[who].sealed() == model.bids[who]
+    }
+    :give(who) => {
+      lab.director.send(Server.ledger.adjust(leaders[who].group_id, :give, 250, "More"))
+      model.credits[who] += 250
+    }
+    :take_back(who) => {
+      taking = Server.ledger.adjust(leaders[who].group_id, :take_back, 1, "Less")
+      expect lab.director.post_call(taking).contains("while a round is open")
+    }
+    :give_allowance => {
+      model.last_allowance += 1
+      lab.director.send(Server.ledger.give_allowance(model.last_allowance, 500))
+      for edit credits in model.credits { credits += 500 }
+    }
+    :restart => {
+      kill()
+      start([])
+    }
+  }
+}
+
+test "the server agrees with a plain model of the spec" (history: History) with scenarios {
+  set_time_limit(5m)
+  play(() => {
+    lab = new_lab()
+    var model = Model {}
+    for session in history {
+      id = lab.open_round(term: model.term)
+      model.bids = Model {}.bids
+      for action in session.actions { act(lab, edit model, id, action) }
+      had = copy model.credits
+      if session.ending is :cancel {
+        lab.director.send(Server.schedule.cancel(id, "No budget"))
+      } else {
+        lab.close(id)
+        stage = lab.director.send(Server.rounds.one(id)).round.stage
+        match model.close() {
+          none => expect stage is :lapsed(_)
+          some(winner) => expect stage is :decided(decision)
+            and decision.winner == winner
+            and decision.lines.map(line => line.amounts) == model.bids
+            and decision.lines.map(line => Int(line.credits_before)) == had
+        }
+      }
+
+      expect lab.balances() == model.credits
+    }
+  })
+}
