@@ -1,5 +1,6 @@
 import server/scenarios { Checkpoint, checkpoint, set_peer, wait }
 import ./lab { march, new_lab, six_pm }
+import ./ledger
 import ./main { play }
 import ./people
 import ./schedule
@@ -43,5 +44,23 @@ test "mail that's held up tells of the round as it is by then" with scenarios {
     set_peer("smtp", :ok)
     wait(20m)
     expect Set.of(subjects(since, "ann")) == Set.of(["Spring 2027: the round was canceled"])
+  })
+}
+
+// The leak tests in access.tests only compare replies.
+test "a sealed amount is in no mail and no log, even if its round is canceled" with scenarios {
+  play(() => {
+    lab = new_lab()
+    lab.director.send(Server.ledger.adjust(lab.ann.group_id, :give, 900_000_000, "A grant"))
+    since = checkpoint()
+    id = lab.open_round()
+    lab.ann.bid(id, [735_197_531, 0, 0])
+    expect lab.ann.bid(id, [735_197_531, 0]) fails e and e.kind is :invalid
+    lab.director.send(Server.schedule.extend(id, march(9), six_pm))
+    wait(10s)
+    lab.director.send(Server.schedule.cancel(id, "No budget"))
+    wait(10s)
+    expect since.places_reached("No budget").has(:mail("ann@example.com"))
+    for spelling in ["735197531", "735,197,531"] { expect since.places_reached(spelling) == [] }
   })
 }
