@@ -15,10 +15,10 @@ Open http://127.0.0.1:8081 and sign in. That account is the director, and its fi
     stet prove    # proves the claims
     stet accept   # records the saved types, after they change
 
-Start reading at share/tally.stet, which decides a round. src/state.stet has the data and lists its rules, src/rules.stet defines them, and src/access.stet says who may do what. The screens are in site/src/.
+Start reading at share/tally.stet, which decides a round. src/state.stet has the data and lists its rules, src/rules.stet defines them, and src/access.stet says who may do what. The screens are in site/src/. Nothing calls src/closing_proof.stet or src/secrecy_proof.stet, which only hold proofs.
 
 ## What's proved and what's tested
-**Proved of the tally, for any bids:**
+**Proved of the tally, for any bids from up to four billion groups:**
 - The highest total wins, and a tie goes to the candidate that's listed first.
 - A group's charge is the others' highest total minus their total for the winner. It's never more than the group bid for the winner, and is 0 unless another candidate would have won without it.
 - In a round, no other bid does better for a group than what each candidate is really worth to it. That says nothing about groups that collude, or a group whose credits are less than that worth.
@@ -40,10 +40,10 @@ These proofs start from an empty server. Rows from a backup or another release a
 **Sealed bids:**
 - The compiler checks that only three places can read one: the rules, the close, and a function that's proved to return it only to the signed-in person who placed it.
 - It's proved that changing someone else's sealed amounts makes no difference to the reply or the refusal from any query about the groups, credits or rounds, or from bidding, adjusting credits or canceling a round. Nor do those three copy the amounts into another table. src/secrecy_proof.stet lists the calls, so a new one has to be added there.
-- The other calls are only tested, by playing a round with two different bids and comparing all that the director, another leader, a new leader and a visitor are sent. Nothing checks how long a reply takes.
+- The other calls are only tested, by playing a round with two different bids and comparing all that the director, another leader, a new leader and a visitor are sent. One scene checks that an amount reaches no mail or log. Nothing checks how long a reply takes.
 - Bids aren't encrypted, so whoever can read the server's disk can read them.
 
-**Only tested:** everything else. That includes that a valid call is accepted and saves what was sent, closing early, accounts, mail, races, crashes, and all that the page shows.
+**Only tested:** everything else. That includes that a valid call is accepted and saves what was sent, closing early, accounts, mail, races, crashes, and all that the page shows. Generated rounds are compared with a plain model of the spec. Races are tried with several timings, and crashes at a sample of the points around a deadline, but neither in every way.
 
 The director is trusted to run the lab fairly. They can't read a sealed bid, but can give credits, change a leader or close early, and everyone sees the effect. Any director can demote or disable another.
 

@@ -262,6 +262,8 @@ pub State is saved_state.Stored {
     // No change can break this (see the end of `rules`), but a release may find older rows that do.
     can_close = rules.open_round_can_close(after)
     checks.guard_rule("an open round can always close", can_close)
+
+    // The proof for a release's start needs this step.
     prove if can_close { rules.is_valid(after) }
     proved require if rules.is_valid(before) and checks.have_passed() { rules.is_valid(after) }
   }
