@@ -1,5 +1,5 @@
 import test_tabs { css }
-import server/scenarios { kill, start }
+import server/scenarios { kill, start, wait }
 import ./account { signed_in }
 import ./lab { fall, new_lab, new_leader, spring }
 import ./main { play }
@@ -38,6 +38,20 @@ test "a term's allowance is given once, and lasts through a restart" with scenar
     expect lab.director.send(Server.ledger.give_allowance(spring, 5)) fails e
       and e.message == "The allowance for Spring 2027 has already been given."
     expect lab.balances() == [1_000, 1_000, 1_000]
+  })
+}
+
+test "an allowance that's given meanwhile doesn't move an open form on to the next term"
+    with scenarios, test_tabs {
+  play(() => {
+    lab = new_lab()
+    office = lab.director.open_tab("/groups")
+    office.click("Give an allowance")
+    lab.director.send(Server.ledger.give_allowance(fall, 700))
+    wait(5s)
+    office.click("Give to every group")
+    expect lab.balances() == [1_700, 1_700, 1_700]
+    expect office.is_visible("The allowance for Fall 2027 has already been given.")
   })
 }
 
