@@ -1,14 +1,16 @@
 import calls { Edit, Seen }
 import tasks
+import test_tabs { BrowserTab, css }
 import server/scenarios { wait }
 import ./bids
 import ./closing
 import ./drafts
-import ./lab { fall, march, new_lab, plan_for, six_pm, spring }
+import ./groups { ListedGroup }
+import ./lab { Lab, fall, march, new_lab, plan_for, six_pm, spring }
 import ./ledger
 import ./main { play }
 import ./people { invited }
-import ./rounds
+import ./rounds { Round }
 import ./schedule
 
 // A whole server is only simulated in a few orders. So each race is also run with several head
@@ -132,4 +134,57 @@ test "a bid, a close, a cancellation and a withdrawal of credits, in every order
 
     expect lab.balances() == balances
   })
+}
+
+// Each of a director's dialogs that asks for something to be done. Adjusting credits isn't here,
+// since two adjustments that are alike may both be meant.
+type Job = add_group | retire | allowance | open | extend | cancel | close
+
+// Fills in a job's form, keeping whatever it suggests, and returns the tab and the button to press.
+fn begin(job: Job, lab: Lab, round_id: Str) -> (BrowserTab, Text) {
+  (address, opener, button): (Text, Text, Text) = match job {
+    :add_group => ("/groups", "Add a group", "Add")
+    :retire => ("/groups/{lab.ann.group_id}", "Retire", "Retire it")
+    :allowance => ("/groups", "Give an allowance", "Give to every group")
+    :open => ("/rounds/{round_id}", "Open the bidding", "Open")
+    :extend => ("/", "Extend the deadline", "Extend")
+    :cancel => ("/", "Call it off", "Cancel the round")
+    :close => ("/", "Close now", "Close and decide")
+  }
+
+  tab = lab.director.open_tab(address)
+  tab.click(opener)
+  if job is :add_group { tab.type("Name", "Packaging") }
+  if job is :cancel { tab.type("Reason", "No budget") }
+  (tab, button)
+}
+
+// The server can't see this race, since a screen that follows a change may send a different call.
+test "a job that's begun on two screens is only done once" with scenarios, test_tabs {
+  set_time_limit(3m)
+  job = Job.all[each(0..Job.all.size)]
+  play(() => {
+    lab = new_lab()
+    id = if job is :extend | :cancel | :close {
+      lab.hold_bidding()
+    } else {
+      lab.director.send(Server.drafts.add(plan_for(spring)))
+    }
+
+    ((first, button), (second, _)) = (begin(job, lab, id), begin(job, lab, id))
+    untouched = records_of(lab)
+    first.click(button)
+    wait(5s)
+    done_once = records_of(lab)
+    expect done_once != untouched
+
+    // Some dialogs go away once there's nothing left to do.
+    if second.is_visible(css("dialog[open]")) { second.click(css("dialog button", text: button)) }
+    wait(5s)
+    expect records_of(lab) == done_once
+  })
+}
+
+fn records_of(lab: Lab) -> (List<ListedGroup>, List<Round>) {
+  (lab.director.send(Server.groups.list()), lab.director.send(Server.rounds.list()))
 }
