@@ -6,7 +6,11 @@ import ../../src/ledger { Allowance }
 import ./layout { Field, FormButtons, FormDialog }
 
 pub view AllowanceDialog(given: List<Allowance>, on.close) {
-  var coming_terms = terms.from(Clock.now())
+  // These are fixed as the dialog opens. If they followed another director's allowance, this form
+  // would move on to the next term, and give that one too.
+  var offered_terms =
+    terms.from(Clock.now()).filter(term => not given.any(allowance => allowance.term == term))
+  var usual_amount = given.first()?.amount else 1_000
 
   <FormDialog title="Give an allowance" on.close={on.close()}>
     // allow(unchecked-edit): The last allowance is only a suggestion, and isn't replaced.
@@ -20,7 +24,7 @@ pub view AllowanceDialog(given: List<Allowance>, on.close) {
       <label>
         "Term"
         <select name="term">
-          for term in @coming_terms if not given.any(allowance => allowance.term == term) {
+          for term in @offered_terms {
             <option value={term}>{terms.name(term)}</option>
           }
         </select>
@@ -28,7 +32,7 @@ pub view AllowanceDialog(given: List<Allowance>, on.close) {
       <Field
         label="Credits for each group"
         name="amount"
-        value={given.first()?.amount else 1_000}
+        value={@usual_amount}
         inputmode="numeric"
         required
       />

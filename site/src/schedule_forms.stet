@@ -40,6 +40,9 @@ pub view OpenDialog(round: Round, on.close) {
 }
 
 pub view ExtendDialog(round_id: Str, closes_at: Moment, on.close) {
+  // This is fixed as the dialog opens, or it would add a day to another director's extension.
+  var a_day_later = closes_at + 24h
+
   <FormDialog title="Extend the deadline" on.close={on.close()}>
     // allow(unchecked-edit): The server refuses an earlier time, so this can't undo an extension.
     <form
@@ -48,7 +51,7 @@ pub view ExtendDialog(round_id: Str, closes_at: Moment, on.close) {
         on.close()
       }
     >
-      <DeadlineFields suggested={closes_at + 24h}/>
+      <DeadlineFields suggested={@a_day_later}/>
       <p class="muted">"It's now {korean_time.text(closes_at)}, and can only move later."</p>
       <FormButtons accept="Extend" on.cancel={on.close()}/>
     </form>
