@@ -31,6 +31,20 @@ test "a director adds a group and changes its leader, and members see it"
   })
 }
 
+test "two people with the same name can be told apart as a leader is chosen"
+    with scenarios, test_tabs {
+  play(() => {
+    director = signed_in("director")
+    for email in ["kim1@example.com", "kim2@example.com"] {
+      director.send(Server.people.invite("김민수", email, :member))
+    }
+
+    office = director.open_tab("/groups")
+    office.click("Add a group")
+    expect Set.of(office.texts(css("option"))).size == 3  // with "Nobody yet"
+  })
+}
+
 test "a group needs a name of its own, and a leader who is free to lead it" with scenarios {
   play(() => {
     (director, (_, ann_id)) = (signed_in("director"), invited("ann"))
