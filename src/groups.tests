@@ -1,6 +1,6 @@
 import test_tabs { css }
 import server/scenarios { anonymous, wait }
-import ./account { signed_in }
+import ./account { UserName, signed_in }
 import ./lab { fall, new_lab }
 import ./ledger
 import ./main { play }
@@ -42,6 +42,28 @@ test "two people with the same name can be told apart as a leader is chosen"
     office = director.open_tab("/groups")
     office.click("Add a group")
     expect Set.of(office.texts(css("option"))).size == 3  // with "Nobody yet"
+  })
+}
+
+// Anyone can choose their own name, but not their address. It has to come first, since a list may
+// cut off the end of a long name.
+test "a leader is chosen by their address, whatever someone else calls themselves"
+    with scenarios, test_tabs {
+  set_time_limit(2m)
+  alias: UserName = each("ann", "ann@example.com", "ann@example.com (ann)", "ann (ann@example.com)")
+  is_new_group = each(true, false)
+  play(() => {
+    (director, (eve, _), (ann, _)) = (signed_in("director"), invited("eve"), invited("ann"))
+    _ = eve.send(Server.account.rename(Edit.of("eve", alias)))
+    etch = director.send(Server.groups.add(Details { name: "Etch", leader_id: none }))
+    office = director.open_tab(if is_new_group { "/groups" } else { "/groups/{etch}" })
+    office.click(if is_new_group { "Add a group" } else { "Edit name or leader" })
+    office.type("Name", "Optics")
+    hers = office.texts(css("option")).filter(label => label.starts_with("ann@example.com"))
+    expect hers.size == 1
+    office.type("Leader", hers[0])
+    office.click(if is_new_group { "Add" } else { "Save" })
+    expect ann.send(Server.account.profile()).group?.name == "Optics"
   })
 }
 
