@@ -15,7 +15,7 @@ test "a director adds a group and changes its leader, and members see it"
     expect bench.is_visible("There are no groups yet.") and not bench.is_visible("Add a group")
     office.click("Add a group")
     office.type("Name", "Etch")
-    office.type("Leader", "ann")
+    office.type("Leader", "ann@example.com (ann)")
     office.click("Add")
     wait(5s)
     expect bench.texts(css("td.leader")) == ["ann"]
@@ -23,7 +23,7 @@ test "a director adds a group and changes its leader, and members see it"
 
     office.click("Etch")
     office.click("Edit name or leader")
-    office.type("Leader", "bo")
+    office.type("Leader", "bo@example.com (bo)")
     office.click("Save")
     wait(5s)
     expect bench.texts(css("td.leader")) == ["bo"]

@@ -50,7 +50,10 @@ view GroupFields(edit details: Draft<Details>) {
       <select value={edit @details.leader_id}>
         <option value="">"Nobody yet"</option>
         for person in everyone if person.role is :member {
-          <option value={person.id} disabled={person.is_disabled}>{person.name}</option>
+          // The address comes first, since two people may share a name, and anyone can take any.
+          <option value={person.id} disabled={person.is_disabled}>
+            "{person.email} ({person.name})"
+          </option>
         }
       </select>
     </label>
