@@ -1,5 +1,5 @@
 import test_tabs { css }
-import server/scenarios
+import server/scenarios { wait }
 import ../share/plans { Candidate }
 import ./account { signed_in }
 import ./lab { plan_for, spring }
@@ -36,6 +36,34 @@ test "a director prepares a draft, edits it and deletes it" with scenarios, test
     office.click("Delete")
     office.click("Delete it")
     expect office.is_visible("There are no rounds yet.")
+  })
+}
+
+test "candidates that aren't saved yet come back after a reload or a look at another screen"
+    with scenarios, test_tabs {
+  (is_new, is_reloaded) = (each(true, false), each(true, false))
+  play(() => {
+    director = signed_in("director")
+    id = director.send(Server.drafts.add(plan_for(spring)))
+    office = director.open_tab(if is_new { "/new-round" } else { "/rounds/{id}/edit" })
+    if not is_new { office.click("Remove A") }
+    office.click("Add a candidate")
+    office.type("Instrument A", "XRD")
+    office.type("Instrument B", "AFM")
+    office.type("Instrument C", "TEM")
+    office.type("What C would let the lab do", "See single atoms.")
+    wait(3s)
+    if is_reloaded {
+      office.reload()
+    } else {
+      office.click("Groups")
+      office.back()
+    }
+
+    wait(3s)
+    office.click("Save the draft")
+    expect office.texts(css(".candidates h3")) == ["XRD", "AFM", "TEM"]
+    expect office.is_visible("See single atoms.")
   })
 }
 
