@@ -47,6 +47,7 @@ Each has the answer that the app gives today.
 ## Other rules that a user would notice
 - Times are Korean time (KST). The spring term begins on March 1, and the fall term on September 1.
 - A round has 2 to 8 candidates, with different names. Everyone can read its draft.
+- Candidates that a director has typed stay on that device until they're saved or canceled. A bid that isn't sealed is never stored there.
 - Leaders get an email when a round opens, is extended or ends.
 - A leader can change their bid until the close. A group that doesn't bid counts as bidding 0.
 - A new leader can replace the bid that the last one placed, but can't read it. If they don't, it counts. So does the bid of a leader whose account is disabled.

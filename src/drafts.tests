@@ -41,6 +41,7 @@ test "a director prepares a draft, edits it and deletes it" with scenarios, test
 
 test "candidates that aren't saved yet come back after a reload or a look at another screen"
     with scenarios, test_tabs {
+  set_time_limit(2m)
   (is_new, is_reloaded) = (each(true, false), each(true, false))
   play(() => {
     director = signed_in("director")
@@ -64,6 +65,36 @@ test "candidates that aren't saved yet come back after a reload or a look at ano
     office.click("Save the draft")
     expect office.texts(css(".candidates h3")) == ["XRD", "AFM", "TEM"]
     expect office.is_visible("See single atoms.")
+  })
+}
+
+test "a form starts afresh once it has been saved or canceled" with scenarios, test_tabs {
+  button = each("Save the draft", "Cancel")
+  play(() => {
+    office = signed_in("director").open_tab("/new-round")
+    office.type("Instrument A", "XRD")
+    office.type("Instrument B", "AFM")
+    wait(3s)
+    office.click(button)
+    office.click("Rounds")
+    office.click("Prepare a round")
+    wait(3s)
+    expect office.value("Instrument A") == "" and not office.screen().contains("XRD")
+  })
+}
+
+test "what was typed can still be read if the draft is deleted meanwhile"
+    with scenarios, test_tabs {
+  play(() => {
+    director = signed_in("director")
+    id = director.send(Server.drafts.add(plan_for(spring)))
+    office = director.open_tab("/rounds/{id}/edit")
+    office.type("What A would let the lab do", "Grow thin films.")
+    wait(3s)
+    director.send(Server.drafts.delete(id, Seen.of(plan_for(spring))))
+    wait(5s)
+    expect office.screen().contains("There's no such round.")
+    expect office.screen().contains("Grow thin films.")
   })
 }
 

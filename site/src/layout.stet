@@ -1,5 +1,6 @@
 // What the screens share.
 import avatar { Avatar }
+import drafts
 import icons { Icon }
 import router
 import widgets/dialog
@@ -61,7 +62,7 @@ pub view Shell(children: view()) in Layout {
         </button>
       </div>
     </header>
-    <main class="flow">children()</main>
+    <main class="flow">children()<drafts.UnsavedDrafts/></main>
   </div>
 }
 
@@ -90,9 +91,10 @@ pub view FormDialog(title: Str, children: view(), on.close) {
   </dialog.Dialog>
 }
 
+// Cancel resets the form, or one that keeps its draft would bring it back.
 pub view FormButtons(accept: Str, on.cancel) {
   <footer>
-    <button type="button" on.click={on.cancel()}>"Cancel"</button>
+    <button type="button" on.click={form.reset(); on.cancel()}>"Cancel"</button>
     <button class="primary">{accept}</button>
   </footer>
 }

@@ -1,4 +1,5 @@
 // The director's form for a draft round.
+import drafts as unsaved
 import editing { Draft }
 import icons { Icon }
 import router
@@ -39,6 +40,7 @@ view NewPlanForm(free_terms: List<Term>) {
     }
   >
     <PlanFields plan={edit @draft} offered_terms={free_terms}/>
+    <unsaved.Autosave name="plan"/>
     <FormButtons accept="Save the draft" on.cancel={router.push("/rounds")}/>
   </form>
 }
@@ -64,6 +66,7 @@ view EditPlanScreen(id: Text) at "/rounds/{id}/edit" in Shell {
       }
     >
       <PlanFields plan={edit @draft} offered_terms={@offered_terms.sorted()}/>
+      <unsaved.Autosave name="plan"/>
       <FormButtons accept="Save the draft" on.cancel={router.push("/rounds/{id}")}/>
     </form>
   } else {
