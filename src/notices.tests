@@ -1,8 +1,12 @@
+import time
 import server/scenarios { Checkpoint, checkpoint, set_peer, wait }
-import ./lab { march, new_lab, six_pm }
+import ./account { signed_in }
+import ./groups { Details, GroupName }
+import ./lab { march, new_lab, six_pm, spring, start_round }
 import ./ledger
 import ./main { play }
 import ./people
+import ./rounds
 import ./schedule
 
 fn subjects(since: Checkpoint, name: Str) -> List<Text> {
@@ -44,6 +48,31 @@ test "mail that's held up tells of the round as it is by then" with scenarios {
     set_peer("smtp", :ok)
     wait(20m)
     expect Set.of(subjects(since, "ann")) == Set.of(["Spring 2027: the round was canceled"])
+  })
+}
+
+// A queue usually refuses a job that would take it past 100,000, and the close is such a job.
+test "a round closes at its deadline, however much mail is waiting" with scenarios {
+  set_time_limit(5m)
+  no_relay: [Str] = [
+    "ADMIN_EMAIL=director@example.com", "ADMIN_PASSWORD=a-password", "MAIL_FROM=app@example.com",
+  ]
+  scenarios.run(main.main, settings: no_relay, () => {
+    director = signed_in("director")
+    for i in 0..400 {
+      name = GroupName.of("Group {i}") else panic("the name is short")
+      _ = director.send(Server.groups.add(Details { name, leader_id: none }))
+    }
+
+    id = start_round(director, spring)
+    for i in 1..=250 {
+      later = time.time_of_day(march(8).at(six_pm) + 1m * i)
+      director.send(Server.schedule.extend(id, march(8), later))
+    }
+
+    scenarios.move_clock(8 * 24h)
+    wait(2m)
+    expect director.send(Server.rounds.one(id)).round.stage is :lapsed(_)
   })
 }
 
