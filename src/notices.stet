@@ -2,6 +2,7 @@
 import error
 import json { Json }
 import smtp
+import system
 import server/backend { Tx }
 import server/jobs
 import server/mail
@@ -23,6 +24,10 @@ data Notices {}
 Notices is jobs.Queue {
   name = "notices"
   Value = Notice
+
+  // At a limit, the deadline's job would be refused, and its round would stay open. These jobs add
+  // no more jobs, so they can't multiply.
+  max_backlog_from_jobs = system.no_limit
 }
 
 pub fn tell_leaders(db: State, edit tx: Tx, round_id: Str) {
