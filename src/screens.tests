@@ -4,7 +4,8 @@ import test_tabs { css }
 import server/scenarios
 import ../share/plans { Candidate, Plan }
 import ./drafts
-import ./lab { march, new_lab, six_pm, spring }
+import ./lab { fall, march, new_lab, six_pm, spring }
+import ./ledger
 import ./main { play }
 import ./schedule
 
@@ -27,5 +28,17 @@ test "a link in a description doesn't push the bid off a phone's screen" with sc
     tab.resize(390, 800)
     field = tab.bounding_box("Bid for ALD")
     expect field.x + field.width <= 390.0
+  })
+}
+
+test "a bid of five digits can be read when its round is replayed" with scenarios, test_tabs {
+  play(() => {
+    lab = new_lab()
+    lab.director.send(Server.ledger.give_allowance(fall, 50_000))
+    id = lab.open_round()
+    lab.ann.bid(id, [25_000, 0, 0])
+    lab.close(id)
+    tab = lab.ann.client.open_tab("/rounds/{id}/what-if")
+    expect tab.value("Etch on A") == "25000" and not tab.overflows_horizontally("Etch on A")
   })
 }
