@@ -1,12 +1,18 @@
 // Whether people can read what the screens show.
-import calls { Seen }
-import test_tabs { css }
+import calls { Edit, Seen }
+import test_tabs { BrowserTab, css }
 import server/scenarios
-import ../share/plans { Candidate, Plan }
+import ../share/credits { Amounts, max_credits }
+import ../share/plans { Candidate, Description, InstrumentName, Plan, max_candidates }
+import ./account { UserName, signed_in }
+import ./bids
+import ./closing
 import ./drafts
-import ./lab { fall, march, new_lab, six_pm, spring }
-import ./ledger
+import ./groups { GroupName }
+import ./lab { fall, march, new_lab, new_leader, six_pm, spring, start_round }
+import ./ledger { Explanation }
 import ./main { play }
+import ./rounds
 import ./schedule
 
 test "a link in a description doesn't push the bid off a phone's screen" with scenarios, test_tabs {
@@ -41,4 +47,80 @@ test "a bid of five digits can be read when its round is replayed" with scenario
     tab = lab.ann.client.open_tab("/rounds/{id}/what-if")
     expect tab.value("Etch on A") == "25000" and not tab.overflows_horizontally("Etch on A")
   })
+}
+
+test "no screen spills over its edge or cuts off a bid, with the largest entries that are allowed"
+    with scenarios, test_tabs {
+  set_time_limit(3m)
+  width = each(390, 1280)
+  play(() => visit_every_screen(width, tab => {
+    expect not tab.overflows_horizontally(css("html, dialog[open], input[inputmode=numeric]"))
+  }))
+}
+
+// Fills the lab with the longest words and largest numbers, and has `look` at each screen in turn.
+fn visit_every_screen(width: Int, look: fn(BrowserTab)) {
+  (director, plan) = (signed_in("director"), largest_plan())
+  ann = new_leader("ann", GroupName(long_word(40, 1)))
+  bo = new_leader("bo", GroupName(long_word(40, 2)))
+  _ = ann.client.send(Server.account.rename(Edit.of("ann", UserName(long_word(100)))))
+  director.send(Server.ledger.adjust(ann.group_id, :give, max_credits, Explanation(long_word(200))))
+  (office, bench) = (director.open_tab("/"), ann.client.open_tab("/"))
+  office.resize(width, 800)
+  bench.resize(width, 800)
+
+  id = director.send(Server.drafts.add(plan))
+  for address in ["/", "/rounds/{id}/edit", "/people", "/groups", "/practice"] {
+    visit(office, address, look)
+  }
+
+  visit(office, "/groups/{ann.group_id}", look, dialogs: ["Edit name or leader", "Adjust credits"])
+  visit(office, "/rounds/{id}", look, dialogs: ["Open the bidding"])
+
+  director.send(Server.ledger.adjust(bo.group_id, :give, max_credits, "To match"))
+  director.send(Server.schedule.open(id, Seen.of(plan), march(8), six_pm))
+  visit(office, "/", look, dialogs: ["Close now"])
+  for favorite, leader in [copy ann, copy bo] {
+    var amounts: Amounts = bids.zeros(plan)
+    amounts[favorite] = max_credits
+    _ = leader.client.send(
+      Server.bids.place(id, leader.group_id, Edit.of(bids.zeros(plan), amounts))
+    )
+  }
+
+  visit(bench, "/", look)
+  :open(period) = director.send(Server.rounds.one(id)).round.stage else panic("it's open")
+  director.send(Server.closing.close_early(id, Seen.of(period)))
+  for address in ["/", "/rounds", "/rounds/{id}/what-if", "/groups/{ann.group_id}", "/account"] {
+    visit(bench, address, look)
+  }
+
+  canceled = start_round(director, fall)
+  director.send(Server.schedule.cancel(canceled, Explanation(long_word(200))))
+  visit(bench, "/", look)
+}
+
+fn visit(tab: BrowserTab, address: Str, look: fn(BrowserTab), dialogs: List<Text> = []) {
+  tab.visit(address)
+  look(tab)
+  for opener in dialogs {
+    tab.click(opener)
+    look(tab)
+    tab.press("escape")
+  }
+}
+
+// It has nowhere to wrap, like a link or Korean without spaces. `last` is a digit to tell it by.
+fn long_word(size: Int, last: Int = 0) -> Text { "{"m".repeat(size - 1)}{last}" }
+
+fn largest_plan() -> Plan {
+  Plan {
+    term: spring,
+    candidates: List.filled_by(max_candidates, i => Candidate {
+      id: i,
+      name: InstrumentName(long_word(80, i)),
+      description: Description(long_word(500)),
+      price: 10_000_000_000_000,
+    }),
+  }
 }
