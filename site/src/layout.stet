@@ -94,7 +94,15 @@ pub view FormDialog(title: Str, children: view(), on.close) {
 // Cancel resets the form, or one that keeps its draft would bring it back.
 pub view FormButtons(accept: Str, on.cancel) {
   <footer>
-    <button type="button" on.click={form.reset(); on.cancel()}>"Cancel"</button>
+    <button
+      type="button"
+      on.click={
+        form.reset()
+        on.cancel()
+      }
+    >
+      "Cancel"
+    </button>
     <button class="primary">{accept}</button>
   </footer>
 }
