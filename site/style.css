@@ -9,6 +9,9 @@
   overflow-wrap: break-word;
 }
 
+/* Wherever people's own words go. Without this, a long one widens the grid or the row that it's in. */
+h1, h2, h3, p, .name, .legend, .turnout li > div { overflow-wrap: anywhere }
+
 mark { padding-inline: 0.2em; border-radius: 0.2em; background: var(--tip); color: inherit }
 .lead { max-width: 44rem; font-size: 1.125rem; color: var(--muted-foreground) }
 .columns.top { align-items: start }
@@ -50,7 +53,7 @@ h1 .badge { letter-spacing: normal; vertical-align: middle }
 .credit-level strong { min-width: 3rem }
 
 .sandbox { --column-width: 26rem; --gap: 2.5rem }
-.sandbox td input { width: 3.75rem; padding-inline: 0.375rem; text-align: end }
+.sandbox td input { width: 100%; padding-inline: 0.375rem; text-align: end }
 
 .pair { display: grid; grid-template-columns: 1fr 1fr; gap: 0.75rem }
 .plan-form { max-width: 48rem }

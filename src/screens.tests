@@ -49,6 +49,15 @@ test "a bid of five digits can be read when its round is replayed" with scenario
   })
 }
 
+test "a practice field widens as it's typed in, and keeps the focus" with scenarios, test_tabs {
+  play(() => {
+    tab = signed_in("director").open_tab("/practice")
+    tab.type("Etch on A", "1")
+    for _ in 0..6 { tab.press("0") }
+    expect tab.value("Etch on A") == "1000000" and not tab.overflows_horizontally("Etch on A")
+  })
+}
+
 test "no screen spills over its edge or cuts off a bid, with the largest entries that are allowed"
     with scenarios, test_tabs {
   set_time_limit(3m)

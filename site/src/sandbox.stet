@@ -53,8 +53,15 @@ data GridRow { group: Int, name: Text, charge: Int }
 
 GridRow is fields.Fields
 
+// Returns the pixels that a column needs to show a number, and never fewer than four digits.
+fn width_for(number: Str, padding: Int) -> data_table.Width {
+  data_table.Width(padding + 9 * max(4, number.size))
+}
+
 view BidGrid(edit typed: Typed, outcome: Outcome) {
   live letters = plans.letters(outcome.candidates.size)
+  live largest_bid = outcome.parts.flat_map(part => part.amounts).max() else 0
+  live bid_width = width_for("{@largest_bid}", padding: 36)
   live columns = [
     data_table.column(
       "name",
@@ -64,9 +71,17 @@ view BidGrid(edit typed: Typed, outcome: Outcome) {
     ),
   ]
     + @letters.map(
-      letter => data_table.column(letter, letter, width: 72, numeric: true, has_data: false)
+      letter => data_table.column(letter, letter, width: @bid_width, numeric: true, has_data: false)
     )
-    + [data_table.column("charge", "Pays", sortable: false, width: 54, cell_class: "paid")]
+    + [
+      data_table.column(
+        "charge",
+        "Pays",
+        sortable: false,
+        width: width_for(@largest_bid.with_commas(), padding: 18),
+        cell_class: "paid",
+      ),
+    ]
   live rows = List.filled_by(outcome.parts.size, group => GridRow {
     group,
     name: outcome.parts[group].name,
