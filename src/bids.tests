@@ -37,6 +37,15 @@ test "a leader seals a bid and changes it, and others only see that they have"
   })
 }
 
+test "who has bid, and when, can be read without a mouse" with scenarios, test_tabs {
+  play(() => {
+    lab = new_lab()
+    lab.bo.bid(lab.open_round(), [0, 5, 0])
+    tab = lab.ann.client.open_tab("/")
+    expect tab.is_visible("By bo, on Mon, Mar 1, 2027, 18:00 KST")
+  })
+}
+
 test "the next round shows what each group has left to bid with" with scenarios, test_tabs {
   play(() => {
     lab = new_lab()
