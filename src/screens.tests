@@ -67,6 +67,15 @@ test "no screen spills over its edge or cuts off a bid, with the largest entries
   }))
 }
 
+// The two charts are left out, since their tooltips only repeat a name or a bid from the same
+// screen.
+test "a keyboard can reach every tooltip" with scenarios, test_tabs {
+  set_time_limit(3m)
+  play(() => visit_every_screen(1280, tab => {
+    expect tab.texts(css("[data-tip]:not(a, button, .totals *, .rerun-chart *)")) == []
+  }))
+}
+
 // Fills the lab with the longest words and largest numbers, and has `look` at each screen in turn.
 fn visit_every_screen(width: Int, look: fn(BrowserTab)) {
   (director, plan) = (signed_in("director"), largest_plan())
