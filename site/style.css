@@ -39,6 +39,7 @@ h1 .badge { letter-spacing: normal; vertical-align: middle }
 .with-aside { display: grid; grid-template-columns: minmax(0, 1fr); gap: 2rem; align-items: start }
 @media (width >= 60rem) { .with-aside { grid-template-columns: minmax(0, 1fr) 17rem } }
 .turnout progress { width: 100% }
+.placement { margin: 0; font-size: 0.8125rem; color: var(--muted-foreground) }
 
 .amount { display: grid; flex: 0 1 12rem; gap: 0.375rem; margin-inline-start: auto }
 @media (width < 36rem) { .amount { flex-basis: 100% } }

@@ -16,14 +16,15 @@ pub view Turnout(participants: List<Participant>) {
     <ul class="list">
       for group in participants {
         <li>
-          <div>{group.name}<small>{group.credits.with_noun("credit", "credits")}</small></div>
-          if group.placement is some(placement) {
-            <span
-              class="badge success"
-              data-tip="By {placement.by_name}, on {korean_time.text(placement.at)}"
-            >
-              <Icon name={icons.lock}/>"Sealed"
-            </span>
+          <div>
+            {group.name}
+            <small>{group.credits.with_noun("credit", "credits")}</small>
+            if group.placement is some(placement) {
+              <p class="placement">"By {placement.by_name}, on {korean_time.text(placement.at)}"</p>
+            }
+          </div>
+          if group.placement is not none {
+            <span class="badge success"><Icon name={icons.lock}/>"Sealed"</span>
           } else {
             <span class="badge">"Waiting"</span>
           }
