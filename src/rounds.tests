@@ -93,6 +93,16 @@ test "between rounds, the first screen says what comes next" with scenarios, tes
   })
 }
 
+test "the header leads back to the open round" with scenarios, test_tabs {
+  play(() => {
+    lab = new_lab()
+    _ = lab.open_round()
+    tab = lab.ann.client.open_tab("/practice")
+    tab.click("This round")
+    expect tab.is_visible("Seal the bid")
+  })
+}
+
 test "the example does what its hint says" with scenarios, test_tabs {
   play(() => {
     tab = signed_in("director").open_tab("/practice")
