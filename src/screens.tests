@@ -1,4 +1,4 @@
-// Whether people can read what the screens show.
+// Whether people can read and reach what the screens show.
 import calls { Edit, Seen }
 import test_tabs { BrowserTab, css }
 import server/scenarios
@@ -74,6 +74,12 @@ test "a keyboard can reach every tooltip" with scenarios, test_tabs {
   play(() => visit_every_screen(1280, tab => {
     expect tab.texts(css("[data-tip]:not(a, button, .totals *, .rerun-chart *)")) == []
   }))
+}
+
+// Stet leaves a link's address out if a part of its path is empty.
+test "every link has an address" with scenarios, test_tabs {
+  set_time_limit(3m)
+  play(() => visit_every_screen(1280, tab => { expect tab.texts(css("a:not([href])")) == [] }))
 }
 
 // Fills the lab with the longest words and largest numbers, and has `look` at each screen in turn.
