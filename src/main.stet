@@ -29,7 +29,8 @@ claim never uses private_rows.read_as except [
   state.State.invariants,
 ]
 
-// Otherwise a new export could close a copy of the round, and send its result.
+// A close unseals the bids, so it only runs for a director or at the deadline. This doesn't stop a
+// new export from calling one of these on a copy of the data. The leak tests look for that.
 claim never uses closing.close except [closing.close_early, closing.close_if_due]
 
 fn main() {
