@@ -9,6 +9,12 @@ Each has the answer that the app gives today.
 4. **Do unspent credits carry over to the next term?** Yes. Credits that are paid go to nobody.
 5. **How much is sealed?** The amounts. Everyone can see which groups have bid, by whom and when. At the close, everyone sees every amount.
 6. **May the director bid?** No. The director hands out the credits and can close a round early, so doesn't lead a group.
+7. **May the director change a leader while a round is open?** Yes, so that a group can still bid if its leader is away. But a stand-in who takes the leader's name can then replace the bid, nobody is mailed, and the result looks like the leader's own. One person can also bid for two groups in turn, or bid and then be made a director. The alternative is to fix a group's leader once it has bid.
+8. **May the director give credits during a round, or close it without notice?** Yes, and either can decide the winner. The alternative is to freeze credits, and only close early once every group has bid. Any director can also demote or disable another.
+9. **What about groups that collude?** Nothing stops them. If two each bid 1,000 against another's 900, they win and neither pays. That comes with the spec's formula.
+10. **Does a round have to be held in its term?** No. The director can decide a later term's round, or give its allowance, today, and can't undo that.
+11. **Must a bid be secret from whoever runs the server?** No. It's on the disk and in backups unencrypted, even if its round is canceled. So if the director runs the server, the bids aren't sealed from them.
+12. **Should the app warn more before a group misses a round?** It doesn't tell the director that a leader is disabled or hasn't accepted their invitation, or mail a leader who's chosen after the round opens. Amounts that a leader has typed but not sealed are dropped if they leave the screen, since computers may be shared.
 
 ## Rules that must always hold
 
@@ -52,7 +58,7 @@ Each has the answer that the app gives today.
 - A leader can change their bid until the close. A group that doesn't bid counts as bidding 0.
 - A new leader can replace the bid that the last one placed, but can't read it. If they don't, it counts. So does the bid of a leader whose account is disabled.
 - Someone who leads a group can't be made a director, or have their invitation withdrawn.
-- A person leads at most one group, and no two groups have the same name.
+- A person leads at most one group, and no two groups have the same name. Two people may, so the director chooses a leader by their email address.
 - A group is retired, and not deleted, and only between rounds. It keeps its statement, but has no leader, gets no allowance and can't bid.
 - A group that's added after an allowance doesn't get it. The director adjusts its credits instead, and gives a reason that everyone can read.
 - A deadline is at most a year away, and a group holds at most a billion credits.

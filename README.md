@@ -24,8 +24,8 @@ Start reading at share/tally.stet, which decides a round. src/state.stet has the
 - In a round, no other bid does better for a group than what each candidate is really worth to it. That says nothing about groups that collude, or a group whose credits are less than that worth.
 
 **Proved of every change that the server saves:**
-- Only one round is open at a time. A term has at most one decided round, as counted by an index of terms that's only tested.
-- Only a group's leader places its bid, and only before the deadline. Each saved bid is for the open round and an active group, has an amount for each candidate, and stays within the group's credits. So a canceled round's bids are gone.
+- Only one round is open at a time. A term has at most one decided round, as counted by an index of terms that's only tested. Nothing ties a round's term to the date.
+- Only a group's leader places its bid, and only before the deadline. Each saved bid is for the open round and an active group, has an amount for each candidate, and stays within the group's credits. So a canceled round leaves no bid to count.
 - No credits are taken away and no group is retired while a round is open.
 - An open round's candidates never change, its deadline never moves earlier, and a round that has ended never changes.
 - Only a director changes a group or someone else's name, gives or takes back credits, or changes a round, except that one may close once its deadline has passed.
@@ -33,19 +33,19 @@ Start reading at share/tally.stet, which decides a round. src/state.stet has the
 - A group is only charged for a round in the change that decides it. Its credits fall by just its charge, so what's left is what the result says it had, less what it paid.
 - A group's credits are the sum of its statement, whose lines are never changed or removed. A term's allowance is only given in one change, in which every active group gets the same amount, once.
 
-**Proved of the close:** on any data that the server can save, the deadline's job ends a round that's due. It doesn't fail, no rule refuses it, and neither it nor the rules panic. That trusts the store's checks on itself, such as that a new id isn't taken, and says nothing of a full disk or memory. That the job is started on time is only tested.
+**Proved of the close:** on any data that the server can save, the deadline's job ends a round that's due. It doesn't fail, no rule refuses it, and neither it nor the rules panic. That trusts the store's checks on itself, such as that a new id isn't taken. The proof stops before the change is saved, so it says nothing of a full disk or memory. That the job starts on time, and that unsent mail can't hold it up, is only tested.
 
 These proofs start from an empty server. Rows from a backup or another release are tested as a release starts, which it won't if they would stop a close.
 
 **Sealed bids:**
-- The compiler checks that only three places can read one: the rules, the close, and a function that's proved to return it only to the signed-in person who placed it.
-- It's proved that changing someone else's sealed amounts makes no difference to the reply or the refusal from any query about the groups, credits or rounds, or from bidding, adjusting credits or canceling a round. Nor do those three copy the amounts into another table. src/secrecy_proof.stet lists the calls, so a new one has to be added there.
+- The compiler checks that only three places can read one: the rules, the close, and a function that's proved to return it only to the signed-in person who placed it. That doesn't stop new code from testing a guess at a bid, or from closing a copy of the round.
+- It's proved that changing someone else's sealed amounts makes no difference to the reply or the refusal from any query about the groups, credits or rounds, or from bidding, adjusting credits or canceling a round. Nor do those three copy the amounts into another table. src/secrecy_proof.stet lists those calls, and a test fails until a new one is listed as proved or as tested.
 - The other calls are only tested, by playing a round with two different bids and comparing all that the director, another leader, a new leader and a visitor are sent. One scene checks that an amount reaches no mail or log. Nothing checks how long a reply takes.
-- Bids aren't encrypted, so whoever can read the server's disk can read them.
+- Bids aren't encrypted, so whoever can read the server's disk or a backup can read them, even after their round is canceled.
 
 **Only tested:** everything else. That includes that a valid call is accepted and saves what was sent, closing early, accounts, mail, races, crashes, and all that the page shows. Generated rounds are compared with a plain model of the spec. Races are tried with several timings, and crashes at a sample of the points around a deadline, but neither in every way.
 
-The director is trusted to run the lab fairly. They can't read a sealed bid, but can give credits, change a leader or close early, and everyone sees the effect. Any director can demote or disable another.
+The director is trusted to run the lab fairly. They can't read a sealed bid, but can give credits or close early, which everyone sees. They can also change a leader during a round, which leaves no record. NOTES.md asks the owner about these.
 
 ## Parts of the page
 It uses Stet's look, data_table, sortable, dialog, toasts, menus, tooltips, relative_time, avatar and icons. Stet has no charts, so the bars are plain CSS. It leaves out combobox, since a plain select suits a lab's few people, and tabs, since a result is read from top to bottom.
