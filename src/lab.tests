@@ -58,13 +58,35 @@ pub fn plan_for(term: Term) -> Plan {
 }
 
 // Opens a round that closes a week after the scene began, and returns its id.
-pub fn start_round(director: TestClient, term: Term) -> Text {
-  id = director.send(Server.drafts.add(plan_for(term)))
-  director.send(Server.schedule.open(id, Seen.of(plan_for(term)), march(8), six_pm))
+pub fn start_round(director: TestClient, term: Term) -> Text { open_on(director, plan_for(term)) }
+
+fn open_on(director: TestClient, plan: Plan) -> Text {
+  id = director.send(Server.drafts.add(plan))
+  director.send(Server.schedule.open(id, Seen.of(plan), march(8), six_pm))
   id
 }
 
 pub fn Lab.open_round(self, term: Term = spring) -> Text { start_round(@director, term) }
+
+// Opens a round on just the ALD and the SEM.
+pub fn Lab.open_round_of_two(self) -> Text {
+  candidates = [Candidate { id: 1, name: "ALD" }, Candidate { id: 2, name: "SEM" }]
+  open_on(@director, Plan { term: spring, candidates })
+}
+
+pub fn Lab.details_of(self, group_id: Str) -> Details {
+  @director.send(Server.groups.one(group_id)).details
+}
+
+pub fn Lab.set_leader(self, group_id: Str, leader_id: Text?) {
+  was = @details_of(group_id)
+  _ = @director.send(Server.groups.update(group_id, Edit.of(was, Details { ..was, leader_id })))
+}
+
+pub fn Lab.rename(self, group_id: Str, name: GroupName) {
+  was = @details_of(group_id)
+  _ = @director.send(Server.groups.update(group_id, Edit.of(was, Details { ..was, name })))
+}
 
 // Returns what the leader's form shows.
 pub fn Leader.sealed(self) -> Amounts {
