@@ -10,6 +10,7 @@ import server/compression
 import server/config
 import server/earlier_pages
 import server/http
+import server/members
 import server/private_rows
 import server/saved_state
 import ./access
@@ -32,6 +33,9 @@ claim never uses private_rows.read_as except [
 // A close unseals the bids, so it only runs for a director or at the deadline. This doesn't stop a
 // new export from calling one of these on a copy of the data. The leak tests look for that.
 claim never uses closing.close except [closing.close_early, closing.close_if_due]
+
+// Roles aren't in the State, so this keeps someone who has a sealed bid from becoming a director.
+claim never uses members.set_role except [people.give_role]
 
 fn main() {
   system.private_file_modes()  // so that this machine's other users can't read what it saves

@@ -65,8 +65,7 @@ data Invitation { name: UserName, email: Text, role: Role }
 Invitation is backend.Change {
   fn save(self, staff: Staff, edit db: State, edit tx: Tx) {
     member = password_reset.invite(edit tx, @email, members.as_staff(staff), database)
-    if @role is :director { check_leads_no_group(db, member.id) }
-    members.set_role(edit tx, member.id, @role.rank(), members.as_staff(staff), database)
+    give_role(staff, db, edit tx, member.id, @role)
     db.names.put(member.id, @name)
   }
 }
@@ -79,6 +78,15 @@ export mutation withdraw(staff: Staff, edit db: State, edit tx: Tx, id: Text) {
 }
 
 export mutation set_role(staff: Staff, edit db: State, edit tx: Tx, id: Text, role: Role) {
+  give_role(staff, db, edit tx, id, role)
+}
+
+// This is only public so that main.stet can name it as the place where a role is given.
+pub fn give_role(staff: Staff, db: State, edit tx: Tx, id: Str, role: Role) {
+  claim before members.set_role(_, member_id, rank, _, _) {
+    rank < Role.director.rank() or not db.is_bidder(member_id)
+  }
+
   if role is :director { check_leads_no_group(db, id) }
   members.set_role(edit tx, id, role.rank(), members.as_staff(staff), database)
 }

@@ -146,6 +146,22 @@ pub fn leaders_bid_in_time(before: State, after: State, tx: Tx) -> Bool {
   })
 }
 
+pub fn leaders_stay_once_they_bid(before: State, after: State) -> Bool {
+  after.groups.all_changes(before.groups, (id, old_group, new_group) => {
+    was = old_group else return true
+    was.leader_id == new_group?.leader_id or not (before.has_open_round() and before.has_bid(id))
+  })
+}
+
+// This doesn't go by who leads the group, so it holds however they came to.
+pub fn bids_keep_their_bidders(before: State, after: State) -> Bool {
+  after.bids.all_changes(before.bids, (key, old_bid, new_bid) => {
+    bidder_id = new_bid?.amounts.owner else return true
+    (old_bid is none or old_bid?.amounts.owner == bidder_id)
+      and not after.is_bidder(bidder_id, except_for: key.1)
+  })
+}
+
 pub fn bids_are_affordable(before: State, after: State) -> Bool {
   after.bids.all_changes(before.bids, (key, _, new_bid) => {
     bid = new_bid else return true

@@ -202,6 +202,37 @@ test "only a group's leader bids for it, and only before the deadline" {
   expect broken_by("director", with_bid, db => db.bids.remove(("1", "etch"))) == rule
 }
 
+test "a group that has bid keeps its leader" {
+  var before = bidding_lab()
+  bid(edit before, "ann", "etch", [each(0, 1), 0, 0])
+  leader_id: Text? = each(some(Text("cy")), none)
+  expect broken_by("director", before, db => db.groups.put("etch", Group {
+    name: "Etch",
+    leader_id,
+  })) == "a group that has bid keeps its leader"
+
+  renamed = Group { name: "Dry etch", leader_id: "ann" }
+  expect broken_by("director", before, db => db.groups.put("etch", renamed)) == ""
+}
+
+// Cy bid for Etch before Ann led it, and now leads Plasma. Only an earlier release could save that.
+fn handed_over_lab() -> State {
+  var db = bidding_lab()
+  bid(edit db, "cy", "etch", [1, 2, 3])
+  db.groups.insert("plasma", Group { name: "Plasma", leader_id: "cy" })
+  db
+}
+
+test "only whoever placed a bid changes it, and they bid for no other group" {
+  rule = "only whoever placed a bid changes it, and they bid for no other group"
+  expect broken_by("ann", handed_over_lab(), db => bid(edit db, "ann", "etch", [0, 0, 0])) == rule
+  expect broken_by("cy", handed_over_lab(), db => bid(edit db, "cy", "plasma", [0, 0, 0])) == rule
+
+  var before = handed_over_lab()
+  bid(edit before, "bo", "optics", [1, 2, 3])
+  expect broken_by("bo", before, db => bid(edit db, "bo", "optics", [0, 0, 0])) == ""
+}
+
 test "no bid is more than its group's credits" {
   expect broken_by("ann", bidding_lab(), db => bid(edit db, "ann", "etch", [100, 100, 100])) == ""
   expect broken_by("ann", bidding_lab(), db => bid(edit db, "ann", "etch", [0, 0, 101]))

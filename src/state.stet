@@ -100,6 +100,23 @@ pub fn State.credits_of(self, group_id: Str) -> Credits {
 
 pub fn State.has_open_round(self) -> Bool { @rounds.count_by(it => it.open, 1) > 0 }
 
+// Whether a group has a sealed bid, of any amounts. Only the open round has those.
+pub fn State.has_bid(self, group_id: Str) -> Bool {
+  // The rules and the code both call this and the next, so each claims what it finds.
+  claim result == any key: (Text, Text) { @bids.row(key) is not none and key.1 == group_id }
+
+  @bids.all().keys().any(key => key.1 == group_id)
+}
+
+// Whether a person has placed a sealed bid, for any group but the one that's left out.
+pub fn State.is_bidder(self, user_id: Str, except_for: Text? = none) -> Bool {
+  claim result == any key: (Text, Text) {
+    @bids.row(key)?.amounts.owner == user_id and key.1 != except_for
+  }
+
+  @bids.all().keys().any(key => @bids.get(key)?.amounts.owner == user_id and key.1 != except_for)
+}
+
 pub fn State.is_used(self, term: Term) -> Bool { @rounds.count_by(it => it.term, term) > 0 }
 
 pub fn State.active_group_ids(self) -> List<Text> {
@@ -206,6 +223,18 @@ pub State is saved_state.Stored {
       rules.leaders_bid_in_time(before, after, tx),
     )
     proved require bidders_kept
+
+    leaders_kept = tx.keeps_rule(
+      "a group that has bid keeps its leader",
+      rules.leaders_stay_once_they_bid(before, after),
+    )
+    proved require leaders_kept
+
+    owners_kept = tx.keeps_rule(
+      "only whoever placed a bid changes it, and they bid for no other group",
+      rules.bids_keep_their_bidders(before, after),
+    )
+    proved require owners_kept
 
     amounts_kept = tx.keeps_rule(
       "no bid is more than its group's credits",
