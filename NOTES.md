@@ -9,12 +9,11 @@ Each has the answer that the app gives today.
 4. **Do unspent credits carry over to the next term?** Yes. Credits that are paid go to nobody.
 5. **How much is sealed?** The amounts. Everyone can see which groups have bid, by whom and when. At the close, everyone sees every amount.
 6. **May the director bid?** No. The director hands out the credits and can close a round early, so doesn't lead a group.
-7. **May the director change a leader while a round is open?** Yes, so that a group can still bid if its leader is away. But a stand-in who takes the leader's name can then replace the bid, nobody is mailed, and the result looks like the leader's own. One person can also bid for two groups in turn, or bid and then be made a director. The alternative is to fix a group's leader once it has bid.
-8. **May the director give credits during a round, or close it without notice?** Yes, and either can decide the winner. The alternative is to freeze credits, and only close early once every group has bid. Any director can also demote or disable another.
-9. **What about groups that collude?** Nothing stops them. If two each bid 1,000 against another's 900, they win and neither pays. That comes with the spec's formula.
-10. **Does a round have to be held in its term?** No. The director can decide a later term's round, or give its allowance, today, and can't undo that.
-11. **Must a bid be secret from whoever runs the server?** No. It's on the disk and in backups unencrypted, even if its round is canceled. So if the director runs the server, the bids aren't sealed from them.
-12. **Should the app warn more before a group misses a round?** It doesn't tell the director that a leader is disabled or hasn't accepted their invitation, or mail a leader who's chosen after the round opens. Amounts that a leader has typed but not sealed are dropped if they leave the screen, since computers may be shared.
+7. **May the director give credits during a round, or close it without notice?** Yes, and either can decide the winner. The alternative is to freeze credits, and only close early once every group has bid. Any director can also demote or disable another.
+8. **What about groups that collude?** Nothing stops them. If two each bid 1,000 against another's 900, they win and neither pays. That comes with the spec's formula.
+9. **Does a round have to be held in its term?** No. The director can decide a later term's round, or give its allowance, today, and can't undo that.
+10. **Must a bid be secret from whoever runs the server?** No. It's on the disk and in backups unencrypted, even if its round is canceled. So if the director runs the server, the bids aren't sealed from them.
+11. **Should the app warn more before a group misses a round?** It doesn't tell the director that a leader is disabled or hasn't accepted their invitation, or mail a leader who's chosen after the round opens. Amounts that a leader has typed but not sealed are dropped if they leave the screen, since computers may be shared.
 
 ## Rules that must always hold
 
@@ -25,7 +24,9 @@ Each has the answer that the app gives today.
 - Only a **director** invites people, changes groups, gives or takes credits, and prepares, opens, extends, closes or cancels a round. A round also closes by itself at its deadline.
 
 ### Bids
-- Until the close, nobody can see a bid's amounts but the person who placed it. That includes the director, and a leader who takes over the group.
+- Until the close, nobody can see a bid's amounts but the person who placed it. That includes the director.
+- Once a group has bid in a round, only the person who placed that bid can change it. They bid for no other group in that round, and don't become a director before it ends.
+- A group that has bid keeps its leader until the round ends, even if the bid is all zeros or the leader's account is disabled. It can still be renamed, and the round called off.
 - No bid is more than its group's credits, and nobody can take credits away while a round is open.
 - No bid is placed or changed after the deadline.
 - The bids of a canceled round are never shown.
@@ -56,7 +57,8 @@ Each has the answer that the app gives today.
 - Candidates that a director has typed stay on that device until they're saved or canceled. A bid that isn't sealed is never stored there.
 - Leaders get an email when a round opens, is extended or ends.
 - A leader can change their bid until the close. A group that doesn't bid counts as bidding 0.
-- A new leader can replace the bid that the last one placed, but can't read it. If they don't, it counts. So does the bid of a leader whose account is disabled.
+- The bid of a leader whose account is disabled still counts.
+- If an earlier release changed a group's leader after it had bid, and that round is still open, the bid counts as it stands. The new leader can't read it or change it.
 - Someone who leads a group can't be made a director, or have their invitation withdrawn.
 - A person leads at most one group, and no two groups have the same name. Two people may, so the director chooses a leader by their email address.
 - A group is retired, and not deleted, and only between rounds. It keeps its statement, but has no leader, gets no allowance and can't bid.

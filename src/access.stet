@@ -50,6 +50,18 @@ pub fn check_leads(db: State, tx: Tx, group_id: Str) {
   }
 }
 
+// A group that has bid keeps its leader, but an earlier release may have left a round open in which
+// one didn't.
+pub fn check_owns_bid(db: State, tx: Tx, round_id: Str, group_id: Str) {
+  if db.bids.get((round_id, group_id)) is some(bid) and bid.amounts.owner != tx.user_id {
+    fail calls.forbidden("Only the person who placed this bid can change it.")
+  }
+
+  if db.is_bidder(tx.user_id, except_for: group_id) {
+    fail calls.forbidden("You've already bid for another group in this round.")
+  }
+}
+
 // Returns a group's sealed amounts, if this person placed them. It takes a User, which only signing
 // in makes, since anyone could pass the id of a bid's owner.
 pub fn own_amounts(db: State, user: User, round_id: Str, group_id: Str) -> Amounts? {

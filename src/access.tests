@@ -71,14 +71,14 @@ test "nobody else can tell what a leader has bid, even in a round that's cancele
 
       _ = lab.ann.sealed()
 
-      // The director probes the bid by taking credits back, and by giving the group to someone who
-      // then guesses at it.
+      // The director probes the bid by taking credits back, and by trying to give the group to
+      // someone who then guesses at it.
       _ = lab.director.post_call(Server.ledger.adjust(etch, :take_back, 500, "Probe"))
       handover = Edit.of(
         Details { name: "Etch", leader_id: lab.ann.user_id },
         Details { name: "Etch", leader_id: heir_id },
       )
-      _ = lab.director.send(Server.groups.update(etch, handover))
+      _ = lab.director.post_call(Server.groups.update(etch, handover))
       _ = heir.post_call(Server.bids.place(id, etch, Edit.of([900, 0, 5], [1, 0, 0])))
       _ = lab.director.post_call(Server.ledger.give_allowance(fall, 7))
       try_scheduling(

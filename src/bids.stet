@@ -54,8 +54,7 @@ export mutation place(
 ) -> Amounts {
   access.check_leads(db, tx, group_id)
   (plan, _) = access.open_round(db, round_id, tx.now)
-
-  // An earlier leader's bid counts as zeros here, or a guess at it could be tested.
+  access.check_owns_bid(db, tx, round_id, group_id)
   amounts = change.over(access.own_amounts(db, user, round_id, group_id) else zeros(plan))
   check_amounts(amounts, plan.candidates.size, db.credits_of(group_id))
   db.bids.put((round_id, group_id), Bid {

@@ -1,11 +1,12 @@
 import test_tabs { css }
+import server/saved_state
 import server/scenarios { anonymous, kill, start, wait }
-import ./groups { Details }
-import ./lab { fall, new_lab }
+import ./lab { fall, new_lab, plan_for, spring }
 import ./ledger
 import ./main { play }
 import ./people { invited }
 import ./schedule
+import ./state { Group, Period, Round }
 
 test "a leader seals a bid and changes it, and others only see that they have"
     with scenarios, test_tabs {
@@ -122,23 +123,36 @@ test "a screen that's out of date can't undo a newer bid, or bid in a later roun
   })
 }
 
-test "a new leader can replace the group's bid, but can't read it" with scenarios, test_tabs {
-  play(() => {
-    (lab, (di, di_id)) = (new_lab(), invited("di"))
-    id = lab.open_round()
-    lab.ann.bid(id, [735, 0, 0])
-    (was, now) = (
-      Details { name: "Etch", leader_id: lab.ann.user_id },
-      Details { name: "Etch", leader_id: di_id },
-    )
-    _ = lab.director.send(Server.groups.update(lab.ann.group_id, Edit.of(was, now)))
-    expect lab.ann.bid(id, [1, 0, 0]) fails e and e.kind is :forbidden
+// An earlier release let Ann take over Etch after Cy had bid for it, and let Cy move to Plasma.
+test "a bid that an earlier release handed over can't be read or replaced, or joined by another" {
+  now = Moment.epoch()
+  var db = State {}
+  period = Period { opened_at: now, closes_at: now + 1h }
+  db.rounds.insert("1", Round { plan: plan_for(spring), stage: :open(period) })
+  db.groups.insert("etch", Group { name: "Etch", leader_id: "ann" })
+  db.groups.insert("plasma", Group { name: "Plasma", leader_id: "cy" })
+  amounts: Amounts = [735, 0, 0]
+  db.bids.insert(("1", "etch"), Bid { placed_at: now, amounts: Private("cy", amounts) })
+  expect ballot(db, backend.fake_user("ann"), "1", plan_for(spring)) is some(shown)
+    and shown.amounts == [0, 0, 0]
+    and not shown.is_mine
 
-    tab = di.open_tab("/")
-    expect tab.is_visible("ann sealed a bid that you can't read. It counts unless you replace it.")
-    expect tab.value("Bid for ALD") == "0"
-    tab.type("Bid for SEM", "20")
-    tab.click("Replace the bid")
-    expect tab.has_text(css(".bid-bar"), "Sealed on")
-  })
+  attempts: List<(Text, Text, Text)> = [
+    ("ann", "etch", "Only the person who placed this bid can change it."),
+    ("cy", "etch", "Only the leader of Etch can bid for it."),
+    ("cy", "plasma", "You've already bid for another group in this round."),
+  ]
+
+  for (user_id, group_id, message) in attempts {
+    var tx = saved_state.fake_tx(user_id, now)
+    change = Edit<Amounts>.of([0, 0, 0], [0, 0, 0])
+    expect place(
+      backend.fake_user(user_id),
+      edit db,
+      edit tx,
+      "1",
+      group_id,
+      change,
+    ) fails calls.CallError(e) and e.message == message
+  }
 }

@@ -3,6 +3,7 @@ import calls { Edit }
 import fields
 import unicode
 import server/backend { Staff, Tx, User }
+import ../share/refusals
 import ./access
 import ./account
 import ./roles
@@ -62,6 +63,10 @@ export mutation update(
   details = change.over(details_of(group))
   if group.is_retired and details.leader_id is not none {
     fail calls.invalid("Bring this group back before you give it a leader.")
+  }
+
+  if details.leader_id != group.leader_id and db.has_bid(id) {
+    fail calls.invalid(refusals.leader_is_kept(group.name))
   }
 
   check_details(db, tx, id, details)

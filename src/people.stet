@@ -87,7 +87,15 @@ pub fn give_role(staff: Staff, db: State, edit tx: Tx, id: Str, role: Role) {
     rank < Role.director.rank() or not db.is_bidder(member_id)
   }
 
-  if role is :director { check_leads_no_group(db, id) }
+  if role is :director {
+    if db.is_bidder(id) {
+      name = account.name_of(db, id)
+      fail calls.invalid("{name} has bid, so can't be made a director until the round ends.")
+    }
+
+    check_leads_no_group(db, id)
+  }
+
   members.set_role(edit tx, id, role.rank(), members.as_staff(staff), database)
 }
 

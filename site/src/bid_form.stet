@@ -97,7 +97,7 @@ view BidStatus(ballot: Ballot, is_saved: Bool) {
         <span class="status warning">"These changes aren't sealed yet."</span>
       } else {
         <span class="status warning">
-          "{placement.by_name} sealed a bid that you can't read. It counts unless you replace it."
+          "{placement.by_name} sealed your group's bid, so you can't read it or change it."
         </span>
       }
     }

@@ -1,7 +1,9 @@
 // The director's forms for adding a group and editing one.
 import editing { Draft }
+import ../../share/refusals
 import ../../src/groups { Details, ListedGroup }
 import ../../src/people
+import ../../src/rounds
 import ./layout { Field, FormButtons, FormDialog }
 
 pub view NewGroupDialog(on.close) {
@@ -24,6 +26,9 @@ pub view NewGroupDialog(on.close) {
 
 pub view EditGroupDialog(group: ListedGroup, on.close) {
   var draft = Draft.of(group.details)
+  live current = Server.rounds.current()
+  live has_bid = @current is some(some(detail))
+    and detail.participants.any(it => it.group_id == group.id and it.placement is not none)
 
   <FormDialog title="Edit {group.details.name}" on.close={on.close()}>
     <form
@@ -35,6 +40,9 @@ pub view EditGroupDialog(group: ListedGroup, on.close) {
       }
     >
       <GroupFields details={edit @draft}/>
+      if @has_bid {
+        <p class="alert">{refusals.leader_is_kept(group.details.name)}</p>
+      }
       <FormButtons accept="Save" on.cancel={on.close()}/>
     </form>
   </FormDialog>
