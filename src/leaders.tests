@@ -1,7 +1,10 @@
 // Changing a group's leader while a round is open.
-import test_tabs { css }
-import server/scenarios { checkpoint, wait }
-import ./lab { new_lab }
+import calls { Edit }
+import test_tabs { BrowserTab, css }
+import server/scenarios { checkpoint, kill, start, wait }
+import ./account
+import ./groups { Details }
+import ./lab { Lab, Leader, fall, new_lab }
 import ./main { play }
 import ./people { invited }
 import ./rounds
@@ -9,7 +12,17 @@ import ./schedule
 
 const keeps_its_leader = "Etch has bid, so it keeps its leader until the round ends."
 
-test "a group that has bid keeps its leader, and so its bid" with scenarios {
+// Returns the cells of each change on the screen: the group, both leaders, the director and the
+// time.
+fn record_on(tab: BrowserTab) -> List<Text> {
+  tab.texts(css(".leader-changes tbody td")).chunks(5).map(cells => cells.join(" | "))
+}
+
+fn record_of(lab: Lab, round_id: Str) -> List<Text> {
+  record_on(lab.bo.client.open_tab("/rounds/{round_id}"))
+}
+
+test "a group that has bid keeps its leader, and so its bid" with scenarios, test_tabs {
   play(() => {
     (lab, (_, di_id)) = (new_lab(), invited("di"))
     (id, etch) = (lab.open_round_of_two(), lab.ann.group_id)
@@ -23,7 +36,7 @@ test "a group that has bid keeps its leader, and so its bid" with scenarios {
     expect lab.director.send(Server.people.set_role(lab.ann.user_id, :director)) fails e
       and e.message == "ann has bid, so can't be made a director until the round ends."
     wait(10s)
-    expect since.outgoing_calls("MAIL").is_empty()
+    expect since.outgoing_calls("MAIL").is_empty() and record_of(lab, id) == []
 
     lab.close(id)
     expect lab.director.send(Server.rounds.one(id)).round.stage is :decided(decision)
@@ -60,6 +73,7 @@ test "a disabled leader who bid zeros is kept too, until the round is called off
     office.click("Save")
     wait(10s)
     expect office.is_visible("Led by di") and since.outgoing_calls("MAIL").is_empty()
+    expect record_of(lab, id) == []
   })
 }
 
@@ -70,5 +84,89 @@ test "one person can't bid for two groups in turn" with scenarios {
     expect lab.set_leader(lab.ann.group_id, none) fails e and e.message == keeps_its_leader
     expect lab.set_leader(lab.bo.group_id, lab.ann.user_id) fails e
       and e.message == "ann already leads Etch."
+  })
+}
+
+test "a stand-in who takes the leader's name is on the round's record for good"
+    with scenarios, test_tabs {
+  play(() => {
+    (lab, (client, user_id)) = (new_lab(), invited("di"))
+    (id, etch) = (lab.open_round_of_two(), lab.ann.group_id)
+    di = Leader { client, user_id, group_id: etch }
+    _ = di.client.send(Server.account.rename(Edit.of("di", "ann")))
+    bench = lab.bo.client.open_tab("/")
+    expect bench.count(css(".leader-changes")) == 0
+    lab.set_leader(etch, di.user_id)
+    wait(10s)
+    change = "Etch | ann | ann (a different person) | Director | Mon, Mar 1, 2027, 18:00 KST"
+    expect record_on(bench) == [change]
+
+    expect lab.ann.bid(id, [700, 0]) fails e
+      and e.message == "Only the leader of Etch can bid for it."
+    di.bid(id, [0, 0])
+    expect lab.set_leader(etch, lab.ann.user_id) fails e and e.message == keeps_its_leader
+    lab.bo.bid(id, [0, 400])
+    lab.cy.bid(id, [0, 100])
+    lab.close(id)
+    _ = di.client.send(Server.account.rename(Edit.of("ann", "Dana")))
+    _ = lab.director.send(Server.account.rename(Edit.of("Director", "Han")))
+    lab.rename(etch, "Dry etch")
+    kill()
+    start([])
+    result = lab.bo.client.open_tab("/rounds/{id}")
+    expect result.texts(css(".winner-card h2")) == ["SEM"] and record_on(result) == [change]
+    expect lab.balances() == [1_000, 1_000, 1_000]
+  })
+}
+
+test "a leader's removal is shown with the result" with scenarios, test_tabs {
+  play(() => {
+    lab = new_lab()
+    id = lab.open_round_of_two()
+    lab.bo.bid(id, [0, 400])
+    wait(2h)
+    lab.set_leader(lab.cy.group_id, none)
+
+    wait(7 * 24h)
+    result = lab.bo.client.open_tab("/")
+    expect result.texts(css(".winner-card h2")) == ["SEM"]
+    expect record_on(result) == ["Memory | cy | Nobody | Director | Mon, Mar 1, 2027, 20:00 KST"]
+    expect lab.balances() == [1_000, 1_000, 1_000]
+  })
+}
+
+test "a group that's added with a leader is recorded, even if nothing is chosen"
+    with scenarios, test_tabs {
+  play(() => {
+    (lab, (client, user_id)) = (new_lab(), invited("di"))
+    id = lab.open_round_of_two()
+    for leader in [copy lab.ann, copy lab.bo, copy lab.cy] { leader.bid(id, [0, 0]) }
+    group_id =
+      lab.director.send(Server.groups.add(Details { name: "Packaging", leader_id: user_id }))
+
+    Leader { client, user_id, group_id }.bid(id, [0, 0])
+    lab.close(id)
+    result = lab.bo.client.open_tab("/")
+    expect result.is_visible("No bids")
+    expect record_on(result) == ["Packaging | Nobody | di | Director | Mon, Mar 1, 2027, 18:00 KST"]
+  })
+}
+
+test "a canceled round keeps its own changes, in order, and no others" with scenarios, test_tabs {
+  play(() => {
+    (lab, (deputy, _)) = (new_lab(), invited("eve", :director))
+    (id, etch) = (lab.open_round(), lab.ann.group_id)
+    lab.set_leader(etch, none)
+    _ = lab.director.send(Server.groups.add(Details { name: "Packaging", leader_id: none }))
+    wait(1h)
+    renamed = Details { name: "Dry etch", leader_id: lab.ann.user_id }
+    _ = deputy.send(Server.groups.update(etch, Edit.of(lab.details_of(etch), renamed)))
+    lab.director.send(Server.schedule.cancel(id, "No budget"))
+    lab.set_leader(etch, none)
+    expect record_of(lab, lab.open_round(term: fall)) == []
+    expect record_of(lab, id) == [
+      "Etch | ann | Nobody | Director | Mon, Mar 1, 2027, 18:00 KST",
+      "Dry etch | Nobody | ann | eve | Mon, Mar 1, 2027, 19:00 KST",
+    ]
   })
 }
