@@ -6,7 +6,7 @@ import ../share/credits { Amounts }
 import ../share/decisions { Decision, Line }
 import ../share/tally
 import ./roles { Role }
-import ./state { Bid, Charge, Round, State }
+import ./state { Bid, Charge, Named, Round, State }
 
 fn is_by_director(tx: Tx) -> Bool { tx.role >= Role.director.rank() }
 
@@ -172,6 +172,40 @@ pub fn bids_are_affordable(before: State, after: State) -> Bool {
 fn amounts_in(bid: Bid) -> Amounts {
   bid.amounts.read(private_rows.read_as(bid.amounts.owner))
     else panic("the reader is for its owner")
+}
+
+// ## A round's record
+
+// The next rule sees to what the new line says.
+pub fn leader_changes_are_recorded(before: State, after: State) -> Bool {
+  after.groups.all_changes(before.groups, (id, old_group, new_group) => {
+    old_group?.leader_id == new_group?.leader_id
+      or not before.has_open_round()
+      or not after.leader_changes.all_changes(
+        before.leader_changes,
+        (_, _, it) => it?.group_id != id,
+      )
+  })
+}
+
+pub fn records_are_true_and_final(before: State, after: State, tx: Tx) -> Bool {
+  after.leader_changes.all_changes(before.leader_changes, (key, old_change, new_change) => {
+    (none, some(change)) = (old_change, new_change) else return false
+    group = after.groups.get(change.group_id) else return false
+    old_leader_id = before.groups.get(change.group_id)?.leader_id
+    before.rounds.get(key.0)?.stage is some(:open(_))
+      and old_leader_id != group.leader_id
+      and change.group_name == group.name
+      and is_named(change.old_leader, old_leader_id, before)
+      and is_named(change.new_leader, group.leader_id, before)
+      and is_named(change.director, tx.user_id, before)
+      and change.at == tx.now
+  })
+}
+
+fn is_named(person: Named?, user_id: Text?, db: State) -> Bool {
+  named = person else return user_id is none
+  named.id == user_id and named.name == (db.names.get(named.id) else "")
 }
 
 // ## Results

@@ -6,7 +6,9 @@ import ../share/credits { Amounts, Credits }
 import ../share/decisions { Decision, Line }
 import ../share/terms { Term }
 import ./lab { fall, plan_for, spring }
-import ./state { Bid, Cancellation, Charge, Entry, Group, Period, Reason, Round, Stage }
+import ./state {
+  Bid, Cancellation, Charge, Entry, Group, LeaderChange, Named, Period, Reason, Round, Stage,
+}
 
 const now = Moment.epoch() + 24h
 
@@ -231,6 +233,65 @@ test "only whoever placed a bid changes it, and they bid for no other group" {
   var before = handed_over_lab()
   bid(edit before, "bo", "optics", [1, 2, 3])
   expect broken_by("bo", before, db => bid(edit db, "bo", "optics", [0, 0, 0])) == ""
+}
+
+const handover = LeaderChange {
+  group_id: "optics",
+  group_name: "Optics",
+  old_leader: Named { id: "bo", name: "Bo" },
+  new_leader: Named { id: "cy", name: "Cy" },
+  director: Named { id: "director", name: "Han" },
+  at: now,
+}
+
+fn named_lab() -> State {
+  var db = bidding_lab()
+  db.names.insert("bo", "Bo")
+  db.names.insert("cy", "Cy")
+  db.names.insert("director", "Han")
+  db
+}
+
+fn hand_over(edit db: State, change: LeaderChange, round_id: Str = "1") {
+  db.groups.put("optics", Group { name: "Optics", leader_id: "cy" })
+  db.leader_changes.put((round_id, "a"), change)
+}
+
+test "every change of leader during a round is on its record" {
+  expect broken_by("director", named_lab(), db => hand_over(edit db, handover)) == ""
+  expect broken_by("director", named_lab(), db => {
+    if each(false, true) { hand_over(edit db, handover) }  // Another group's line won't do.
+    match each(0..3) {
+      0 => db.groups.put("etch", Group { name: "Etch", leader_id: "di" })
+      1 => db.groups.put("etch", Group { name: "Etch", leader_id: none })
+      else => db.groups.put("plasma", Group { name: "Plasma", leader_id: "di" })
+    }
+  }) == "every change of leader during a round is on its record"
+}
+
+test "a round's record has only what happened in it, and is never altered" {
+  rule = "a round's record has only what happened in it, and is never altered"
+  for mistake in [
+    LeaderChange { ..handover, group_name: "Etch" },
+    LeaderChange { ..handover, old_leader: none },
+    LeaderChange { ..handover, old_leader: Named { id: "bo", name: "Cy" } },
+    LeaderChange { ..handover, new_leader: handover.old_leader },
+    LeaderChange { ..handover, director: Named { id: "bo", name: "Bo" } },
+    LeaderChange { ..handover, at: now - 1s },
+  ] {
+    expect broken_by("director", named_lab(), db => hand_over(edit db, mistake)) == rule
+  }
+
+  expect broken_by("director", named_lab(), db => hand_over(edit db, handover, round_id: "2"))
+    == rule
+  no_change = LeaderChange { ..handover, new_leader: handover.old_leader }
+  expect broken_by("director", named_lab(), db => db.leader_changes.put(("1", "a"), no_change))
+    == rule
+
+  var recorded = named_lab()
+  recorded.leader_changes.put(("1", "a"), LeaderChange { ..handover, at: now - 1h })
+  expect broken_by("director", recorded, db => db.leader_changes.remove(("1", "a"))) == rule
+  expect broken_by("director", recorded, db => hand_over(edit db, handover)) == rule
 }
 
 test "no bid is more than its group's credits" {

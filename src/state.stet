@@ -78,6 +78,19 @@ pub RoundIndexes is store.Indexes<Text, Round> {
 // could read them by making a second account its leader.
 pub data Bid { placed_at: Moment, amounts: Private<Amounts> }
 
+// A person, with the name that they had at the time.
+pub data Named { id: Text, name: Text }
+
+// A line of a round's record. If the same edit renamed the group, this has the new name.
+pub data LeaderChange {
+  group_id: Text,
+  group_name: Text,
+  old_leader: Named?,
+  new_leader: Named?,
+  director: Named,
+  at: Moment,
+}
+
 pub type State {
   // By user id. Show these to others, and not email addresses.
   pub names: store.Table<Text, UserName> = store.Table(),
@@ -87,6 +100,9 @@ pub type State {
   pub allowances: store.Table<Term, Credits> = store.Table(),
   pub rounds: store.Table<Text, Round, store.InMemory, RoundIndexes> = store.Table(),
   pub bids: store.Table<(Text, Text), Bid> = store.Table(),  // by round id and group id
+
+  // By round id, and then an id that keeps them in order.
+  pub leader_changes: store.Table<(Text, Text), LeaderChange> = store.Table(),
 }
 
 pub State is store.Tables
@@ -157,7 +173,7 @@ pub State is saved_state.Stored {
     ]
 
     // A new table won't compile until it's listed here, as a reminder to give it a rule.
-    State { names: _, groups: _, balances: _, entries: _, allowances: _, rounds: _, bids: _ } =
+    State { names: _, groups: _, balances: _, entries: _, allowances: _, rounds: _, bids: _, leader_changes: _ } =
       after
 
     names_kept =
@@ -235,6 +251,18 @@ pub State is saved_state.Stored {
       rules.bids_keep_their_bidders(before, after),
     )
     proved require owners_kept
+
+    changes_kept = tx.keeps_rule(
+      "every change of leader during a round is on its record",
+      rules.leader_changes_are_recorded(before, after),
+    )
+    proved require changes_kept
+
+    records_kept = tx.keeps_rule(
+      "a round's record has only what happened in it, and is never altered",
+      rules.records_are_true_and_final(before, after, tx),
+    )
+    proved require records_kept
 
     amounts_kept = tx.keeps_rule(
       "no bid is more than its group's credits",
