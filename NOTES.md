@@ -36,6 +36,7 @@ Each has the answer that the app gives today.
 - The lab chooses at most one instrument each term.
 - Once a round is open, its candidates don't change, and its deadline only moves later.
 - An open round can always close.
+- Every change of leader while a round is open is on that round's record, which is never altered. Adding a group with a leader counts as one.
 - A round that has ended never changes.
 
 ### The outcome
@@ -59,6 +60,7 @@ Each has the answer that the app gives today.
 - A leader can change their bid until the close. A group that doesn't bid counts as bidding 0.
 - The bid of a leader whose account is disabled still counts.
 - If an earlier release changed a group's leader after it had bid, and that round is still open, the bid counts as it stands. The new leader can't read it or change it.
+- A round's screen shows its record to everyone, however the round ends. Each change has the group, the old and new leaders, the director and the time, with the names as they were then. If the same edit renamed the group, that's its new name. Between rounds, nothing is recorded.
 - Someone who leads a group can't be made a director, or have their invitation withdrawn.
 - A person leads at most one group, and no two groups have the same name. Two people may, so the director chooses a leader by their email address.
 - A group is retired, and not deleted, and only between rounds. It keeps its statement, but has no leader, gets no allowance and can't bid.

@@ -6,6 +6,7 @@ import server/backend { Staff, Tx, User }
 import ../share/refusals
 import ./access
 import ./account
+import ./leaders
 import ./roles
 import ./state { Group, State }
 
@@ -48,7 +49,9 @@ fn details_of(group: Group) -> Details { Details { name: group.name, leader_id: 
 export mutation add(_director: Staff, edit db: State, edit tx: Tx, details: Details) -> Text {
   id = tx.new_id()
   check_details(db, tx, id, details)
-  db.groups.insert(id, Group { name: details.name, leader_id: details.leader_id })
+  group = Group { name: details.name, leader_id: details.leader_id }
+  leaders.record_change(edit db, edit tx, id, group)
+  db.groups.insert(id, group)
   id
 }
 
@@ -70,7 +73,9 @@ export mutation update(
   }
 
   check_details(db, tx, id, details)
-  db.groups.put(id, Group { ..group, name: details.name, leader_id: details.leader_id })
+  edited = Group { ..group, name: details.name, leader_id: details.leader_id }
+  leaders.record_change(edit db, edit tx, id, edited)
+  db.groups.put(id, edited)
   details
 }
 

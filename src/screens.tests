@@ -8,7 +8,7 @@ import ./account { UserName, signed_in }
 import ./bids
 import ./closing
 import ./drafts
-import ./groups { GroupName }
+import ./groups { Details, GroupName }
 import ./lab { fall, march, new_lab, new_leader, six_pm, spring, start_round }
 import ./ledger { Explanation }
 import ./main { play }
@@ -103,6 +103,10 @@ fn visit_every_screen(width: Int, look: fn(BrowserTab)) {
 
   director.send(Server.ledger.adjust(bo.group_id, :give, max_credits, "To match"))
   director.send(Server.schedule.open(id, Seen.of(plan), march(8), six_pm))
+  led = director.send(Server.groups.one(ann.group_id)).details
+  unled = Details { ..led, leader_id: none }
+  _ = director.send(Server.groups.update(ann.group_id, Edit.of(led, unled)))
+  _ = director.send(Server.groups.update(ann.group_id, Edit.of(unled, led)))
   visit(office, "/", look, dialogs: ["Close now"])
   for favorite, leader in [copy ann, copy bo] {
     var amounts: Amounts = bids.zeros(plan)
@@ -113,6 +117,7 @@ fn visit_every_screen(width: Int, look: fn(BrowserTab)) {
   }
 
   visit(bench, "/", look)
+  visit(office, "/groups/{ann.group_id}", look, dialogs: ["Edit name or leader"])
   :open(period) = director.send(Server.rounds.one(id)).round.stage else panic("it's open")
   director.send(Server.closing.close_early(id, Seen.of(period)))
   for address in ["/", "/rounds", "/rounds/{id}/what-if", "/groups/{ann.group_id}", "/account"] {

@@ -133,6 +133,10 @@ pub fn State.is_bidder(self, user_id: Str, except_for: Text? = none) -> Bool {
   @bids.all().keys().any(key => @bids.get(key)?.amounts.owner == user_id and key.1 != except_for)
 }
 
+pub fn State.open_round_id(self) -> Text? {
+  copy (try @rounds.all_with_key(it => it.open, 1).keys().first())
+}
+
 pub fn State.is_used(self, term: Term) -> Bool { @rounds.count_by(it => it.term, term) > 0 }
 
 pub fn State.active_group_ids(self) -> List<Text> {

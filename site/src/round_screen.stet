@@ -7,6 +7,7 @@ import ./candidates { CandidateList }
 import ./decided_round { DecidedRound }
 import ./draft_round { DraftRound }
 import ./layout { Shell }
+import ./leader_changes { LeaderChanges }
 import ./open_round { OpenRound }
 
 view RoundScreen(id: Text) at "/rounds/{id}" in Shell {
@@ -35,6 +36,7 @@ pub view RoundView(detail: RoundDetail, me: Profile) {
       "The director canceled this round on {korean_time.date_text(cancellation.at)}: “{cancellation.explanation}” Its bids were discarded unread, and nobody paid."
     </UndecidedRound>
   }
+  if not detail.leader_changes.is_empty() { <LeaderChanges changes={detail.leader_changes}/> }
 }
 
 // A round that ended with no winner. `children` say why.
