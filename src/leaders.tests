@@ -1,10 +1,10 @@
 // Changing a group's leader while a round is open.
 import calls { Edit }
 import test_tabs { BrowserTab, css }
-import server/scenarios { checkpoint, kill, start, wait }
-import ./account
+import server/scenarios { Checkpoint, checkpoint, kill, set_peer, start, wait }
+import ./account { UserName }
 import ./groups { Details }
-import ./lab { Lab, Leader, fall, new_lab }
+import ./lab { Lab, Leader, fall, march, new_lab, six_pm }
 import ./main { play }
 import ./people { invited }
 import ./rounds
@@ -20,6 +20,13 @@ fn record_on(tab: BrowserTab) -> List<Text> {
 
 fn record_of(lab: Lab, round_id: Str) -> List<Text> {
   record_on(lab.bo.client.open_tab("/rounds/{round_id}"))
+}
+
+// Returns who has been mailed, in the order of their names, and the first line of each mail.
+fn mail_since(since: Checkpoint) -> List<Text> {
+  ["ann", "bo", "cy", "di", "director"].flat_map(name => {
+    since.outgoing_calls("MAIL {name}@example.com").map(mail => "{name}: {mail.body.lines()[0]}")
+  })
 }
 
 test "a group that has bid keeps its leader, and so its bid" with scenarios, test_tabs {
@@ -96,8 +103,20 @@ test "a stand-in who takes the leader's name is on the round's record for good"
     _ = di.client.send(Server.account.rename(Edit.of("di", "ann")))
     bench = lab.bo.client.open_tab("/")
     expect bench.count(css(".leader-changes")) == 0
+    wait(10s)
+    since = checkpoint()
     lab.set_leader(etch, di.user_id)
     wait(10s)
+    expect mail_since(since) == [
+      "ann: On Mon, Mar 1, 2027, 18:00 KST, Director replaced you with ann as the leader of Etch.",
+      "di: On Mon, Mar 1, 2027, 18:00 KST, Director made you the leader of Etch, in place of ann.",
+    ]
+    expect since.outgoing_calls("MAIL di@example.com")[0].body.lines()[1..] == [
+      "",
+      "Bidding is open until Mon, Mar 8, 2027, 18:00 KST.",
+      "",
+      "https://app.example/rounds/{id}",
+    ]
     change = "Etch | ann | ann (a different person) | Director | Mon, Mar 1, 2027, 18:00 KST"
     expect record_on(bench) == [change]
 
@@ -125,7 +144,11 @@ test "a leader's removal is shown with the result" with scenarios, test_tabs {
     id = lab.open_round_of_two()
     lab.bo.bid(id, [0, 400])
     wait(2h)
+    since = checkpoint()
     lab.set_leader(lab.cy.group_id, none)
+    wait(10s)
+    expect mail_since(since)
+      == ["cy: On Mon, Mar 1, 2027, 20:00 KST, Director removed you as the leader of Memory."]
 
     wait(7 * 24h)
     result = lab.bo.client.open_tab("/")
@@ -141,8 +164,13 @@ test "a group that's added with a leader is recorded, even if nothing is chosen"
     (lab, (client, user_id)) = (new_lab(), invited("di"))
     id = lab.open_round_of_two()
     for leader in [copy lab.ann, copy lab.bo, copy lab.cy] { leader.bid(id, [0, 0]) }
+    wait(10s)
+    since = checkpoint()
     group_id =
       lab.director.send(Server.groups.add(Details { name: "Packaging", leader_id: user_id }))
+    wait(10s)
+    expect mail_since(since)
+      == ["di: On Mon, Mar 1, 2027, 18:00 KST, Director made you the leader of Packaging."]
 
     Leader { client, user_id, group_id }.bid(id, [0, 0])
     lab.close(id)
@@ -168,5 +196,47 @@ test "a canceled round keeps its own changes, in order, and no others" with scen
       "Etch | ann | Nobody | Director | Mon, Mar 1, 2027, 18:00 KST",
       "Dry etch | Nobody | ann | eve | Mon, Mar 1, 2027, 19:00 KST",
     ]
+  })
+}
+
+test "held-up mail about a change lasts a restart, and gives the deadline as it is by then"
+    with scenarios {
+  is_canceled = each(false, true)
+  play(() => {
+    (lab, (_, di_id)) = (new_lab(), invited("di"))
+    id = lab.open_round()
+    wait(10s)
+    set_peer("smtp", :down)
+    lab.director.send(Server.people.set_disabled(lab.ann.user_id, true))
+    lab.set_leader(lab.ann.group_id, di_id)
+    lab.director.send(Server.schedule.extend(id, march(9), six_pm))
+    if is_canceled { lab.director.send(Server.schedule.cancel(id, "No budget")) }
+    kill()
+    start([])
+    since = checkpoint()
+    set_peer("smtp", :ok)
+    wait(20m)
+    expect since.outgoing_calls("MAIL ann@example.com").is_empty()
+    told = since.outgoing_calls("MAIL di@example.com")
+      .filter(mail => mail.header("subject") == "Spring 2027: you were made a group's leader")
+    expect told.size == 1
+    expect told[0].body.lines().filter(line => line.starts_with("Bidding"))
+      == if is_canceled { [] } else { ["Bidding is open until Tue, Mar 9, 2027, 18:00 KST."] }
+  })
+}
+
+test "no name that a stand-in takes keeps the old leader from being told" with scenarios {
+  alias: UserName = each("김민수", "x\r\n.\r\nBcc: eve@example.com", "x\u{0}\ry")
+  play(() => {
+    (lab, (di, di_id)) = (new_lab(), invited("di"))
+    _ = di.send(Server.account.rename(Edit.of("di", alias)))
+    _ = lab.open_round()
+    wait(10s)
+    since = checkpoint()
+    lab.set_leader(lab.ann.group_id, di_id)
+    wait(10s)
+    expect since.outgoing_calls("MAIL ann@example.com").map(mail => mail.header("subject"))
+      == ["Spring 2027: your group's leader was changed"]
+    expect since.outgoing_calls("MAIL").size == 2
   })
 }
