@@ -13,7 +13,7 @@ Each has the answer that the app gives today.
 8. **What about groups that collude?** Nothing stops them. If two each bid 1,000 against another's 900, they win and neither pays. That comes with the spec's formula.
 9. **Does a round have to be held in its term?** No. The director can decide a later term's round, or give its allowance, today, and can't undo that.
 10. **Must a bid be secret from whoever runs the server?** No. It's on the disk and in backups unencrypted, even if its round is canceled. So if the director runs the server, the bids aren't sealed from them.
-11. **Should the app warn more before a group misses a round?** It doesn't tell the director that a leader is disabled or hasn't accepted their invitation, or mail a leader who's chosen after the round opens. Amounts that a leader has typed but not sealed are dropped if they leave the screen, since computers may be shared.
+11. **Should the app warn more before a group misses a round?** It doesn't tell the director that a leader is disabled or hasn't accepted their invitation. Amounts that a leader has typed but not sealed are dropped if they leave the screen, since computers may be shared.
 
 ## Rules that must always hold
 
@@ -57,6 +57,7 @@ Each has the answer that the app gives today.
 - A round has 2 to 8 candidates, with different names. Everyone can read its draft.
 - Candidates that a director has typed stay on that device until they're saved or canceled. A bid that isn't sealed is never stored there.
 - Leaders get an email when a round opens, is extended or ends.
+- If a group's leader is changed during a round, the old and the new one each get an email, unless their account is disabled when it's sent. The new one's has the deadline, if the round is still open by then.
 - A leader can change their bid until the close. A group that doesn't bid counts as bidding 0.
 - The bid of a leader whose account is disabled still counts.
 - If an earlier release changed a group's leader after it had bid, and that round is still open, the bid counts as it stands. The new leader can't read it or change it.

@@ -2,9 +2,11 @@
 import fields
 import server/backend { Tx }
 import ./account
+import ./notices
 import ./state { Group, LeaderChange, Named, State }
 
-// Call this before a group is added or edited, with the group as it's about to be saved.
+// Records a change of leader during a round, and mails both people. Call it just before `group` is
+// saved.
 pub fn record_change(edit db: State, edit tx: Tx, group_id: Str, group: Group) {
   old_leader_id = db.groups.get(group_id)?.leader_id
   if group.leader_id == old_leader_id { return }
@@ -18,7 +20,10 @@ pub fn record_change(edit db: State, edit tx: Tx, group_id: Str, group: Group) {
     at: tx.now,
   }
 
-  db.leader_changes.insert((round_id, tx.new_id()), change)
+  change_id = tx.new_id()
+  db.leader_changes.insert((round_id, change_id), change)
+  if old_leader_id is some(id) { notices.tell_of_change(edit tx, round_id, change_id, id) }
+  if group.leader_id is some(id) { notices.tell_of_change(edit tx, round_id, change_id, id) }
 }
 
 fn named(db: State, id: Str) -> Named { Named { id, name: account.name_of(db, id) } }

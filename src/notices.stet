@@ -1,4 +1,5 @@
-// Mail that tells the leaders when a round opens, is extended or ends.
+// Mail that tells the leaders when a round opens, is extended or ends, or when one of them is
+// changed during it.
 import error
 import json { Json }
 import smtp
@@ -11,7 +12,7 @@ import ../share/korean_time
 import ../share/plans { Plan }
 import ../share/terms
 import ./mail_settings { Mailer }
-import ./state { database, Round, State }
+import ./state { database, LeaderChange, Round, State }
 
 // The words are chosen as the mail is sent, so a late one never invites bids on a round that's
 // over.
@@ -36,22 +37,64 @@ pub fn tell_leaders(db: State, edit tx: Tx, round_id: Str) {
   }
 }
 
-// Sends the notices until the server stops. `account_mail` logs what's wrong with the settings.
-pub fn send_queued() {
-  (mailer, site_url) = (mail_settings.mailer(), mail_settings.site_url()) catch _ { return }
-  Notices {}.run_calls(database, :one_peer, job => send(mailer, site_url, job.value))
+// This names the person and not the group, which may have another leader by the time it's sent.
+data ChangeNotice { round_id: Text, change_id: Text, user_id: Text }
+
+ChangeNotice is Json { is_saved = true }
+
+data ChangeNotices {}
+
+ChangeNotices is jobs.Queue {
+  name = "change_notices"
+  Value = ChangeNotice
 }
 
-fn send(mailer: Mailer, site_url: Href, notice: Notice) {
+// Tells someone of a line in a round's record.
+pub fn tell_of_change(edit tx: Tx, round_id: Str, change_id: Str, user_id: Str) {
+  ChangeNotices {}.add(edit tx, round_id, ChangeNotice { round_id, change_id, user_id })
+}
+
+// These send the notices until the server stops. `account_mail` logs what's wrong with the
+// settings.
+pub fn send_queued() {
+  (mailer, site_url) = (mail_settings.mailer(), mail_settings.site_url()) catch _ { return }
+  Notices {}.run_calls(database, :one_peer, job => send_news(mailer, site_url, job.value))
+}
+
+pub fn send_queued_changes() {
+  (mailer, site_url) = (mail_settings.mailer(), mail_settings.site_url()) catch _ { return }
+  ChangeNotices {}.run_calls(database, :one_peer, job => send_change(mailer, site_url, job.value))
+}
+
+fn send_news(mailer: Mailer, site_url: Href, notice: Notice) {
   leader_id = database.state().groups.get(notice.group_id)?.leader_id else return
-  leader = database.members().get(leader_id) else return
+  send(mailer, site_url, leader_id, notice.round_id, round => wording(round, notice.group_id))
+}
+
+fn send_change(mailer: Mailer, site_url: Href, notice: ChangeNotice) {
+  ChangeNotice { round_id, change_id, user_id } = notice
+  change = database.state().leader_changes.get((round_id, change_id))
+    else panic("a round's record is never altered")
+
+  send(mailer, site_url, user_id, round_id, round => change_wording(round, change, user_id))
+}
+
+// `words` returns the news for the subject, and the details.
+fn send(
+  mailer: Mailer,
+  site_url: Href,
+  user_id: Str,
+  round_id: Str,
+  words: fn(Round) -> (Text, Text),
+) {
+  leader = database.members().get(user_id) else return
   if leader.disabled { return }
   address = smtp.Address.parse_international(leader.name)
     else fail jobs.give_up(error.other("a leader's address isn't valid"))
 
-  round = database.state().rounds.get(notice.round_id) else panic("only a draft is ever deleted")
-  (news, details) = wording(round, notice.group_id)
-  link: Href = "{site_url}/rounds/{notice.round_id}"
+  round = database.state().rounds.get(round_id) else panic("only a draft is ever deleted")
+  (news, details) = words(round)
+  link: Href = "{site_url}/rounds/{round_id}"
   message = smtp.Mail {
     sender: smtp.Mailbox { name: "", address: mailer.sender },
     to: [smtp.Mailbox { name: "", address }],
@@ -84,4 +127,30 @@ fn result_for(plan: Plan, decision: Decision, group_id: Str) -> Text {
   line = decision.lines.first_where(it => it.group_id == group_id) else return winner
   left = (line.credits_before - line.charge).with_commas()
   "{winner} {line.group_name} paid {line.charge.with_noun("credit", "credits")}, which left {left}."
+}
+
+// Anyone can take any name, so names stay out of the subject.
+fn change_wording(round: Round, change: LeaderChange, user_id: Str) -> (Text, Text) {
+  opening = "On {korean_time.text(change.at)}, {change.director.name}"
+  if change.new_leader?.id != user_id {
+    deed = match change.new_leader {
+      some(successor) => "replaced you with {successor.name}"
+      none => "removed you"
+    }
+
+    return (
+      "your group's leader was changed",
+      "{opening} {deed} as the leader of {change.group_name}.",
+    )
+  }
+
+  var details = "{opening} made you the leader of {change.group_name}"
+  details.add(
+    if change.old_leader is some(previous) { ", in place of {previous.name}." } else { "." }
+  )
+  if round.stage is :open(period) {
+    details.add("\n\nBidding is open until {korean_time.text(period.closes_at)}.")
+  }
+
+  ("you were made a group's leader", details)
 }

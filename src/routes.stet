@@ -37,6 +37,7 @@ pub fn add(edit router: backend.Router) {
   backend.add_sign_out(edit router, database)
   router.background(() => account_mail.send_links(database))
   router.background(() => notices.send_queued())
+  router.background(() => notices.send_queued_changes())
   router.background(
     () => jobs.when_due(database, db => db.rounds.times(it => it.deadline), closing.close_if_due)
   )
