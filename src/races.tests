@@ -5,7 +5,7 @@ import server/scenarios { wait }
 import ./bids
 import ./closing
 import ./drafts
-import ./groups { ListedGroup }
+import ./groups { Details, ListedGroup }
 import ./lab { Lab, fall, march, new_lab, plan_for, six_pm, spring }
 import ./ledger
 import ./main { play }
@@ -54,6 +54,41 @@ test "a bid that races the close is either counted or refused" with scenarios {
         expect lab.balances() == [250, 1_000, 1_000]  // Etch tips it to the ALD, for 850 - 100.
       } else {
         expect bid.contains("This round has closed.") and lab.balances() == [1_000, 650, 900]
+      }
+    })
+  })
+}
+
+test "of a leader's first bid and their replacement, sent at once, just one succeeds"
+    with scenarios {
+  set_time_limit(2m)
+  play(() => {
+    (lab, (_, di_id)) = (new_lab(), invited("di"))
+    (id, etch) = (lab.open_round_of_two(), lab.ann.group_id)
+    placing = Server.bids.place(id, etch, Edit.of([0, 0], [700, 0]))
+    handover = Edit.of(lab.details_of(etch), Details { name: "Etch", leader_id: di_id })
+    lag = choose_timing()
+    simulate(only: [], () => {
+      (bid, replacement) = tasks.all(
+        () => {
+          hold_back(lag)
+          lab.ann.client.post_call(placing)
+        },
+        () => {
+          hold_back(-lag)
+          lab.director.post_call(Server.groups.update(etch, handover))
+        },
+      )
+
+      detail = lab.director.send(Server.rounds.one(id))
+      (leader_id, bidder) =
+        (lab.details_of(etch).leader_id, detail.participants[0].placement?.by_name)
+      if bid.status() == 200 {
+        expect replacement.contains("Etch has bid, so it keeps its leader")
+        expect leader_id == lab.ann.user_id and bidder == "ann" and detail.leader_changes.is_empty()
+      } else {
+        expect replacement.status() == 200 and bid.contains("Only the leader of Etch can bid")
+        expect leader_id == di_id and bidder is none and detail.leader_changes.size == 1
       }
     })
   })
