@@ -1,6 +1,7 @@
-import test_tabs
+import test_tabs { css }
 import server/scenarios { kill, power_loss, start, wait }
-import ./lab { Lab, fall, march, new_lab, six_pm }
+import ./groups
+import ./lab { Lab, fall, march, new_lab, new_leader, six_pm }
 import ./main { play }
 import ./rounds
 import ./schedule
@@ -9,6 +10,10 @@ fn decision_of(lab: Lab, id: Str) -> Decision {
   :decided(decision) =
     lab.director.send(Server.rounds.one(id)).round.stage else panic("it isn't decided")
   decision
+}
+
+pub fn waiting_for(names: Str) -> Text {
+  "This round can't close early until every group has bid. It's waiting for {names}."
 }
 
 test "a round closes by itself at its deadline, and charges those who tipped it" with scenarios {
@@ -24,6 +29,46 @@ test "a round closes by itself at its deadline, and charges those who tipped it"
     expect lab.balances() == [1_000, 650, 900]
     expect lab.ann.bid(id, [900, 0, 0]) fails e and e.message == "This round has closed."
     expect scenarios.stored_rows("bids").is_empty()
+  })
+}
+
+test "a round can't close early while a group is waiting, and the director's screen says so"
+    with scenarios, test_tabs {
+  play(() => {
+    lab = new_lab()
+    lab.director.send(Server.groups.set_retired(new_leader("di", "Wet").group_id, true))
+    id = lab.open_round()
+    (office, bench) = (lab.director.open_tab("/"), lab.cy.client.open_tab("/"))
+    waits: List<Text> = ["Etch, Optics and Memory", "Optics and Memory", "Memory"]
+    for i, leader in [copy lab.ann, copy lab.bo, copy lab.cy] {
+      expect lab.close(id) fails e and e.message == waiting_for(waits[i])
+      expect office.texts(css(".alert")) == [waiting_for(waits[i])]
+        and office.is_disabled("Close now")
+      expect bench.count(css(".alert")) == 0
+      leader.bid(id, [0, if i == 0 { 5 } else { 0 }, 0])
+      wait(5s)
+    }
+
+    expect office.count(css(".alert")) == 0
+    office.click("Close now")
+    office.click("Close and decide")
+    expect decision_of(lab, id).was_early
+  })
+}
+
+test "a group that comes back while the director is confirming a close is waited for"
+    with scenarios, test_tabs {
+  play(() => {
+    (lab, wet) = (new_lab(), new_leader("di", "Wet").group_id)
+    lab.director.send(Server.groups.set_retired(wet, true))
+    id = lab.hold_bidding()
+    office = lab.director.open_tab("/")
+    office.click("Close now")
+    lab.director.send(Server.groups.set_retired(wet, false))
+    office.click("Close and decide")
+    wait(5s)
+    expect lab.director.send(Server.rounds.one(id)).round.stage is :open(_)
+    expect office.has_text(css("main"), waiting_for("Wet"))
   })
 }
 

@@ -3,6 +3,7 @@ import calls { Edit }
 import test_tabs { BrowserTab, css }
 import server/scenarios { Checkpoint, checkpoint, kill, set_peer, start, wait }
 import ./account { UserName }
+import ./closing { waiting_for }
 import ./groups { Details }
 import ./lab { Lab, Leader, fall, march, new_lab, six_pm }
 import ./main { play }
@@ -149,6 +150,7 @@ test "a leader's removal is shown with the result" with scenarios, test_tabs {
     wait(10s)
     expect mail_since(since)
       == ["cy: On Mon, Mar 1, 2027, 20:00 KST, Director removed you as the leader of Memory."]
+    expect lab.close(id) fails e and e.message == waiting_for("Etch and Memory")
 
     wait(7 * 24h)
     result = lab.bo.client.open_tab("/")
@@ -171,6 +173,7 @@ test "a group that's added with a leader is recorded, even if nothing is chosen"
     wait(10s)
     expect mail_since(since)
       == ["di: On Mon, Mar 1, 2027, 18:00 KST, Director made you the leader of Packaging."]
+    expect lab.close(id) fails e and e.message == waiting_for("Packaging")
 
     Leader { client, user_id, group_id }.bid(id, [0, 0])
     lab.close(id)
