@@ -114,6 +114,15 @@ fn may_become(was: Round, next: Round, now: Moment) -> Bool {
   }
 }
 
+pub fn early_close_has_every_bid(before: State, after: State, tx: Tx) -> Bool {
+  after.rounds.all_changes(before.rounds, (id, old_round, new_round) => {
+    some(:open(period)) = old_round?.stage else return true
+    new_round?.stage is not some(:decided(_) | :lapsed(_))
+      or period.closes_at <= tx.now
+      or before.active_group_ids().all(group_id => before.bids.has((id, group_id)))
+  })
+}
+
 pub fn one_round_is_open(before: State, after: State) -> Bool {
   after.rounds.all_new_values(
     before.rounds,

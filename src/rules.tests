@@ -384,11 +384,35 @@ fn decide(edit db: State, winner: Size, lines: List<Line>, etch_pays: Int) {
 
 fn decide_rightly(edit db: State) { decide(edit db, 0, [etch, optics, plasma], 30) }
 
+// It's an hour before the deadline, and Plasma has now bid zeros.
+fn full_lab() -> State {
+  var db = closing_lab(closes_in: 1h)
+  db.names.insert("cy", "Cy")
+  bid(edit db, "cy", "plasma", [0, 0, 0])
+  db
+}
+
+fn decide_early(edit db: State) {
+  decide(edit db, 0, [etch, optics, Line { ..plasma, bidder: "Cy" }], 30)
+}
+
 test "only a director closes a round before its deadline" {
   expect broken_by("", closing_lab(), db => decide_rightly(edit db)) == ""
-  expect broken_by("director", closing_lab(closes_in: 1h), db => decide_rightly(edit db)) == ""
-  expect broken_by(each("", "ann"), closing_lab(closes_in: 1h), db => decide_rightly(edit db))
+  expect broken_by("director", full_lab(), db => decide_early(edit db)) == ""
+  expect broken_by(each("", "ann"), full_lab(), db => decide_early(edit db))
     == "only a director runs a round, though it closes by itself"
+}
+
+test "no round closes early while an active group hasn't bid" {
+  rule = "no round closes early while an active group hasn't bid"
+  closes_in = each(1ms, 1h)
+  expect broken_by("director", closing_lab(closes_in: closes_in), db => decide_rightly(edit db))
+    == rule
+  expect broken_by(
+    "director",
+    bidding_lab(closes_in: closes_in),
+    db => end_round(edit db, :lapsed(now)),
+  ) == rule
 }
 
 const results_rule = "a round's result and charges follow from its sealed bids"

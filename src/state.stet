@@ -232,6 +232,12 @@ pub State is saved_state.Stored {
     )
     proved require stages_kept
 
+    deadlines_kept = tx.keeps_rule(
+      "no round closes early while an active group hasn't bid",
+      rules.early_close_has_every_bid(before, after, tx),
+    )
+    proved require deadlines_kept
+
     reserves_kept = tx.keeps_rule(
       "no credits are taken away while a round is open",
       rules.credits_stay_while_open(before, after),
