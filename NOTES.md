@@ -9,7 +9,7 @@ Each has the answer that the app gives today.
 4. **Do unspent credits carry over to the next term?** Yes. Credits that are paid go to nobody.
 5. **How much is sealed?** The amounts. Everyone can see which groups have bid, by whom and when. At the close, everyone sees every amount.
 6. **May the director bid?** No. The director hands out the credits and can close a round early, so doesn't lead a group.
-7. **May the director give credits during a round, or close it without notice?** Yes, and either can decide the winner. The alternative is to freeze credits, and only close early once every group has bid. Any director can also demote or disable another.
+7. **May the director give credits during a round?** Yes, and that can decide the winner. Any director can also demote or disable another.
 8. **What about groups that collude?** Nothing stops them. If two each bid 1,000 against another's 900, they win and neither pays. That comes with the spec's formula.
 9. **Does a round have to be held in its term?** No. The director can decide a later term's round, or give its allowance, today, and can't undo that.
 10. **Must a bid be secret from whoever runs the server?** No. It's on the disk and in backups unencrypted, even if its round is canceled. So if the director runs the server, the bids aren't sealed from them.
@@ -35,7 +35,8 @@ Each has the answer that the app gives today.
 - Only one round is open at a time.
 - The lab chooses at most one instrument each term.
 - Once a round is open, its candidates don't change, and its deadline only moves later.
-- An open round can always close.
+- No round closes before its deadline while an active group hasn't bid. A bid of all zeros counts, and a group with no leader and no bid is still waiting.
+- An open round can always close at its deadline.
 - Every change of leader while a round is open is on that round's record, which is never altered. Adding a group with a leader counts as one.
 - A round that has ended never changes.
 
@@ -67,4 +68,5 @@ Each has the answer that the app gives today.
 - A group is retired, and not deleted, and only between rounds. It keeps its statement, but has no leader, gets no allowance and can't bid.
 - A group that's added after an allowance doesn't get it. The director adjusts its credits instead, and gives a reason that everyone can read.
 - A deadline is at most a year away, and a group holds at most a billion credits.
+- While groups are waiting, the director's screen names them, and so does the refusal of an early close.
 - Once its deadline has passed, a round can't be extended or canceled.

@@ -3,3 +3,13 @@
 pub fn leader_is_kept(group_name: Str) -> Text {
   "{group_name} has bid, so it keeps its leader until the round ends."
 }
+
+// Returns none if no group is waiting.
+pub fn close_is_held_up(waiting: [Text]) -> Text? {
+  claim (result is none) == waiting.is_empty()
+
+  last = try waiting.last()
+  others = waiting[..waiting.size - 1]
+  names = if others.is_empty() { last } else { "{others.join(", ")} and {last}" }
+  "This round can't close early until every group has bid. It's waiting for {names}."
+}

@@ -4,6 +4,7 @@ import server/backend { Staff, Tx }
 import server/private_rows
 import ../share/decisions { Decision, Line }
 import ../share/plans { Plan }
+import ../share/refusals
 import ../share/tally
 import ./access
 import ./account
@@ -23,6 +24,8 @@ export mutation close_early(
 ) {
   (_, period) = access.open_round(db, id, tx.now)
   seen.check_unchanged(period)
+  waiting = bids.participants(db, id).filter(it => it.placement is none).map(it => it.name)
+  if refusals.close_is_held_up(waiting) is some(why) { fail calls.invalid(why) }
   close(edit db, edit tx, id)
 }
 

@@ -52,7 +52,8 @@ test "a round can't close early while a group is waiting, and the director's scr
     expect office.count(css(".alert")) == 0
     office.click("Close now")
     office.click("Close and decide")
-    expect decision_of(lab, id).was_early
+    wait(5s)
+    expect decision_of(lab, id).was_early and bench.texts(css(".winner-card h2")) == ["SEM"]
   })
 }
 
@@ -129,6 +130,7 @@ test "a term has one instrument, and the next is bid for with what's left" with 
     expect lab.bo.bid(id, [651, 0, 0]) fails e and e.message.contains("which are 650.")
     lab.bo.bid(id, [650, 0, 0])
     lab.ann.bid(id, [0, 650, 0])
+    lab.cy.bid(id, [0, 0, 0])
     lab.close(id)
     expect lab.balances() == [1_000, 0, 900]
   })
@@ -140,8 +142,8 @@ test "if nobody bids anything, nothing is chosen and the term can try again"
     lab = new_lab()
     id = lab.open_round()
     lab.ann.bid(id, [0, 0, 0])
-    lab.close(id)
+    wait(7 * 24h + 1m)
     expect lab.ann.client.open_tab("/").is_visible("No bids")
-    _ = lab.open_round()
+    _ = lab.open_round(last_day: march(15))
   })
 }

@@ -58,20 +58,24 @@ pub fn plan_for(term: Term) -> Plan {
 }
 
 // Opens a round that closes a week after the scene began, and returns its id.
-pub fn start_round(director: TestClient, term: Term) -> Text { open_on(director, plan_for(term)) }
+pub fn start_round(director: TestClient, term: Term) -> Text {
+  open_on(director, plan_for(term), march(8))
+}
 
-fn open_on(director: TestClient, plan: Plan) -> Text {
+fn open_on(director: TestClient, plan: Plan, last_day: time.Date) -> Text {
   id = director.send(Server.drafts.add(plan))
-  director.send(Server.schedule.open(id, Seen.of(plan), march(8), six_pm))
+  director.send(Server.schedule.open(id, Seen.of(plan), last_day, six_pm))
   id
 }
 
-pub fn Lab.open_round(self, term: Term = spring) -> Text { start_round(@director, term) }
+pub fn Lab.open_round(self, term: Term = spring, last_day: time.Date = march(8)) -> Text {
+  open_on(@director, plan_for(term), last_day)
+}
 
 // Opens a round on just the ALD and the SEM.
 pub fn Lab.open_round_of_two(self) -> Text {
   candidates = [Candidate { id: 1, name: "ALD" }, Candidate { id: 2, name: "SEM" }]
-  open_on(@director, Plan { term: spring, candidates })
+  open_on(@director, Plan { term: spring, candidates }, march(8))
 }
 
 pub fn Lab.details_of(self, group_id: Str) -> Details {

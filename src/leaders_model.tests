@@ -1,10 +1,11 @@
 // Plays generated changes of leader on the real server, and on a plain model of NOTES.md. After
 // each step it compares what was accepted, who leads, who has bid, the record and who was mailed.
-import calls { Edit }
+import calls { Edit, Seen }
 import server/scenarios { TestClient, checkpoint, wait }
 import ./bids
+import ./closing
 import ./groups { Details, GroupName }
-import ./lab { Lab, new_lab, spring }
+import ./lab { Lab, new_lab }
 import ./main { play }
 import ./people { invited }
 import ./rounds
@@ -23,6 +24,7 @@ type Step =
   | add_group(Who?)
   | disable(Who)
   | make_director(Who)
+  | close_early
   | cancel_or_open
 
 type Steps = List<Step> where it.size <= 10
@@ -101,6 +103,18 @@ fn World.act(edit self, edit model: Model, step: Step) {
       reply = director.post_call(Server.people.set_role(@user_ids[who], :director))
       expect reply.status() == if model.leaders.has(who) { 400 } else { 200 }
       if not model.leaders.has(who) { model.directors.add(who) }
+    }
+    :close_early => if model.is_open {
+      reply = director.post_call(
+        Server.closing.close_early(@round_id, Seen.of(@lab.period_of(@round_id)))
+      )
+      is_allowed = model.have_bid.size == model.leaders.size
+      expect reply.status() == if is_allowed { 200 } else { 400 }
+      for group, it in director.send(Server.groups.list()) {
+        expect reply.contains(it.details.name) == not model.have_bid.has(group)
+      }
+
+      if is_allowed { (model.is_open, model.have_bid) = (false, Set()) }
     }
     :cancel_or_open => if model.is_open {
       director.send(Server.schedule.cancel(@round_id, "No budget"))

@@ -1,6 +1,7 @@
 // Plays generated histories on the real server and on a plain model of SPEC.md. The proofs say what
 // can't be saved. This checks that whatever should be accepted is, and does what was asked.
 import calls { Edit, Seen }
+import time
 import server/scenarios { kill, start, wait }
 import ../share/credits { Amounts }
 import ../share/terms { Term }
@@ -23,13 +24,15 @@ type Action =
   | give_allowance
   | restart
 
-type Ending = close | cancel
+// To `close`, the director has the groups that are waiting bid zeros.
+type Ending = close | reach_deadline | cancel
 data Session { actions: List<Action>, ending: Ending } where actions.size <= 8
 type History = List<Session> where it.size <= 3
 
 type Model {
   credits: List<Int> = [1_000, 1_000, 1_000],
   bids: List<Amounts> = [[0, 0, 0], [0, 0, 0], [0, 0, 0]],
+  have_bid: Set<Who> = Set(),
   term: Term = spring,
   last_allowance: Term = spring,
 }
@@ -61,7 +64,11 @@ fn act(lab: Lab, edit model: Model, id: Str, action: Action) {
       is_affordable = amounts.all(amount => amount <= model.credits[who])
       expect leaders[who].client.post_call(placing).status()
         == if is_affordable { 200 } else { 400 }
-      if is_affordable { model.bids[who] = amounts }
+      if is_affordable {
+        model.bids[who] = amounts
+        model.have_bid.add(who)
+      }
+
       expect leaders[who].sealed() == model.bids[who]
     }
     :give(who) => {
@@ -88,16 +95,28 @@ test "the server agrees with a plain model of the spec" (history: History) with 
   set_time_limit(5m)
   play(() => {
     lab = new_lab()
-    var model = Model {}
+    var model = Model {}, deadlines_passed = 0
     for session in history {
-      id = lab.open_round(term: model.term)
-      model.bids = Model {}.bids
+      id = lab.open_round(term: model.term, last_day: march(time.Day(2 + deadlines_passed)))
+      (model.bids, model.have_bid) = (Model {}.bids, Set())
       for action in session.actions { act(lab, edit model, id, action) }
       had = copy model.credits
       if session.ending is :cancel {
         lab.director.send(Server.schedule.cancel(id, "No budget"))
       } else {
-        lab.close(id)
+        waiting = [Who(0), 1, 2].filter(who => not model.have_bid.has(who))
+        if not waiting.is_empty() {
+          expect lab.close(id) fails e and e.message.contains("waiting")
+        }
+
+        if session.ending is :close {
+          for who in waiting { act(lab, edit model, id, :bid(who, 0, 0, 0)) }
+          lab.close(id)
+        } else {
+          wait(24h + 1m)
+          deadlines_passed += 1
+        }
+
         stage = lab.director.send(Server.rounds.one(id)).round.stage
         match model.close() {
           none => expect stage is :lapsed(_)

@@ -13,7 +13,12 @@ pub type Period = state.Period
 pub data Round { key id: Text, plan: Plan, stage: Stage }
 
 // Only an open round has `participants`, and only a leader has a `ballot`.
-pub data RoundDetail { round: Round, participants: List<Participant>, ballot: Ballot?, leader_changes: List<ListedChange> }
+pub data RoundDetail {
+  round: Round,
+  participants: List<Participant>,
+  ballot: Ballot?,
+  leader_changes: List<ListedChange>,
+}
 
 // Returns the newest first. A lab holds about two a year, so there are no pages.
 export query list(_user: User, db: State) -> List<Round> { newest_first(db) }
@@ -47,7 +52,10 @@ fn newest_first(db: State) -> List<Round> {
 
 fn detail(db: State, user: User, round: Round) -> RoundDetail {
   leader_changes = leaders.changes_in(db, round.id)
-  if round.stage is not :open(_) { return RoundDetail { round, participants: [], ballot: none, leader_changes } }
+  if round.stage is not :open(_) {
+    return RoundDetail { round, participants: [], ballot: none, leader_changes }
+  }
+
   RoundDetail {
     round,
     participants: bids.participants(db, round.id),

@@ -7,16 +7,15 @@ import ./drafts
 import ./lab { fall, new_lab, new_leader, plan_for, spring }
 import ./main { play }
 
-test "when the director closes a round, a leader's screen explains it" with scenarios, test_tabs {
+test "when a round closes, a leader's screen explains it" with scenarios, test_tabs {
   play(() => {
     lab = new_lab()
     _ = new_leader("di", "Packaging")
     _ = lab.hold_bidding()
     (office, tab) = (lab.director.open_tab("/"), lab.bo.client.open_tab("/"))
-    office.click("Close now")
-    expect office.has_text(css("dialog"), "There's no bid yet from Packaging.")
-    office.click("Close and decide")
-    wait(5s)
+    expect office.has_text(css(".alert"), "It's waiting for Packaging.")
+    scenarios.move_clock(7 * 24h)
+    wait(2m)
 
     expect tab.texts(css(".winner-card h2")) == ["SEM"]
     expect tab.texts(css(".payers"))

@@ -43,6 +43,7 @@ test "a bid of five digits can be read when its round is replayed" with scenario
     lab.director.send(Server.ledger.give_allowance(fall, 50_000))
     id = lab.open_round()
     lab.ann.bid(id, [25_000, 0, 0])
+    for other in [copy lab.bo, copy lab.cy] { other.bid(id, [0, 0, 0]) }
     lab.close(id)
     tab = lab.ann.client.open_tab("/rounds/{id}/what-if")
     expect tab.value("Etch on A") == "25000" and not tab.overflows_horizontally("Etch on A")
@@ -107,7 +108,7 @@ fn visit_every_screen(width: Int, look: fn(BrowserTab)) {
   unled = Details { ..led, leader_id: none }
   _ = director.send(Server.groups.update(ann.group_id, Edit.of(led, unled)))
   _ = director.send(Server.groups.update(ann.group_id, Edit.of(unled, led)))
-  visit(office, "/", look, dialogs: ["Close now"])
+  visit(office, "/", look)
   for favorite, leader in [copy ann, copy bo] {
     var amounts: Amounts = bids.zeros(plan)
     amounts[favorite] = max_credits
@@ -117,6 +118,7 @@ fn visit_every_screen(width: Int, look: fn(BrowserTab)) {
   }
 
   visit(bench, "/", look)
+  visit(office, "/", look, dialogs: ["Close now"])
   visit(office, "/groups/{ann.group_id}", look, dialogs: ["Edit name or leader"])
   :open(period) = director.send(Server.rounds.one(id)).round.stage else panic("it's open")
   director.send(Server.closing.close_early(id, Seen.of(period)))

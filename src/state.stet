@@ -177,8 +177,16 @@ pub State is saved_state.Stored {
     ]
 
     // A new table won't compile until it's listed here, as a reminder to give it a rule.
-    State { names: _, groups: _, balances: _, entries: _, allowances: _, rounds: _, bids: _, leader_changes: _ } =
-      after
+    State {
+      names: _,
+      groups: _,
+      balances: _,
+      entries: _,
+      allowances: _,
+      rounds: _,
+      bids: _,
+      leader_changes: _,
+    } = after
 
     names_kept =
       tx.keeps_rule("only a director names someone else", rules.names_are_own(before, after, tx))

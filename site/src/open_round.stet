@@ -1,12 +1,11 @@
 // A round that's taking bids.
 import calls
-import locale
 import widgets/dialog
 import widgets/relative_time { RelativeTime }
 import ../../share/korean_time
+import ../../share/refusals
 import ../../share/terms
 import ../../src/account { Profile }
-import ../../src/bids { Participant }
 import ../../src/closing
 import ../../src/rounds { Period, RoundDetail }
 import ./bid_form { BidForm }
@@ -15,6 +14,9 @@ import ./schedule_forms { CancelDialog, ExtendDialog }
 import ./turnout { Turnout }
 
 pub view OpenRound(detail: RoundDetail, period: Period, me: Profile) {
+  live holdup = refusals.close_is_held_up(
+    detail.participants.filter(it => it.placement is none).map(it => it.name)
+  )
   round = detail.round
 
   <header>
@@ -28,9 +30,10 @@ pub view OpenRound(detail: RoundDetail, period: Period, me: Profile) {
       </p>
     </hgroup>
     if me.is_director {
-      <OpenRoundButtons round_id={round.id} period={period} participants={detail.participants}/>
+      <OpenRoundButtons round_id={round.id} period={period} may_close={@holdup is none}/>
     }
   </header>
+  if me.is_director and @holdup is some(why) { <p class="alert">{why}</p> }
   <div class="with-aside">
     if detail.ballot is some(ballot) {
       <BidForm round={round} ballot={ballot}/>
@@ -46,7 +49,7 @@ pub view OpenRound(detail: RoundDetail, period: Period, me: Profile) {
   </div>
 }
 
-view OpenRoundButtons(round_id: Str, period: Period, participants: List<Participant>) {
+view OpenRoundButtons(round_id: Str, period: Period, may_close: Bool) {
   live decision = calls.deciding_on(period)
   var is_extending = false
   var is_canceling = false
@@ -56,10 +59,11 @@ view OpenRoundButtons(round_id: Str, period: Period, participants: List<Particip
     <button on.click={@is_extending = true}>"Extend the deadline"</button>
     <button
       class="primary"
+      disabled={not may_close}
       on.click={
         if await dialog.confirm(
           "Close the bidding now?",
-          detail: warning(participants),
+          detail: "Every group has bid. The bids will be shown to everyone and the charges paid, which can't be undone.",
           accept: "Close and decide",
         ) {
           await Server.closing.close_early(round_id, @decision.seen)
@@ -79,15 +83,4 @@ view OpenRoundButtons(round_id: Str, period: Period, participants: List<Particip
   if @is_canceling {
     <CancelDialog round_id={round_id} on.close={@is_canceling = false}/>
   }
-}
-
-fn warning(participants: [Participant]) -> Text {
-  waiting = participants.filter(group => group.placement is none).map(group => group.name)
-  turnout = if waiting.is_empty() {
-    "Every group has bid."
-  } else {
-    "There's no bid yet from {locale.list(waiting)}."
-  }
-
-  "{turnout} The bids will be shown to everyone and the charges paid, which can't be undone."
 }
