@@ -2,6 +2,7 @@ import calls { Edit, Seen }
 import server/access_test { Customer }
 import server/scenarios { TestClient, anonymous }
 import server/two_worlds
+import ../share/credits { Amounts }
 import ./account { signed_in }
 import ./bids
 import ./closing
@@ -90,6 +91,36 @@ test "nobody else can tell what a leader has bid, even in a round that's cancele
     },
     except: ["POST /_calls/closing/close_early"],
   )  // Closing is meant to show the bids.
+}
+
+test "a rename, a change of leader and an early close get the same replies whatever was bid"
+    with scenarios {
+  replies = replies_to_director([700, 0], [0, 400])
+  expect replies.map(reply => reply.0) == [200, 400, 400]
+  expect replies == replies_to_director([0, 0], [0, 0])
+}
+
+// Returns each reply's status and body, in a new lab where Memory hasn't bid.
+fn replies_to_director(etch_bids: Amounts, optics_bids: Amounts) -> List<(Int, Text)> {
+  var replies = List<(Int, Text)>()
+  play(() => {
+    (lab, (_, di_id)) = (new_lab(), invited("di"))
+    (id, etch) = (lab.open_round_of_two(), lab.ann.group_id)
+    lab.ann.bid(id, etch_bids)
+    lab.bo.bid(id, optics_bids)
+    renamed = Details { name: "Dry etch", leader_id: lab.ann.user_id }
+    replaced = Details { ..renamed, leader_id: di_id }
+    for reply in [
+      lab.director.post_call(Server.groups.update(etch, Edit.of(lab.details_of(etch), renamed))),
+      lab.director.post_call(Server.groups.update(etch, Edit.of(renamed, replaced))),
+      lab.director.post_call(Server.closing.close_early(id, Seen.of(lab.period_of(id)))),
+    ] {
+      // Each lab draws its own ids.
+      replies.push((reply.status(), reply.body.replace(lab.ann.user_id, "ann")))
+    }
+  })
+
+  replies
 }
 
 // Each client tries the calls whose arguments have to agree, which `two_worlds` can't make up.
