@@ -1,22 +1,26 @@
 // Proves that what a person is sent doesn't depend on the amounts that someone else has sealed.
 // Nothing calls this code.
-import calls { Edit }
+import calls { Edit, Seen }
 import server/backend { Now, Staff, Tx, User }
 import server/private_rows { Private }
 import ../share/credits { Amounts, Credits }
 import ./account
 import ./bids
-import ./groups
+import ./closing
+import ./groups { Details }
 import ./ledger { Direction, Explanation }
+import ./people
+import ./roles { Role }
 import ./rounds
 import ./schedule
-import ./state { Bid, State }
+import ./state { Bid, Period, State }
 
 // Other amounts for a group's bid in a round.
 pub data Swap { round_id: Text, group_id: Text, amounts: Amounts }
 
-// Returns the same data but for that bid's amounts. It's left alone if this person placed it.
-fn swapped(db: State, user_id: Str, swap: Swap) -> State {
+// Returns the same data but for that bid's amounts. It's left alone if this person placed it. A
+// director has no bid of their own to see, so their calls pass none.
+fn swapped(db: State, user_id: Text?, swap: Swap) -> State {
   var other = copy db
   if db.bids.get((swap.round_id, swap.group_id)) is some(bid) and bid.amounts.owner != user_id {
     amounts = Private(bid.amounts.owner, copy swap.amounts)
@@ -73,8 +77,7 @@ inline fn is_same<T, E>(one: State, other: State, ask: fn(State) -> T fails E) -
 }
 
 // ## Mutations
-// These are the three that have a reason to look at a bid, apart from the close, which is meant to
-// tell. access.tests tries the rest.
+// These are the ones that have a reason to look at a bid. access.tests tries the rest.
 
 pub fn bidding_doesnt_tell(
   db: State,
@@ -111,7 +114,7 @@ pub fn adjusting_doesnt_tell(
   acts_the_same(
     db,
     tx,
-    staff.id,
+    none,
     swap,
     (it, its_tx) => ledger.adjust(staff, edit it, edit its_tx, group_id, direction, amount, why),
   )
@@ -130,10 +133,102 @@ pub fn canceling_doesnt_tell(
   acts_the_same(
     db,
     tx,
-    staff.id,
+    none,
     swap,
     (it, its_tx) => schedule.cancel(staff, edit it, edit its_tx, id, why),
   )
+}
+
+pub fn adding_a_group_doesnt_tell(
+  db: State,
+  tx: Tx,
+  swap: Swap,
+  staff: Staff,
+  details: Details,
+) -> ProofOnly<Bool> fails nothing {
+  claim result
+
+  acts_the_same(
+    db,
+    tx,
+    none,
+    swap,
+    (it, its_tx) => groups.add(staff, edit it, edit its_tx, details),
+  )
+}
+
+pub fn editing_a_group_doesnt_tell(
+  db: State,
+  tx: Tx,
+  swap: Swap,
+  staff: Staff,
+  id: Text,
+  change: Edit<Details>,
+) -> ProofOnly<Bool> fails nothing {
+  claim result
+
+  acts_the_same(
+    db,
+    tx,
+    none,
+    swap,
+    (it, its_tx) => groups.update(staff, edit it, edit its_tx, id, change),
+  )
+}
+
+pub fn retiring_doesnt_tell(
+  db: State,
+  tx: Tx,
+  swap: Swap,
+  staff: Staff,
+  id: Text,
+  is_retired: Bool,
+) -> ProofOnly<Bool> fails nothing {
+  claim result
+
+  acts_the_same(db, tx, none, swap, (it, _) => groups.set_retired(staff, edit it, id, is_retired))
+}
+
+pub fn setting_a_role_doesnt_tell(
+  db: State,
+  tx: Tx,
+  swap: Swap,
+  staff: Staff,
+  id: Text,
+  role: Role,
+) -> ProofOnly<Bool> fails nothing {
+  claim result
+
+  acts_the_same(
+    db,
+    tx,
+    none,
+    swap,
+    (it, its_tx) => people.set_role(staff, edit it, edit its_tx, id, role),
+  )
+}
+
+// A close that goes through is meant to tell, so this leaves out what it saves.
+pub fn refusing_a_close_doesnt_tell(
+  db: State,
+  tx: Tx,
+  swap: Swap,
+  staff: Staff,
+  id: Text,
+  seen: Seen<Period>,
+) -> ProofOnly<Bool> fails nothing {
+  claim result
+
+  other = swapped(db, none, swap)
+  same_turnout = is_same(db, other, it => bids.participants(it, id))
+  prove same_turnout
+  is_same(db, other, start => {
+    dry_run(
+      copy start,
+      copy tx,
+      (it, its_tx) => closing.close_early(staff, edit it, edit its_tx, id, seen),
+    ).0
+  })
 }
 
 // Whether a mutation gets the same reply or the same refusal after a swap. Nor may it copy the
@@ -141,7 +236,7 @@ pub fn canceling_doesnt_tell(
 inline fn acts_the_same<T: Owned, E>(
   db: State,
   tx: Tx,
-  user_id: Str,
+  user_id: Text?,
   swap: Swap,
   mutate: fn(edit State, edit Tx) -> T fails E,
 ) -> ProofOnly<Bool> {
@@ -166,7 +261,7 @@ inline fn dry_run<T: Owned, E>(
   (reply, db)
 }
 
-spec fn differ_only_in_secret(one: State, other: State, user_id: Str, swap: Swap) -> Bool {
+spec fn differ_only_in_secret(one: State, other: State, user_id: Text?, swap: Swap) -> Bool {
   identical(State { ..one, bids: other.bids }, other) and every key: (Text, Text) {
     identical(one.bids.row(key), other.bids.row(key))
       or (key == (swap.round_id, swap.group_id)

@@ -5,14 +5,15 @@ import ./main { play }
 const proved_calls: List<Text> = [
   "account/profile", "groups/list", "groups/one", "ledger/statement", "ledger/allowances",
   "rounds/list", "rounds/one", "rounds/current", "rounds/next_draft", "rounds/free_terms",
-  "bids/place", "ledger/adjust", "schedule/cancel",
+  "bids/place", "ledger/adjust", "schedule/cancel", "groups/add", "groups/update",
+  "groups/set_retired", "people/set_role", "closing/close_early",
 ]
 
-// These have no reason to look at a bid's amounts, and are only tried by access.tests.
+// These have no reason to look at a bid's amounts, and are only tried by access.tests. An
+// invitation only looks at who has bid in `people.give_role`, which the proof of `set_role` covers.
 const tested_calls: List<Text> = [
   "account/rename", "account/change_password", "account/sign_in", "reset/send_link",
-  "reset/set_password", "people/list", "people/invite", "people/withdraw", "people/set_role",
-  "people/set_disabled", "groups/add", "groups/update", "groups/set_retired",
+  "reset/set_password", "people/list", "people/invite", "people/withdraw", "people/set_disabled",
   "ledger/give_allowance", "drafts/add", "drafts/update", "drafts/delete", "schedule/open",
   "schedule/extend", "sign_out", "session", "live",
 ]
@@ -23,6 +24,6 @@ test "no call has been added without a thought for the sealed bids" with scenari
   play(() => {
     served = scenarios.served_routes()
       .filter_map(((_, path)) => path.strip_prefix("/_calls/").map(name => Text(name)))
-    expect served.sorted() == (proved_calls + tested_calls + ["closing/close_early"]).sorted()
+    expect served.sorted() == (proved_calls + tested_calls).sorted()
   })
 }
