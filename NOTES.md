@@ -1,30 +1,19 @@
 # Notes
 
 ## Open questions about the spec
-Each has the answer that the app gives today.
-
-1. **Is "can't exceed a group's credits" about each bid, or their sum?** Each bid. Only one instrument wins, so a group with 500 credits may bid 500 on several.
-2. **Who wins a tie?** The candidate that's listed first. The order is fixed and shown before anyone bids. A group that only broke a tie changed the outcome, but the formula charges it 0.
-3. **What if nobody bids anything?** Nothing is chosen, and the director can hold another round for that term.
-4. **Do unspent credits carry over to the next term?** Yes. Credits that are paid go to nobody.
-5. **How much is sealed?** The amounts. Everyone can see which groups have bid, by whom and when. At the close, everyone sees every amount.
-6. **May the director bid?** No. The director hands out the credits and can close a round early, so doesn't lead a group.
-7. **May the director give credits during a round?** Yes, and that can decide the winner. Any director can also demote or disable another.
-8. **What about groups that collude?** Nothing stops them. If two each bid 1,000 against another's 900, they win and neither pays. That comes with the spec's formula.
-9. **Does a round have to be held in its term?** No. The director can decide a later term's round, or give its allowance, today, and can't undo that.
-10. **Must a bid be secret from whoever runs the server?** No. It's on the disk and in backups unencrypted, even if its round is canceled. So if the director runs the server, the bids aren't sealed from them.
-11. **Should the app warn more before a group misses a round?** It doesn't tell the director that a leader is disabled or hasn't accepted their invitation. Amounts that a leader has typed but not sealed are dropped if they leave the screen, since computers may be shared.
+There are none.
 
 ## Rules that must always hold
 
 ### Who may see and do what
 - A **visitor** sees nothing but the sign-in screen. People join by invitation.
 - A **member** of the lab sees the groups, their credits and statements, the rounds and the results.
-- A **group leader** is a member who also bids for one group. Nobody else can bid for it.
+- A **group leader** is a member who also bids for one group. Nobody else can bid for it, and a director leads no group.
 - Only a **director** invites people, changes groups, gives or takes credits, and prepares, opens, extends, closes or cancels a round. A round also closes by itself at its deadline.
 
 ### Bids
 - Until the close, nobody can see a bid's amounts but the person who placed it. That includes the director.
+- Whether a change of leader or an early close is refused, and in what words, never depends on anyone's sealed amounts.
 - Once a group has bid in a round, only the person who placed that bid can change it. They bid for no other group in that round, and don't become a director before it ends.
 - A group that has bid keeps its leader until the round ends, even if the bid is all zeros or the leader's account is disabled. It can still be renamed, and the round called off.
 - No bid is more than its group's credits, and nobody can take credits away while a round is open.
@@ -54,12 +43,23 @@ Each has the answer that the app gives today.
 - A term's allowance is given once, and every active group gets the same amount, just once.
 
 ## Other rules that a user would notice
+- The limit of a group's credits is on each amount, and not their sum. Only one instrument wins, so a group with 500 credits may bid 500 on several.
+- A tie goes to the candidate that's listed first, in an order that's shown before anyone bids. A group that only broke a tie pays 0.
+- If nobody bids more than 0, nothing is chosen, and the director can hold another round for that term.
+- Unspent credits carry over to the next term. Credits that are paid go to nobody.
+- Only the amounts are sealed. Everyone can see which groups have bid, by whom and when, and at the close they see every amount.
+- The director may give credits during a round, even though that can decide the winner.
+- Any director can demote or disable another.
+- Nothing stops groups from colluding. If two each bid 1,000 against another's 900, they win and neither pays.
+- A round needn't be held in its term. The director can decide a later term's round, or give its allowance, today, and can't undo that.
+- Bids aren't secret from whoever runs the server, even if that's the director. They're on the disk and in backups unencrypted, even if their round is canceled.
+- As a round opens, the director isn't warned that a leader is disabled or hasn't accepted their invitation.
 - Times are Korean time (KST). The spring term begins on March 1, and the fall term on September 1.
 - A round has 2 to 8 candidates, with different names. Everyone can read its draft.
-- Candidates that a director has typed stay on that device until they're saved or canceled. A bid that isn't sealed is never stored there.
+- Candidates that a director has typed stay on that device until they're saved or canceled. A bid that isn't sealed is never stored there, and is dropped if the leader leaves the screen, since computers may be shared.
 - Leaders get an email when a round opens, is extended or ends.
 - If a group's leader is changed during a round, the old and the new one each get an email, unless their account is disabled when it's sent. The new one's has the deadline, if the round is still open by then.
-- A leader can change their bid until the close. A group that doesn't bid counts as bidding 0.
+- A leader can change their bid until the close. A group that hasn't bid by the deadline counts as bidding 0.
 - The bid of a leader whose account is disabled still counts.
 - If an earlier release changed a group's leader after it had bid, and that round is still open, the bid counts as it stands. The new leader can't read it or change it.
 - A round's screen shows its record to everyone, however the round ends. Each change has the group, the old and new leaders, the director and the time, with the names as they were then. If the same edit renamed the group, that's its new name. Between rounds, nothing is recorded.
