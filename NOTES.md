@@ -10,6 +10,7 @@ There are none.
 - A **member** of the lab sees the groups, their credits and statements, the rounds and the results.
 - A **group leader** is a member who also bids for one group. Nobody else can bid for it, and a director leads no group.
 - Only a **director** invites people, changes groups, gives or takes credits, and prepares, opens, extends, closes or cancels a round. A round also closes by itself at its deadline.
+- Only a director takes a **step** on a decided round: recording the purchase, striking the winner, or setting the round aside.
 
 ### Bids
 - Until the close, nobody can see a bid's amounts but the person who placed it. That includes the director.
@@ -22,30 +23,42 @@ There are none.
 
 ### Rounds
 - Only one round is open at a time.
-- The lab chooses at most one instrument each term.
+- A term has at most one round that's open, awaiting purchase or bought.
 - Once a round is open, its candidates don't change, and its deadline only moves later.
 - No round closes before its deadline while an active group hasn't bid. A bid of all zeros counts, and a group with no leader and no bid is still waiting.
 - An open round can always close at its deadline.
 - Every change of leader while a round is open is on that round's record, which is never altered. Adding a group with a leader counts as one.
-- A round that has ended never changes.
+- An ended round's bids, results and steps are never altered. All that can change is that a round awaiting purchase gains a step, and none follows a purchase or a setting aside.
+- No winner is struck while any round is open.
+- A step happens whole or not at all, and not if another was taken since the director opened its form.
 
 ### The outcome
-- A result has one line for each active group, with its sealed bid and the credits that it had at the close.
+- A first result has one line for each active group, with its sealed bid and the credits that it had at the close.
+- The result after a strike is what the same bids would have given had the struck candidates never been listed. It has the first result's groups, even if since retired. If no candidate is left with a bid above 0, the round is set aside.
 - The instrument with the highest total wins.
 - A group pays the others' highest total for any instrument, minus their total for the winner.
 - A group pays only if a different instrument would have won without it.
-- A group never pays more than it bid for the winner, and is never charged twice for a round.
+- A group never pays more than it bid for the winner.
+- A group's charges for a round, less its refunds, always equal its charge in the standing result, or 0 if there's none. An adjustment by hand is never a refund.
 - In a round, a group that acts alone can't do better than to bid what each instrument is really worth to it, if its credits allow.
 
 ### Credits
-- No group's credits go below zero.
+- No group's credits go below zero or above a billion, even between a refund and the new charge. A step that would do either is refused, naming the groups.
 - A group's credits are the sum of its statement, and no line of a statement is changed or removed.
-- A term's allowance is given once, and every active group gets the same amount, just once.
+- A term's allowance is given once, and every active group gets the same amount, just once. Setting a round aside brings no second one.
 
 ## Other rules that a user would notice
 - The limit of a group's credits is on each amount, and not their sum. Only one instrument wins, so a group with 500 credits may bid 500 on several.
 - A tie goes to the candidate that's listed first, in an order that's shown before anyone bids. A group that only broke a tie pays 0.
 - If nobody bids more than 0, nothing is chosen, and the director can hold another round for that term.
+- A decided round awaits purchase, even one that an earlier release decided. Recording the purchase moves no credits, and its price has the limits of a candidate's.
+- A strike gives each group back its charge, and then takes its new one. Setting aside only gives back. Each is a line on the statement that names the instrument and leads to the round, and there's no line for 0.
+- A purchase can be recorded, and a round set aside, while another round is open.
+- A round that's set aside frees its term. If that term is over, a new round's form still offers it, after the coming ones.
+- Before confirming a step, the director sees what will be chosen, and each group's refund and new charge. That form and a refusal have the groups' names as they are now. Every result has those at the close.
+- Everyone sees a round's steps in order, each with its reason or price, its time and the director's name as it was then, and can read every earlier result. A reason has up to 200 characters, and isn't blank.
+- A candidate keeps its letter after another is struck. "Try other bids" leaves out those that were struck.
+- A group's "Paid so far" is less its refunds, and "Rounds tipped" leaves out a round for which it has had everything back.
 - Unspent credits carry over to the next term. Credits that are paid go to nobody.
 - Only the amounts are sealed. Everyone can see which groups have bid, by whom and when, and at the close they see every amount.
 - The director may give credits during a round, even though that can decide the winner.
@@ -58,6 +71,7 @@ There are none.
 - A round has 2 to 8 candidates, with different names. Everyone can read its draft.
 - Candidates that a director has typed stay on that device until they're saved or canceled. A bid that isn't sealed is never stored there, and is dropped if the leader leaves the screen, since computers may be shared.
 - Leaders get an email when a round opens, is extended or ends.
+- Whoever leads a group as a step is taken gets an email about it, with their group's refund and new charge, unless their account is disabled when it's sent. If an email about a result or a step is held up past a later step, it also says where the round stands by then.
 - If a group's leader is changed during a round, the old and the new one each get an email, unless their account is disabled when it's sent. The new one's has the deadline, if the round is still open by then.
 - A leader can change their bid until the close. A group that hasn't bid by the deadline counts as bidding 0.
 - The bid of a leader whose account is disabled still counts.
