@@ -37,6 +37,7 @@ h1 .badge { letter-spacing: normal; vertical-align: middle }
 .coming-up { display: flex; flex-wrap: wrap; justify-content: space-between; gap: 0.25rem 1rem; max-width: none; padding: 0.75rem 1rem; border-radius: var(--radius); background: var(--muted) }
 
 .with-aside { display: grid; grid-template-columns: minmax(0, 1fr); gap: 2rem; align-items: start }
+.alert + .with-aside { margin-block-start: 2rem }
 @media (width >= 60rem) { .with-aside { grid-template-columns: minmax(0, 1fr) 17rem } }
 .turnout progress { width: 100% }
 .placement { margin: 0; font-size: 0.8125rem; color: var(--muted-foreground) }

@@ -37,6 +37,20 @@ test "a link in a description doesn't push the bid off a phone's screen" with sc
   })
 }
 
+test "the notice of waiting groups has room above the heading under it" with scenarios, test_tabs {
+  play(() => {
+    lab = new_lab()
+    _ = lab.open_round()
+    tab = lab.director.open_tab("/")
+    for width in [390, 1280] {
+      tab.resize(width, 800)
+      notice = tab.bounding_box(css(".alert"))
+      heading = tab.bounding_box(css("h2", text: "Candidates"))
+      expect heading.y - (notice.y + notice.height) >= 24.0
+    }
+  })
+}
+
 test "a bid of five digits can be read when its round is replayed" with scenarios, test_tabs {
   play(() => {
     lab = new_lab()
