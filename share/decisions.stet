@@ -1,8 +1,12 @@
-// The public record of a round that chose an instrument.
+// The public record of a round that chose an instrument, and of what became of that choice.
 import ./credits { Amounts, Credits }
+import ./plans { Won }
 
-// One group's part in it. The names are those at the close, and a group that didn't bid has no
-// `bidder` and amounts of 0.
+pub type Explanation = Text
+  where not it.is_blank() and it.char_count() <= 200, "Give a reason, in up to 200 characters."
+
+// One group's part in a result. The names are those at the close, and a group that didn't bid has
+// no `bidder` and amounts of 0.
 pub data Line {
   key group_id: Text,
   group_name: Text,
@@ -12,7 +16,36 @@ pub data Line {
   charge: Credits,
 }
 
-pub data Decision { at: Moment, was_early: Bool, winner: Size, lines: List<Line> }
+pub data Result { winner: Size, lines: List<Line> }
+
+pub type Action = purchase(Won)
+
+// Something that a director did about the winner, and the result that was left standing.
+pub data Step { action: Action, at: Moment, director_name: Text, standing: Result? }
+
+// `winner` and `lines` are the first result, which may no longer stand. The steps are oldest first.
+pub data Decision {
+  at: Moment,
+  was_early: Bool,
+  winner: Size,
+  lines: List<Line>,
+  steps: List<Step> = [],
+}
+
+pub fn Decision.first_result(self) -> Result { Result { winner: @winner, lines: @lines } }
+
+pub fn Decision.standing(self) -> Result? {
+  if @steps.last() is some(step) { step.standing } else { @first_result() }
+}
+
+pub type Status = awaiting_purchase | bought(Won)
+
+pub fn Decision.status(self) -> Status {
+  step = @steps.last() else return :awaiting_purchase
+  match step.action {
+    :purchase(price) => :bought(price)
+  }
+}
 
 pub fn bids_in(lines: [Line]) -> List<Amounts> {
   claim result.size == lines.size and every i, line in lines { identical(result[i], line.amounts) }

@@ -4,6 +4,7 @@ import calls
 import server/backend { Tx, User }
 import server/private_rows
 import ../share/credits { Amounts }
+import ../share/decisions { Decision }
 import ../share/plans { Plan }
 import ./roles
 import ./state { Group, Period, Round, State }
@@ -40,6 +41,16 @@ pub fn open_round(db: State, id: Str, now: Moment) -> (Plan, Period) {
     :draft => fail calls.invalid("This round hasn't opened yet.")
     :canceled(_) => fail calls.invalid("This round has been canceled.")
     else => fail calls.invalid("This round has closed.")
+  }
+}
+
+// Returns a round that can take a step.
+pub fn round_awaiting_purchase(db: State, id: Str) -> (Plan, Decision) {
+  saved = round(db, id)
+  :decided(decision) = saved.stage else fail calls.invalid("This round hasn't chosen an instrument.")
+  match decision.status() {
+    :awaiting_purchase => (saved.plan, decision)
+    :bought(_) => fail calls.invalid("This round's purchase has been recorded, which is final.")
   }
 }
 

@@ -159,6 +159,7 @@ fn set_up_users(name: Str) -> Customer {
       "/_calls/closing/*",
       "/_calls/drafts/*",
       "/_calls/schedule/*",
+      "/_calls/steps/*",
       "/_calls/groups/* except /_calls/groups/list /_calls/groups/one",
       "/_calls/ledger/* except /_calls/ledger/statement /_calls/ledger/allowances",
     ],

@@ -1,16 +1,10 @@
 import test_tabs { css }
 import server/scenarios { kill, power_loss, start, wait }
 import ./groups
-import ./lab { Lab, fall, march, new_lab, new_leader, six_pm }
+import ./lab { fall, march, new_lab, new_leader, six_pm }
 import ./main { play }
 import ./rounds
 import ./schedule
-
-fn decision_of(lab: Lab, id: Str) -> Decision {
-  :decided(decision) =
-    lab.director.send(Server.rounds.one(id)).round.stage else panic("it isn't decided")
-  decision
-}
 
 pub fn waiting_for(names: Str) -> Text {
   "This round can't close early until every group has bid. It's waiting for {names}."
@@ -23,7 +17,7 @@ test "a round closes by itself at its deadline, and charges those who tipped it"
     wait(7 * 24h - 1m)
     expect lab.balances() == [1_000, 1_000, 1_000]
     wait(2m)
-    decision = decision_of(lab, id)
+    decision = lab.decision_of(id)
     expect decision.winner == 1 and not decision.was_early
     expect decision.lines.map(line => line.charge) == [0, 350, 100]
     expect lab.balances() == [1_000, 650, 900]
@@ -53,7 +47,7 @@ test "a round can't close early while a group is waiting, and the director's scr
     office.click("Close now")
     office.click("Close and decide")
     wait(5s)
-    expect decision_of(lab, id).was_early and bench.texts(css(".winner-card h2")) == ["SEM"]
+    expect lab.decision_of(id).was_early and bench.texts(css(".winner-card h2")) == ["SEM"]
   })
 }
 
@@ -84,7 +78,7 @@ test "an extended round stays open until its new deadline" with scenarios {
     wait(7 * 24h + 1h)
     lab.ann.bid(id, [900, 0, 0])
     wait(24h)
-    expect decision_of(lab, id).winner == 0
+    expect lab.decision_of(id).winner == 0
   })
 }
 
@@ -98,7 +92,7 @@ test "a deadline that passes while the server is down still closes the round" wi
     expect lab.ann.bid(id, [900, 0, 0]) fails e and e.message == "This round has closed."
     expect lab.director.send(Server.schedule.cancel(id, "Too late")) fails _
     wait(1m)
-    expect "{decision_of(lab, id).at}".starts_with("2027-03-08T09:00:00")
+    expect "{lab.decision_of(id).at}".starts_with("2027-03-08T09:00:00")
     expect lab.balances() == [1_000, 650, 900]
   })
 }
@@ -116,7 +110,7 @@ test "nobody is charged twice, whatever is sent again" with scenarios {
     same_call.send(closing_it)
     expect lab.director.send(closing_it) fails e and e.message == "This round has closed."
     wait(8 * 24h)
-    expect decision_of(lab, id).was_early and lab.balances() == [1_000, 650, 900]
+    expect lab.decision_of(id).was_early and lab.balances() == [1_000, 650, 900]
   })
 }
 

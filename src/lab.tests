@@ -3,6 +3,7 @@ import calls { Edit, Seen }
 import time
 import server/scenarios { TestClient }
 import ../share/credits { Amounts }
+import ../share/decisions { Decision }
 import ../share/plans { Candidate, Plan }
 import ../share/terms { Term }
 import ./account { signed_in }
@@ -101,6 +102,14 @@ pub fn Leader.bid(self, round_id: Str, amounts: Amounts) {
   _ = @client.send(Server.bids.place(round_id, @group_id, Edit.of(@sealed(), amounts)))
 }
 
+// Opens and closes a spring round, with the bids of Etch, Optics and Memory.
+pub fn Lab.decide(self, bids: [Amounts]) -> Text {
+  id = @open_round()
+  for i, leader in [copy @ann, copy @bo, copy @cy] { leader.bid(id, bids[i]) }
+  @close(id)
+  id
+}
+
 // Opens a round in which the totals are 700, 850 and 450, so the SEM wins.
 // - Without Etch, they're 100, 850 and 400, so it pays nothing.
 // - Without Optics, they're 650, 300 and 250, so it pays 650 - 300 = 350.
@@ -120,4 +129,17 @@ pub fn Lab.period_of(self, id: Str) -> Period {
 
 pub fn Lab.close(self, id: Str) {
   @director.send(Server.closing.close_early(id, Seen.of(@period_of(id))))
+}
+
+// Returns a lab that has closed the round of `hold_bidding`, and that round's id.
+pub fn lab_with_result() -> (Lab, Text) {
+  lab = new_lab()
+  id = lab.hold_bidding()
+  lab.close(id)
+  (lab, id)
+}
+
+pub fn Lab.decision_of(self, id: Str) -> Decision {
+  :decided(decision) = @director.send(Server.rounds.one(id)).round.stage else panic("it isn't decided")
+  decision
 }

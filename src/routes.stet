@@ -15,6 +15,7 @@ import ./reset
 import ./rounds
 import ./schedule
 import ./state { database }
+import ./steps
 
 pub fn config() -> http.Config {
   http.Config {
@@ -34,6 +35,7 @@ pub fn add(edit router: backend.Router) {
   reset.add_routes(edit router)
   rounds.add_routes(edit router)
   schedule.add_routes(edit router)
+  steps.add_routes(edit router)
   backend.add_sign_out(edit router, database)
   router.background(() => account_mail.send_links(database))
   router.background(() => notices.send_queued())

@@ -109,9 +109,17 @@ fn may_become(was: Round, next: Round, now: Moment) -> Bool {
     (:open(period), :open(extended)) =>
       next.plan == was.plan and now < period.closes_at <= extended.closes_at
     (:open(period), :canceled(_)) => next.plan == was.plan and now < period.closes_at
-    (:open(_), :decided(_) | :lapsed(_)) => next.plan == was.plan
+    (:open(_), :decided(decision)) => next.plan == was.plan and decision.steps.is_empty()
+    (:open(_), :lapsed(_)) => next.plan == was.plan
+    (:decided(decision), :decided(later)) => next.plan == was.plan and gains_a_step(decision, later)
     else => false
   }
+}
+
+// No step follows a purchase.
+fn gains_a_step(was: Decision, next: Decision) -> Bool {
+  if was.steps.last() is some(last) and last.action is :purchase(_) { return false }
+  not next.steps.is_empty() and was == Decision { ..next, steps: next.steps[..next.steps.size - 1] }
 }
 
 pub fn early_close_has_every_bid(before: State, after: State, tx: Tx) -> Bool {
@@ -229,8 +237,9 @@ pub fn charges_come_with_a_decision(before: State, after: State) -> Bool {
 
 // The tally is proved, so this is about what goes into it and what's done with its answer.
 pub fn results_follow_from_bids(before: State, after: State) -> Bool {
-  after.rounds.all_changes(before.rounds, (id, _, new_round) => {
+  after.rounds.all_changes(before.rounds, (id, old_round, new_round) => {
     round = new_round else return true
+    if old_round?.stage is some(:decided(_)) { return true }  // That's a step, which is below.
     match round.stage {
       :decided(decision) => is_right(decision, before, id, round.plan.candidates.size)
         and is_paid_exactly(decision.lines, before, after)
@@ -314,6 +323,24 @@ pub fn has_only_zero_bids(db: State, round_id: Str) -> Bool {
 fn bids_nothing(db: State, round_id: Str, group_id: Str) -> Bool {
   bid = db.bids.get((round_id, group_id)) else return true
   amounts_in(bid).all(amount => amount == 0)
+}
+
+// ## Steps
+
+// `rounds_move_forward` sees to it that there's just one new step.
+pub fn steps_follow_from_results(before: State, after: State, tx: Tx) -> Bool {
+  after.rounds.all_changes(before.rounds, (_, old_round, new_round) => {
+    (some(:decided(was)), some(:decided(next))) =
+      (old_round?.stage, new_round?.stage) else return true
+    step = next.steps.last() else return false
+    standing = was.standing() else return false
+    step.at == tx.now
+      and step.director_name == (before.names.get(tx.user_id) else "")
+      and match step.action {
+        :purchase(_) => step.standing == standing
+          and after.entries.all_changes(before.entries, (_, _, _) => false)
+      }
+  })
 }
 
 // ## What a close relies on

@@ -3,7 +3,7 @@
 import server/private_rows { Private }
 import server/saved_state
 import ../share/credits { Amounts, Credits }
-import ../share/decisions { Decision, Line }
+import ../share/decisions { Action, Decision, Line, Result, Step }
 import ../share/terms { Term }
 import ./lab { fall, plan_for, spring }
 import ./state {
@@ -142,8 +142,8 @@ test "only one round is open at a time" {
     == "only one round is open at a time"
 }
 
-test "an open round keeps its candidates, and one that has ended never changes" {
-  rule = "an open round keeps its candidates, and one that has ended never changes"
+test "an open round keeps its candidates, and one that has ended only gains a step" {
+  rule = "an open round keeps its candidates, and one that has ended only gains a step"
   canceled = Round {
     plan: plan_for(spring),
     stage: :canceled(Cancellation { at: now, explanation: "x" }),
@@ -492,4 +492,79 @@ test "a decided round isn't charged for again, and uses up its term" {
     == "a group is only charged as a round is decided"
   expect broken_by("director", decided, db => db.rounds.put("2", open_until(spring, 1h)))
     == "the lab chooses at most one instrument each term"
+}
+
+const steps_rule = "a step's result, refunds and charges follow from the result before it"
+const first_result = Result { winner: 0, lines: [etch, optics, plasma] }
+
+// The ALD has won, and Etch has paid 30 of its 100.
+fn decided_lab() -> State {
+  var db = closing_lab()
+  db.names.insert("director", "Han")
+  decide_rightly(edit db)
+  db
+}
+
+fn step(action: Action, standing: Result?) -> Step {
+  Step { action, at: now, director_name: "Han", standing }
+}
+
+const purchase = step(:purchase(5), first_result)
+
+fn edit_decision(edit db: State, make_edit: fn(edit Decision)) {
+  some(:decided(saved)) = db.rounds.get("1")?.stage else panic("it isn't decided")
+  var decision = saved
+  make_edit(edit decision)
+  db.rounds.put("1", Round { plan: plan_for(spring), stage: :decided(decision) })
+}
+
+fn add_step(edit db: State, added: Step) { edit_decision(edit db, it => it.steps.push(added)) }
+
+test "only a director adds a step" {
+  expect broken_by("director", decided_lab(), db => add_step(edit db, purchase)) == ""
+  expect broken_by(each("ann", ""), decided_lab(), db => add_step(edit db, purchase))
+    == "only a director runs a round, though it closes by itself"
+}
+
+test "a decided round's results and steps aren't altered, and no step follows the last" {
+  rule = "an open round keeps its candidates, and one that has ended only gains a step"
+  expect broken_by("director", decided_lab(), db => edit_decision(edit db, it => {
+    it.steps.push(purchase)
+    match each(0..4) {
+      0 => it.winner = 1
+      1 => it.lines[0].amounts[1] = 1
+      2 => it.at = now - 1h
+      else => it.steps.push(purchase)
+    }
+  })) == rule
+
+  var ended = decided_lab()
+  add_step(edit ended, purchase)
+  expect broken_by("director", ended, db => edit_decision(edit db, it => match each(0..3) {
+    0 => it.steps.clear()
+    1 => it.steps[0].director_name = "Eve"
+    else => it.steps.push(purchase)
+  })) == rule
+
+  // Nor does a round close with a step already taken.
+  expect broken_by("", closing_lab(), db => {
+    decide_rightly(edit db)
+    add_step(edit db, purchase)
+  }) == rule
+}
+
+test "a purchase has its true time and director, keeps the result, and moves no credits" {
+  for mistake in [
+    Step { ..purchase, at: now - 1s },
+    Step { ..purchase, director_name: "Ann" },
+    Step { ..purchase, standing: none },
+    Step { ..purchase, standing: Result { ..first_result, winner: 1 } },
+  ] {
+    expect broken_by("director", decided_lab(), db => add_step(edit db, mistake)) == steps_rule
+  }
+
+  expect broken_by("director", decided_lab(), db => {
+    add_step(edit db, purchase)
+    post(edit db, "etch", 30, :adjustment("x"))
+  }) == steps_rule
 }

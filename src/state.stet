@@ -19,8 +19,7 @@ pub type UserName = Text
 pub type GroupName = Text
   where not it.is_blank() and it.char_count() <= 40, "Enter a name of up to 40 characters."
 
-pub type Explanation = Text
-  where not it.is_blank() and it.char_count() <= 200, "Give a reason, in up to 200 characters."
+pub type Explanation = decisions.Explanation
 
 pub data Group { name: GroupName, leader_id: Text?, is_retired: Bool = false }
   where not is_retired or leader_id is none
@@ -235,7 +234,7 @@ pub State is saved_state.Stored {
     proved require rounds_kept
 
     stages_kept = tx.keeps_rule(
-      "an open round keeps its candidates, and one that has ended never changes",
+      "an open round keeps its candidates, and one that has ended only gains a step",
       rules.rounds_move_forward(before, after, tx),
     )
     proved require stages_kept
@@ -299,6 +298,12 @@ pub State is saved_state.Stored {
       rules.results_follow_from_bids(before, after),
     )
     proved require results_kept
+
+    steps_kept = tx.keeps_rule(
+      "a step's result, refunds and charges follow from the result before it",
+      rules.steps_follow_from_results(before, after, tx),
+    )
+    proved require steps_kept
 
     // So every saved state is one in which an open round can close. Only a test that breaks a rule
     // on purpose skips its proof.
