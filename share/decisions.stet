@@ -18,9 +18,10 @@ pub data Line {
 
 pub data Result { winner: Size, lines: List<Line> }
 
-pub type Action = purchase(Won)
+pub type Action = purchase(Won) | set_aside(Explanation)
 
-// Something that a director did about the winner, and the result that was left standing.
+// Something that a director did about the winner, and the result that was left standing. There's
+// none once the round is set aside.
 pub data Step { action: Action, at: Moment, director_name: Text, standing: Result? }
 
 // `winner` and `lines` are the first result, which may no longer stand. The steps are oldest first.
@@ -38,12 +39,13 @@ pub fn Decision.standing(self) -> Result? {
   if @steps.last() is some(step) { step.standing } else { @first_result() }
 }
 
-pub type Status = awaiting_purchase | bought(Won)
+pub type Status = awaiting_purchase | bought(Won) | set_aside
 
 pub fn Decision.status(self) -> Status {
   step = @steps.last() else return :awaiting_purchase
   match step.action {
     :purchase(price) => :bought(price)
+    :set_aside(_) => :set_aside
   }
 }
 

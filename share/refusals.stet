@@ -8,8 +8,12 @@ pub fn leader_is_kept(group_name: Str) -> Text {
 pub fn close_is_held_up(waiting: [Text]) -> Text? {
   claim (result is none) == waiting.is_empty()
 
-  last = try waiting.last()
-  others = waiting[..waiting.size - 1]
-  names = if others.is_empty() { last } else { "{others.join(", ")} and {last}" }
-  "This round can't close early until every group has bid. It's waiting for {names}."
+  "This round can't close early until every group has bid. It's waiting for {try listed(waiting)}."
+}
+
+// Returns none if there are no names.
+pub fn listed(names: [Text]) -> Text? {
+  last = try names.last()
+  others = names[..names.size - 1]
+  if others.is_empty() { last } else { "{others.join(", ")} and {last}" }
 }

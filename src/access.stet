@@ -51,6 +51,7 @@ pub fn round_awaiting_purchase(db: State, id: Str) -> (Plan, Decision) {
   match decision.status() {
     :awaiting_purchase => (saved.plan, decision)
     :bought(_) => fail calls.invalid("This round's purchase has been recorded, which is final.")
+    :set_aside => fail calls.invalid("This round has been set aside, which is final.")
   }
 }
 

@@ -41,9 +41,16 @@ export query next_draft(_user: User, db: State) -> Round? {
   copy (try drafts.min_by(round => round.plan.term))
 }
 
-// Returns the coming terms that a new round could be for.
+// Returns the terms that a new round could be for. A round may be set aside after its term is over,
+// so such terms follow the coming ones.
 export query free_terms(_user: User, db: State, now: Now) -> List<Term> {
-  terms.from(now).filter(term => not db.is_used(term))
+  var offered = terms.from(now)
+  for round in newest_first(db) {
+    is_set_aside = round.stage is :decided(decision) and decision.status() is :set_aside
+    if is_set_aside and not offered.has(round.plan.term) { offered.push(round.plan.term) }
+  }
+
+  offered.filter(term => not db.is_used(term))
 }
 
 fn newest_first(db: State) -> List<Round> {

@@ -3,10 +3,11 @@
 import server/private_rows
 import server/saved_state { Tx }
 import ../share/credits { Amounts }
-import ../share/decisions { Decision, Line }
+import ../share/decisions { Decision, Line, Result }
+import ../share/plans { Plan }
 import ../share/tally
 import ./roles { Role }
-import ./state { Bid, Charge, Named, Round, State }
+import ./state { Bid, Charge, Named, Reason, Round, State }
 
 fn is_by_director(tx: Tx) -> Bool { tx.role >= Role.director.rank() }
 
@@ -116,9 +117,12 @@ fn may_become(was: Round, next: Round, now: Moment) -> Bool {
   }
 }
 
-// No step follows a purchase.
+// No step follows a purchase or a setting aside.
 fn gains_a_step(was: Decision, next: Decision) -> Bool {
-  if was.steps.last() is some(last) and last.action is :purchase(_) { return false }
+  if was.steps.last() is some(last) and (last.action is :purchase(_) or last.standing is none) {
+    return false
+  }
+
   not next.steps.is_empty() and was == Decision { ..next, steps: next.steps[..next.steps.size - 1] }
 }
 
@@ -142,7 +146,7 @@ pub fn one_round_is_open(before: State, after: State) -> Bool {
 pub fn one_instrument_each_term(before: State, after: State) -> Bool {
   after.rounds.all_new_values(
     before.rounds,
-    round => (round.plan.term, round.stage is :open(_) | :decided(_)),
+    round => (round.plan.term, round.uses_term()),
     ((term, uses_term)) => not uses_term or after.rounds.count_by(it => it.term, term) <= 1,
   )
 }
@@ -229,9 +233,13 @@ fn is_named(person: Named?, user_id: Text?, db: State) -> Bool {
 
 pub fn charges_come_with_a_decision(before: State, after: State) -> Bool {
   after.entries.all_changes(before.entries, (_, _, entry) => {
-    some(:charge(charge)) = entry?.reason else return true
-    before.rounds.get(charge.round_id)?.stage is some(:open(_))
-      and after.rounds.get(charge.round_id)?.stage is some(:decided(_))
+    some(:charge(charge) | :refund(charge)) = entry?.reason else return true
+    some(:decided(decision)) = after.rounds.get(charge.round_id)?.stage else return false
+    match before.rounds.get(charge.round_id)?.stage {
+      some(:open(_)) => true
+      some(:decided(was)) => was.steps.size < decision.steps.size
+      else => false
+    }
   })
 }
 
@@ -329,9 +337,9 @@ fn bids_nothing(db: State, round_id: Str, group_id: Str) -> Bool {
 
 // `rounds_move_forward` sees to it that there's just one new step.
 pub fn steps_follow_from_results(before: State, after: State, tx: Tx) -> Bool {
-  after.rounds.all_changes(before.rounds, (_, old_round, new_round) => {
-    (some(:decided(was)), some(:decided(next))) =
-      (old_round?.stage, new_round?.stage) else return true
+  after.rounds.all_changes(before.rounds, (id, old_round, new_round) => {
+    round = old_round else return true
+    (:decided(was), some(:decided(next))) = (round.stage, new_round?.stage) else return true
     step = next.steps.last() else return false
     standing = was.standing() else return false
     step.at == tx.now
@@ -339,8 +347,31 @@ pub fn steps_follow_from_results(before: State, after: State, tx: Tx) -> Bool {
       and match step.action {
         :purchase(_) => step.standing == standing
           and after.entries.all_changes(before.entries, (_, _, _) => false)
+        :set_aside(_) =>
+          step.standing is none and is_refunded(id, round.plan, standing, before, after)
       }
   })
+}
+
+// Each new line is for a group's whole charge. So a payer has just one, and others none.
+fn is_refunded(round_id: Str, plan: Plan, was: Result, before: State, after: State) -> Bool {
+  instrument = plan.candidates.get(was.winner)?.name else return false
+  refund: Reason = :refund(Charge { round_id, instrument })
+  was.lines.all(line => posted(line.group_id, refund, before, after) == line.charge)
+    and after.entries.all_changes(before.entries, (_, _, new_entry) => {
+      entry = new_entry else return false
+      entry.reason == refund
+        and entry.change > 0
+        and was.lines.any(line => line.group_id == entry.group_id and entry.change == line.charge)
+    })
+}
+
+// What a change has added to a group's statement for one reason.
+fn posted(group_id: Str, reason: Reason, before: State, after: State) -> i128 {
+  after.entries.total_change(
+    before.entries,
+    entry => if entry.group_id == group_id and entry.reason == reason { entry.change } else { 0 },
+  )
 }
 
 // ## What a close relies on

@@ -371,6 +371,8 @@ const plasma = Line {
 }
 
 const for_the_ald: Reason = :charge(Charge { round_id: "1", instrument: "ALD" })
+const back_for_the_ald: Reason = :refund(Charge { round_id: "1", instrument: "ALD" })
+const term_rule = "a term has at most one round that's open, awaiting purchase or bought"
 
 fn end_round(edit db: State, stage: Stage) {
   db.rounds.put("1", Round { plan: plan_for(spring), stage })
@@ -489,9 +491,11 @@ test "a decided round isn't charged for again, and uses up its term" {
   decide_rightly(edit decided)
   decided.rounds.insert("2", Round { plan: plan_for(spring), stage: :draft })
   expect broken_by(each("", "director"), decided, db => post(edit db, "etch", -30, for_the_ald))
-    == "a group is only charged as a round is decided"
+    == "a group is only charged or refunded as a round is decided or takes a step"
+  expect broken_by("director", decided, db => post(edit db, "etch", 30, back_for_the_ald))
+    == "a group is only charged or refunded as a round is decided or takes a step"
   expect broken_by("director", decided, db => db.rounds.put("2", open_until(spring, 1h)))
-    == "the lab chooses at most one instrument each term"
+    == term_rule
 }
 
 const steps_rule = "a step's result, refunds and charges follow from the result before it"
@@ -510,6 +514,7 @@ fn step(action: Action, standing: Result?) -> Step {
 }
 
 const purchase = step(:purchase(5), first_result)
+const setting_aside = step(:set_aside("x"), none)
 
 fn edit_decision(edit db: State, make_edit: fn(edit Decision)) {
   some(:decided(saved)) = db.rounds.get("1")?.stage else panic("it isn't decided")
@@ -539,7 +544,7 @@ test "a decided round's results and steps aren't altered, and no step follows th
   })) == rule
 
   var ended = decided_lab()
-  add_step(edit ended, purchase)
+  add_step(edit ended, each(purchase, setting_aside))
   expect broken_by("director", ended, db => edit_decision(edit db, it => match each(0..3) {
     0 => it.steps.clear()
     1 => it.steps[0].director_name = "Eve"
@@ -567,4 +572,39 @@ test "a purchase has its true time and director, keeps the result, and moves no 
     add_step(edit db, purchase)
     post(edit db, "etch", 30, :adjustment("x"))
   }) == steps_rule
+}
+
+test "a round that's bought keeps its term, and one that's set aside doesn't" {
+  for (last_step, broken) in [(purchase, term_rule), (setting_aside, "")] {
+    var before = decided_lab()
+    add_step(edit before, last_step)
+    before.rounds.insert("2", Round { plan: plan_for(spring), stage: :draft })
+    expect broken_by("director", before, db => db.rounds.put("2", open_until(spring, 1h))) == broken
+  }
+}
+
+type Posts = List<(Text, Int, Reason)>
+
+fn broken_by_step(added: Step, posts: Posts) -> Text {
+  broken_by("director", decided_lab(), db => {
+    add_step(edit db, added)
+    for (group_id, change, reason) in posts { post(edit db, group_id, change, reason) }
+  })
+}
+
+test "setting aside leaves no result, and gives each payer one refund that names the winner" {
+  refund: Posts = [("etch", 30, back_for_the_ald)]
+  expect broken_by_step(setting_aside, refund) == ""
+  expect broken_by_step(Step { ..setting_aside, standing: first_result }, refund) == steps_rule
+  mistakes: List<Posts> = [
+    [],
+    [("etch", 30, :adjustment("x"))],
+    [("etch", 30, :refund(Charge { round_id: "1", instrument: "SEM" }))],
+    [("etch", 15, back_for_the_ald), ("etch", 15, back_for_the_ald)],
+    refund + refund,
+    refund + [("optics", 0, back_for_the_ald)],
+    refund + [("wet", 30, back_for_the_ald)],
+  ]
+
+  for posts in mistakes { expect broken_by_step(setting_aside, posts) == steps_rule }
 }

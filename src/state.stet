@@ -34,7 +34,7 @@ pub GroupIndexes is store.Indexes<Text, Group> {
 }
 
 pub data Charge { round_id: Text, instrument: Text }
-pub type Reason = allowance(Term) | adjustment(Explanation) | charge(Charge)
+pub type Reason = allowance(Term) | adjustment(Explanation) | charge(Charge) | refund(Charge)
 
 // A line of a group's statement.
 pub data Entry { group_id: Text, change: Int, reason: Reason, at: Moment }
@@ -57,15 +57,23 @@ pub type Stage =
 
 pub data Round { plan: Plan, stage: Stage }
 
+pub fn Round.uses_term(self) -> Bool {
+  match @stage {
+    :open(_) => true
+    :decided(decision) => decision.status() is not :set_aside
+    else => false
+  }
+}
+
 pub data RoundIndexes {
   open: store.Index<Int>,  // The round that's open has the key 1.
-  term: store.Index<Int>,  // A round uses up its term while it's open, and once it's decided.
+  term: store.Index<Int>,  // Only a round that uses up its term has this.
   deadline: store.Due,
 }
 
 pub RoundIndexes is store.Indexes<Text, Round> {
   fn add_keys(edit self, _id: Text, round: Round) {
-    if round.stage is :open(_) | :decided(_) { @term.add(round.plan.term) }
+    if round.uses_term() { @term.add(round.plan.term) }
     if round.stage is :open(period) {
       @open.add(1)
       @deadline.add(period.closes_at)
@@ -288,7 +296,7 @@ pub State is saved_state.Stored {
     proved require amounts_kept
 
     charges_kept = tx.keeps_rule(
-      "a group is only charged as a round is decided",
+      "a group is only charged or refunded as a round is decided or takes a step",
       rules.charges_come_with_a_decision(before, after),
     )
     proved require charges_kept
@@ -334,7 +342,7 @@ pub State is saved_state.Stored {
     proved require one_open_kept
 
     one_a_term_kept = checks.keeps_rule(
-      "the lab chooses at most one instrument each term",
+      "a term has at most one round that's open, awaiting purchase or bought",
       rules.one_instrument_each_term(before, after),
     )
     proved require one_a_term_kept

@@ -14,7 +14,7 @@ view GroupScreen(id: Text) at "/groups/{id}" in Shell {
   live me = await Server.account.profile()
   live group = await Server.groups.one(id)
   live lines = await Server.ledger.statement(id)
-  live charges = @lines.filter(line => line.reason is :charge(_))
+  live payments = paid_by_round(@lines)
 
   <title>{@group.details.name}</title>
   <header>
@@ -26,13 +26,25 @@ view GroupScreen(id: Text) at "/groups/{id}" in Shell {
   </header>
   <dl class="stats">
     <div><dt>"Credits left"</dt><dd>{@group.credits.with_commas()}</dd></div>
-    <div><dt>"Paid so far"</dt><dd>{(-@charges.sum(line => line.change)).with_commas()}</dd></div>
-    <div><dt>"Rounds tipped"</dt><dd>"{@charges.size}"</dd></div>
+    <div><dt>"Paid so far"</dt><dd>{@payments.sum().with_commas()}</dd></div>
+    <div><dt>"Rounds tipped"</dt><dd>"{@payments.count(paid => paid > 0)}"</dd></div>
   </dl>
   <section>
     <h2>"Statement"</h2>
     <Statement lines={@lines}/>
   </section>
+}
+
+// Returns what a group has been charged for each round, less its refunds.
+fn paid_by_round(lines: [StatementLine]) -> List<Int> {
+  var paid = Map<Text, Int>()
+  for line in lines {
+    if line.reason is :charge(charge) | :refund(charge) {
+      paid.get_or_insert(charge.round_id, 0) -= line.change
+    }
+  }
+
+  paid.values()
 }
 
 fn leadership_of(group: ListedGroup) -> Text {
@@ -106,5 +118,6 @@ view ReasonText(reason: Reason) {
     :charge(charge) => <a href="/rounds/{charge.round_id}">
       "Tipped the choice of {charge.instrument}"
     </a>
+    :refund(charge) => <a href="/rounds/{charge.round_id}">"Refund for {charge.instrument}"</a>
   }
 }
