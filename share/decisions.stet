@@ -16,9 +16,11 @@ pub data Line {
   charge: Credits,
 }
 
-pub data Result { winner: Size, lines: List<Line> }
+// `struck` are the earlier winners. Candidates go by their positions in the plan, and the lines keep
+// their amounts for all of them. After a strike, `credits_before` includes the group's refund.
+pub data Result { winner: Size, lines: List<Line>, struck: List<Size> = [] }
 
-pub type Action = purchase(Won) | set_aside(Explanation)
+pub type Action = purchase(Won) | strike(Explanation) | set_aside(Explanation)
 
 // Something that a director did about the winner, and the result that was left standing. There's
 // none once the round is set aside.
@@ -45,7 +47,8 @@ pub fn Decision.status(self) -> Status {
   step = @steps.last() else return :awaiting_purchase
   match step.action {
     :purchase(price) => :bought(price)
-    :set_aside(_) => :set_aside
+    :strike(_) if step.standing is not none => :awaiting_purchase
+    :strike(_) | :set_aside(_) => :set_aside
   }
 }
 

@@ -1,4 +1,4 @@
-// Why the server refuses something, where a screen says so beforehand.
+// Why the server refuses something. A screen says some of these beforehand.
 
 pub fn leader_is_kept(group_name: Str) -> Text {
   "{group_name} has bid, so it keeps its leader until the round ends."
@@ -11,8 +11,25 @@ pub fn close_is_held_up(waiting: [Text]) -> Text? {
   "This round can't close early until every group has bid. It's waiting for {try listed(waiting)}."
 }
 
+// A new charge could leave a group with less than it has bid in the open round.
+pub const strike_must_wait = "A winner can't be struck while a round is open."
+
+// Names the groups that stop a step, or returns none if there aren't any.
+pub fn credits_dont_allow(too_rich: [Text], too_poor: [Text]) -> Text? {
+  var sentences = List<Text>()
+  if listed(too_rich) is some(names) {
+    sentences.push("A refund would take {names} above a billion credits.")
+  }
+
+  if listed(too_poor) is some(names) {
+    sentences.push("{names} couldn't pay the new charge, even after any refund.")
+  }
+
+  if sentences.is_empty() { none } else { sentences.join(" ") }
+}
+
 // Returns none if there are no names.
-pub fn listed(names: [Text]) -> Text? {
+fn listed(names: [Text]) -> Text? {
   last = try names.last()
   others = names[..names.size - 1]
   if others.is_empty() { last } else { "{others.join(", ")} and {last}" }

@@ -3,7 +3,7 @@ import calls { Edit, Seen }
 import time
 import server/scenarios { TestClient }
 import ../share/credits { Amounts }
-import ../share/decisions { Decision }
+import ../share/decisions { Decision, Explanation, Result }
 import ../share/plans { Candidate, Plan }
 import ../share/terms { Term }
 import ./account { signed_in }
@@ -15,6 +15,7 @@ import ./people { invited }
 import ./rounds { Period }
 import ./schedule
 import ./ledger
+import ./steps
 
 pub const spring: Term = 2 * 2027  // Scenes start on its first day.
 pub const fall: Term = spring + 1
@@ -142,4 +143,12 @@ pub fn lab_with_result() -> (Lab, Text) {
 pub fn Lab.decision_of(self, id: Str) -> Decision {
   :decided(decision) = @director.send(Server.rounds.one(id)).round.stage else panic("it isn't decided")
   decision
+}
+
+pub fn Lab.standing(self, id: Str) -> Result {
+  @decision_of(id).standing() else panic("it has been set aside")
+}
+
+pub fn Lab.strike(self, id: Str, why: Explanation = "The vendor withdrew") {
+  @director.send(Server.steps.strike(id, @decision_of(id).steps.size, why))
 }

@@ -5,9 +5,10 @@ import server/saved_state { Tx }
 import ../share/credits { Amounts }
 import ../share/decisions { Decision, Line, Result }
 import ../share/plans { Plan }
+import ../share/strikes
 import ../share/tally
 import ./roles { Role }
-import ./state { Bid, Charge, Named, Reason, Round, State }
+import ./state { Bid, Charge, Entry, Named, Reason, Round, State }
 
 fn is_by_director(tx: Tx) -> Bool { tx.role >= Role.director.rank() }
 
@@ -347,23 +348,72 @@ pub fn steps_follow_from_results(before: State, after: State, tx: Tx) -> Bool {
       and match step.action {
         :purchase(_) => step.standing == standing
           and after.entries.all_changes(before.entries, (_, _, _) => false)
+        :strike(_) => not before.has_open_round()
+          and is_decided_again(step.standing, standing, round.plan.candidates.size)
+          and is_settled_again(step.standing, standing, id, round.plan, before, after)
         :set_aside(_) =>
-          step.standing is none and is_refunded(id, round.plan, standing, before, after)
+          step.standing is none and is_settled_again(none, standing, id, round.plan, before, after)
       }
   })
 }
 
-// Each new line is for a group's whole charge. So a payer has just one, and others none.
-fn is_refunded(round_id: Str, plan: Plan, was: Result, before: State, after: State) -> Bool {
-  instrument = plan.candidates.get(was.winner)?.name else return false
-  refund: Reason = :refund(Charge { round_id, instrument })
-  was.lines.all(line => posted(line.group_id, refund, before, after) == line.charge)
-    and after.entries.all_changes(before.entries, (_, _, new_entry) => {
-      entry = new_entry else return false
-      entry.reason == refund
-        and entry.change > 0
-        and was.lines.any(line => line.group_id == entry.group_id and entry.change == line.charge)
+// Whether `next` is what the same bids come to, with one more candidate left off the list.
+pub fn is_decided_again(next: Result?, was: Result, candidate_count: Size) -> Bool {
+  if not tally.is_complete(decisions.bids_in(was.lines), candidate_count) { return false }
+  struck = was.struck + [was.winner]
+  left = strikes.candidates_left(candidate_count, struck)
+  bids = strikes.bids_on(was.lines, left)
+  if not bids.any(amounts => amounts.any(amount => amount > 0)) { return next is none }
+  chosen = next else return false
+  chosen.struck == struck
+    and chosen.winner == left[tally.choose(bids, left.size).winner]
+    and chosen.lines.size == was.lines.size
+    and chosen.lines == List.filled_by(bids.size, group => Line {
+      ..was.lines[group],
+      credits_before: chosen.lines[group].credits_before,
+      charge: tally.rerun(bids, left.size, group).charge,
     })
+}
+
+// Whether each group got back its charge in `was` and paid its charge in `next`. Each new line is
+// for a whole charge, so a payer has just one for each, and others none.
+fn is_settled_again(
+  next: Result?,
+  was: Result,
+  round_id: Str,
+  plan: Plan,
+  before: State,
+  after: State,
+) -> Bool {
+  refund: Reason = :refund(charge_for(round_id, plan, was) else return false)
+  if not was.lines.all(line => posted(line.group_id, refund, before, after) == line.charge) {
+    return false
+  }
+
+  chosen = next else return after.entries.all_changes(before.entries, (_, _, entry) => {
+    is_for_a_whole_charge(entry, refund, 1, was.lines)
+  })
+
+  charge: Reason = :charge(charge_for(round_id, plan, chosen) else return false)
+  chosen.lines.all(line => {
+    posted(line.group_id, charge, before, after) == -line.charge
+      and after.credits_of(line.group_id) == line.credits_before - line.charge
+  })
+    and after.entries.all_changes(before.entries, (_, _, entry) => {
+      is_for_a_whole_charge(entry, refund, 1, was.lines)
+        or is_for_a_whole_charge(entry, charge, -1, chosen.lines)
+    })
+}
+
+fn charge_for(round_id: Str, plan: Plan, chosen: Result) -> Charge? {
+  Charge { round_id, instrument: (try plan.candidates.get(chosen.winner)).name }
+}
+
+fn is_for_a_whole_charge(new_entry: Entry?, reason: Reason, sign: i8, lines: [Line]) -> Bool {
+  entry = new_entry else return false
+  entry.reason == reason
+    and entry.change != 0
+    and lines.any(line => line.group_id == entry.group_id and entry.change == sign * line.charge)
 }
 
 // What a change has added to a group's statement for one reason.

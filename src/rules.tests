@@ -371,6 +371,7 @@ const plasma = Line {
 }
 
 const for_the_ald: Reason = :charge(Charge { round_id: "1", instrument: "ALD" })
+const for_the_sem: Reason = :charge(Charge { round_id: "1", instrument: "SEM" })
 const back_for_the_ald: Reason = :refund(Charge { round_id: "1", instrument: "ALD" })
 const term_rule = "a term has at most one round that's open, awaiting purchase or bought"
 
@@ -458,7 +459,6 @@ test "a result has one line for each active group, with its name, bidder and cre
 }
 
 test "a payer's statement gets one line that names the winner, and no other changes" {
-  for_the_sem: Reason = :charge(Charge { round_id: "1", instrument: "SEM" })
   mistakes: List<List<(Text, Int, Reason)>> = [
     [("etch", -30, for_the_sem)],
     [("etch", -30, :adjustment("x"))],
@@ -585,8 +585,8 @@ test "a round that's bought keeps its term, and one that's set aside doesn't" {
 
 type Posts = List<(Text, Int, Reason)>
 
-fn broken_by_step(added: Step, posts: Posts) -> Text {
-  broken_by("director", decided_lab(), db => {
+fn broken_by_step(added: Step, posts: Posts, before: State = decided_lab()) -> Text {
+  broken_by("director", before, db => {
     add_step(edit db, added)
     for (group_id, change, reason) in posts { post(edit db, group_id, change, reason) }
   })
@@ -607,4 +607,75 @@ test "setting aside leaves no result, and gives each payer one refund that names
   ]
 
   for posts in mistakes { expect broken_by_step(setting_aside, posts) == steps_rule }
+}
+
+// With the ALD struck, the SEM wins by 30 to 20 for the prober, so Optics owes 20.
+const etch_on_two = Line { ..etch, amounts: [80, 0, 20] }
+const settled_again: Posts = [("etch", 30, back_for_the_ald), ("optics", -20, for_the_sem)]
+
+const second_result = Result {
+  winner: 1,
+  lines: [Line { ..etch_on_two, charge: 0 }, Line { ..optics, charge: 20 }, plasma],
+  struck: [0],
+}
+
+fn contested_lab() -> State {
+  var db = decided_lab()
+  edit_decision(edit db, it => it.lines[0] = etch_on_two)
+  db
+}
+
+fn broken_by_strike(standing: Result?, posts: Posts, before: State = contested_lab()) -> Text {
+  broken_by_step(step(:strike("x"), standing), posts, before: before)
+}
+
+test "a strike's result is what the same bids give without the winner" {
+  expect broken_by_strike(second_result, settled_again) == ""
+  var mistake = second_result
+  match each(0..7) {
+    0 => mistake.struck = []
+    1 => mistake.struck = [0, 2]
+    2 => mistake.lines[0].amounts[0] = 0
+    3 => mistake.lines[0].group_name = "Dry etch"
+    4 => mistake.lines[0].credits_before = 70
+    5 => _ = mistake.lines.pop()
+    else => mistake.lines.push(Line { ..plasma, group_id: "wet", group_name: "Wet" })
+  }
+
+  expect broken_by_strike(mistake, settled_again) == steps_rule
+}
+
+test "a strike has the tally's winner and charges, however well the statements match" {
+  refund: Posts = [("etch", 30, back_for_the_ald)]
+  var overcharged = second_result
+  overcharged.lines[1].charge = 30
+  expect broken_by_strike(overcharged, refund + [("optics", -30, for_the_sem)]) == steps_rule
+  expect broken_by_strike(
+    Result { ..second_result, winner: 0 },
+    refund + [("optics", -20, for_the_ald)],
+  ) == steps_rule
+  expect broken_by_strike(none, refund) == steps_rule
+}
+
+test "a strike gives each payer one line for its refund, and one for its new charge" {
+  mistakes: List<Posts> = [
+    [("etch", 30, back_for_the_ald)],
+    [("optics", -20, for_the_sem)],
+    [("etch", 30, back_for_the_ald), ("optics", -20, for_the_ald)],
+    [("etch", 30, back_for_the_ald), ("optics", -10, for_the_sem), ("optics", -10, for_the_sem)],
+    settled_again + [("plasma", 0, for_the_sem)],
+    settled_again + [("wet", 5, :adjustment("x"))],
+  ]
+
+  for posts in mistakes { expect broken_by_strike(second_result, posts) == steps_rule }
+}
+
+test "no winner is struck while a round is open" {
+  var before = decided_lab()
+  lines = [Line { ..etch, charge: 0 }, optics, plasma]
+  (free, refund): (Result, Posts) =
+    (Result { ..second_result, lines }, [("etch", 30, back_for_the_ald)])
+  expect broken_by_strike(free, refund, before: before) == ""
+  before.rounds.insert("2", open_until(fall, 1h))
+  expect broken_by_strike(free, refund, before: before) == steps_rule
 }

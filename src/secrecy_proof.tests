@@ -15,7 +15,8 @@ const tested_calls: List<Text> = [
   "account/rename", "account/change_password", "account/sign_in", "reset/send_link",
   "reset/set_password", "people/list", "people/invite", "people/withdraw", "people/set_disabled",
   "ledger/give_allowance", "drafts/add", "drafts/update", "drafts/delete", "schedule/open",
-  "schedule/extend", "steps/record_purchase", "steps/set_aside", "sign_out", "session", "live",
+  "schedule/extend", "steps/record_purchase", "steps/strike", "steps/set_aside", "sign_out",
+  "session", "live",
 ]
 
 // Any code can test a guess at a sealed bid with `==`, and access.tests may not hit on the guess.

@@ -3,9 +3,10 @@
 import calls
 import server/backend { Staff, Tx }
 import ../share/credits { max_credits }
-import ../share/decisions { Action, Decision, Explanation, Result, Step }
+import ../share/decisions { Action, Decision, Explanation, Line, Result, Step }
 import ../share/plans { Plan, Won }
 import ../share/refusals
+import ../share/strikes
 import ./access
 import ./account
 import ./ledger
@@ -23,6 +24,28 @@ export mutation record_purchase(
   add_step(edit db, edit tx, id, plan, decision, :purchase(price), standing)
 }
 
+export mutation strike(
+  _director: Staff,
+  edit db: State,
+  edit tx: Tx,
+  id: Text,
+  steps_seen: Size,
+  explanation: Explanation,
+) {
+  (plan, decision, standing) = as_seen(db, id, steps_seen)
+  if db.has_open_round() { fail calls.invalid(refusals.strike_must_wait) }
+  var next = strikes.decide_again(standing, plan.candidates.size)
+  check_credits(db, standing, next)
+  ledger.refund(edit db, edit tx, standing.lines, charge_for(id, plan, standing))
+  if edit next is some(chosen) {
+    chosen.lines =
+      chosen.lines.map(line => Line { ..line, credits_before: db.credits_of(line.group_id) })
+    ledger.collect(edit db, edit tx, chosen.lines, charge_for(id, plan, chosen))
+  }
+
+  add_step(edit db, edit tx, id, plan, decision, :strike(explanation), next)
+}
+
 export mutation set_aside(
   _director: Staff,
   edit db: State,
@@ -32,7 +55,7 @@ export mutation set_aside(
   explanation: Explanation,
 ) {
   (plan, decision, standing) = as_seen(db, id, steps_seen)
-  check_credits(db, standing)
+  check_credits(db, standing, none)
   ledger.refund(edit db, edit tx, standing.lines, charge_for(id, plan, standing))
   add_step(edit db, edit tx, id, plan, decision, :set_aside(explanation), none)
 }
@@ -49,14 +72,16 @@ fn as_seen(db: State, id: Str, steps_seen: Size) -> (Plan, Decision, Result) {
 }
 
 // A refusal has the groups' names as they are now, since the director has to find them.
-fn check_credits(db: State, was: Result) {
-  too_rich = was.lines
-    .filter(line => db.credits_of(line.group_id) + line.charge > max_credits)
-    .map(line => Text(access.group(db, line.group_id).name))
-
-  if refusals.listed(too_rich) is some(names) {
-    fail calls.invalid("A refund would take {names} above a billion credits.")
+fn check_credits(db: State, was: Result, next: Result?) {
+  var too_rich = List<Text>(), too_poor = List<Text>()
+  for i, line in was.lines {
+    name = access.group(db, line.group_id).name
+    refunded = db.credits_of(line.group_id) + line.charge
+    if refunded > max_credits { too_rich.push(name) }
+    if next is some(chosen) and chosen.lines[i].charge > refunded { too_poor.push(name) }
   }
+
+  if refusals.credits_dont_allow(too_rich, too_poor) is some(why) { fail calls.invalid(why) }
 }
 
 fn charge_for(round_id: Str, plan: Plan, chosen: Result) -> Charge {

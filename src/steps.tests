@@ -5,7 +5,8 @@ import ../share/credits { Credits }
 import ../share/terms { Term }
 import ./account { signed_in }
 import ./drafts
-import ./lab { Lab, Leader, fall, lab_with_result, new_lab, plan_for, spring }
+import ./lab { Lab, Leader, fall, lab_with_result, new_lab, new_leader, plan_for, spring }
+import ./groups
 import ./ledger
 import ./main { play }
 import ./rounds
@@ -16,12 +17,28 @@ const spring_is_used = "The lab has already chosen its instrument for Spring 202
 fn expect_every_step_refused(lab: Lab, id: Str, steps_seen: Size, why: Str) {
   expect lab.director.send(Server.steps.record_purchase(id, steps_seen, 1)) fails e
     and e.message == why
+  expect lab.director.send(Server.steps.strike(id, steps_seen, "Withdrawn")) fails e
+    and e.message == why
   expect lab.director.send(Server.steps.set_aside(id, steps_seen, "No budget")) fails e
     and e.message == why
 }
 
 fn give(lab: Lab, leader: Leader, amount: Credits) {
   lab.director.send(Server.ledger.adjust(leader.group_id, :give, amount, "By hand"))
+}
+
+fn take_back(lab: Lab, leader: Leader, amount: Credits) {
+  lab.director.send(Server.ledger.adjust(leader.group_id, :take_back, amount, "By hand"))
+}
+
+// Returns the charges and refunds on a group's statement, oldest first.
+fn payments(lab: Lab, leader: Leader) -> List<(Int, Text)> {
+  lab.director.send(Server.ledger.statement(leader.group_id))
+    .reversed()
+    .filter_map(line => match line.reason {
+      :charge(charge) | :refund(charge) => some((line.change, copy charge.instrument))
+      else => none
+    })
 }
 
 test "a purchase moves no credits, outlasts a restart, and is final" with scenarios {
@@ -134,5 +151,165 @@ test "a round can be set aside during another, unless a refund would pass a bill
 
     expect lab.director.send(Server.rounds.one(fall_id)).round.stage is :open(_)
     expect lab.bo.sealed() == [650, 0, 0]
+  })
+}
+
+// Without the SEM, the totals are 700 and 450. Without Etch too, they're 100 and 400.
+test "a strike decides the round again, and the new winner can be bought" with scenarios {
+  play(() => {
+    (lab, id) = lab_with_result()
+    first = lab.standing(id)
+    expect lab.ann.client.send(Server.steps.strike(id, 0, "I want the ALD")) fails e
+      and e.kind is :forbidden
+    for why in ["", " \u{3000}", "가".repeat(201)] {
+      body = json.fill(`{"id": ?, "steps_seen": 0, "explanation": ?}`, id, why)
+      expect lab.director.post("/_calls/steps/{each("strike", "set_aside")}", body).status() == 400
+    }
+
+    lab.strike(id, why: Explanation("가".repeat(200)))
+    expect lab.standing(id).winner == 0 and lab.balances() == [700, 1_000, 1_000]
+    expect payments(lab, lab.ann) == [(-300, "ALD")]
+    expect payments(lab, lab.bo) == [(-350, "SEM"), (350, "SEM")]
+    expect payments(lab, lab.cy) == [(-100, "SEM"), (100, "SEM")]
+    expect_every_step_refused(
+      lab,
+      id,
+      0,
+      "Another step was taken since you opened this form. Close it to see.",
+    )
+
+    lab.director.send(Server.steps.record_purchase(id, 1, 480_000_000))
+    expect lab.decision_of(id).first_result() == first and lab.standing(id).winner == 0
+    expect lab.balances() == [700, 1_000, 1_000]
+    expect lab.open_round() fails e and e.message == spring_is_used
+  })
+}
+
+test "the last candidate costs nothing, and striking it sets the round aside" with scenarios {
+  play(() => {
+    (lab, id) = lab_with_result()
+    lab.strike(id)
+    lab.strike(id)
+    expect lab.standing(id).winner == 2 and lab.balances() == [1_000, 1_000, 1_000]
+    expect payments(lab, lab.ann) == [(-300, "ALD"), (300, "ALD")]
+    expect lab.open_round() fails e and e.message == spring_is_used
+
+    lines = scenarios.stored_rows("entries").size
+    lab.strike(id)
+    expect lab.decision_of(id).status() == :set_aside
+    expect scenarios.stored_rows("entries").size == lines
+
+    again = lab.decide([[0, 10, 0], [0, 30, 0], [25, 0, 0]])
+    expect lab.standing(again).winner == 1 and lab.balances() == [1_000, 985, 1_000]
+    expect lab.decision_of(id).steps.map(step => step.action is :strike(_)) == [true, true, true]
+    expect_every_step_refused(lab, id, 3, "This round has been set aside, which is final.")
+    expect lab.director.send(Server.ledger.give_allowance(spring, 1_000)) fails e
+      and e.message == "The allowance for Spring 2027 has already been given."
+  })
+}
+
+test "a refund comes before the new charge, and can pay for it" with scenarios {
+  play(() => {
+    lab = new_lab()
+    id = lab.decide([[500, 900, 0], [100, 0, 300], [0, 0, 100]])
+    take_back(lab, lab.ann, 600)
+    lab.strike(id)
+    expect lab.standing(id).winner == 0 and lab.balances() == [100, 1_000, 1_000]
+    expect payments(lab, lab.ann) == [(-400, "SEM"), (400, "SEM"), (-300, "ALD")]
+    expect payments(lab, lab.bo) == [] and payments(lab, lab.cy) == []
+  })
+}
+
+test "a strike is refused if a group can't pay, and goes by the first result's groups"
+    with scenarios {
+  play(() => {
+    (lab, id) = lab_with_result()
+    take_back(lab, lab.ann, 701)
+    lab.director.send(Server.groups.set_retired(lab.bo.group_id, true))
+    _ = new_leader("di", "Packaging")
+    wait(10s)
+    since = scenarios.checkpoint()
+    expect lab.strike(id) fails e
+      and e.message == "Etch couldn't pay the new charge, even after any refund."
+    wait(10s)
+    expect lab.balances() == [299, 650, 900, 0] and lab.decision_of(id).steps.is_empty()
+    expect since.outgoing_calls("MAIL").is_empty()
+
+    give(lab, lab.ann, 1)
+    lab.strike(id)
+    expect lab.balances() == [0, 1_000, 1_000, 0]
+    expect lab.standing(id).lines.map(line => line.group_name) == ["Etch", "Optics", "Memory"]
+  })
+}
+
+test "a refusal names every group that stops a strike, as it's called now" with scenarios {
+  play(() => {
+    (lab, id) = lab_with_result()
+    take_back(lab, lab.ann, 701)
+    lab.rename(lab.bo.group_id, "Photonics")
+    for leader in [copy lab.bo, copy lab.cy] { give(lab, leader, 999_999_001) }
+    expect lab.strike(id) fails e
+      and e.message
+        == "A refund would take Photonics and Memory above a billion credits. "
+          + "Etch couldn't pay the new charge, even after any refund."
+  })
+}
+
+test "a refund can't pass a billion, even if the new charge would bring it back" with scenarios {
+  play(() => {
+    lab = new_lab()
+    id = lab.decide([[500, 900, 0], [100, 0, 300], [0, 0, 100]])
+    give(lab, lab.ann, 999_999_001)
+    expect lab.strike(id) fails e
+      and e.message == "A refund would take Etch above a billion credits."
+  })
+}
+
+test "after a strike, a tie goes to the first listed" with scenarios {
+  play(() => {
+    lab = new_lab()
+    id = lab.decide([[300, 400, 0], [0, 400, 300], [0, 0, 0]])
+    expect lab.standing(id).winner == 1 and lab.balances() == [1_000, 1_000, 1_000]
+    lab.strike(id)
+    expect lab.standing(id).winner == 0 and lab.balances() == [700, 1_000, 1_000]
+  })
+}
+
+test "a strike that leaves no bid above 0 sets the round aside" with scenarios {
+  play(() => {
+    lab = new_lab()
+    id = lab.decide([[0, 500, 0], [0, 200, 0], [0, 0, 0]])
+    lab.strike(id)
+    expect lab.decision_of(id).status() == :set_aside
+    _ = lab.open_round()
+  })
+}
+
+test "every strike is refused while a round is open, even one that would charge nobody"
+    with scenarios {
+  is_free = each(false, true)
+  play(() => {
+    lab = new_lab()
+    id = if is_free {
+      lab.decide([[0, 500, 0], [0, 200, 0], [0, 0, 0]])
+    } else {
+      lab.hold_bidding()
+    }
+
+    if not is_free { lab.close(id) }
+    fall_id = lab.open_round(term: fall)
+    lab.bo.bid(fall_id, [650, 0, 0])
+    expect lab.strike(id) fails e and e.message == "A winner can't be struck while a round is open."
+    lab.director.send(Server.schedule.cancel(fall_id, "Later"))
+    lab.strike(id)
+  })
+}
+
+test "credits that were given back by hand don't count as a refund" with scenarios {
+  play(() => {
+    (lab, id) = lab_with_result()
+    give(lab, lab.bo, 350)
+    lab.strike(id)
+    expect lab.balances() == [700, 1_350, 1_000]
   })
 }
