@@ -71,7 +71,7 @@ There are none.
 - A round has 2 to 8 candidates, with different names. Everyone can read its draft.
 - Candidates that a director has typed stay on that device until they're saved or canceled. A bid that isn't sealed is never stored there, and is dropped if the leader leaves the screen, since computers may be shared.
 - Leaders get an email when a round opens, is extended or ends.
-- Whoever leads a group as a step is taken gets an email about it, with their group's refund and new charge, unless their account is disabled when it's sent. If an email about a result or a step is held up past a later step, it also says where the round stands by then.
+- Whoever leads a group as a step is taken gets an email about it, with their group's refund and new charge, unless their account is disabled when it's sent. If an email about a result or a step is held up past a later strike or setting aside, it also says what the lab's choice is by then.
 - If a group's leader is changed during a round, the old and the new one each get an email, unless their account is disabled when it's sent. The new one's has the deadline, if the round is still open by then.
 - A leader can change their bid until the close. A group that hasn't bid by the deadline counts as bidding 0.
 - The bid of a leader whose account is disabled still counts.

@@ -41,6 +41,24 @@ pub fn Decision.standing(self) -> Result? {
   if @steps.last() is some(step) { step.standing } else { @first_result() }
 }
 
+// Returns the result that a step was taken on.
+pub fn Decision.standing_before(self, step: Size) -> Result {
+  if step == 0 { return @first_result() }
+  @steps[step - 1].standing else panic("no step follows a setting aside")
+}
+
+// What one group gets back and pays as a result stops standing.
+pub data Transfer { key group_id: Text, group_name: Text, refund: Credits, charge: Credits }
+
+pub fn transfers(was: Result, next: Result?) -> List<Transfer> {
+  List.filled_by(was.lines.size, i => Transfer {
+    group_id: was.lines[i].group_id,
+    group_name: was.lines[i].group_name,
+    refund: was.lines[i].charge,
+    charge: if next is some(chosen) { chosen.lines[i].charge } else { 0 },
+  })
+}
+
 pub type Status = awaiting_purchase | bought(Won) | set_aside
 
 pub fn Decision.status(self) -> Status {

@@ -10,6 +10,8 @@ pub type InstrumentName = Text
 pub type Description = Text where it.char_count() <= 500, "Keep this to 500 characters."
 pub type Won = Int where 0 <= it <= 10_000_000_000_000, "Enter a price in whole won."
 
+pub fn price_text(price: Won) -> Text { "₩{price.with_commas()}" }
+
 // `id` only tells the rows of a draft apart. A bid goes by a candidate's position.
 pub data Candidate {
   key id: Int,

@@ -1,5 +1,5 @@
-// Mail that tells the leaders when a round opens, is extended or ends, or when one of them is
-// changed during it.
+// Mail that tells the leaders when a round opens, is extended, ends or takes a step, or when one of
+// them is changed during it.
 import error
 import json { Json }
 import smtp
@@ -7,7 +7,7 @@ import system
 import server/backend { Tx }
 import server/jobs
 import server/mail
-import ../share/decisions { Decision }
+import ../share/decisions { Decision, Result }
 import ../share/korean_time
 import ../share/plans { Plan }
 import ../share/terms
@@ -54,6 +54,26 @@ pub fn tell_of_change(edit tx: Tx, round_id: Str, change_id: Str, user_id: Str) 
   ChangeNotices {}.add(edit tx, round_id, ChangeNotice { round_id, change_id, user_id })
 }
 
+// This names the person too, so that each leader gets their own group's figures just once.
+data StepNotice { round_id: Text, step: Size, group_id: Text, user_id: Text }
+
+StepNotice is Json { is_saved = true }
+
+data StepNotices {}
+
+StepNotices is jobs.Queue {
+  name = "step_notices"
+  Value = StepNotice
+}
+
+// `step` is its position among the round's steps.
+pub fn tell_of_step(db: State, edit tx: Tx, round_id: Str, step: Size) {
+  for group_id in db.active_group_ids() {
+    user_id = db.groups.get(group_id)?.leader_id else continue
+    StepNotices {}.add(edit tx, round_id, StepNotice { round_id, step, group_id, user_id })
+  }
+}
+
 // These send the notices until the server stops. `account_mail` logs what's wrong with the
 // settings.
 pub fn send_queued() {
@@ -64,6 +84,11 @@ pub fn send_queued() {
 pub fn send_queued_changes() {
   (mailer, site_url) = (mail_settings.mailer(), mail_settings.site_url()) catch _ { return }
   ChangeNotices {}.run_calls(database, :one_peer, job => send_change(mailer, site_url, job.value))
+}
+
+pub fn send_queued_steps() {
+  (mailer, site_url) = (mail_settings.mailer(), mail_settings.site_url()) catch _ { return }
+  StepNotices {}.run_calls(database, :one_peer, job => send_step(mailer, site_url, job.value))
 }
 
 fn send_news(mailer: Mailer, site_url: Href, notice: Notice) {
@@ -77,6 +102,17 @@ fn send_change(mailer: Mailer, site_url: Href, notice: ChangeNotice) {
     else panic("a round's record is never altered")
 
   send(mailer, site_url, user_id, round_id, round => change_wording(round, change, user_id))
+}
+
+fn send_step(mailer: Mailer, site_url: Href, notice: StepNotice) {
+  group = database.state().groups.get(notice.group_id) else panic("no group is ever deleted")
+  send(
+    mailer,
+    site_url,
+    notice.user_id,
+    notice.round_id,
+    round => step_wording(round, notice, group.name),
+  )
 }
 
 // `words` returns the news for the subject, and the details.
@@ -110,8 +146,10 @@ fn wording(round: Round, group_id: Str) -> (Text, Text) {
     :draft => panic("a round never goes back to being a draft")
     :open(period) =>
       ("bidding is open until {korean_time.text(period.closes_at)}", invitation(round.plan))
-    :decided(decision) =>
-      ("the instrument has been chosen", result_for(round.plan, decision, group_id))
+    :decided(decision) => (
+      "the instrument has been chosen",
+      result_for(round.plan, decision, group_id) + later_news(round.plan, decision, steps_told: 0),
+    )
     :lapsed(_) => ("nothing was chosen", "The round closed with no bid above 0.")
     :canceled(cancellation) => ("the round was canceled", cancellation.explanation)
   }
@@ -153,4 +191,57 @@ fn change_wording(round: Round, change: LeaderChange, user_id: Str) -> (Text, Te
   }
 
   ("you were made a group's leader", details)
+}
+
+fn step_wording(round: Round, notice: StepNotice, group_name: Str) -> (Text, Text) {
+  :decided(decision) = round.stage else panic("a round that has steps stays decided")
+  (step, was) = (decision.steps[notice.step], decision.standing_before(notice.step))
+  winner = round.plan.candidates[was.winner].name
+  (news, deed): (Text, Text) = match step.action {
+    :purchase(price) => (
+      "the instrument has been bought",
+      "recorded the purchase of {winner}, for {plans.price_text(price)}.",
+    )
+    :strike(why) => ("the winner was struck", "struck {winner}: “{why}”")
+    :set_aside(why) => ("the round was set aside", "set the round aside: “{why}”")
+  }
+
+  sequel = if step.action is :purchase(_) {
+    "No credits moved."
+  } else {
+    "{choice_text(round.plan, step.standing)} {transfer_text(was, step.standing, notice.group_id, group_name)}"
+  }
+
+  later = later_news(round.plan, decision, steps_told: notice.step + 1)
+  (news, "On {korean_time.text(step.at)}, {step.director_name} {deed}\n\n{sequel}{later}")
+}
+
+fn choice_text(plan: Plan, standing: Result?) -> Text {
+  chosen = standing else return "Nothing is chosen, and the round is set aside."
+  "The lab's choice is now {plan.candidates[chosen.winner].name}."
+}
+
+// A group that was added since the close has no part in the round.
+fn transfer_text(was: Result, next: Result?, group_id: Str, group_name: Str) -> Text {
+  own = decisions.transfers(was, next).first_where(it => it.group_id == group_id)
+  (refund, charge) = (own?.refund else 0, own?.charge else 0)
+  got = if refund > 0 {
+    "got back {refund.with_noun("credit", "credits")}"
+  } else {
+    "had no refund"
+  }
+
+  paid = if charge > 0 {
+    "paid {charge.with_noun("credit", "credits")}"
+  } else {
+    "has no new charge"
+  }
+
+  "{group_name} {got}, and {paid}."
+}
+
+// Mail can be held up and arrive in any order, and mustn't pass off a struck winner as the choice.
+fn later_news(plan: Plan, decision: Decision, steps_told: Int = 0) -> Text {
+  if decision.steps[steps_told..].all(step => step.action is :purchase(_)) { return "" }
+  "\n\nThat has changed since. {choice_text(plan, decision.standing())}"
 }

@@ -1,16 +1,26 @@
 import time
-import server/scenarios { Checkpoint, checkpoint, set_peer, wait }
+import server/scenarios { Checkpoint, checkpoint, kill, set_peer, start, wait }
 import ./account { signed_in }
 import ./groups { Details, GroupName }
-import ./lab { march, new_lab, six_pm, spring, start_round }
-import ./ledger
+import ./lab { lab_with_result, march, new_lab, new_leader, six_pm, spring, start_round }
+import ./ledger { Explanation }
 import ./main { play }
 import ./people
 import ./rounds
 import ./schedule
+import ./steps
 
 fn subjects(since: Checkpoint, name: Str) -> List<Text> {
   since.outgoing_calls("MAIL {name}@example.com").map(call => call.header("subject"))
+}
+
+// Returns each mail's paragraphs, without the link at its end.
+fn bodies(since: Checkpoint, name: Str) -> List<Text> {
+  since.outgoing_calls("MAIL {name}@example.com").map(call => {
+    call.body.lines()
+      .filter(line => not line.is_empty() and not line.starts_with("https:"))
+      .join(" | ")
+  })
 }
 
 test "leaders hear when a round opens, is extended and is decided" with scenarios {
@@ -91,5 +101,74 @@ test "a sealed amount is in no mail and no log, even if its round is canceled" w
     wait(10s)
     expect since.places_reached("No budget").has(:mail("ann@example.com"))
     for spelling in ["735197531", "735,197,531"] { expect since.places_reached(spelling) == [] }
+  })
+}
+
+test "each leader hears once of each step, with their own refund and new charge" with scenarios {
+  play(() => {
+    (lab, id) = lab_with_result()
+    _ = new_leader("di", "Packaging")
+    lab.director.send(Server.people.set_disabled(new_leader("ed", "Wet").user_id, true))
+    wait(10s)
+    since = checkpoint()
+    lab.strike(id, why: "Withdrawn")
+    wait(10s)
+    lab.director.send(Server.steps.record_purchase(id, 1, 480_000_000))
+    wait(10s)
+    opening = "On Mon, Mar 1, 2027, 18:00 KST, Director"
+    for (name, own) in [
+      ("ann", "Etch had no refund, and paid 300 credits."),
+      ("bo", "Optics got back 350 credits, and has no new charge."),
+      ("cy", "Memory got back 100 credits, and has no new charge."),
+      ("di", "Packaging had no refund, and has no new charge."),
+    ] {
+      expect subjects(since, name)
+        == ["Spring 2027: the winner was struck", "Spring 2027: the instrument has been bought"]
+      expect bodies(since, name) == [
+        "{opening} struck SEM: “Withdrawn” | The lab's choice is now ALD. {own}",
+        "{opening} recorded the purchase of ALD, for ₩480,000,000. | No credits moved.",
+      ]
+    }
+
+    expect since.outgoing_calls("MAIL").size == 8
+  })
+}
+
+test "held-up mail about a result or a step lasts a restart, and says what has changed since"
+    with scenarios {
+  play(() => {
+    lab = new_lab()
+    id = lab.hold_bidding()
+    wait(10s)
+    set_peer("smtp", :down)
+    lab.close(id)
+    lab.strike(id, why: "Withdrawn")
+    lab.director.send(Server.steps.set_aside(id, 1, "No budget"))
+    lab.set_leader(lab.cy.group_id, none)
+    kill()
+    start([])
+    since = checkpoint()
+    set_peer("smtp", :ok)
+    wait(20m)
+    opening = "On Mon, Mar 1, 2027, 18:00 KST, Director"
+    now = "Nothing is chosen, and the round is set aside."
+    expect bodies(since, "ann").sorted() == [
+      "{opening} set the round aside: “No budget” | {now} Etch got back 300 credits, and has no new charge.",
+      "{opening} struck SEM: “Withdrawn” | The lab's choice is now ALD. Etch had no refund, and paid 300 credits. | That has changed since. {now}",
+      "The lab chose SEM. Etch paid 0 credits, which left 1,000. | That has changed since. {now}",
+    ]
+    expect bodies(since, "cy").size == 2  // Cy led Memory as both steps were taken.
+  })
+}
+
+test "no reason keeps the leaders from being told" with scenarios {
+  why: Explanation = each("업체 철수", "x\r\n.\r\nBcc: eve@example.com", "x\u{0}\ry")
+  play(() => {
+    (lab, id) = lab_with_result()
+    wait(10s)
+    since = checkpoint()
+    lab.strike(id, why: why)
+    wait(10s)
+    expect since.outgoing_calls("MAIL").size == 3
   })
 }

@@ -40,6 +40,7 @@ pub fn add(edit router: backend.Router) {
   router.background(() => account_mail.send_links(database))
   router.background(() => notices.send_queued())
   router.background(() => notices.send_queued_changes())
+  router.background(() => notices.send_queued_steps())
   router.background(
     () => jobs.when_due(database, db => db.rounds.times(it => it.deadline), closing.close_if_due)
   )

@@ -10,6 +10,7 @@ import ../share/strikes
 import ./access
 import ./account
 import ./ledger
+import ./notices
 import ./state { Charge, Round, State }
 
 export mutation record_purchase(
@@ -98,6 +99,7 @@ fn add_step(
   standing: Result?,
 ) {
   director_name = account.name_of(db, tx.user_id)
+  notices.tell_of_step(db, edit tx, id, decision.steps.size)
   decision.steps.push(Step { action, at: tx.now, director_name, standing })
   db.rounds.put(id, Round { plan, stage: :decided(decision) })
 }

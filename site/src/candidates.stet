@@ -10,7 +10,7 @@ pub view CandidateRow(candidate: Candidate, position: Int, children: view()) {
     <div class="about">
       <h3>{candidate.name}</h3>
       if not candidate.description.is_blank() { <p>{candidate.description}</p> }
-      if candidate.price is some(price) { <small>"₩{price.with_commas()}"</small> }
+      if candidate.price is some(price) { <small>{plans.price_text(price)}</small> }
     </div>
     children()
   </li>
