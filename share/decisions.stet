@@ -16,8 +16,8 @@ pub data Line {
   charge: Credits,
 }
 
-// `struck` are the earlier winners. Candidates go by their positions in the plan, and the lines keep
-// their amounts for all of them. After a strike, `credits_before` includes the group's refund.
+// `struck` are the earlier winners. Candidates go by their positions in the plan, and the lines
+// keep their amounts for all of them. After a strike, `credits_before` includes the group's refund.
 pub data Result { winner: Size, lines: List<Line>, struck: List<Size> = [] }
 
 pub type Action = purchase(Won) | strike(Explanation) | set_aside(Explanation)
@@ -45,6 +45,16 @@ pub fn Decision.standing(self) -> Result? {
 pub fn Decision.standing_before(self, step: Size) -> Result {
   if step == 0 { return @first_result() }
   @steps[step - 1].standing else panic("no step follows a setting aside")
+}
+
+// Returns the positions of the candidates that have been struck, in that order.
+pub fn Decision.struck(self) -> List<Size> {
+  var winners = List<Size>()
+  for i, step in @steps {
+    if step.action is :strike(_) { winners.push(@standing_before(i).winner) }
+  }
+
+  winners
 }
 
 // What one group gets back and pays as a result stops standing.

@@ -29,6 +29,6 @@ pub data Plan { term: Term, candidates: Candidates }
 // than `max_candidates` rows for a while, if two directors have each added some.
 pub fn letter(position: Int) -> Text { "{Char(u8(Int(u8('A')) + position))}" }
 
-pub fn letters(count: Size) -> List<Text> { List.filled_by(count, i => letter(i)) }
+pub fn letters(positions: [Size]) -> List<Text> { positions.map(i => letter(i)) }
 
-expect letters(9).join("") == "ABCDEFGHI"
+expect letters([0, 1, 2, 3, 4, 5, 6, 7, 8]).join("") == "ABCDEFGHI"

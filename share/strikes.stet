@@ -1,5 +1,5 @@
-// How a round is decided again once its winner is struck. The page uses this too, to show a director
-// what a strike would do.
+// How a round is decided again once its winner is struck. The page uses this too, to show a
+// director what a strike would do.
 import ./credits { Amounts }
 import ./decisions { Line, Result }
 import ./tally

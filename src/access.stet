@@ -47,7 +47,8 @@ pub fn open_round(db: State, id: Str, now: Moment) -> (Plan, Period) {
 // Returns a round that can take a step.
 pub fn round_awaiting_purchase(db: State, id: Str) -> (Plan, Decision) {
   saved = round(db, id)
-  :decided(decision) = saved.stage else fail calls.invalid("This round hasn't chosen an instrument.")
+  :decided(decision) =
+    saved.stage else fail calls.invalid("This round hasn't chosen an instrument.")
   match decision.status() {
     :awaiting_purchase => (saved.plan, decision)
     :bought(_) => fail calls.invalid("This round's purchase has been recorded, which is final.")

@@ -141,7 +141,8 @@ pub fn lab_with_result() -> (Lab, Text) {
 }
 
 pub fn Lab.decision_of(self, id: Str) -> Decision {
-  :decided(decision) = @director.send(Server.rounds.one(id)).round.stage else panic("it isn't decided")
+  :decided(decision) =
+    @director.send(Server.rounds.one(id)).round.stage else panic("it isn't decided")
   decision
 }
 

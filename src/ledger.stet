@@ -69,7 +69,9 @@ pub fn collect(edit db: State, edit tx: Tx, lines: [Line], charge: Charge) {
 // Gives back what `collect` took for a winner that no longer stands.
 pub fn refund(edit db: State, edit tx: Tx, lines: [Line], charge: Charge) {
   for line in lines {
-    if line.charge > 0 { post(edit db, edit tx, line.group_id, line.charge, :refund(charge)) }
+    if line.charge > 0 {
+      post(edit db, edit tx, line.group_id, line.charge, :refund(charge))
+    }
   }
 }
 

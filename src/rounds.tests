@@ -1,11 +1,13 @@
 // What the page shows of the rounds. A result's figures are worked out by hand, beside
 // `hold_bidding`.
 import test_tabs { css }
-import server/scenarios { wait }
+import server/scenarios { kill, start, wait }
 import ./account { signed_in }
 import ./drafts
-import ./lab { fall, new_lab, new_leader, plan_for, spring }
+import ./lab { fall, lab_with_result, new_lab, new_leader, plan_for, spring }
+import ./ledger
 import ./main { play }
+import ./steps
 
 test "when a round closes, a leader's screen explains it" with scenarios, test_tabs {
   play(() => {
@@ -60,7 +62,7 @@ test "a result is listed, and is linked from the statement that it charged"
     lab = new_lab()
     lab.close(lab.hold_bidding())
     tab = lab.ann.client.open_tab("/rounds")
-    expect tab.texts(css("tbody td")) == ["Spring 2027", "Decided", "SEM"]
+    expect tab.texts(css("tbody td")) == ["Spring 2027", "Awaiting purchase", "SEM", "—"]
     tab.visit("/groups/{lab.cy.group_id}")
     expect tab.texts(css("td.change")) == ["−100", "+1,000"]
     expect tab.texts(css(".stats dd")) == ["900", "100", "1"]
@@ -148,5 +150,90 @@ test "the next round is offered the next term, and a reminder of its allowance"
     office.click("Save the draft")
     office.click("Open the bidding")
     expect office.is_visible("You haven't given the allowance for Fall 2027 yet.")
+  })
+}
+
+test "after a strike, the screen explains the standing result, and then its purchase"
+    with scenarios, test_tabs {
+  play(() => {
+    (lab, id) = lab_with_result()
+    tab = lab.ann.client.open_tab("/")
+    expect tab.texts(css("h1")) == ["Spring 2027 Awaiting purchase"]
+    lab.strike(id)
+    wait(5s)
+    expect tab.texts(css(".winner-card :is(h2, p, dd)")) == [
+      "The lab's choice, awaiting purchase",
+      "ALD",
+      "Etch tipped it, and paid 300 credits.",
+      "SEM was struck, so the round was decided again from the same bids.",
+      "300",
+      "That left 700",
+    ]
+    expect tab.texts(css(".margin")) == ["ALD has 700. That's 250 more than Prober."]
+    expect tab.texts(css(".totals .letter")) == ["A", "C"]
+    expect tab.texts(css(".rerun-chart .total")).join(" ") == "100 400 650 250 650 250"
+    expect tab.texts(css(".verdict"))
+      == ["Prober wins instead.", "ALD still wins.", "ALD still wins."]
+    expect tab.texts(css(".charge-sum dd")) == ["400", "− 100", "300"]
+    expect tab.is_visible("The others' highest total, for C")
+    expect tab.texts(css("td.bid")).join(" ") == "600 50 50 200 50 200"
+    expect tab.texts(css("td.left")) == ["700", "1,000", "1,000"]
+
+    lab.director.send(Server.steps.record_purchase(id, 1, 480_000_000))
+    kill()
+    start([])
+    tab.visit("/rounds/{id}")
+    expect tab.texts(css("h1, .eyebrow, .winner-card h2"))
+      == ["Spring 2027 Bought", "Bought for ₩480,000,000", "ALD"]
+    tab.visit("/rounds")
+    expect tab.texts(css("tbody td")) == ["Spring 2027", "Bought", "ALD", "₩480,000,000"]
+  })
+}
+
+test "a standing result has the credits that its strike left, whatever has happened since"
+    with scenarios, test_tabs {
+  play(() => {
+    lab = new_lab()
+    id = lab.decide([[500, 900, 0], [100, 0, 300], [0, 0, 100]])
+    lab.director.send(Server.ledger.adjust(lab.ann.group_id, :take_back, 600, "Lent"))
+    lab.strike(id)
+    lab.director.send(Server.ledger.give_allowance(fall, 7))
+    tab = lab.ann.client.open_tab("/")
+    expect tab.texts(css(".margin")) == ["ALD has 600. That's 200 more than Prober."]
+    expect tab.texts(css(".own-charge dd")) == ["300", "That left 100"]
+    expect tab.texts(css("td.before")) == ["400", "1,000", "1,000"]
+    tab.visit("/groups/{lab.ann.group_id}")
+    expect tab.texts(css("td.reason a"))
+      == ["Tipped the choice of ALD", "Refund for SEM", "Tipped the choice of SEM"]
+    expect tab.texts(css("td.balance")) == ["107", "100", "400", "0", "600", "1,000"]
+    expect tab.texts(css(".stats dd")) == ["107", "300", "1"]
+  })
+}
+
+test "a replay leaves out what's struck, and a round that's set aside shows no winner"
+    with scenarios, test_tabs {
+  play(() => {
+    (lab, id) = lab_with_result()
+    (tab, replay) = (lab.ann.client.open_tab("/"), lab.bo.client.open_tab("/rounds/{id}/what-if"))
+    lab.strike(id)
+    wait(5s)
+    expect replay.texts(css(".totals .name")) == ["ALD", "Prober"]
+      and replay.count("Etch on B") == 0
+    replay.type("Optics on C", "500")
+    expect replay.texts(css("td.paid")) == ["0", "400", "100"]
+
+    lab.strike(id)
+    wait(5s)
+    expect replay.texts(css(".totals .name")) == ["Prober"]
+    expect tab.texts(css(".margin")) == ["Prober has 450. It's the only candidate left."]
+    expect tab.texts(css(".payers")) == ["Nobody pays for it."]
+
+    lab.strike(id)
+    wait(5s)
+    expect replay.is_visible("Every candidate was struck, so there's nothing left to bid on.")
+    expect tab.texts(css("h1, .set-aside h2")) == ["Spring 2027 Set aside", "Nothing is chosen"]
+    expect tab.count(css(".winner-card, .totals")) == 0 and not tab.is_visible("Try other bids")
+    tab.visit("/rounds")
+    expect tab.texts(css("tbody td")) == ["Spring 2027", "Set aside", "None", "—"]
   })
 }

@@ -23,3 +23,13 @@ test "a lone bidder isn't said to have broken a tie" {
     "It bid nothing, so nothing changes.",
   ]
 }
+
+test "a struck candidate is left out, and the last one left costs nothing" {
+  bidders = [Bidder { name: "Etch", amounts: [9, 0] }, Bidder { name: "Optics", amounts: [0, 5] }]
+  result = of(["ALD", "SEM"], bidders, struck: [0])
+  expect result.summary() == "SEM has 5. It's the only candidate left." and result.letter(0) == "B"
+  expect result.parts.map(part => result.explain(part)) == [
+    "It bid nothing on what's left, so nothing changes.",
+    "No other group bid on what's left, so its choice cost nobody anything.",
+  ]
+}

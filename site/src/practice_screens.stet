@@ -53,11 +53,17 @@ view WhatIfScreen(id: Text) at "/rounds/{id}/what-if" in Shell {
     <a class="button" href="/rounds/{id}">"Back to the round"</a>
   </header>
   if @detail.round.stage is :decided(decision) {
-    <Sandbox
-      candidates={@plan.candidates.map(candidate => candidate.name)}
-      original={outcome.bidders_in(decision)}
-      hint="These are the real bids. Changing them here doesn't change the result or anyone's credits."
-    />
+    struck = decision.struck()
+    if struck.size == @plan.candidates.size {
+      <p>"Every candidate was struck, so there's nothing left to bid on."</p>
+    } else {
+      <Sandbox
+        candidates={@plan.candidates.map(candidate => candidate.name)}
+        original={outcome.bidders_in(decision.lines)}
+        struck={struck}
+        hint="These are the real bids{if struck.is_empty() { "" } else { ", without what was struck" }}. Changing them here doesn't change the result or anyone's credits."
+      />
+    }
   } else {
     <p>"Only a round that has been decided can be replayed."</p>
   }

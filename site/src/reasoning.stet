@@ -1,6 +1,5 @@
 // The charts that explain an outcome: the totals, and the rerun without each group.
 import icons { Icon }
-import ../../share/plans
 import ./candidates { Letter }
 import ./outcome { Outcome, Part }
 
@@ -16,7 +15,7 @@ pub view TotalsChart(outcome: Outcome) {
   <ol class="totals">
     for i, name in outcome.candidates key i {
       <li class.winner={i == outcome.choice.winner}>
-        <Letter position={i}/>
+        <Letter position={outcome.positions[i]}/>
         <span class="name">{name}</span>
         <strong class="total">{outcome.choice.totals[i].with_commas()}</strong>
         <div class="bar" aria-hidden="true">
@@ -68,7 +67,7 @@ view RerunChart(outcome: Outcome, part: Part, group: Int) {
   <ol class="rerun-chart">
     for i, total in part.without.totals key i {
       <li class.leading={i == part.without.winner and total > 0}>
-        <span data-tip={outcome.candidates[i]}>{plans.letter(i)}</span>
+        <span data-tip={outcome.candidates[i]}>{outcome.letter(i)}</span>
         <div class="bar" aria-hidden="true">
           <span class="others" style.width="{percent(total, outcome)}%"></span>
           if part.amounts[i] > 0 {
@@ -88,9 +87,9 @@ view ChargeSum(outcome: Outcome, part: Part) {
   (best, winner) = (part.without.winner, outcome.choice.winner)
 
   <dl class="charge-sum">
-    <dt>"The others' highest total, for {plans.letter(best)}"</dt>
+    <dt>"The others' highest total, for {outcome.letter(best)}"</dt>
     <dd>{part.without.totals[best].with_commas()}</dd>
-    <dt>"Their total for the winner, {plans.letter(winner)}"</dt>
+    <dt>"Their total for the winner, {outcome.letter(winner)}"</dt>
     <dd>"− {part.without.totals[winner].with_commas()}"</dd>
     <dt>"Charged, of its bid of {part.amounts[winner].with_commas()}"</dt>
     <dd>{part.charge.with_commas()}</dd>

@@ -1,20 +1,14 @@
 // Every round, past and planned.
 import fields
 import extra/data_table
+import ../../share/plans { Won }
 import ../../share/terms { Term }
 import ../../src/account
 import ../../src/rounds { Round }
 import ./layout { Shell }
+import ./statuses { Status, StatusBadge }
 
-table Status | label: Str | tone: Literal {
-  draft      | "Draft"    | "warning"
-  open       | "Open"     | "success"
-  decided    | "Decided"  | "primary"
-  lapsed     | "No bids"  | ""
-  canceled   | "Canceled" | ""
-}
-
-data Summary { id: Text, term: Term, status: Status, subject: Text }
+data Summary { id: Text, term: Term, status: Status, subject: Text, price: Won? }
 
 Summary is fields.Fields
 
@@ -23,8 +17,9 @@ view RoundsScreen() at "/rounds" in Shell {
   live all_rounds = await Server.rounds.list()
   live columns = [
     data_table.column("term", "Term", width: 160, has_data: false),
-    data_table.column("status", "Status", width: 140),
+    data_table.column("status", "Status", width: 180),
     data_table.column("subject", "Instrument", cell_class: "wrap"),
+    data_table.column("price", "Price paid", width: 190),
   ]
   live summaries = @all_rounds.map(round => summary_of(round))
   live table = data_table.table(@summaries, row => row.id, @columns, is_paged: false)
@@ -40,7 +35,8 @@ view RoundsScreen() at "/rounds" in Shell {
     view cell(row, field) {
       match field {
         "term" => <a class="row-link" href="/rounds/{row.id}">{terms.name(row.term)}</a>
-        "status" => <span class="badge {row.status.tone}">{row.status.label}</span>
+        "status" => <StatusBadge status={row.status}/>
+        "price" => "{row.price.map(price => plans.price_text(price)) else "—"}"
         else => "{row.subject}"
       }
     }
@@ -48,14 +44,24 @@ view RoundsScreen() at "/rounds" in Shell {
 }
 
 fn summary_of(round: Round) -> Summary {
-  candidates = round.plan.candidates.size.with_noun("candidate", "candidates")
-  (status, subject): (Status, Text) = match round.stage {
-    :draft => (:draft, candidates)
-    :open(_) => (:open, candidates)
-    :decided(decision) => (:decided, round.plan.candidates[decision.winner].name)
-    :lapsed(_) => (:lapsed, "None")
-    :canceled(_) => (:canceled, "None")
+  Summary {
+    id: round.id,
+    term: round.plan.term,
+    status: statuses.of(round.stage),
+    subject: subject_of(round),
+    price: if round.stage is :decided(decision) and decision.status() is :bought(price) {
+      price
+    } else {
+      none
+    },
   }
+}
 
-  Summary { id: round.id, term: round.plan.term, status, subject }
+fn subject_of(round: Round) -> Text {
+  match round.stage {
+    :draft | :open(_) => round.plan.candidates.size.with_noun("candidate", "candidates")
+    :decided(decision) if decision.standing() is some(standing) =>
+      round.plan.candidates[standing.winner].name
+    else => "None"
+  }
 }

@@ -13,14 +13,19 @@ fn typed_from(bidders: [Bidder]) -> Typed {
   bidders.map(bidder => bidder.amounts.map(amount => some(amount)))
 }
 
-pub view Sandbox(candidates: List<Text>, original: List<Bidder>, hint: Str) {
+pub view Sandbox(
+  candidates: List<Text>,
+  original: List<Bidder>,
+  hint: Str,
+  struck: List<Size> = [],
+) {
   var typed = typed_from(original)
   live bidders = List.filled_by(original.size, group => Bidder {
     name: original[group].name,
     amounts: @typed[group].map(amount => amount else 0),
   })
 
-  live result = outcome.of(candidates, @bidders)
+  live result = outcome.of(candidates, @bidders, struck: struck)
 
   <section>
     <header>
@@ -59,7 +64,7 @@ fn width_for(number: Str, padding: Int) -> data_table.Width {
 }
 
 view BidGrid(edit typed: Typed, outcome: Outcome) {
-  live letters = plans.letters(outcome.candidates.size)
+  live letters = plans.letters(outcome.positions)
   live largest_bid = outcome.parts.flat_map(part => part.amounts).max() else 0
   live bid_width = width_for("{@largest_bid}", padding: 36)
   live columns = [
@@ -101,7 +106,7 @@ view BidGrid(edit typed: Typed, outcome: Outcome) {
             inputmode="numeric"
             autocomplete="off"
             data-never-store=""
-            value={edit @typed[row.group][i]}
+            value={edit @typed[row.group][outcome.positions[i]]}
           />
         }
       }

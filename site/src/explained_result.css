@@ -1,0 +1,1 @@
+.bidder { display: grid; padding-block: 0.25rem }
