@@ -1,5 +1,6 @@
 // What the page shows of the rounds. A result's figures are worked out by hand, beside
 // `hold_bidding`.
+import calls { Edit }
 import test_tabs { css }
 import server/scenarios { kill, start, wait }
 import ./account { signed_in }
@@ -7,6 +8,7 @@ import ./drafts
 import ./lab { fall, lab_with_result, new_lab, new_leader, plan_for, spring }
 import ./ledger
 import ./main { play }
+import ./people { invited }
 import ./steps
 
 test "when a round closes, a leader's screen explains it" with scenarios, test_tabs {
@@ -235,5 +237,73 @@ test "a replay leaves out what's struck, and a round that's set aside shows no w
     expect tab.count(css(".winner-card, .totals")) == 0 and not tab.is_visible("Try other bids")
     tab.visit("/rounds")
     expect tab.texts(css("tbody td")) == ["Spring 2027", "Set aside", "None", "—"]
+  })
+}
+
+test "everyone sees each step as it was taken, and can read every earlier result"
+    with scenarios, test_tabs {
+  play(() => {
+    (lab, id) = lab_with_result()
+    ((deputy, _), (member, _)) = (invited("eve", :director), invited("di"))
+    deputy.send(Server.steps.strike(id, 0, "Withdrawn"))
+    _ = deputy.send(Server.account.rename(Edit.of("eve", "Eve Park")))
+    wait(1h)
+    lab.strike(id, why: "The quote doubled")
+    lab.director.send(Server.steps.record_purchase(id, 2, 480_000_000))
+    kill()
+    start([])
+    tab = member.open_tab("/rounds/{id}")
+    expect tab.texts(css(".step > *")) == [
+      "SEM was struck",
+      "By eve, on Mon, Mar 1, 2027, 18:00 KST",
+      "“Withdrawn”",
+      "Optics got back 350 and Memory got back 100. ALD won in its place.",
+      "ALD was struck",
+      "By Director, on Mon, Mar 1, 2027, 19:00 KST",
+      "“The quote doubled”",
+      "Etch got back 300. Prober won in its place.",
+      "Prober was bought for ₩480,000,000",
+      "By Director, on Mon, Mar 1, 2027, 19:00 KST",
+    ]
+
+    for winner in ["SEM", "ALD"] {
+      tab.click("Earlier result, which no longer stands: {winner} (struck)")
+    }
+
+    expect tab.texts(css(".winner .name")) == ["Prober", "SEM (struck)", "ALD (struck)"]
+    expect tab.texts(css(".earlier .totals .total")).join(" ") == "700 850 450 700 450"
+    expect tab.texts(css(".earlier td.paid")).join(" ") == "0 350 100 300 0 0"
+    expect tab.texts(css(".earlier td.left")).join(" ") == "1,000 650 900 700 1,000 1,000"
+    expect tab.texts(css(".winner-card h2")) == ["Prober"]
+  })
+}
+
+test "a round that's set aside says why, and its result can still be read"
+    with scenarios, test_tabs {
+  is_struck = each(false, true)
+  play(() => {
+    lab = new_lab()
+    id = lab.decide([[0, 500, 0], [0, 200, 0], [0, 0, 0]])
+    if is_struck {
+      lab.strike(id, why: "No budget")
+    } else {
+      lab.director.send(Server.steps.set_aside(id, 0, "No budget"))
+    }
+
+    (mark, title, sequel): (Text, Text, Text) = if is_struck {
+      (
+        "struck",
+        "SEM was struck",
+        "No candidate was left with a bid above 0, so the round was set aside.",
+      )
+    } else {
+      ("set aside", "The round was set aside", "Nothing was chosen.")
+    }
+
+    tab = lab.ann.client.open_tab("/")
+    expect tab.texts(css(".step > :not(.muted)"))
+      == [title, "“No budget”", "There was nothing to refund. {sequel}"]
+    tab.click("Earlier result, which no longer stands: SEM ({mark})")
+    expect tab.texts(css(".margin")) == ["SEM ({mark}) has 700. That's 700 more than ALD."]
   })
 }

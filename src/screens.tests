@@ -9,7 +9,7 @@ import ./bids
 import ./closing
 import ./drafts
 import ./groups { Details, GroupName }
-import ./lab { fall, march, new_lab, new_leader, six_pm, spring, start_round }
+import ./lab { fall, lab_with_result, march, new_lab, new_leader, six_pm, spring, start_round }
 import ./ledger { Explanation }
 import ./main { play }
 import ./rounds
@@ -48,6 +48,20 @@ test "the notice of waiting groups has room above the heading under it" with sce
       heading = tab.bounding_box(css("h2", text: "Candidates"))
       expect heading.y - (notice.y + notice.height) >= 24.0
     }
+  })
+}
+
+test "on a phone, an earlier result's label stays in view as it's read" with scenarios, test_tabs {
+  play(() => {
+    (lab, id) = lab_with_result()
+    lab.strike(id)
+    tab = lab.ann.client.open_tab("/")
+    tab.resize(390, 800)
+    tab.click(css("summary"))
+    tab.hover(css(".earlier .bidder a", text: "Memory"))
+    (label, bar) = (tab.bounding_box(css("summary")), tab.bounding_box(css(".shell > header")))
+    expect tab.bounding_box(css(".earlier .totals")).y < 0.0
+    expect bar.y + bar.height - 1.0 <= label.y < 100.0
   })
 }
 

@@ -8,6 +8,7 @@ import ../../share/terms
 import ../../src/rounds { Round }
 import ./explained_result { ExplainedResult }
 import ./statuses { StatusBadge }
+import ./step_list { StepList }
 
 pub view DecidedRound(round: Round, decision: Decision, own_group_id: Text?) {
   <header>
@@ -36,6 +37,7 @@ pub view DecidedRound(round: Round, decision: Decision, own_group_id: Text?) {
       <p>"This round was set aside, and each group has had back whatever it paid."</p>
     </div>
   }
+  if not decision.steps.is_empty() { <StepList plan={round.plan} decision={decision}/> }
 }
 
 view Winner(plan: Plan, result: Result, status: decisions.Status) {
