@@ -1,4 +1,5 @@
 // The public record of a round that chose an instrument, and of what became of that choice.
+import fields
 import ./credits { Amounts, Credits }
 import ./plans { Won }
 
@@ -59,6 +60,8 @@ pub fn Decision.struck(self) -> List<Size> {
 
 // What one group gets back and pays as a result stops standing.
 pub data Transfer { key group_id: Text, group_name: Text, refund: Credits, charge: Credits }
+
+pub Transfer is fields.Fields
 
 pub fn transfers(was: Result, next: Result?) -> List<Transfer> {
   List.filled_by(was.lines.size, i => Transfer {

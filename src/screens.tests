@@ -14,6 +14,7 @@ import ./ledger { Explanation }
 import ./main { play }
 import ./rounds
 import ./schedule
+import ./steps
 
 test "a link in a description doesn't push the bid off a phone's screen" with scenarios, test_tabs {
   play(() => {
@@ -62,6 +63,17 @@ test "on a phone, an earlier result's label stays in view as it's read" with sce
     (label, bar) = (tab.bounding_box(css("summary")), tab.bounding_box(css(".shell > header")))
     expect tab.bounding_box(css(".earlier .totals")).y < 0.0
     expect bar.y + bar.height - 1.0 <= label.y < 100.0
+  })
+}
+
+test "no refund or new charge is cut off in a director's form" with scenarios, test_tabs {
+  play(() => {
+    tab = lab_with_result().0.director.open_tab("/")
+    tab.click("Strike the winner")
+    for width in [360, 1280] {
+      tab.resize(width, 800)
+      expect not tab.overflows_horizontally(css("dialog[open] :has(> table)"))
+    }
   })
 }
 
@@ -153,6 +165,17 @@ fn visit_every_screen(width: Int, look: fn(BrowserTab)) {
   for address in ["/", "/rounds", "/rounds/{id}/what-if", "/groups/{ann.group_id}", "/account"] {
     visit(bench, address, look)
   }
+
+  visit(office, "/", look, dialogs: [
+    "Record the purchase",
+    "Strike the winner",
+    "Set the round aside",
+  ])
+  director.send(Server.steps.strike(id, 0, Explanation(long_word(200))))
+  director.send(Server.steps.record_purchase(id, 1, 10_000_000_000_000))
+  for address in ["/rounds", "/groups/{ann.group_id}", "/"] { visit(bench, address, look) }
+  bench.click(css("summary"))
+  look(bench)
 
   canceled = start_round(director, fall)
   director.send(Server.schedule.cancel(canceled, Explanation(long_word(200))))

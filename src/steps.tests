@@ -1,5 +1,5 @@
 import json
-import test_tabs { css }
+import test_tabs { BrowserTab, css }
 import server/scenarios { kill, start, wait }
 import ../share/credits { Credits }
 import ../share/terms { Term }
@@ -311,5 +311,86 @@ test "credits that were given back by hand don't count as a refund" with scenari
     give(lab, lab.bo, 350)
     lab.strike(id)
     expect lab.balances() == [700, 1_350, 1_000]
+  })
+}
+
+fn forecast(tab: BrowserTab) -> List<Text> {
+  tab.texts(css(".forecast")) + [tab.texts(css("dialog td")).join(" ")]
+}
+
+test "a director sees what a strike will do, confirms it, and records the purchase"
+    with scenarios, test_tabs {
+  play(() => {
+    (lab, id) = lab_with_result()
+    lab.rename(lab.cy.group_id, "Flash")
+    (office, bench) = (lab.director.open_tab("/"), lab.ann.client.open_tab("/"))
+    expect office.count(css(".step-buttons")) == 1 and bench.count(css(".step-buttons")) == 0
+    office.click("Strike the winner")
+    expect forecast(office) == [
+      "ALD will be chosen, from the same bids. This can't be undone.",
+      "Etch 0 300 Optics 350 0 Flash 100 0",
+    ]
+    office.type("Reason", " ")
+    office.click("Strike it")
+    expect office.is_visible("Give a reason, in up to 200 characters.")
+    office.type("Reason", "Withdrawn")
+    office.click("Strike it")
+    expect office.texts(css(".winner-card h2")) == ["ALD"] and lab.balances() == [700, 1_000, 1_000]
+
+    office.click("Record the purchase")
+    expect office.is_visible("Record the purchase of ALD")
+    office.type("Price paid, in won", "480,000,000")
+    office.click("Record it")
+    expect lab.decision_of(id).status() == :bought(480_000_000)
+    expect office.count(css(".step-buttons, dialog[open]")) == 0
+  })
+}
+
+test "a director sees that a step will set the round aside, and that a strike has to wait"
+    with scenarios, test_tabs {
+  play(() => {
+    lab = new_lab()
+    id = lab.decide([[0, 500, 0], [0, 200, 0], [0, 0, 0]])
+    _ = lab.open_round(term: fall)
+    office = lab.director.open_tab("/rounds/{id}")
+    warning = "The round will be set aside for good, and nothing will be chosen. Spring 2027 can then have a new round, but no second allowance."
+    office.click("Strike the winner")
+    expect forecast(office)[0] == "No other candidate is left with a bid above 0. {warning}"
+    expect office.is_visible("A winner can't be struck while a round is open.")
+    office.click("Cancel")
+    office.click("Set the round aside")
+    expect forecast(office) == [warning, "Etch 0 0 Optics 0 0 Memory 0 0"]
+    office.type("Reason", "No budget")
+    office.click("Set it aside")
+    expect office.is_visible("Nothing is chosen") and office.count(css("dialog[open]")) == 0
+  })
+}
+
+test "a form that was open during another director's strike is refused" with scenarios, test_tabs {
+  forms: List<(Text, Text, Text)> = [
+    ("Record the purchase", "Price paid, in won", "Record it"),
+    ("Strike the winner", "Reason", "Strike it"),
+    ("Set the round aside", "Reason", "Set it aside"),
+  ]
+  (opener, field, button) = forms[each(0..3)]
+  play(() => {
+    (lab, id) = lab_with_result()
+    office = lab.director.open_tab("/")
+    office.click(opener)
+    office.type(field, "5")
+    shown = forecast(office)
+    lab.strike(id)
+    wait(5s)
+    expect forecast(office) == shown
+    for _ in 0..2 { office.click(button) }
+    expect office.has_text(
+      css("dialog[open]"),
+      "Another step was taken since you opened this form.",
+    )
+    expect lab.decision_of(id).steps.size == 1
+
+    office.click("Cancel")
+    office.click("Set the round aside")
+    expect forecast(office)[1] == "Etch 300 0 Optics 0 0 Memory 0 0"
   })
 }

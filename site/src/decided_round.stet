@@ -5,12 +5,14 @@ import ../../share/decisions { Decision, Line, Result }
 import ../../share/korean_time
 import ../../share/plans { Plan }
 import ../../share/terms
+import ../../src/account { Profile }
 import ../../src/rounds { Round }
 import ./explained_result { ExplainedResult }
 import ./statuses { StatusBadge }
+import ./step_forms { StepButtons }
 import ./step_list { StepList }
 
-pub view DecidedRound(round: Round, decision: Decision, own_group_id: Text?) {
+pub view DecidedRound(round: Round, decision: Decision, me: Profile) {
   <header>
     <hgroup>
       <h1>"{terms.name(round.plan.term)} " <StatusBadge status={statuses.of(round.stage)}/></h1>
@@ -26,16 +28,19 @@ pub view DecidedRound(round: Round, decision: Decision, own_group_id: Text?) {
   if decision.standing() is some(standing) {
     <div class="winner-card">
       <Winner plan={round.plan} result={standing} status={decision.status()}/>
-      if standing.lines.first_where(line => line.group_id == own_group_id) is some(own) {
+      if standing.lines.first_where(line => line.group_id == me.group?.id) is some(own) {
         <OwnCharge line={own}/>
       }
     </div>
-    <ExplainedResult result={standing} names={round.plan.candidates.map(it => it.name)}/>
   } else {
     <div class="set-aside about">
       <h2>"Nothing is chosen"</h2>
       <p>"This round was set aside, and each group has had back whatever it paid."</p>
     </div>
+  }
+  if me.is_director { <StepButtons round={round} decision={decision}/> }
+  if decision.standing() is some(standing) {
+    <ExplainedResult result={standing} names={round.plan.candidates.map(it => it.name)}/>
   }
   if not decision.steps.is_empty() { <StepList plan={round.plan} decision={decision}/> }
 }

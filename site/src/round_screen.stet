@@ -24,11 +24,7 @@ pub view RoundView(detail: RoundDetail, me: Profile) {
   match round.stage {
     :draft => <DraftRound round={round} is_director={me.is_director}/>
     :open(period) => <OpenRound detail={detail} period={period} me={me}/>
-    :decided(decision) => <DecidedRound
-      round={round}
-      decision={decision}
-      own_group_id={me.group?.id}
-    />
+    :decided(decision) => <DecidedRound round={round} decision={decision} me={me}/>
     :lapsed(at) => <UndecidedRound round={round} status="No bids">
       "This round closed on {korean_time.date_text(at)} with no bid above 0, so nothing was chosen."
     </UndecidedRound>
