@@ -6,12 +6,13 @@ import ./bids
 import ./closing
 import ./drafts
 import ./groups { Details, ListedGroup }
-import ./lab { Lab, fall, march, new_lab, plan_for, six_pm, spring }
+import ./lab { Lab, fall, lab_with_result, march, new_lab, plan_for, six_pm, spring }
 import ./ledger
 import ./main { play }
 import ./people { invited }
 import ./rounds { Round }
 import ./schedule
+import ./steps
 
 // A whole server is only simulated in a few orders. So each race is also run with several head
 // starts, and with a disk that's slow enough for a call to arrive during another's save.
@@ -128,6 +129,60 @@ test "whatever fails around the deadline, each group is charged once" with scena
     wait(3m)
     expect lab.director.send(Server.rounds.one(id)).round.stage is :decided(_)
     expect lab.balances() == [1_000, 650, 900]
+  })
+}
+
+test "of two directors who take a step at once, just one succeeds" with scenarios {
+  set_time_limit(2m)
+  is_purchase = each(false, true)
+  play(() => {
+    ((lab, id), (deputy, _)) = (lab_with_result(), invited("di", :director))
+    striking = Server.steps.strike(id, 0, "Withdrawn")
+    lag = choose_timing()
+    simulate(only: [], () => {
+      (first, second) = tasks.all(
+        () => {
+          hold_back(lag)
+          lab.director.post_call(striking)
+        },
+        () => {
+          hold_back(-lag)
+          if is_purchase {
+            deputy.post_call(Server.steps.record_purchase(id, 0, 480_000_000))
+          } else {
+            deputy.post_call(striking)
+          }
+        },
+      )
+
+      expect [first.status(), second.status()].sorted() == [200, 400]
+      expect lab.decision_of(id).steps.size == 1
+      if is_purchase and second.status() == 200 {
+        expect lab.standing(id).winner == 1 and lab.balances() == [1_000, 650, 900]
+      } else {
+        expect lab.standing(id).winner == 0 and lab.balances() == [700, 1_000, 1_000]
+      }
+    })
+  })
+}
+
+test "whatever fails during a strike, it happens whole or not at all" with scenarios {
+  set_time_limit(5m)
+  play(() => {
+    (lab, id) = lab_with_result()
+    wait(10s)
+    since = scenarios.checkpoint()
+    simulate(() => _ = lab.director.post_call(Server.steps.strike(id, 0, "Withdrawn")))
+    wait(3m)
+    told = ["ann", "bo", "cy"].count(
+      name => not since.outgoing_calls("MAIL {name}@example.com").is_empty()
+    )
+    if lab.decision_of(id).steps.is_empty() {
+      expect lab.balances() == [1_000, 650, 900] and told == 0
+    } else {
+      expect lab.decision_of(id).steps.size == 1 and lab.standing(id).winner == 0
+      expect lab.balances() == [700, 1_000, 1_000] and told == 3
+    }
   })
 }
 
