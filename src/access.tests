@@ -14,6 +14,7 @@ import ./main { play }
 import ./people { invited }
 import ./rounds
 import ./schedule
+import ./steps
 
 // This finds each export by itself, and fails if a user can see or change what's another's, or use
 // what's only for directors. What the whole lab is meant to see is listed here.
@@ -59,6 +60,8 @@ test "nobody else can tell what a leader has bid, even in a round that's cancele
     play,
     worlds => {
       (lab, (heir, heir_id)) = (new_lab(), invited("di"))
+      to_buy = lab.decide([[1, 0, 0], [0, 0, 0], [0, 0, 0]], term: fall + 1)
+      to_refund = lab.decide([[90, 0, 70], [0, 50, 0], [0, 0, 0]], term: fall + 2)
       (id, etch) = (lab.open_round(), lab.ann.group_id)
       lab.bo.bid(id, [0, 500, 0])
       _ = worlds.secretly_either(
@@ -82,11 +85,14 @@ test "nobody else can tell what a leader has bid, even in a round that's cancele
       _ = lab.director.post_call(Server.groups.update(etch, handover))
       _ = heir.post_call(Server.bids.place(id, etch, Edit.of([900, 0, 5], [1, 0, 0])))
       _ = lab.director.post_call(Server.ledger.give_allowance(fall, 7))
-      try_scheduling(
-        [copy lab.bo.client, copy heir, anonymous(), copy lab.director],
-        lab.director,
-        id,
-      )
+      outsiders = [copy lab.bo.client, copy heir, anonymous(), copy lab.director]
+      try_scheduling(outsiders, lab.director, id)
+      for client in outsiders {
+        _ = client.post_call(Server.steps.strike(to_refund, 0, "Probe"))
+        _ = client.post_call(Server.steps.set_aside(to_refund, 0, "Probe"))
+        _ = client.post_call(Server.steps.record_purchase(to_buy, 0, 1))
+      }
+
       if is_canceled { lab.director.send(Server.schedule.cancel(id, "Curious")) }
     },
     except: ["POST /_calls/closing/close_early"],

@@ -103,9 +103,9 @@ pub fn Leader.bid(self, round_id: Str, amounts: Amounts) {
   _ = @client.send(Server.bids.place(round_id, @group_id, Edit.of(@sealed(), amounts)))
 }
 
-// Opens and closes a spring round, with the bids of Etch, Optics and Memory.
-pub fn Lab.decide(self, bids: [Amounts]) -> Text {
-  id = @open_round()
+// Opens and closes a round, with the bids of Etch, Optics and Memory.
+pub fn Lab.decide(self, bids: [Amounts], term: Term = spring) -> Text {
+  id = @open_round(term: term)
   for i, leader in [copy @ann, copy @bo, copy @cy] { leader.bid(id, bids[i]) }
   @close(id)
   id
