@@ -16,6 +16,8 @@ pub const strike_must_wait = "A winner can't be struck while a round is open."
 
 // Names the groups that stop a step, or returns none if there aren't any.
 pub fn credits_dont_allow(too_rich: [Text], too_poor: [Text]) -> Text? {
+  claim (result is none) == (too_rich.is_empty() and too_poor.is_empty())
+
   var sentences = List<Text>()
   if listed(too_rich) is some(names) {
     sentences.push("A refund would take {names} above a billion credits.")

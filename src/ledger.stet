@@ -6,6 +6,7 @@ import ../share/credits { Credits, max_credits }
 import ../share/decisions { Line }
 import ../share/terms { Term }
 import ./access
+import ./rules
 import ./state { Charge, Entry, State }
 
 pub type Reason = state.Reason
@@ -38,14 +39,45 @@ pub fn collect(edit db: State, edit tx: Tx, lines: [Line], charge: Charge) {
     db.credits_of(line.group_id) == (old db).credits_of(line.group_id) - line.charge
   }
 
+  post_charges(edit db, edit tx, lines, :charge(charge))
+}
+
+pub spec fn can_hold_refunds(db: State, lines: [Line]) -> Bool {
+  lines.all_distinct(line => line.group_id)
+    and every line in lines { db.credits_of(line.group_id) + line.charge <= max_credits }
+}
+
+// Gives back what `collect` took for a winner that no longer stands.
+pub fn refund(edit db: State, edit tx: Tx, lines: [Line], charge: Charge) {
+  proved require can_hold_refunds(db, lines)
+
+  claim every line in lines {
+    db.credits_of(line.group_id) == (old db).credits_of(line.group_id) + line.charge
+  }
+
+  post_charges(edit db, edit tx, lines, :refund(charge))
+}
+
+fn change_for(line: Line, reason: Reason) -> Int {
+  if reason is :refund(_) { line.charge } else { -line.charge }
+}
+
+// Takes each group's charge, or gives it back. There's no line for 0.
+fn post_charges(edit db: State, edit tx: Tx, lines: [Line], reason: Reason) {
+  proved require lines.all_distinct(line => line.group_id)
+  proved require every line in lines {
+    0 <= db.credits_of(line.group_id) + change_for(line, reason) <= max_credits
+  }
+
   for done, line in lines {
     invariant every key: Text {
       db.entries.row(key) == (old db).entries.row(key)
-        or (db.entries.row(key) is some(entry)
-          and entry.reason == :charge(charge)
-          and entry.change < 0
+        or ((old db).entries.row(key) is none
+          and db.entries.row(key) is some(entry)
+          and entry.reason == reason
+          and entry.change != 0
           and any paid in lines {
-            paid.group_id == entry.group_id and entry.change == -paid.charge
+            paid.group_id == entry.group_id and entry.change == change_for(paid, reason)
           })
     }
 
@@ -55,22 +87,29 @@ pub fn collect(edit db: State, edit tx: Tx, lines: [Line], charge: Charge) {
     }
 
     invariant every i in 0..done {
-      db.credits_of(lines[i].group_id) == (old db).credits_of(lines[i].group_id) - lines[i].charge
+      db.credits_of(lines[i].group_id)
+        == (old db).credits_of(lines[i].group_id) + change_for(lines[i], reason)
+    }
+
+    invariant every id: Text {
+      every why: Reason {
+        rules.posted(id, why, old db, db)
+          == if why == reason { db.credits_of(id) - (old db).credits_of(id) } else { 0 }
+      }
+    }
+
+    invariant every id: Text {
+      db.entries.sum_change((old db).entries, entry => if entry.group_id == id {
+        entry.change
+      } else {
+        0
+      }) == db.credits_of(id) - (old db).credits_of(id)
     }
 
     prove db.credits_of(line.group_id) == (old db).credits_of(line.group_id)
-    prove line.charge <= db.credits_of(line.group_id)
+    prove 0 <= db.credits_of(line.group_id) + change_for(line, reason) <= max_credits
     if line.charge > 0 {
-      post(edit db, edit tx, line.group_id, -line.charge, :charge(charge))
-    }
-  }
-}
-
-// Gives back what `collect` took for a winner that no longer stands.
-pub fn refund(edit db: State, edit tx: Tx, lines: [Line], charge: Charge) {
-  for line in lines {
-    if line.charge > 0 {
-      post(edit db, edit tx, line.group_id, line.charge, :refund(charge))
+      post(edit db, edit tx, line.group_id, change_for(line, reason), reason)
     }
   }
 }

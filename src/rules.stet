@@ -377,7 +377,7 @@ pub fn is_decided_again(next: Result?, was: Result, candidate_count: Size) -> Bo
 
 // Whether each group got back its charge in `was` and paid its charge in `next`. Each new line is
 // for a whole charge, so a payer has just one for each, and others none.
-fn is_settled_again(
+pub fn is_settled_again(
   next: Result?,
   was: Result,
   round_id: Str,
@@ -417,11 +417,12 @@ fn is_for_a_whole_charge(new_entry: Entry?, reason: Reason, sign: i8, lines: [Li
 }
 
 // What a change has added to a group's statement for one reason.
-fn posted(group_id: Str, reason: Reason, before: State, after: State) -> i128 {
-  after.entries.total_change(
-    before.entries,
-    entry => if entry.group_id == group_id and entry.reason == reason { entry.change } else { 0 },
-  )
+pub fn posted(group_id: Str, reason: Reason, before: State, after: State) -> i128 {
+  after.entries.total_change(before.entries, entry => amount_for(entry, group_id, reason))
+}
+
+fn amount_for(entry: Entry, group_id: Str, reason: Reason) -> Int {
+  if entry.group_id == group_id and entry.reason == reason { entry.change } else { 0 }
 }
 
 // ## What a close relies on

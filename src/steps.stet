@@ -11,6 +11,7 @@ import ./access
 import ./account
 import ./ledger
 import ./notices
+import ./rules
 import ./state { Charge, Round, State }
 
 export mutation record_purchase(
@@ -35,15 +36,12 @@ export mutation strike(
 ) {
   (plan, decision, standing) = as_seen(db, id, steps_seen)
   if db.has_open_round() { fail calls.invalid(refusals.strike_must_wait) }
-  var next = strikes.decide_again(standing, plan.candidates.size)
-  check_credits(db, standing, next)
-  ledger.refund(edit db, edit tx, standing.lines, charge_for(id, plan, standing))
-  if edit next is some(chosen) {
-    chosen.lines =
-      chosen.lines.map(line => Line { ..line, credits_before: db.credits_of(line.group_id) })
-    ledger.collect(edit db, edit tx, chosen.lines, charge_for(id, plan, chosen))
-  }
-
+  prove every round_id: Text { not rules.is_open(db, round_id) }
+  redecided = strikes.decide_again(standing, plan.candidates.size)
+  check_credits(db, standing, redecided)
+  next = redecided.map(chosen => with_credits(db, chosen, standing))
+  prove rules.is_decided_again(next, standing, plan.candidates.size)
+  settle_again(edit db, edit tx, id, plan, standing, next)
   add_step(edit db, edit tx, id, plan, decision, :strike(explanation), next)
 }
 
@@ -57,7 +55,7 @@ export mutation set_aside(
 ) {
   (plan, decision, standing) = as_seen(db, id, steps_seen)
   check_credits(db, standing, none)
-  ledger.refund(edit db, edit tx, standing.lines, charge_for(id, plan, standing))
+  settle_again(edit db, edit tx, id, plan, standing, none)
   add_step(edit db, edit tx, id, plan, decision, :set_aside(explanation), none)
 }
 
@@ -69,11 +67,40 @@ fn as_seen(db: State, id: Str, steps_seen: Size) -> (Plan, Decision, Result) {
   }
 
   standing = decision.standing() else panic("a round that awaits purchase has a result")
+  if has_a_group_twice(standing.lines) { panic("a result has one line for each group") }
   (plan, decision, standing)
+}
+
+fn has_a_group_twice(lines: [Line]) -> Bool {
+  claim result != lines.all_distinct(line => line.group_id)
+
+  var seen = Set<Text>()
+  for done, line in lines {
+    invariant every id: Text {
+      seen.has(id) == any i in 0..done { lines[i].group_id == id }
+    }
+
+    invariant lines[..done].all_distinct(it => it.group_id)
+
+    if seen.has(line.group_id) { return true }
+    seen.add(line.group_id)
+  }
+
+  false
 }
 
 // A refusal has the groups' names as they are now, since the director has to find them.
 fn check_credits(db: State, was: Result, next: Result?) {
+  require next is none or next?.lines.size == was.lines.size
+
+  // The rules would all hold if every step were refused, so this says when credits allow one.
+  claim succeeds == every i, line in was.lines {
+    db.groups.row(line.group_id) is not none
+      and (next?.lines[i].charge else 0)
+        <= db.credits_of(line.group_id) + line.charge
+        <= max_credits
+  }
+
   var too_rich = List<Text>(), too_poor = List<Text>()
   for i, line in was.lines {
     name = access.group(db, line.group_id).name
@@ -83,6 +110,58 @@ fn check_credits(db: State, was: Result, next: Result?) {
   }
 
   if refusals.credits_dont_allow(too_rich, too_poor) is some(why) { fail calls.invalid(why) }
+}
+
+// Fills in what each group will have once it gets back its charge in `was`.
+fn with_credits(db: State, chosen: Result, was: Result) -> Result {
+  lines = List.filled_by(chosen.lines.size, i => Line {
+    ..chosen.lines[i],
+    credits_before: db.credits_of(was.lines[i].group_id) + was.lines[i].charge,
+  })
+
+  Result { ..chosen, lines }
+}
+
+// Each group gets back its charge in `was`, and then pays its charge in `next`.
+fn settle_again(
+  edit db: State,
+  edit tx: Tx,
+  round_id: Str,
+  plan: Plan,
+  was: Result,
+  next: Result?,
+) {
+  proved require ledger.can_hold_refunds(db, was.lines)
+  proved require if next is some(chosen) {
+    chosen.lines.size == was.lines.size and every i, line in chosen.lines {
+      line.group_id == was.lines[i].group_id
+        and line.charge <= line.credits_before
+        and line.credits_before == db.credits_of(line.group_id) + was.lines[i].charge
+    }
+  }
+
+  claim rules.is_settled_again(next, was, round_id, plan, old db, db)
+
+  refunded = charge_for(round_id, plan, was)
+  ledger.refund(edit db, edit tx, was.lines, refunded)
+  prove every line in was.lines {
+    rules.posted(line.group_id, :refund(refunded), old db, db) == line.charge
+  }
+
+  chosen = next else return
+  charged = charge_for(round_id, plan, chosen)
+  ledger.collect(edit db, edit tx, chosen.lines, charged)
+  prove every line in was.lines {
+    rules.posted(line.group_id, :refund(refunded), old db, db) == line.charge
+  }
+
+  prove every line in chosen.lines {
+    rules.posted(line.group_id, :charge(charged), old db, db) == -line.charge
+  }
+
+  prove every line in chosen.lines {
+    db.credits_of(line.group_id) == line.credits_before - line.charge
+  }
 }
 
 fn charge_for(round_id: Str, plan: Plan, chosen: Result) -> Charge {
