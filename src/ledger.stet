@@ -106,6 +106,17 @@ fn post_charges(edit db: State, edit tx: Tx, lines: [Line], reason: Reason) {
       }) == db.credits_of(id) - (old db).credits_of(id)
     }
 
+    invariant every round_id: Text {
+      every id: Text {
+        db.entries.sum_change((old db).entries, entry => rules.paid_by(entry, round_id, id))
+          == match reason {
+            :charge(charge) if charge.round_id == round_id => rules.charge_in(lines[..done], id)
+            :refund(charge) if charge.round_id == round_id => -rules.charge_in(lines[..done], id)
+            else => 0
+          }
+      }
+    }
+
     prove db.credits_of(line.group_id) == (old db).credits_of(line.group_id)
     prove 0 <= db.credits_of(line.group_id) + change_for(line, reason) <= max_credits
     if line.charge > 0 {

@@ -7,6 +7,7 @@ import ../share/decisions { Decision, Line, Result }
 import ../share/plans { Plan }
 import ../share/strikes
 import ../share/tally
+import ../share/terms { Term }
 import ./roles { Role }
 import ./state { Bid, Charge, Entry, Named, Reason, Round, State }
 
@@ -425,6 +426,51 @@ fn amount_for(entry: Entry, group_id: Str, reason: Reason) -> Int {
   if entry.group_id == group_id and entry.reason == reason { entry.change } else { 0 }
 }
 
+// ## What the rules add up to
+// These are about all the rows, and don't go by the rules above or by an index. They never run.
+
+// A group's charges for a round, less its refunds, are its charge in the standing result, or 0.
+pub spec fn payments_match_results(db: State) -> Bool {
+  every round_id: Text {
+    every group_id: Text {
+      db.entries.sum(entry => paid_by(entry, round_id, group_id))
+        == standing_charge(db, round_id, group_id)
+    }
+  }
+}
+
+pub spec fn paid_by(entry: Entry, round_id: Str, group_id: Str) -> Int {
+  :charge(charge) | :refund(charge) = entry.reason else return 0
+  if charge.round_id == round_id and entry.group_id == group_id { -entry.change } else { 0 }
+}
+
+spec fn standing_charge(db: State, round_id: Str, group_id: Str) -> Int {
+  some(:decided(decision)) = db.rounds.row(round_id)?.stage else return 0
+  standing = decision.standing() else return 0
+  charge_in(standing.lines, group_id)
+}
+
+pub spec fn charge_in(lines: [Line], group_id: Str) -> Int {
+  lines.sum(line => if line.group_id == group_id { Int(line.charge) } else { 0 })
+}
+
+pub spec fn no_term_has_two_rounds(db: State) -> Bool {
+  every one: Text {
+    every other: Text {
+      if term_held_by(db, one) is some(term) and term_held_by(db, other) == term { one == other }
+    }
+  }
+}
+
+// Returns a round's term, if it's open, awaiting purchase or bought.
+pub spec fn term_held_by(db: State, round_id: Str) -> Term? {
+  round = try db.rounds.row(round_id)
+  is_held = round.stage is :open(_)
+    or (round.stage is :decided(decision) and decision.status() is :awaiting_purchase | :bought(_))
+
+  if is_held { round.plan.term } else { none }
+}
+
 // ## What a close relies on
 
 // A round that couldn't close would stay open for good, and no other could open. Only the open
@@ -455,7 +501,10 @@ spec fn has_countable_bids(db: State) -> Bool {
   every key: (Text, Text) { can_be_counted(db, key.0, key.1) }
 }
 
-pub proof fn new_state_is_valid() { claim is_valid(State {}) }
+pub proof fn new_state_is_valid() {
+  claim is_valid(State {})
+  claim payments_match_results(State {}) and no_term_has_two_rounds(State {})
+}
 
 pub spec fn is_open(db: State, round_id: Str) -> Bool {
   db.rounds.row(round_id)?.stage is some(:open(_))

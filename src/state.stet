@@ -317,6 +317,10 @@ pub State is saved_state.Stored {
     // on purpose skips its proof.
     if not tx.skips_proof {
       proved require if rules.is_valid(before) { rules.is_valid(after) }
+
+      // A new server starts out with these too, so they always hold.
+      proved require if rules.payments_match_results(before) { rules.payments_match_results(after) }
+      proved require if rules.no_term_has_two_rounds(before) { rules.no_term_has_two_rounds(after) }
     }
   }
 
