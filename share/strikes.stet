@@ -35,6 +35,19 @@ pub fn bids_on(lines: [Line], candidates: [Size]) -> List<Amounts> {
 pub fn decide_again(was: Result, candidate_count: Size) -> Result? {
   require tally.is_complete(decisions.bids_in(was.lines), candidate_count)
 
+  // What was struck never wins, and nobody pays more than they bid for what does.
+  claim if result is some(next) {
+    next.winner < candidate_count
+      and next.winner != was.winner
+      and not was.struck.has(next.winner)
+      and every group, line in next.lines { line.charge <= was.lines[group].amounts[next.winner] }
+  }
+
+  // The round is only given up if nobody wanted anything that's left.
+  claim (result is none) == every line in was.lines {
+    every i in 0..candidate_count { i == was.winner or was.struck.has(i) or line.amounts[i] == 0 }
+  }
+
   struck = was.struck + [was.winner]
   left = candidates_left(candidate_count, struck)
   bids = bids_on(was.lines, left)

@@ -14,6 +14,7 @@ import ./roles { Role }
 import ./rounds
 import ./schedule
 import ./state { Bid, Period, State }
+import ./steps
 
 // Other amounts for a group's bid in a round.
 pub data Swap { round_id: Text, group_id: Text, amounts: Amounts }
@@ -205,6 +206,28 @@ pub fn setting_a_role_doesnt_tell(
     none,
     swap,
     (it, its_tx) => people.set_role(staff, edit it, edit its_tx, id, role),
+  )
+}
+
+// Bids are only sealed while a round is open. No strike works then, so access.tests can't try one.
+pub fn striking_doesnt_tell(
+  db: State,
+  tx: Tx,
+  swap: Swap,
+  staff: Staff,
+  id: Text,
+  steps_seen: Size,
+  why: Explanation,
+) -> ProofOnly<Bool> fails nothing {
+  claim result
+
+  if not db.has_open_round() { return proof_only(true) }
+  acts_the_same(
+    db,
+    tx,
+    none,
+    swap,
+    (it, its_tx) => steps.strike(staff, edit it, edit its_tx, id, steps_seen, why),
   )
 }
 
