@@ -62,6 +62,7 @@ There are none.
 - Unspent credits carry over to the next term. Credits that are paid go to nobody.
 - Only the amounts are sealed. Everyone can see which groups have bid, by whom and when, and at the close they see every amount.
 - The director may give credits during a round, even though that can decide the winner.
+- The bids are public by the time of a strike, so a director can see what each strike would choose. Nothing checks their reason, or the price that they record.
 - Any director can demote or disable another.
 - Nothing stops groups from colluding. If two each bid 1,000 against another's 900, they win and neither pays.
 - A round needn't be held in its term. The director can decide a later term's round, or give its allowance, today, and can't undo that.
