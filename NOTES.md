@@ -1,7 +1,7 @@
 # Notes
 
 ## Open questions about the spec
-There are none.
+- **May credits expire while a round is open?** The ticket for the carry-over limit doesn't say, and nobody may take credits away during a round, so that rule wins. An allowance is refused then if its limit would cost any active group credits, even where the allowance would more than make up for them. Letting that last case through would keep every sealed bid affordable, but the rule would have to become "no group ends up with less".
 
 ## Rules that must always hold
 
@@ -17,7 +17,7 @@ There are none.
 - Whether a change of leader or an early close is refused, and in what words, never depends on anyone's sealed amounts.
 - Once a group has bid in a round, only the person who placed that bid can change it. They bid for no other group in that round, and don't become a director before it ends.
 - A group that has bid keeps its leader until the round ends, even if the bid is all zeros or the leader's account is disabled. It can still be renamed, and the round called off.
-- No bid is more than its group's credits, and nobody can take credits away while a round is open.
+- No bid is more than its group's credits, and nobody can take credits away while a round is open. That includes an expiry.
 - No bid is placed or changed after the deadline.
 - The bids of a canceled round are never shown.
 
@@ -46,6 +46,8 @@ There are none.
 - No group's credits go below zero or above a billion, even between a refund and the new charge. A step that would do either is refused, naming the groups.
 - A group's credits are the sum of its statement, and no line of a statement is changed or removed.
 - A term's allowance is given once, and every active group gets the same amount, just once. Setting a round aside brings no second one.
+- Credits expire only as an allowance with a carry-over limit is given, and by exactly what an active group held above that limit. A retired group loses nothing.
+- If an allowance is refused, nothing expires.
 
 ## Other rules that a user would notice
 - The limit of a group's credits is on each amount, and not their sum. Only one instrument wins, so a group with 500 credits may bid 500 on several.
@@ -59,7 +61,13 @@ There are none.
 - Everyone sees a round's steps in order, each with its reason or price, its time and the director's name as it was then, and can read every earlier result. A reason has up to 200 characters, and isn't blank.
 - A candidate keeps its letter after another is struck. "Try other bids" leaves out those that were struck.
 - A group's "Paid so far" is less its refunds, and "Rounds tipped" leaves out a round for which it has had everything back.
-- Unspent credits carry over to the next term. Credits that are paid go to nobody.
+- Unspent credits carry over to the next term, unless its allowance has a limit. Credits that are paid or that expire go to nobody.
+- A carry-over limit is a whole number from 0 to a billion, and starts blank on every form. What a group holds above it expires, and then the group gets the whole allowance. The ceiling of a billion is judged after the expiry.
+- An expiry is its own line on the statement, just before the allowance's, and names the term and the limit. There's no line for 0, it isn't in "Paid so far", and nobody is mailed.
+- A limit applies once. A later refund is paid in full, and doesn't bring back what expired.
+- Before confirming an allowance, the director sees which groups would lose credits, and how many. That follows other people's changes, and what expires goes by the credits as the allowance is given.
+- While a round is open, an allowance with a limit is only accepted if no active group holds more than the limit. Otherwise the form says that it has to wait.
+- The groups' screen gives the latest allowance's limit, if it had one. The latest is the one for the latest term, whichever was given last.
 - Only the amounts are sealed. Everyone can see which groups have bid, by whom and when, and at the close they see every amount.
 - The director may give credits during a round, even though that can decide the winner.
 - The bids are public by the time of a strike, so a director can see what each strike would choose. Nothing checks their reason, or the price that they record.
