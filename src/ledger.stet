@@ -7,7 +7,7 @@ import ../share/decisions { Line }
 import ../share/terms { Term }
 import ./access
 import ./rules
-import ./state { Charge, Entry, State }
+import ./state { Allowance, Charge, Entry, State }
 
 pub type Reason = state.Reason
 pub type Explanation = state.Explanation
@@ -141,11 +141,14 @@ export query statement(_user: User, db: State, group_id: Text) -> List<Statement
   lines.reversed()
 }
 
-pub data Allowance { key term: Term, amount: Credits }
+pub data ListedAllowance { key term: Term, amount: Credits, carry_limit: Credits? }
 
 // Returns the allowances that have been given, with the latest term first.
-export query allowances(_user: User, db: State) -> List<Allowance> {
-  db.allowances.all().reversed().map(row => Allowance { term: row.key(), amount: row.value() })
+export query allowances(_user: User, db: State) -> List<ListedAllowance> {
+  db.allowances.all().reversed().map(row => {
+    Allowance { amount, carry_limit } = row.value()
+    ListedAllowance { term: row.key(), amount, carry_limit }
+  })
 }
 
 export mutation give_allowance(
@@ -165,7 +168,7 @@ export mutation give_allowance(
 
   group_ids = db.active_group_ids()
   if group_ids.is_empty() { fail calls.invalid("Add the groups first.") }
-  db.allowances.insert(term, amount)
+  db.allowances.insert(term, Allowance { amount })
   for done, id in group_ids {
     invariant every key: Text {
       (db.balances.row(key) else 0)

@@ -60,15 +60,15 @@ pub fn allowance_is_given_once(before: State, after: State) -> Bool {
     and after.entries.all_changes(before.entries, (_, _, new_entry) => {
       entry = new_entry else return true
       :allowance(term) = entry.reason else return true
-      not before.allowances.has(term) and after.allowances.get(term) == entry.change
+      not before.allowances.has(term) and after.allowances.get(term)?.amount == entry.change
     })
 }
 
 // Each new line is for the whole amount, and a statement adds up to the credits. So this leaves an
 // active group just one new line, and a retired one none.
 pub fn allowance_reaches_each_group_once(before: State, after: State) -> Bool {
-  after.allowances.all_changes(before.allowances, (term, _, new_amount) => {
-    amount = new_amount else return true
+  after.allowances.all_changes(before.allowances, (term, _, allowance) => {
+    amount = allowance?.amount else return true
     group_ids = after.active_group_ids()
     amount > 0
       and group_ids.all(id => after.credits_of(id) == before.credits_of(id) + amount)

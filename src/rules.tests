@@ -7,7 +7,8 @@ import ../share/decisions { Action, Decision, Line, Result, Step }
 import ../share/terms { Term }
 import ./lab { fall, plan_for, spring }
 import ./state {
-  Bid, Cancellation, Charge, Entry, Group, LeaderChange, Named, Period, Reason, Round, Stage,
+  Allowance, Bid, Cancellation, Charge, Entry, Group, LeaderChange, Named, Period, Reason, Round,
+  Stage,
 }
 
 const now = Moment.epoch() + 24h
@@ -17,7 +18,7 @@ fn sample_lab() -> State {
   var db = State {}
   db.groups.insert("etch", Group { name: "Etch", leader_id: "ann" })
   db.groups.insert("optics", Group { name: "Optics", leader_id: "bo" })
-  db.allowances.insert(spring, 100)
+  db.allowances.insert(spring, Allowance { amount: 100 })
   for id in ["etch", "optics"] { post(edit db, id, 100, :allowance(spring)) }
   db
 }
@@ -76,7 +77,7 @@ test "a term's allowance is given once, at one amount" {
   expect broken_by("director", sample_lab(), db => post(edit db, "etch", 100, :allowance(spring)))
     == rule
   expect broken_by("director", sample_lab(), db => {
-    db.allowances.insert(fall, 100)
+    db.allowances.insert(fall, Allowance { amount: 100 })
     post(edit db, "etch", 200, :allowance(fall))
   }) == rule
 }
@@ -99,7 +100,7 @@ test "every active group gets an allowance, just once" {
 
   for (group_ids, amount, broken) in cases {
     expect broken_by("director", before, db => {
-      db.allowances.insert(fall, amount)
+      db.allowances.insert(fall, Allowance { amount })
       for id in group_ids { post(edit db, id, amount, :allowance(fall)) }
     }) == broken
   }
@@ -107,8 +108,8 @@ test "every active group gets an allowance, just once" {
   // Nor can another line stand in for it.
   stand_in: Reason = each(Reason.adjustment("x"), Reason.allowance(fall + 1))
   expect broken_by("director", before, db => {
-    db.allowances.insert(fall, 5)
-    if stand_in is :allowance(term) { db.allowances.insert(term, 5) }
+    db.allowances.insert(fall, Allowance { amount: 5 })
+    if stand_in is :allowance(term) { db.allowances.insert(term, Allowance { amount: 5 }) }
     post(edit db, "etch", 5, :allowance(fall))
     post(edit db, "optics", 5, stand_in)
   }) == rule

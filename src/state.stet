@@ -33,6 +33,15 @@ pub GroupIndexes is store.Indexes<Text, Group> {
   }
 }
 
+// With a `carry_limit`, whatever an active group held above it expired as the allowance was given.
+pub data Allowance { amount: Credits, carry_limit: Credits? = none }
+
+// Earlier releases saved just the amount.
+pub Allowance is store.Row {
+  version = 2
+  fn upgrade(take amount: Credits) -> Allowance { Allowance { amount } }
+}
+
 pub data Charge { round_id: Text, instrument: Text }
 pub type Reason = allowance(Term) | adjustment(Explanation) | charge(Charge) | refund(Charge)
 
@@ -104,7 +113,7 @@ pub type State {
   pub groups: store.Table<Text, Group, store.InMemory, GroupIndexes> = store.Table(),
   pub balances: store.Table<Text, Credits> = store.Table(),  // by group id
   pub entries: store.Table<Text, Entry, store.InMemory, EntryIndexes> = store.Table(),
-  pub allowances: store.Table<Term, Credits> = store.Table(),
+  pub allowances: store.Table<Term, Allowance> = store.Table(),
   pub rounds: store.Table<Text, Round, store.InMemory, RoundIndexes> = store.Table(),
   pub bids: store.Table<(Text, Text), Bid> = store.Table(),  // by round id and group id
 

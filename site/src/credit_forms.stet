@@ -2,10 +2,10 @@
 import widgets/toasts
 import ../../share/terms
 import ../../src/groups { ListedGroup }
-import ../../src/ledger { Allowance }
+import ../../src/ledger { ListedAllowance }
 import ./layout { Field, FormButtons, FormDialog }
 
-pub view AllowanceDialog(given: List<Allowance>, on.close) {
+pub view AllowanceDialog(given: List<ListedAllowance>, on.close) {
   // These are fixed as the dialog opens. If they followed another director's allowance, this form
   // would move on to the next term, and give that one too.
   var offered_terms =
