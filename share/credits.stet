@@ -8,3 +8,10 @@ pub type Credits = Int
 
 // One group's bids, with an amount for each candidate in the order that they're listed.
 pub type Amounts = List<Credits>
+
+// Returns how many of a group's credits expire as an allowance with this limit is given.
+pub fn expiring(held: Credits, carry_limit: Credits) -> Credits {
+  claim held - result == min(held, carry_limit)
+
+  if held > carry_limit { held - carry_limit } else { 0 }
+}

@@ -14,6 +14,10 @@ pub fn close_is_held_up(waiting: [Text]) -> Text? {
 // A new charge could leave a group with less than it has bid in the open round.
 pub const strike_must_wait = "A winner can't be struck while a round is open."
 
+// So could an expiry.
+pub const expiry_must_wait =
+  "Credits can't expire while a round is open. Wait until it ends, or raise or clear the limit."
+
 // Names the groups that stop a step, or returns none if there aren't any.
 pub fn credits_dont_allow(too_rich: [Text], too_poor: [Text]) -> Text? {
   claim (result is none) == (too_rich.is_empty() and too_poor.is_empty())

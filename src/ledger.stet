@@ -4,10 +4,11 @@ import fields
 import server/backend { Staff, Tx, User }
 import ../share/credits { Credits, max_credits }
 import ../share/decisions { Line }
+import ../share/refusals
 import ../share/terms { Term }
 import ./access
 import ./rules
-import ./state { Allowance, Charge, Entry, State }
+import ./state { Allowance, Charge, Entry, Expiry, State }
 
 pub type Reason = state.Reason
 pub type Explanation = state.Explanation
@@ -24,6 +25,16 @@ fn give(edit db: State, edit tx: Tx, group_id: Str, amount: Credits, take reason
   }
 
   post(edit db, edit tx, group_id, amount, reason)
+}
+
+// Takes whatever a group holds above the limit. There's no line for 0.
+fn expire(edit db: State, edit tx: Tx, group_id: Str, expiry: Expiry) {
+  lost = credits.expiring(db.credits_of(group_id), expiry.carry_limit)
+  if lost == 0 { return }
+
+  // Refusing only what would undercut the group's bid would give that bid away.
+  if db.has_open_round() { fail calls.invalid(refusals.expiry_must_wait) }
+  post(edit db, edit tx, group_id, -lost, :expiry(expiry))
 }
 
 pub spec fn can_pay(db: State, lines: [Line]) -> Bool {
@@ -157,6 +168,7 @@ export mutation give_allowance(
   edit tx: Tx,
   term: Term,
   amount: Credits,
+  carry_limit: Credits? = none,
 ) {
   if amount == 0 {
     fail calls.invalid("Give at least 1 credit.", field: "amount")
@@ -168,7 +180,7 @@ export mutation give_allowance(
 
   group_ids = db.active_group_ids()
   if group_ids.is_empty() { fail calls.invalid("Add the groups first.") }
-  db.allowances.insert(term, Allowance { amount })
+  db.allowances.insert(term, Allowance { amount, carry_limit })
   for done, id in group_ids {
     invariant every key: Text {
       (db.balances.row(key) else 0)
@@ -181,6 +193,10 @@ export mutation give_allowance(
           and entry.reason == :allowance(term)
           and entry.change == amount
           and group_ids.has(entry.group_id))
+    }
+
+    if carry_limit is some(limit) {
+      expire(edit db, edit tx, id, Expiry { term, carry_limit: limit })
     }
 
     give(edit db, edit tx, id, amount, :allowance(term))

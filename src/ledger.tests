@@ -1,9 +1,8 @@
 import test_tabs { css }
-import server/scenarios { TestClient, kill, start, wait }
+import server/scenarios { kill, start, wait }
 import ./account { signed_in }
 import ./lab { fall, new_lab, new_leader, spring }
-import ./groups
-import ./main { play, play_on }
+import ./main { play }
 
 test "allowances and adjustments add up on a group's statement" with scenarios, test_tabs {
   play(() => {
@@ -80,25 +79,5 @@ test "credits stay between zero and a billion, and only a director changes them"
     expect ann.send(Server.ledger.adjust(etch, :give, 5, "Mine")) fails e and e.kind is :forbidden
     expect ann.send(Server.ledger.give_allowance(fall, 5)) fails e and e.kind is :forbidden
     expect lab.balances() == [0, 1_000, 1_000]
-  })
-}
-
-// What the last release without carry-over limits saved, after `lab_with_result`.
-const journal_before_limits: [u8] = embed "before_limits.journal"
-
-test "an allowance from an earlier release has no limit, and its statements are as they were"
-    with scenarios {
-  play_on([("data/state.0", journal_before_limits)], () => {
-    director = signed_in("director")
-    expect director.send(Server.ledger.allowances())
-      == [ListedAllowance { term: spring, amount: 1_000, carry_limit: none }]
-    expect statements(director) == [[1_000], [1_000, -350], [1_000, -100]]
-  })
-}
-
-// Returns the changes on each group's statement, with the oldest first.
-fn statements(client: TestClient) -> List<List<Int>> {
-  client.send(Server.groups.list()).map(group => {
-    client.send(Server.ledger.statement(group.id)).reversed().map(line => line.change)
   })
 }

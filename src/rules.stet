@@ -9,7 +9,7 @@ import ../share/strikes
 import ../share/tally
 import ../share/terms { Term }
 import ./roles { Role }
-import ./state { Bid, Charge, Entry, Named, Reason, Round, State }
+import ./state { Allowance, Bid, Charge, Entry, Named, Reason, Round, State }
 
 fn is_by_director(tx: Tx) -> Bool { tx.role >= Role.director.rank() }
 
@@ -64,26 +64,56 @@ pub fn allowance_is_given_once(before: State, after: State) -> Bool {
     })
 }
 
-// Each new line is for the whole amount, and a statement adds up to the credits. So this leaves an
-// active group just one new line, and a retired one none.
+// Each new line is for the whole amount or the whole excess, and a statement adds up to the
+// credits. So this leaves an active group one line for the allowance, and one for any expiry. A
+// retired group has none.
 pub fn allowance_reaches_each_group_once(before: State, after: State) -> Bool {
-  after.allowances.all_changes(before.allowances, (term, _, allowance) => {
-    amount = allowance?.amount else return true
+  after.allowances.all_changes(before.allowances, (term, _, new_allowance) => {
+    allowance = new_allowance else return true
     group_ids = after.active_group_ids()
-    amount > 0
-      and group_ids.all(id => after.credits_of(id) == before.credits_of(id) + amount)
+    allowance.amount > 0
+      and group_ids.all(id => has_its_share(id, allowance, before, after))
       and after.entries.all_changes(before.entries, (_, _, new_entry) => {
         entry = new_entry else return false
-        entry.reason == :allowance(term) and group_ids.has(entry.group_id)
+        is_for_term =
+          entry.reason == :allowance(term) or (entry.reason is :expiry(it) and it.term == term)
+        is_for_term and group_ids.has(entry.group_id)
       })
   })
 }
 
-// This keeps each sealed bid within its group's credits, without looking at the bid.
-pub fn credits_stay_while_open(before: State, after: State) -> Bool {
-  after.balances.all_changes(before.balances, (_, old_balance, new_balance) => {
-    (new_balance else 0) >= (old_balance else 0) or after.rounds.count_by(it => it.open, 1) == 0
+fn has_its_share(group_id: Str, allowance: Allowance, before: State, after: State) -> Bool {
+  held = before.credits_of(group_id)
+  carried = min(held, allowance.carry_limit else held)
+
+  // An expiry and an allowance can cancel out, so the credits alone don't show that both are there.
+  after.credits_of(group_id) == carried + allowance.amount
+    and (carried == held or line_count(after, group_id) == line_count(before, group_id) + 2)
+}
+
+fn line_count(db: State, group_id: Str) -> Size { db.entries.count_by(it => it.group, group_id) }
+
+pub fn expiries_come_with_a_limit(before: State, after: State) -> Bool {
+  after.entries.all_changes(before.entries, (_, _, new_entry) => {
+    entry = new_entry else return true
+    :expiry(expiry) = entry.reason else return true
+    not before.allowances.has(expiry.term)
+      and after.allowances.get(expiry.term)?.carry_limit == expiry.carry_limit
+      and entry.change == expiry.carry_limit - before.credits_of(entry.group_id)
+      and entry.change < 0
   })
+}
+
+// This keeps each sealed bid within its group's credits, without looking at the bid. An expiry
+// takes credits away even if the allowance makes up for it.
+pub fn credits_stay_while_open(before: State, after: State) -> Bool {
+  is_between_rounds = after.rounds.count_by(it => it.open, 1) == 0
+  after.balances.all_changes(before.balances, (_, old_balance, new_balance) => {
+    (new_balance else 0) >= (old_balance else 0) or is_between_rounds
+  })
+    and after.entries.all_changes(before.entries, (_, _, entry) => {
+      entry?.reason is not some(:expiry(_)) or is_between_rounds
+    })
 }
 
 // ## Rounds

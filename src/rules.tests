@@ -7,8 +7,8 @@ import ../share/decisions { Action, Decision, Line, Result, Step }
 import ../share/terms { Term }
 import ./lab { fall, plan_for, spring }
 import ./state {
-  Allowance, Bid, Cancellation, Charge, Entry, Group, LeaderChange, Named, Period, Reason, Round,
-  Stage,
+  Allowance, Bid, Cancellation, Charge, Entry, Expiry, Group, LeaderChange, Named, Period, Reason,
+  Round, Stage,
 }
 
 const now = Moment.epoch() + 24h
@@ -115,6 +115,64 @@ test "every active group gets an allowance, just once" {
   }) == rule
 }
 
+fn expiry(carry_limit: Credits, term: Term = fall) -> Reason {
+  :expiry(Expiry { term, carry_limit })
+}
+
+// Gives the fall's allowance of 30, after these lines.
+fn give_after(edit db: State, carry_limit: Credits?, lines: [(Text, Int, Reason)]) {
+  db.allowances.insert(fall, Allowance { amount: 30, carry_limit })
+  for (id, change, reason) in lines { post(edit db, id, change, reason) }
+  for id in ["etch", "optics"] { post(edit db, id, 30, :allowance(fall)) }
+}
+
+// Etch has 100 credits, Optics 70, and Wet, which is retired, 100.
+fn uneven_lab() -> State {
+  var db = sample_lab()
+  post(edit db, "optics", -30, :adjustment("x"))
+  db.groups.insert("wet", Group { name: "Wet", leader_id: none, is_retired: true })
+  post(edit db, "wet", 100, :adjustment("x"))
+  db
+}
+
+test "credits only expire as an allowance is given, by what's held above its limit" {
+  rule = "credits only expire as an allowance is given, by what's held above its limit"
+  share_rule = "every active group gets an allowance, just once"
+  due: (Text, Int, Reason) = ("etch", -30, expiry(70))
+  cases: List<(Credits?, List<(Text, Int, Reason)>, Text)> = [
+    (70, [due], ""),
+    (100, [], ""),
+    (70, [], share_rule),
+    (none, [due], share_rule),
+    (70, [("etch", -29, expiry(70))], share_rule),
+    (70, [("etch", -15, expiry(70)), ("etch", -15, expiry(70))], share_rule),
+    (70, [due, due, ("etch", 30, :allowance(fall))], share_rule),
+    (70, [("etch", -30, :adjustment("x"))], share_rule),
+    (70, [("etch", -30, expiry(70, term: spring))], share_rule),
+    (70, [due, ("wet", -30, expiry(70))], share_rule),
+    (70, [("etch", -30, expiry(60))], rule),
+    (70, [due, ("optics", 0, expiry(70))], rule),
+  ]
+
+  for (carry_limit, lines, broken) in cases {
+    expect broken_by("director", uneven_lab(), db => give_after(edit db, carry_limit, lines))
+      == broken
+  }
+
+  // Etch's two lines would cancel out, but it can't go without them.
+  expect broken_by("director", uneven_lab(), db => {
+    db.allowances.insert(fall, Allowance { amount: 30, carry_limit: 70 })
+    post(edit db, "optics", 30, :allowance(fall))
+  }) == share_rule
+
+  // Nothing expires before its allowance is given, or again afterward.
+  var given = uneven_lab()
+  give_after(edit given, 70, [due])
+  for before in [uneven_lab(), given] {
+    expect broken_by("director", before, db => post(edit db, "etch", -30, expiry(70))) == rule
+  }
+}
+
 test "only a director runs a round" {
   draft = Round { plan: plan_for(spring), stage: :draft }
   expect broken_by("director", sample_lab(), db => db.rounds.put("1", draft)) == ""
@@ -182,6 +240,12 @@ test "no credits are taken away while a round is open" {
     == ""
   expect broken_by("director", bidding_lab(), db => post(edit db, "etch", -1, :adjustment("x")))
     == "no credits are taken away while a round is open"
+
+  // Not even if the allowance makes up for them.
+  expect broken_by("director", bidding_lab(), db => give_after(edit db, 100, [])) == ""
+  expect broken_by("director", bidding_lab(), db => {
+    give_after(edit db, 99, [("etch", -1, expiry(99)), ("optics", -1, expiry(99))])
+  }) == "no credits are taken away while a round is open"
 }
 
 fn bid(edit db: State, by_id: Str, group_id: Str, amounts: Amounts) {

@@ -43,7 +43,14 @@ pub Allowance is store.Row {
 }
 
 pub data Charge { round_id: Text, instrument: Text }
-pub type Reason = allowance(Term) | adjustment(Explanation) | charge(Charge) | refund(Charge)
+pub data Expiry { term: Term, carry_limit: Credits }
+
+pub type Reason =
+  | allowance(Term)
+  | adjustment(Explanation)
+  | charge(Charge)
+  | refund(Charge)
+  | expiry(Expiry)
 
 // A line of a group's statement.
 pub data Entry { group_id: Text, change: Int, reason: Reason, at: Moment }
@@ -243,6 +250,12 @@ pub State is saved_state.Stored {
       rules.allowance_reaches_each_group_once(before, after),
     )
     proved require shares_kept
+
+    expiries_kept = tx.keeps_rule(
+      "credits only expire as an allowance is given, by what's held above its limit",
+      rules.expiries_come_with_a_limit(before, after),
+    )
+    proved require expiries_kept
 
     rounds_kept = tx.keeps_rule(
       "only a director runs a round, though it closes by itself",

@@ -1,0 +1,156 @@
+// The limit on what carries over. `lab_with_result` leaves credits of 1,000, 650 and 900.
+import json
+import test_tabs { css }
+import server/scenarios { TestClient, wait }
+import ../share/credits { Credits }
+import ./account { signed_in }
+import ./groups { Details }
+import ./lab { fall, lab_with_result, spring }
+import ./ledger { ListedAllowance }
+import ./main { play, play_on }
+import ./schedule
+
+// Returns the changes on each group's statement, with the oldest first.
+fn statements(client: TestClient) -> List<List<Int>> {
+  client.send(Server.groups.list()).map(group => {
+    client.send(Server.ledger.statement(group.id)).reversed().map(line => line.change)
+  })
+}
+
+const spring_statements: List<List<Int>> = [[1_000], [1_000, -350], [1_000, -100]]
+
+test "what a group holds above the limit expires, just before it gets the whole allowance"
+    with scenarios {
+  cases: List<(Credits?, List<Int>, List<List<Int>>)> = [
+    (700, [1_700, 1_650, 1_700], [[-300, 1_000], [1_000], [-200, 1_000]]),
+    (none, [2_000, 1_650, 1_900], [[1_000], [1_000], [1_000]]),
+    (0, [1_000, 1_000, 1_000], [[-1_000, 1_000], [-650, 1_000], [-900, 1_000]]),
+    (900, [1_900, 1_650, 1_900], [[-100, 1_000], [1_000], [1_000]]),
+    (1_000_000_000, [2_000, 1_650, 1_900], [[1_000], [1_000], [1_000]]),
+  ]
+  (limit, balances, gained) = cases[each(0..5)]
+  play(() => {
+    (lab, _) = lab_with_result()
+    wait(1m)
+    since = scenarios.checkpoint()
+    lab.director.send(Server.ledger.give_allowance(fall, 1_000, limit))
+    expect lab.balances() == balances
+    expect statements(lab.director) == [0, 1, 2].map(i => spring_statements[i] + gained[i])
+    wait(1m)
+    expect since.outgoing_calls("MAIL").is_empty()
+  })
+}
+
+test "an expiry names its term and limit, and isn't a payment" with scenarios, test_tabs {
+  play(() => {
+    (lab, _) = lab_with_result()
+    lab.director.send(Server.ledger.give_allowance(fall, 1_000, 700))
+    tab = lab.bo.client.open_tab("/groups/{lab.ann.group_id}")
+    expect tab.texts(css("td.reason")) == [
+      "Allowance for Fall 2027",
+      "Expired above the carry-over limit of 700 for Fall 2027",
+      "Allowance for Spring 2027",
+    ]
+    expect tab.texts(css("td.change")) == ["+1,000", "−300", "+1,000"]
+    expect tab.texts(css("td.balance")) == ["1,700", "700", "1,000"]
+    expect tab.texts(css(".stats dd")) == ["1,700", "0", "0"]
+    tab.visit("/groups/{lab.bo.group_id}")
+    expect tab.texts(css(".stats dd")) == ["1,650", "350", "1"]
+    tab.visit("/groups/{lab.cy.group_id}")
+    expect tab.texts(css(".stats dd")) == ["1,700", "100", "1"]
+  })
+}
+
+test "nothing expires if an allowance is refused" with scenarios {
+  play(() => {
+    (lab, _) = lab_with_result()
+    expect lab.ann.client.send(Server.ledger.give_allowance(fall, 1_000, 700)) fails e
+      and e.kind is :forbidden
+    for limit in [-1, 1_000_000_001] {
+      body = json.fill(`{"term": ?, "amount": 1000, "carry_limit": ?}`, fall, limit)
+      reply = lab.director.post("/_calls/ledger/give_allowance", body)
+      expect reply.status() == 400 and reply.contains("carry_limit")
+    }
+
+    expect lab.director.send(Server.ledger.give_allowance(fall, 0, 700)) fails e
+      and e.message == "Give at least 1 credit."
+    expect lab.director.send(Server.ledger.give_allowance(spring, 1_000, 0)) fails e
+      and e.message == "The allowance for Spring 2027 has already been given."
+    expect statements(lab.director) == spring_statements
+  })
+}
+
+test "a retired group loses nothing, even once it's brought back" with scenarios {
+  play(() => {
+    (lab, _) = lab_with_result()
+    lab.director.send(Server.groups.set_retired(lab.cy.group_id, true))
+    _ = lab.director.send(Server.groups.add(Details { name: "Packaging", leader_id: none }))
+    lab.director.send(Server.ledger.give_allowance(fall, 1_000, 500))
+    expect lab.balances() == [1_500, 1_500, 900, 1_000]
+    lab.director.send(Server.groups.set_retired(lab.cy.group_id, false))
+    expect lab.balances() == [1_500, 1_500, 900, 1_000]
+  })
+}
+
+test "the ceiling of a billion is judged after the expiry" with scenarios {
+  play(() => {
+    (lab, _) = lab_with_result()
+    lab.director.send(Server.ledger.adjust(lab.ann.group_id, :give, 999_999_000, "Windfall"))
+    untouched = statements(lab.director)
+    expect lab.director.send(Server.ledger.give_allowance(fall, 1_000, 999_999_001)) fails e
+      and e.message == "A group can't hold more than a billion credits."
+    expect statements(lab.director) == untouched
+    lab.director.send(Server.ledger.give_allowance(fall, 1_000, 999_999_000))
+    expect lab.balances() == [1_000_000_000, 1_650, 1_900]
+  })
+}
+
+test "a limit applies once, and not to a later refund or allowance" with scenarios {
+  play(() => {
+    (lab, id) = lab_with_result()
+    lab.director.send(Server.ledger.give_allowance(fall, 1_000, 700))
+    lab.strike(id)
+    expect lab.standing(id).winner == 0 and lab.balances() == [1_400, 2_000, 1_800]
+    lab.director.send(Server.ledger.give_allowance(fall + 1, 5))
+    expect lab.balances() == [1_405, 2_005, 1_805]
+  })
+}
+
+test "while a round is open, a limit is only accepted if it costs nobody anything" with scenarios {
+  play(() => {
+    (lab, _) = lab_with_result()
+    id = lab.open_round(term: fall)
+    lab.ann.bid(id, [1_000, 0, 0])
+
+    // The first would leave Etch with less than its bid, and the second wouldn't.
+    for (amount, limit) in [(Credits(100), Credits(0)), (1_000, 999)] {
+      expect lab.director.send(Server.ledger.give_allowance(fall, amount, limit)) fails e
+        and e.message.starts_with("Credits can't expire while a round is open.")
+    }
+
+    expect statements(lab.director) == spring_statements
+    lab.director.send(Server.ledger.give_allowance(fall, 1_000, 1_000))
+    expect lab.balances() == [2_000, 1_650, 1_900]
+    lab.director.send(Server.schedule.cancel(id, "Later"))
+    lab.director.send(Server.ledger.give_allowance(fall + 1, 100, 0))
+    expect lab.balances() == [100, 100, 100]
+  })
+}
+
+// What the last release without carry-over limits saved, after `lab_with_result`.
+const journal_before_limits: [u8] = embed "before_limits.journal"
+
+test "an allowance from an earlier release has no limit, and its statements are as they were"
+    with scenarios {
+  play_on([("data/state.0", journal_before_limits)], () => {
+    // Every scene numbers its calls alike, so until the server forgets that one's, these are
+    // repeats.
+    wait(48h)
+    director = signed_in("director")
+    expect director.send(Server.ledger.allowances())
+      == [ListedAllowance { term: spring, amount: 1_000, carry_limit: none }]
+    expect statements(director) == spring_statements
+    director.send(Server.ledger.give_allowance(fall, 1_000, 700))
+    expect director.send(Server.groups.list()).map(group => group.credits) == [1_700, 1_650, 1_700]
+  })
+}
