@@ -1,7 +1,7 @@
 // The limit on what carries over. `lab_with_result` leaves credits of 1,000, 650 and 900.
 import json
-import test_tabs { css }
-import server/scenarios { TestClient, wait }
+import test_tabs { BrowserTab, css }
+import server/scenarios { TestClient, kill, start, wait }
 import ../share/credits { Credits }
 import ./account { signed_in }
 import ./groups { Details }
@@ -92,7 +92,7 @@ test "a retired group loses nothing, even once it's brought back" with scenarios
   })
 }
 
-test "the ceiling of a billion is judged after the expiry" with scenarios {
+test "the ceiling of a billion is judged after the expiry" with scenarios, test_tabs {
   play(() => {
     (lab, _) = lab_with_result()
     lab.director.send(Server.ledger.adjust(lab.ann.group_id, :give, 999_999_000, "Windfall"))
@@ -102,6 +102,7 @@ test "the ceiling of a billion is judged after the expiry" with scenarios {
     expect statements(lab.director) == untouched
     lab.director.send(Server.ledger.give_allowance(fall, 1_000, 999_999_000))
     expect lab.balances() == [1_000_000_000, 1_650, 1_900]
+    expect lab.ann.client.open_tab("/groups").has_text(css("hgroup p"), "most 999,999,000 credits")
   })
 }
 
@@ -134,6 +135,90 @@ test "while a round is open, a limit is only accepted if it costs nobody anythin
     lab.director.send(Server.schedule.cancel(id, "Later"))
     lab.director.send(Server.ledger.give_allowance(fall + 1, 100, 0))
     expect lab.balances() == [100, 100, 100]
+  })
+}
+
+const limit_field = "Most that each group carries over"
+
+fn open_form(director: TestClient) -> BrowserTab {
+  tab = director.open_tab("/groups")
+  tab.click("Give an allowance")
+  tab
+}
+
+fn losses_in(tab: BrowserTab) -> Text { tab.texts(css("dialog td")).join(" ") }
+
+test "the form shows who would lose what, and the groups' screen then gives the limit"
+    with scenarios, test_tabs {
+  play(() => {
+    (lab, _) = lab_with_result()
+    office = open_form(lab.director)
+    expect office.value(limit_field) == "" and losses_in(office) == ""
+    office.type(limit_field, "1,000")
+    expect office.is_visible("No group would lose any credits.") and losses_in(office) == ""
+    office.type(limit_field, "0")
+    expect losses_in(office) == "Etch 1,000 Optics 650 Memory 900"
+    office.type(limit_field, "700")
+    expect losses_in(office) == "Etch 300 Memory 200"
+    office.click("Give to every group")
+    expect office.texts(css("td.credits")) == ["1,700", "1,650", "1,700"]
+
+    kill()
+    start([])
+    bench = lab.ann.client.open_tab("/groups")
+    expect bench.texts(css("hgroup p")) == [
+      "The latest allowance was 1,000 each, for Fall 2027. Each group carried over at most 700 credits.",
+    ]
+
+    // The next form doesn't inherit the limit.
+    office.click("Give an allowance")
+    expect office.value(limit_field) == ""
+    office.click("Give to every group")
+    expect lab.balances() == [2_700, 2_650, 2_700]
+    expect office.texts(css("hgroup p")) == [
+      "The latest allowance was 1,000 each, for Spring 2028. Credits that aren't spent carry over.",
+    ]
+  })
+}
+
+test "a limit of 0 isn't taken for a blank one, nor is one that can't be read"
+    with scenarios, test_tabs {
+  play(() => {
+    (lab, _) = lab_with_result()
+    office = open_form(lab.director)
+    for typed in ["-1", "1,000,000,001", "700.5", "lots"] {
+      office.type(limit_field, typed)
+      for _ in 0..2 { office.click("Give to every group") }
+      expect office.count(css("dialog .field-error")) == 1 and losses_in(office) == ""
+      expect statements(lab.director) == spring_statements
+    }
+
+    office.type(limit_field, "0")
+    office.click("Give to every group")
+    expect lab.balances() == [1_000, 1_000, 1_000]
+    expect office.has_text(css("hgroup p"), "Each group carried over at most 0 credits.")
+  })
+}
+
+test "an open form follows the groups' credits, and says when an expiry has to wait"
+    with scenarios, test_tabs {
+  play(() => {
+    (lab, _) = lab_with_result()
+    office = open_form(lab.director)
+    office.type(limit_field, "700")
+    lab.director.send(Server.groups.set_retired(lab.cy.group_id, true))
+    lab.director.send(Server.ledger.adjust(lab.bo.group_id, :give, 51, "More"))
+    wait(5s)
+    expect losses_in(office) == "Etch 300 Optics 1" and office.count(css("dialog .alert")) == 0
+
+    _ = lab.open_round(term: fall)
+    wait(5s)
+    expect office.has_text(css("dialog .alert"), "Credits can't expire while a round is open.")
+    office.type(limit_field, "1000")
+    expect office.count(css("dialog .alert")) == 0
+    office.type(limit_field, "")
+    office.click("Give to every group")
+    expect lab.balances() == [2_000, 1_701, 900]
   })
 }
 

@@ -139,6 +139,13 @@ fn visit_every_screen(width: Int, look: fn(BrowserTab)) {
     visit(office, address, look)
   }
 
+  office.visit("/groups")
+  office.click("Give an allowance")
+  office.type("Most that each group carries over", "0")
+  look(office)
+  expect not office.overflows_horizontally(css("dialog[open] :has(> table)"))
+  office.click("Cancel")
+
   visit(office, "/groups/{ann.group_id}", look, dialogs: ["Edit name or leader", "Adjust credits"])
   visit(office, "/rounds/{id}", look, dialogs: ["Open the bidding"])
 
@@ -176,6 +183,11 @@ fn visit_every_screen(width: Int, look: fn(BrowserTab)) {
   for address in ["/rounds", "/groups/{ann.group_id}", "/"] { visit(bench, address, look) }
   bench.click(css("summary"))
   look(bench)
+
+  director.send(Server.ledger.give_allowance(fall, 1, max_credits - 1))
+  for address in ["/groups", "/groups/{ann.group_id}", "/groups/{bo.group_id}"] {
+    visit(bench, address, look)
+  }
 
   canceled = start_round(director, fall)
   director.send(Server.schedule.cancel(canceled, Explanation(long_word(200))))

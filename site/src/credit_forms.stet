@@ -1,16 +1,22 @@
 // The director's forms for changing credits.
+import fields
+import extra/data_table
 import widgets/toasts
+import ../../share/credits { Credits }
+import ../../share/refusals
 import ../../share/terms
 import ../../src/groups { ListedGroup }
 import ../../src/ledger { ListedAllowance }
+import ../../src/rounds
 import ./layout { Field, FormButtons, FormDialog }
 
-pub view AllowanceDialog(given: List<ListedAllowance>, on.close) {
+pub view AllowanceDialog(given: List<ListedAllowance>, all_groups: List<ListedGroup>, on.close) {
   // These are fixed as the dialog opens. If they followed another director's allowance, this form
   // would move on to the next term, and give that one too.
   var offered_terms =
     terms.from(Clock.now()).filter(term => not given.any(allowance => allowance.term == term))
   var usual_amount = given.first()?.amount else 1_000
+  var carry_limit: Credits? = none
 
   <FormDialog title="Give an allowance" on.close={on.close()}>
     // allow(unchecked-edit): The last allowance is only a suggestion, and isn't replaced.
@@ -37,9 +43,55 @@ pub view AllowanceDialog(given: List<ListedAllowance>, on.close) {
         required
       />
       <p class="muted">"It's added to what each group has left, and is given once a term."</p>
+      <Field
+        label="Most that each group carries over"
+        name="carry_limit"
+        value={edit @carry_limit}
+        inputmode="numeric"
+        autocomplete="off"
+      />
+      <p class="muted">"Anything above this expires first. Leave it blank to carry everything over."</p>
+      if @carry_limit is some(limit) { <Losses losses={losses_under(limit, all_groups)}/> }
       <FormButtons accept="Give to every group" on.cancel={on.close()}/>
     </form>
   </FormDialog>
+}
+
+data Loss { group_id: Text, group_name: Text, amount: Credits }
+
+Loss is fields.Fields
+
+fn losses_under(limit: Credits, all_groups: [ListedGroup]) -> List<Loss> {
+  all_groups
+    .filter(group => not group.is_retired)
+    .map(group => Loss {
+      group_id: group.id,
+      group_name: group.details.name,
+      amount: credits.expiring(Credits(group.credits), limit),
+    })
+    .filter(loss => loss.amount > 0)
+}
+
+view Losses(losses: List<Loss>) {
+  live current = Server.rounds.current()
+  live columns = [
+    data_table.column("group_name", "Group", sortable: false, cell_class: "wrap"),
+    data_table.column("amount", "Would lose", sortable: false, width: 130),
+  ]
+  live table = data_table.table(losses, loss => loss.group_id, @columns, is_paged: false)
+
+  if losses.is_empty() {
+    <p>"No group would lose any credits."</p>
+  } else {
+    if @current is some(some(detail)) and detail.round.stage is :open(_) {
+      <p class="alert warning">{refusals.expiry_must_wait}</p>
+    }
+    <data_table.Table table={@table} label="Credits that would expire">
+      view cell(loss, field) {
+        if field == "amount" { "{loss.amount.with_commas()}" } else { {loss.group_name} }
+      }
+    </data_table.Table>
+  }
 }
 
 pub view AdjustmentDialog(group: ListedGroup, on.close) {

@@ -23,7 +23,11 @@ view GroupsScreen() at "/groups" in Shell {
         if @given.first() is some(latest) {
           "The latest allowance was {latest.amount.with_commas()} each, for {terms.name(latest.term)}. "
         }
-        "Credits that aren't spent carry over."
+        if @given.first()?.carry_limit is some(limit) {
+          "Each group carried over at most {limit.with_noun("credit", "credits")}."
+        } else {
+          "Credits that aren't spent carry over."
+        }
       </p>
     </hgroup>
     if @me.is_director {
@@ -34,7 +38,7 @@ view GroupsScreen() at "/groups" in Shell {
   <GroupTable rows={@all_groups}/>
   if @is_adding { <NewGroupDialog on.close={@is_adding = false}/> }
   if @is_giving {
-    <AllowanceDialog given={@given} on.close={@is_giving = false}/>
+    <AllowanceDialog given={@given} all_groups={@all_groups} on.close={@is_giving = false}/>
   }
 }
 
