@@ -75,8 +75,8 @@ test "nobody else can tell what a leader has bid, even in a round that's cancele
 
       _ = lab.ann.sealed()
 
-      // The director probes the bid by taking credits back, and by trying to give the group to
-      // someone who then guesses at it.
+      // The director probes the bid by taking credits back or letting them expire, and by trying to
+      // give the group to someone who then guesses at it.
       _ = lab.director.post_call(Server.ledger.adjust(etch, :take_back, 500, "Probe"))
       handover = Edit.of(
         Details { name: "Etch", leader_id: lab.ann.user_id },
@@ -84,7 +84,9 @@ test "nobody else can tell what a leader has bid, even in a round that's cancele
       )
       _ = lab.director.post_call(Server.groups.update(etch, handover))
       _ = heir.post_call(Server.bids.place(id, etch, Edit.of([900, 0, 5], [1, 0, 0])))
+      _ = lab.director.post_call(Server.ledger.give_allowance(fall, 7, 500))
       _ = lab.director.post_call(Server.ledger.give_allowance(fall, 7))
+      _ = lab.director.post_call(Server.ledger.give_allowance(fall + 1, 7, 5_000))
       outsiders = [copy lab.bo.client, copy heir, anonymous(), copy lab.director]
       try_scheduling(outsiders, lab.director, id)
       for client in outsiders {

@@ -3,7 +3,7 @@
 import calls { Edit, Seen }
 import time
 import server/scenarios { kill, start, wait }
-import ../share/credits { Amounts }
+import ../share/credits { Amounts, Credits }
 import ../share/terms { Term }
 import ./bids
 import ./lab { Lab, march, new_lab, plan_for, six_pm, spring }
@@ -21,7 +21,7 @@ type Action =
   | bid(Who, Quarters, Quarters, Quarters)
   | give(Who)
   | take_back(Who)
-  | give_allowance
+  | give_allowance(carry_limit: Quarters?)
   | restart
 
 // To `close`, the director has the groups that are waiting bid zeros.
@@ -79,9 +79,16 @@ fn act(lab: Lab, edit model: Model, id: Str, action: Action) {
       taking = Server.ledger.adjust(leaders[who].group_id, :take_back, 1, "Less")
       expect lab.director.post_call(taking).contains("while a round is open")
     }
-    :give_allowance => {
+    :give_allowance(quarters) => {
+      limit = quarters.map(it => Credits(it * 250))
+      giving = Server.ledger.give_allowance(model.last_allowance + 1, 500, limit)
+      if limit is some(most) and model.credits.any(held => held > most) {
+        expect lab.director.post_call(giving).contains("while a round is open")
+        return
+      }
+
       model.last_allowance += 1
-      lab.director.send(Server.ledger.give_allowance(model.last_allowance, 500))
+      lab.director.send(giving)
       for edit credits in model.credits { credits += 500 }
     }
     :restart => {

@@ -2,6 +2,7 @@ import calls { Edit, Seen }
 import tasks
 import test_tabs { BrowserTab, css }
 import server/scenarios { wait }
+import ../share/credits { Credits }
 import ./bids
 import ./closing
 import ./drafts
@@ -115,6 +116,40 @@ test "of two directors who act at once, one opens a round and one allowance is g
       expect lab.director.send(Server.rounds.list()).count(round => round.stage is :open(_)) == 1
       expect lab.balances() == [1_007, 1_007, 1_007]
     })
+  })
+}
+
+test "of two allowances that are sent at once, just one's limit applies" with scenarios {
+  set_time_limit(2m)
+  play(() => {
+    (lab, _) = lab_with_result()
+    directors = [copy lab.director, invited("di", :director).0]
+    limits: [Credits] = [700, 0]
+    lag = choose_timing()
+    simulate(only: [], () => {
+      statuses = tasks.map_index(2, i => {
+        hold_back(if i == 0 { lag } else { -lag })
+        directors[i].post_call(Server.ledger.give_allowance(fall, 1_000, limits[i])).status()
+      })
+
+      if statuses[0] == 200 {
+        expect statuses[1] == 400 and lab.balances() == [1_700, 1_650, 1_700]
+      } else {
+        expect statuses == [400, 200] and lab.balances() == [1_000, 1_000, 1_000]
+      }
+    })
+  })
+}
+
+test "whatever fails during an allowance, nothing expires unless it's given" with scenarios {
+  set_time_limit(5m)
+  play(() => {
+    (lab, _) = lab_with_result()
+    wait(10s)
+    simulate(() => _ = lab.director.post_call(Server.ledger.give_allowance(fall, 1_000, 700)))
+    wait(3m)
+    is_given = lab.director.send(Server.ledger.allowances()).any(it => it.term == fall)
+    expect lab.balances() == if is_given { [1_700, 1_650, 1_700] } else { [1_000, 650, 900] }
   })
 }
 

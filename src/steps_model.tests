@@ -2,6 +2,7 @@
 // whichever candidates are left. This checks that whatever should be accepted is.
 import server/scenarios { kill, start }
 import ../share/credits { Amounts, Credits, max_credits }
+import ../share/terms { Term }
 import ./lab { Lab, fall, new_lab, spring }
 import ./ledger
 import ./main { play }
@@ -15,13 +16,15 @@ type Who = Int where 0 <= it <= 2
 type Quarters = Int where 0 <= it <= 4
 type Bid = (Quarters, Quarters, Quarters)
 
-// `empty` and `fill` adjust a group's credits to that far from 0 or from a billion.
+// `empty` and `fill` adjust a group's credits to that far from 0 or from a billion. An allowance is
+// of 500, and its limit is that far from one of them too.
 type Move =
   | strike
   | purchase
   | set_aside
   | empty(Who, Quarters)
   | fill(Who, Quarters)
+  | allowance(carry_limit: Quarters?, is_near_a_billion: Bool)
   | open_or_cancel_fall
   | restart
 
@@ -34,6 +37,7 @@ type Model {
   step_count: Size = 0,
   is_bought: Bool = false,
   fall_id: Text? = none,
+  next_allowance: Term = fall,
 }
 
 fn Model.total(self, candidate: Int, without: Int = -1) -> Int {
@@ -90,6 +94,18 @@ fn adjust_to(lab: Lab, edit model: Model, who: Who, credits: Int) {
   model.credits[who] = credits
 }
 
+fn give_allowance(lab: Lab, edit model: Model, limit: Credits?) {
+  carried = model.credits.map(held => if limit is some(most) and held > most { most } else { held })
+  is_allowed = carried.all(held => held + 500 <= 1_000_000_000)
+    and (model.fall_id is none or carried == model.credits)
+  reply = lab.director.post_call(Server.ledger.give_allowance(model.next_allowance, 500, limit))
+  expect reply.status() == if is_allowed { 200 } else { 400 }
+  if is_allowed {
+    model.credits = carried.map(held => held + 500)
+    model.next_allowance += 1
+  }
+}
+
 fn group_id(lab: Lab, who: Int) -> Text { [copy lab.ann, copy lab.bo, copy lab.cy][who].group_id }
 
 fn charges_less_refunds(lab: Lab, who: Int) -> Int {
@@ -114,6 +130,13 @@ test "steps agree with a plain model of the ticket" (bids: (Bid, Bid, Bid), move
         :strike | :purchase | :set_aside => take_step(lab, edit model, id, move)
         :empty(who, quarters) => adjust_to(lab, edit model, who, quarters * 250)
         :fill(who, quarters) => adjust_to(lab, edit model, who, max_credits - quarters * 250)
+        :allowance(quarters, is_near_a_billion) => {
+          limit = quarters.map(it => {
+            Credits(if is_near_a_billion { max_credits - it * 250 } else { it * 250 })
+          })
+
+          give_allowance(lab, edit model, limit)
+        }
         :open_or_cancel_fall => if model.fall_id.take() is some(fall_id) {
           lab.director.send(Server.schedule.cancel(fall_id, "Later"))
         } else {
