@@ -184,15 +184,34 @@ export mutation give_allowance(
   for done, id in group_ids {
     invariant every key: Text {
       (db.balances.row(key) else 0)
-        == ((old db).balances.row(key) else 0) + if group_ids[..done].has(key) { amount } else { 0 }
+        == ((old db).balances.row(key) else 0)
+          + if group_ids[..done].has(key) { amount - excess(old db, key, carry_limit) } else { 0 }
     }
 
     invariant every key: Text {
       db.entries.row(key) == (old db).entries.row(key)
         or (db.entries.row(key) is some(entry)
-          and entry.reason == :allowance(term)
-          and entry.change == amount
-          and group_ids.has(entry.group_id))
+          and group_ids.has(entry.group_id)
+          and match entry.reason {
+            :allowance(given) => given == term and entry.change == amount
+            :expiry(expiry) => expiry.term == term
+              and expiry.carry_limit == carry_limit
+              and entry.change == -excess(old db, entry.group_id, carry_limit)
+              and entry.change < 0
+              and not db.has_open_round()
+            else => false
+          })
+    }
+
+    invariant every key: Text {
+      rules.posted(key, :allowance(term), old db, db)
+        == if group_ids[..done].has(key) { amount } else { 0 }
+    }
+
+    invariant rules.allowance_line_count(term, old db, db) == done
+
+    invariant if db.has_open_round() {
+      every key in group_ids[..done] { excess(old db, key, carry_limit) == 0 }
     }
 
     if carry_limit is some(limit) {
@@ -201,6 +220,11 @@ export mutation give_allowance(
 
     give(edit db, edit tx, id, amount, :allowance(term))
   }
+}
+
+spec fn excess(db: State, group_id: Str, carry_limit: Credits?) -> Int {
+  limit = carry_limit else return 0
+  max(0, (db.balances.row(group_id) else 0) - limit)
 }
 
 pub type Direction = give | take_back

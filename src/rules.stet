@@ -65,14 +65,15 @@ pub fn allowance_is_given_once(before: State, after: State) -> Bool {
 }
 
 // Each new line is for the whole amount or the whole excess, and a statement adds up to the
-// credits. So this leaves an active group one line for the allowance, and one for any expiry. A
-// retired group has none.
+// credits. Those two can cancel out, so the lines are counted too. To count each group's would be
+// slow, so `each_group_gets_one_share` is proved instead.
 pub fn allowance_reaches_each_group_once(before: State, after: State) -> Bool {
   after.allowances.all_changes(before.allowances, (term, _, new_allowance) => {
     allowance = new_allowance else return true
     group_ids = after.active_group_ids()
     allowance.amount > 0
       and group_ids.all(id => has_its_share(id, allowance, before, after))
+      and allowance_line_count(term, before, after) == group_ids.size
       and after.entries.all_changes(before.entries, (_, _, new_entry) => {
         entry = new_entry else return false
         is_for_term =
@@ -84,14 +85,17 @@ pub fn allowance_reaches_each_group_once(before: State, after: State) -> Bool {
 
 fn has_its_share(group_id: Str, allowance: Allowance, before: State, after: State) -> Bool {
   held = before.credits_of(group_id)
-  carried = min(held, allowance.carry_limit else held)
-
-  // An expiry and an allowance can cancel out, so the credits alone don't show that both are there.
-  after.credits_of(group_id) == carried + allowance.amount
-    and (carried == held or line_count(after, group_id) == line_count(before, group_id) + 2)
+  after.credits_of(group_id) == min(held, allowance.carry_limit else held) + allowance.amount
 }
 
-fn line_count(db: State, group_id: Str) -> Size { db.entries.count_by(it => it.group, group_id) }
+// How many lines a change has added for a term's allowance.
+pub fn allowance_line_count(term: Term, before: State, after: State) -> i128 {
+  after.entries.total_change(before.entries, entry => if entry.reason == :allowance(term) {
+    1
+  } else {
+    0
+  })
+}
 
 pub fn expiries_come_with_a_limit(before: State, after: State) -> Bool {
   after.entries.all_changes(before.entries, (_, _, new_entry) => {
@@ -482,6 +486,19 @@ spec fn standing_charge(db: State, round_id: Str, group_id: Str) -> Int {
 
 pub spec fn charge_in(lines: [Line], group_id: Str) -> Int {
   lines.sum(line => if line.group_id == group_id { Int(line.charge) } else { 0 })
+}
+
+// As an allowance is given, each active group's lines for it come to its amount, and any other's
+// to 0.
+pub spec fn each_group_gets_one_share(before: State, after: State) -> Bool {
+  every term: Term {
+    if before.allowances.row(term) is none and after.allowances.row(term) is some(allowance) {
+      every id: Text {
+        posted(id, :allowance(term), before, after)
+          == if after.groups.row(id)?.is_retired == false { allowance.amount } else { 0 }
+      }
+    }
+  }
 }
 
 pub spec fn no_term_has_two_rounds(db: State) -> Bool {

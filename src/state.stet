@@ -343,6 +343,8 @@ pub State is saved_state.Stored {
       // A new server starts out with these too, so they always hold.
       proved require if rules.payments_match_results(before) { rules.payments_match_results(after) }
       proved require if rules.no_term_has_two_rounds(before) { rules.no_term_has_two_rounds(after) }
+
+      proved require rules.each_group_gets_one_share(before, after)
     }
   }
 

@@ -50,7 +50,9 @@ pub view AllowanceDialog(given: List<ListedAllowance>, all_groups: List<ListedGr
         inputmode="numeric"
         autocomplete="off"
       />
-      <p class="muted">"Anything above this expires first. Leave it blank to carry everything over."</p>
+      <p class="muted">
+        "Anything above this expires first. Leave it blank to carry everything over."
+      </p>
       if @carry_limit is some(limit) { <Losses losses={losses_under(limit, all_groups)}/> }
       <FormButtons accept="Give to every group" on.cancel={on.close()}/>
     </form>
