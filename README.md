@@ -1,6 +1,6 @@
 # Pay Only If You Tip It
 
-A web app in which a lab's research groups choose one shared instrument each term. The director gives every group an allowance of credits, and opens a round. Each leader seals a bid on every candidate, and the highest total wins. The app then reruns the choice without each group, charges those that tipped it, and shows everyone why. The director then records the purchase, strikes a winner that can't be bought so that the same bids choose again, or sets the round aside. Anyone in the lab can practice on an example, or replay a past round with other bids.
+A web app in which a lab's research groups choose one shared instrument each term. The director gives every group an allowance of credits, with a limit on what carries over if they like, and opens a round. Each leader seals a bid on every candidate, and the highest total wins. The app then reruns the choice without each group, charges those that tipped it, and shows everyone why. The director then records the purchase, strikes a winner that can't be bought so that the same bids choose again, or sets the round aside. Anyone in the lab can practice on an example, or replay a past round with other bids.
 
 [SPEC.md](SPEC.md) is the brief, and [NOTES.md](NOTES.md) has the rules and their limits.
 
@@ -30,7 +30,7 @@ Start reading at share/tally.stet, which decides a round, and share/strikes.stet
 - A group that has bid keeps its leader until the round ends. Only the person who placed a bid changes it, and they bid for no other group in that round.
 - Every change of leader during a round adds a line to that round's record. A line has the true group, leaders, director, names and time, and is never changed or removed. That the screen shows each change once, in order, is only tested.
 - No round closes before its deadline while an active group hasn't bid.
-- No credits are taken away and no group is retired while a round is open.
+- No credits are taken away or expire, and no group is retired, while a round is open.
 - An open round's candidates never change, and its deadline never moves earlier.
 - An ended round's bids, results and steps are never altered. A round that awaits purchase can gain one step at a time, with the true time and director's name, and none follows a purchase or a setting aside.
 - Only a director changes a group or someone else's name, gives or takes back credits, or changes a round, except that one may close once its deadline has passed.
@@ -40,6 +40,7 @@ Start reading at share/tally.stet, which decides a round, and share/strikes.stet
 - A group's charges for a round, less its refunds, equal its charge in the standing result, or 0 if there's none.
 - A group is only charged or refunded for a round in a change that decides it, strikes its winner or sets it aside. Each charge and each refund is one line that names the instrument, and there's none for 0. What a group then has left is what the new result says it had, less what it paid. That a refund is listed before the new charge is only tested.
 - A group's credits are the sum of its statement, whose lines are never changed or removed. A term's allowance is only given in one change, in which every active group gets the same amount, once.
+- Credits only expire in the change that gives an allowance with a limit, so none do if it's refused. Each active group then loses exactly what it held above the limit, in one line that names the term and the limit. There's no line for 0, and a retired group loses nothing. That the saved limit is the one that the director entered, and that an expiry is listed just before its allowance, is only tested.
 
 **Proved of a step's check on credits:** it passes just when each of the result's groups exists, could hold its refund and could then pay its new charge. That a refusal names the right groups is only tested, and so is refusing a form that was opened before another step.
 
@@ -55,7 +56,7 @@ These proofs start from an empty server. Rows from a backup or another release a
 - The other calls are only tested, by playing a round with two different bids and comparing all that the director, another leader, a new leader and a visitor are sent. One scene checks that an amount reaches no mail or log. Nothing checks how long a reply takes.
 - Bids aren't encrypted, so whoever can read the server's disk or a backup can read them, even after their round is canceled.
 
-**Only tested:** everything else. That includes that a valid call is accepted and saves what was sent, that a round can close early once every group has bid, accounts, mail, races, crashes, and all that the page shows. Generated rounds, steps and changes of leader are compared with plain models. Races are tried with several timings, and crashes at a sample of the points around a deadline and in a strike, but neither in every way.
+**Only tested:** everything else. That includes that a valid call is accepted and saves what was sent, that a round can close early once every group has bid, accounts, mail, races, crashes, and all that the page shows. Generated rounds, allowances, steps and changes of leader are compared with plain models. Races are tried with several timings, and crashes at a sample of the points around a deadline, in a strike and in an allowance, but neither in every way. One scene starts on src/before_limits.journal, which the last release without carry-over limits wrote.
 
 The director is trusted to run the lab fairly. They can't read a sealed bid or replace one. They can give credits during a round, call it off, or change the leader of a group that hasn't bid, all of which everyone sees. Once the bids are public, they can strike winners until one that they prefer stands, though everyone sees each strike and its reason. Nothing checks a reason or a price. They can also disable a leader's account, which isn't on the round's record.
 
@@ -69,3 +70,5 @@ For a hosting service, run `stet release --verify --target x86_64-linux-gnu` and
 - DATA is the folder that it saves in, which has to be on a disk that lasts. After the first start, set DATA_THERE=1, so that it won't start empty if that disk is missing. Back it up with `out/backup --from FOLDER --to NEW_FOLDER`, and never with cp.
 - ADMIN_EMAIL and ADMIN_PASSWORD add a director. Use an address that's yours, since its mail can reset the password. If no director can sign in, a new address adds another.
 - SMTP is the mail relay's HOST:PORT, and SMTP_LOGIN is user:password@HOST if it needs a login. MAIL_FROM is the sender's address, and SITE_URL is where a mail's links lead.
+
+Back up before you upgrade from a release that has no carry-over limits. Allowances are now saved in a new form, so going back takes that backup.
