@@ -145,11 +145,11 @@ test "credits only expire as an allowance is given, by what's held above its lim
     (70, [], share_rule),
     (none, [due], share_rule),
     (70, [("etch", -29, expiry(70))], share_rule),
-    (70, [("etch", -15, expiry(70)), ("etch", -15, expiry(70))], share_rule),
     (70, [due, due, ("etch", 30, :allowance(fall))], share_rule),
     (70, [("etch", -30, :adjustment("x"))], share_rule),
     (70, [("etch", -30, expiry(70, term: spring))], share_rule),
     (70, [due, ("wet", -30, expiry(70))], share_rule),
+    (70, [("etch", -15, expiry(70)), ("etch", -15, expiry(70))], rule),
     (70, [("etch", -30, expiry(60))], rule),
     (70, [due, ("optics", 0, expiry(70))], rule),
   ]
