@@ -90,11 +90,8 @@ fn has_its_share(group_id: Str, allowance: Allowance, before: State, after: Stat
 
 // How many lines a change has added for a term's allowance.
 pub fn allowance_line_count(term: Term, before: State, after: State) -> i128 {
-  after.entries.total_change(before.entries, entry => if entry.reason == :allowance(term) {
-    1
-  } else {
-    0
-  })
+  reason: Reason = :allowance(term)
+  after.entries.total_change(before.entries, entry => if entry.reason == reason { 1 } else { 0 })
 }
 
 pub fn expiries_come_with_a_limit(before: State, after: State) -> Bool {

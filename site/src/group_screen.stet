@@ -114,9 +114,10 @@ view Statement(lines: List<StatementLine>) {
 view ReasonText(reason: Reason) {
   match reason {
     :allowance(term) => "Allowance for {terms.name(term)}"
-    :expiry(
-      expiry
-    ) => "Expired above the carry-over limit of {expiry.carry_limit.with_commas()} for {terms.name(expiry.term)}"
+    :expiry(expiry) => {
+      limit = expiry.carry_limit.with_commas()
+      "Expired above the carry-over limit of {limit} for {terms.name(expiry.term)}"
+    }
     :adjustment(explanation) => "Adjusted: {explanation}"
     :charge(charge) => <a href="/rounds/{charge.round_id}">
       "Tipped the choice of {charge.instrument}"
