@@ -18,45 +18,49 @@ Open http://127.0.0.1:8081 and sign in. That account is the director, and its fi
 Start reading at share/tally.stet, which decides a round, and share/strikes.stet, which decides it again. src/steps.stet has the director's three steps. src/state.stet has the data and lists its rules, src/rules.stet defines them, and src/access.stet says who may do what. The screens are in site/src/. Nothing calls src/closing_proof.stet or src/secrecy_proof.stet, which only hold proofs.
 
 ## What's proved and what's tested
+The *tally* works out a winner and the charges from the bids. A round gets its *first result* as it closes. A director can then take a *step*: recording the purchase, striking the winner, or setting the round aside. The *standing result* is the one that counts now.
+
 **Proved of the tally, for any bids from up to four billion groups:**
 - The highest total wins, and a tie goes to the candidate that's listed first.
 - A group's charge is the others' highest total minus their total for the winner. It's never more than the group bid for the winner, and is 0 unless another candidate would have won without it.
-- In a round, no other bid does better for a group than what each candidate is really worth to it. That says nothing about groups that collude, or a group whose credits are less than that worth, or one that bids with an eye to a strike.
+- In a round, no bid does better for a group than what each candidate is really worth to it. That assumes that it would have kept the credits that it pays. If they're about to expire under a carry-over limit, bidding more can get it an instrument for nothing. Nor does the proof cover groups that collude, can't afford an honest bid, or expect a strike.
 - After a strike, a struck candidate never wins, and no group pays more than it bid for the new winner. There's no new winner just when nobody bid more than 0 on what's left.
 
 **Proved of every change that the server saves:**
 - Only one round is open at a time. A term has at most one round that's open, awaiting purchase or bought. Nothing ties a round's term to the date.
-- Only a group's leader places its bid, and only before the deadline. Each saved bid is for the open round and an active group, has an amount for each candidate, and stays within the group's credits. So a canceled round leaves no bid to count.
+- Only a group's leader places its bid, and only before the deadline. Each saved bid is for the open round and an active group, has an amount for each candidate, and stays within the group's credits. A canceled round's bids are never counted.
 - A group that has bid keeps its leader until the round ends. Only the person who placed a bid changes it, and they bid for no other group in that round.
-- Every change of leader during a round adds a line to that round's record. A line has the true group, leaders, director, names and time, and is never changed or removed. That the screen shows each change once, in order, is only tested.
+- Every change of leader during a round is recorded, with the true group, leaders, director, names and time. That record is never changed or removed.
 - No round closes before its deadline while an active group hasn't bid.
 - No credits are taken away or expire, and no group is retired, while a round is open.
 - An open round's candidates never change, and its deadline never moves earlier.
 - An ended round's bids, results and steps are never altered. A round that awaits purchase can gain one step at a time, with the true time and director's name, and none follows a purchase or a setting aside.
-- Only a director changes a group or someone else's name, gives or takes back credits, or changes a round, except that one may close once its deadline has passed.
-- A first result has one line for each active group, with its name, bidder, sealed bid and credits at the close. Its winner and charges are the tally's. A round lapses if nobody bid more than 0, and only then. The time on a result is only tested.
+- Only a director changes a group or someone else's name, gives or takes back credits, or changes a round. The exception is that a round closes by itself once its deadline has passed.
+- A first result has one line for each active group, with its name, bidder, sealed bid and credits at the close. Its winner and charges are the tally's. A round closes with no winner if nobody bid more than 0, and only then.
 - A purchase keeps the standing result and moves no credits. A round that's set aside has no standing result.
 - No winner is struck while a round is open. A strike's result has the same groups and bids as the one before it, with the tally's winner and charges among the candidates that aren't struck.
 - A group's charges for a round, less its refunds, equal its charge in the standing result, or 0 if there's none.
-- A group is only charged or refunded for a round in a change that decides it, strikes its winner or sets it aside. Each charge and each refund is one line that names the instrument, and there's none for 0. What a group then has left is what the new result says it had, less what it paid. That a refund is listed before the new charge is only tested.
+- A group is only charged or refunded for a round in a change that decides it, strikes its winner or sets it aside. Each charge and each refund is one line that names the instrument, and there's none for 0. What a group then has left is what the new result says it had, less what it paid.
 - A group's credits are the sum of its statement, whose lines are never changed or removed. A term's allowance is only given in one change, in which every active group gets the same amount, once.
-- Credits only expire in the change that gives an allowance with a limit, so none do if it's refused. Each active group then loses exactly what it held above the limit, in one line that names the term and the limit. There's no line for 0, and a retired group loses nothing. That the saved limit is the one that the director entered, and that an expiry is listed just before its allowance, is only tested.
+- Credits only expire in the change that gives an allowance with a limit, so none do if it's refused. Each active group then loses exactly what it held above the limit, in one line that names the term and the limit. There's no line for 0, and a retired group loses nothing.
 
-**Proved of a step's check on credits:** it passes just when each of the result's groups exists, could hold its refund and could then pay its new charge. That a refusal names the right groups is only tested, and so is refusing a form that was opened before another step.
+Those rules don't say that a saved bid, limit or other entry is the one that was typed. That's only tested, as are the time on a result, the order of a statement or a record, and the allowance form's list of losses. That list can be out of date by the time that the director confirms it.
 
-**Proved of roles:** only one function changes a member's role, and it never makes a director of someone who has a sealed bid. That its callers give it the current data is only tested.
+**Proved of the check on credits before a strike or a setting aside:** it refuses just when a refund would take a group above a billion, or a group couldn't then pay its new charge. That a refusal names the right groups is only tested, and so is refusing a form that was opened before another step.
 
-**Proved of the close:** on any data that the server can save, the deadline's job ends a round that's due. It doesn't fail, no rule refuses it, and neither it nor the rules panic. That trusts the store's checks on itself, such as that a new id isn't taken. The proof stops before the change is saved, so it says nothing of a full disk or memory. That the job starts on time, and that unsent mail can't hold it up, is only tested.
+**Proved of roles:** only one function changes a member's role, and it never makes a director of someone who has a sealed bid. It's only tested that it goes by the current bids, and that a director never leads a group.
 
-These proofs start from an empty server. Rows from a backup or another release are tested as a release starts, which it won't if they would stop a close. That doesn't test whether their charges match their results. Changes of leader that were made before the app kept a record aren't on one.
+**Proved of the close:** a round whose deadline has passed can always be closed, whatever the server has saved. That assumes that Stet's store works, and says nothing of a full disk or memory. That the close starts on time, and that unsent mail can't hold it up, is only tested.
+
+These proofs start from an empty server. A new release checks the data that it finds, and won't start if that would stop a close. It doesn't check that old charges match their results. Changes of leader that were made before the app kept a record aren't on one.
 
 **Sealed bids:**
 - The compiler checks that only three places can read one: the rules, the close, and a function that's proved to return it only to the signed-in person who placed it. That doesn't stop new code from testing a guess at a bid, or from closing a copy of the round.
-- It's proved that changing someone else's sealed amounts makes no difference to the reply or the refusal from any query about the groups, credits or rounds, or from bidding, adjusting credits, canceling a round, striking a winner while a round is open, setting a role, or adding, editing or retiring a group. Nor do those copy the amounts into another table. No bid's amounts affect whether an early close is refused, or in what words. So a guess at a bid in any of these fails the proof, if it changes the answer. The proof doesn't cover a call that panics, or the mail that one sends. src/secrecy_proof.stet lists those calls, and a test fails until a new one is listed as proved or as tested.
-- The other calls are only tested, by playing a round with two different bids and comparing all that the director, another leader, a new leader and a visitor are sent. One scene checks that an amount reaches no mail or log. Nothing checks how long a reply takes.
+- It's proved that these calls get the same reply or refusal whatever amounts someone else has sealed, and don't copy those amounts anywhere else in the data: reading the groups, credits or rounds, bidding, adjusting credits, canceling a round, trying a strike while a round is open, setting a role, and adding, editing or retiring a group. Nor do any amounts affect whether an early close is refused, or in what words. The proof, in src/secrecy_proof.stet, doesn't cover a call that panics, or the mail that one sends. A test fails until each new call is listed as proved or as tested.
+- The other calls, including giving an allowance, are only tested, by playing a round with two different bids and comparing all that the director, another leader, a new leader and a visitor are sent. One scene checks that an amount reaches no mail or log. Nothing checks how long a reply takes.
 - Bids aren't encrypted, so whoever can read the server's disk or a backup can read them, even after their round is canceled.
 
-**Only tested:** everything else. That includes that a valid call is accepted and saves what was sent, that a round can close early once every group has bid, accounts, mail, races, crashes, and all that the page shows. Generated rounds, allowances, steps and changes of leader are compared with plain models. Races are tried with several timings, and crashes at a sample of the points around a deadline, in a strike and in an allowance, but neither in every way. One scene starts on src/before_limits.journal, which the last release without carry-over limits wrote.
+**Only tested:** everything else. That includes that a valid call is accepted, that a round can close early once every group has bid, accounts, mail, races, crashes, and all that the page shows. Generated rounds, allowances, steps and changes of leader are compared with plain models. Races are tried with several timings, and crashes at a sample of the points around a deadline, in a strike and in an allowance, but neither in every way. One scene starts on src/before_limits.journal, which the last release without carry-over limits wrote.
 
 The director is trusted to run the lab fairly. They can't read a sealed bid or replace one. They can give credits during a round, call it off, or change the leader of a group that hasn't bid, all of which everyone sees. Once the bids are public, they can strike winners until one that they prefer stands, though everyone sees each strike and its reason. Nothing checks a reason or a price. They can also disable a leader's account, which isn't on the round's record.
 
