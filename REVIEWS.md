@@ -25,3 +25,36 @@ I saw each of these. README.md or NOTES.md allows or names all but the first and
 7. **Two groups can win for free.** Bids of 1,000 each on ALD, against 900 on SEM, cost neither anything.
 8. **A canceled round's bid can still be read in the data folder.**
 9. **A stand-in can pass for the leader whom they replace.** The round's record adds "(a different person)" if the two names match, but not for "cy" and "cy " with a space at the end. The line then reads cy, cy.
+
+## 2027-01-09, a second look, at a03a82f
+I found two bugs, both in forms, and again none in the tally, the credits or the secrecy of bids. The groups and "the usual bids" are as above.
+
+I looked where the first review didn't, using the built program by its calls and in Chromium, and scenes where days had to pass.
+- **The page:** editing, moving and removing candidates, two directors on one draft, one leader on two devices, odd numbers in a bid, touch, other languages and time zones, and screens left open across a deadline or a strike. On 120 random sets of bids, with ties and billions, the practice screen's winner and charges matched a plain model.
+- **Accounts:** repeated and expired invitations, two directors who demote each other at once, ADMIN_EMAIL set to a member's address, and a leader's bid sent again under its key by someone else.
+- **Data:** a journal that's cut short, altered, missing, reached through a link or opened twice, and writes that fail across a deadline. I upgraded from two earlier releases in the middle of a round. Going back was refused, as README.md warns, and lost nothing.
+- **Time:** the end of a term, a clock that's set back, and a mail relay that's down for days.
+
+Backups still haven't been tried, since `stet deploy docker` needs a tool that isn't installed here.
+
+### Bug: scrolling on a phone changes a bid that has been typed
+- **Input:** Optics and Memory have sealed the usual bids. On a touch screen of 390 by 700, Etch's leader types 600, 0 and 50. They swipe straight up to reach "Seal the bid", and press it. The swipe happens to begin on the slider under ALD, near its right end and away from its knob.
+- **Right answer:** the page scrolls, and 600, 0 and 50 are sealed, since that's what they entered. SEM wins, and Etch pays nothing.
+- **What it did:** the page scrolled, and ALD's amount became 921 as its field left the screen. The only sign was the small print, "The most that you could pay is 921". That bid was sealed, ALD won, and Etch paid 750.
+- **Reach:** each candidate has such a slider, across nearly the whole width of a phone. I saw this with Chromium's touch emulation, and had no real phone.
+
+### Bug: a round with no bids can't be held again once its term is over
+- **Input:** the Spring 2027 round's deadline is August 31 at 18:00, and nobody bids. On September 1, the director clicks "Prepare the next round".
+- **Right answer:** the form offers Spring 2027, which has had no instrument. NOTES.md says that if nobody bids more than 0, "the director can hold another round for that term". The form does offer a past term whose round was set aside.
+- **What it did:** it offers only Fall 2027 to Spring 2029, so a second try would use up another term's round. The same goes for a spring round that's canceled in September.
+
+### For the owner to decide
+I saw each of these, and none is in the first review. NOTES.md allows or names the first four.
+
+1. **The allowance form makes it easy to give a later term's by mistake.** Once this term's is given, the form opens on the next term with the amount filled in, so one click gives it, with no warning that the term hasn't begun. That can't be undone, so it can't be given again with a limit when its term comes.
+2. **A group whose leader can't sign in looks like any other.** I opened a round with one leader disabled and another who hadn't accepted their invitation. The form gave no warning, the round said only "Waiting", and the groups' screen named both as leaders. The disabled one got no mail.
+3. **A strike can charge a retired group, and nobody is mailed for it.** After the usual bids, I retired Etch and struck SEM. Etch paid 300. The form didn't say that it was retired, and its former leader heard nothing.
+4. **A mistyped price is final.** Typing 45 and pressing Enter recorded "Bought for ₩45" for good.
+5. **Mail is given up after three days.** With the relay down for 48 hours, a leader still heard that bidding was open. After 80 hours they never did, though the round had three days left, and the director's screen said nothing of it.
+6. **A disabled director's invitations still work.** One invited a second address as a director, and was then disabled. That link still made a director, who could sign in. It's listed under People, where it can be withdrawn.
+7. **Two groups can seem to have the same name.** "Etch" followed by an invisible direction mark (U+200E) was accepted beside "Etch", and so was a name of just a Hangul filler (U+3164). Only a director can enter those.
