@@ -1,7 +1,7 @@
 # Notes
 
 ## Open questions about the spec
-- **May credits expire while a round is open?** The ticket for the carry-over limit doesn't say, and nobody may take credits away during a round, so that rule wins. An allowance is refused then if its limit would cost any active group credits, even where the allowance would more than make up for them. Letting that last case through would keep every sealed bid affordable, but the rule would have to become "no group ends up with less".
+There are none.
 
 ## Rules that must always hold
 
@@ -17,7 +17,7 @@
 - Whether a change of leader or an early close is refused, and in what words, never depends on anyone's sealed amounts.
 - Once a group has bid in a round, only the person who placed that bid can change it. They bid for no other group in that round, and don't become a director before it ends.
 - A group that has bid keeps its leader until the round ends, even if the bid is all zeros or the leader's account is disabled. It can still be renamed, and the round called off.
-- No bid is more than its group's credits, and nobody can take credits away while a round is open. That includes an expiry.
+- No bid is more than its group's credits, and nobody can take credits away while a round is open. That includes an expiry, even if the allowance would make up for it.
 - No bid is placed or changed after the deadline.
 - The bids of a canceled round are never shown.
 
@@ -40,7 +40,7 @@
 - A group pays only if a different instrument would have won without it.
 - A group never pays more than it bid for the winner.
 - A group's charges for a round, less its refunds, always equal its charge in the standing result, or 0 if there's none. An adjustment by hand is never a refund.
-- In a round, a group that acts alone can't do better than to bid what each instrument is really worth to it, if its credits allow.
+- In a round, a group that acts alone can't do better than to bid what each instrument is really worth to it, if its credits allow. That doesn't cover credits that are about to expire under a carry-over limit, with which bidding more can get it an instrument for nothing.
 
 ### Credits
 - No group's credits go below zero or above a billion, even between a refund and the new charge. A step that would do either is refused, naming the groups.
