@@ -8,16 +8,21 @@ import ./main { play }
 const names: List<Text> = ["ALD", "SEM", "Prober"]
 const typed: List<Text> = ["600", "0", "50"]
 
-// Returns Ann's screen, with her amounts typed and not sealed.
-fn typed_on_a_phone() -> BrowserTab {
+// A laptop tells the page that it has a mouse, and can still be touched.
+type Device = phone | tablet | laptop
+
+// Returns Ann's screen, with her amounts typed and not sealed. It's short enough to scroll.
+fn typed_on(device: Device) -> BrowserTab {
   tab = open_blank_tab()
-  tab.add_touch_screen()
-  tab.resize(390, 700)
+  if device is not :laptop { tab.add_touch_screen() }
+  if device is :phone { tab.resize(390, 700) } else { tab.resize(1280, 360) }
   tab.visit("/")
   sign_in_by_form(tab, "ann", "a-password")
   for i, name in names { tab.type("Bid for {name}", typed[i]) }
   tab
 }
+
+fn amounts_in(tab: BrowserTab) -> List<Text> { names.map(name => tab.value("Bid for {name}")) }
 
 // Swipes from a point of the target, and expects the page to follow the finger.
 fn swipe(tab: BrowserTab, target: Str, x: F64, y: F64, down_by: F64) {
@@ -36,7 +41,7 @@ test "a swipe from under a bid's field scrolls, and what was typed is sealed"
     id = lab.open_round()
     lab.bo.bid(id, [50, 550, 200])
     lab.cy.bid(id, [50, 300, 200])
-    tab = typed_on_a_phone()
+    tab = typed_on(:phone)
     ald = css("li:first-child .amount")
     box = tab.bounding_box(ald)
     swipe(tab, ald, box.width * 0.9, box.height - 8.0, -150.0)
@@ -44,5 +49,58 @@ test "a swipe from under a bid's field scrolls, and what was typed is sealed"
     expect lab.ann.sealed() == [600, 0, 50]
     lab.close(id)
     expect lab.standing(id).winner == 1 and lab.balances() == [1_000, 650, 900]
+  })
+}
+
+test "no swipe changes an amount, on any device and wherever it begins" with scenarios, test_tabs {
+  set_time_limit(5m)
+  device: Device = each(:phone, :tablet, :laptop)
+  play(() => {
+    lab = new_lab()
+    _ = lab.open_round()
+    tab = typed_on(device)
+    for row in 1..=3 {
+      area = css("li:nth-child({row}) .amount")
+      box = tab.bounding_box(area)
+
+      // These are on the field and on any slider, and the first two are on its knob for some row.
+      for y in [8.0, box.height - 8.0] {
+        for across in [0.04, 0.6, 0.9] {
+          for down_by in [-60.0, 60.0] {
+            swipe(tab, area, box.width * across, y, down_by)
+            expect amounts_in(tab) == typed
+          }
+        }
+      }
+    }
+
+    if device is :laptop {
+      expect names.map(name => tab.value("Slider for {name}")) == typed
+    }
+
+    tab.click("Seal the bid")
+    expect lab.ann.sealed() == [600, 0, 50]
+  })
+}
+
+test "a mouse drags a slider, and scrolling by the wheel or a key then leaves it alone"
+    with scenarios, test_tabs {
+  set_time_limit(2m)
+  play(() => {
+    _ = new_lab().open_round()
+    (tab, slider) = (typed_on(:laptop), "Slider for SEM")
+    box = tab.bounding_box(slider)
+    swipe(tab, slider, 8.0, 8.0, -60.0)
+    tab.point_at(slider, 8.0, 8.0)
+    tab.pointer_down()
+    tab.point_at(slider, box.width / 2.0, 8.0)
+    tab.pointer_up()
+    expect amounts_in(tab) == ["600", "500", "50"]
+
+    tab.scroll_by(slider, 0.0, 40.0)
+    for key in ["PageDown", "PageUp", "ArrowDown", "ArrowUp", "End", "Home"] {
+      tab.press(key)
+      expect amounts_in(tab) == ["600", "500", "50"]
+    }
   })
 }
