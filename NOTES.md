@@ -20,6 +20,7 @@ There are none.
 - No bid is more than its group's credits, and nobody can take credits away while a round is open. That includes an expiry, even if the allowance would make up for it.
 - No bid is placed or changed after the deadline.
 - The bids of a canceled round are never shown.
+- Scrolling never changes a bid.
 
 ### Rounds
 - Only one round is open at a time.
@@ -51,6 +52,7 @@ There are none.
 
 ## Other rules that a user would notice
 - The limit of a group's credits is on each amount, and not their sum. Only one instrument wins, so a group with 500 credits may bid 500 on several.
+- Only a mouse moves a bid's slider, and a phone or a tablet has none.
 - A tie goes to the candidate that's listed first, in an order that's shown before anyone bids. A group that only broke a tie pays 0.
 - If nobody bids more than 0, nothing is chosen, and the director can hold another round for that term.
 - A decided round awaits purchase, even one that an earlier release decided. Recording the purchase moves no credits, and its price has the limits of a candidate's.

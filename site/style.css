@@ -44,6 +44,7 @@ h1 .badge { letter-spacing: normal; vertical-align: middle }
 
 .amount { display: grid; flex: 0 1 12rem; gap: 0.375rem; margin-inline-start: auto }
 @media (width < 36rem) { .amount { flex-basis: 100% } }
+@media (pointer: coarse) { .amount [type=range] { display: none } } /* It ignores a finger. */
 .amount .input input { min-width: 0; font-weight: 600; font-variant-numeric: tabular-nums; text-align: end }
 .bid-bar { display: flex; flex-wrap: wrap; align-items: center; gap: 0.75rem 1rem; padding: 1rem; border-radius: var(--radius); background: var(--muted) }
 .bid-bar > div { display: grid; flex: 1 1 16rem; gap: 0.25rem }

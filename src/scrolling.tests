@@ -61,7 +61,9 @@ test "no swipe changes an amount, on any device and wherever it begins" with sce
     tab = typed_on(device)
     for row in 1..=3 {
       area = css("li:nth-child({row}) .amount")
+      tab.hover(area)
       box = tab.bounding_box(area)
+      tab.scroll_by(area, 0.0, box.y - 160.0)  // so that the finger has room both ways
 
       // These are on the field and on any slider, and the first two are on its knob for some row.
       for y in [8.0, box.height - 8.0] {

@@ -1,6 +1,7 @@
 // Where a leader says what each candidate is worth to their group.
 import editing { Draft }
 import icons { Icon }
+import page { Window }
 import widgets/toasts
 import ../../share/credits { Credits }
 import ../../share/korean_time
@@ -59,11 +60,14 @@ pub view BidForm(round: Round, ballot: Ballot) {
 fn most_at_risk(amounts: [Credits]) -> Int { (amounts.max() else 0) - (amounts.min() else 0) }
 
 view AmountField(name: Str, edit amount: Draft<Credits>, limit: Int) {
+  var field_id = page.uuid()
+  var is_touched = false
   live entered = @amount.value() else 0
 
   <div class="amount">
     <label class="input">
       <input
+        id="bid-{@field_id}"
         aria-label="Bid for {name}"
         inputmode="numeric"
         autocomplete="off"
@@ -72,6 +76,8 @@ view AmountField(name: Str, edit amount: Draft<Credits>, limit: Int) {
       />
       <span class="muted">"credits"</span>
     </label>
+    // Scrolling mustn't change a bid. So the slider ignores a finger or a pen, and passes on the
+    // focus, with which it would take Page Down and the like.
     <input
       type="range"
       aria-label="Slider for {name}"
@@ -79,7 +85,9 @@ view AmountField(name: Str, edit amount: Draft<Credits>, limit: Int) {
       min="0"
       max={limit}
       value={min(@entered, limit)}
-      on.input={if Credits.of(value) is some(slid) { @amount.set(slid) }}
+      on.pointerdown={@is_touched = event.touch or event.pen}
+      on.pointerup={Window.focus("bid-{@field_id}")}
+      on.input={if not @is_touched and Credits.of(value) is some(slid) { @amount.set(slid) }}
     />
     if @entered > limit {
       <small class="danger">"You have only {limit.with_commas()}."</small>
