@@ -5,9 +5,10 @@ import server/scenarios { TestClient, kill, start, wait }
 import ../share/credits { Credits }
 import ./account { signed_in }
 import ./groups { Details }
-import ./lab { fall, lab_with_result, spring }
+import ./lab { Lab, fall, lab_with_result, new_lab, spring }
 import ./ledger { ListedAllowance }
 import ./main { play, play_on }
+import ./people { invited }
 import ./schedule
 
 // Returns the changes on each group's statement, with the oldest first.
@@ -219,6 +220,91 @@ test "an open form follows the groups' credits, and says when an expiry has to w
     office.type(limit_field, "")
     office.click("Give to every group")
     expect lab.balances() == [2_000, 1_701, 900]
+  })
+}
+
+// The director confirms on a form that hasn't heard of `change`, since their connection is down.
+fn confirm_unaware(lab: Lab, limit: Str, change: fn()) -> BrowserTab {
+  office = open_form(lab.director)
+  office.type(limit_field, limit)
+  shown = losses_in(office)
+  office.set_network(:offline)
+  change()
+  wait(2s)
+  expect losses_in(office) == shown
+  office.click("Give to every group")
+  office.set_network(:ok)
+  wait(20s)
+  office
+}
+
+const losses_changed =
+  "Nothing was given, because what the groups would lose has changed. Check it, and confirm again."
+
+test "an allowance is refused if it would expire credits that the form didn't show"
+    with scenarios, test_tabs {
+  play(() => {
+    (lab, (deputy, _)) = (new_lab(), invited("di", :director))
+    office = confirm_unaware(lab, "1000", () => {
+      deputy.send(Server.ledger.adjust(lab.ann.group_id, :give, 5_000, "A grant"))
+    })
+
+    expect lab.balances() == [6_000, 1_000, 1_000]
+    expect statements(lab.director) == [[1_000, 5_000], [1_000], [1_000]]
+    expect office.is_visible(losses_changed) and losses_in(office) == "Etch 5,000"
+    office.click("Give to every group")
+    expect lab.balances() == [2_000, 2_000, 2_000]
+  })
+}
+
+test "a loss that has shrunk refuses an allowance too" with scenarios, test_tabs {
+  play(() => {
+    lab = new_lab()
+    office = confirm_unaware(lab, "700", () => {
+      lab.director.send(Server.ledger.adjust(lab.bo.group_id, :take_back, 100, "Lent"))
+    })
+
+    expect lab.balances() == [1_000, 900, 1_000] and office.is_visible(losses_changed)
+    expect losses_in(office) == "Etch 300 Optics 200 Memory 300"
+  })
+}
+
+test "a change that alters no loss doesn't hold up an allowance" with scenarios, test_tabs {
+  play(() => {
+    lab = new_lab()
+    _ = confirm_unaware(lab, "1000", () => {
+      lab.director.send(Server.ledger.adjust(lab.bo.group_id, :take_back, 200, "Lent"))
+      lab.rename(lab.cy.group_id, "Storage")
+    })
+
+    expect lab.balances() == [2_000, 1_800, 2_000]
+  })
+}
+
+test "a change of credits doesn't hold up an allowance that has no limit"
+    with scenarios, test_tabs {
+  play(() => {
+    lab = new_lab()
+    _ = confirm_unaware(lab, "", () => {
+      lab.director.send(Server.ledger.adjust(lab.ann.group_id, :give, 5_000, "A grant"))
+    })
+
+    expect lab.balances() == [7_000, 2_000, 2_000]
+  })
+}
+
+test "losses that the form has caught up with are confirmed at the first press"
+    with scenarios, test_tabs {
+  play(() => {
+    lab = new_lab()
+    office = open_form(lab.director)
+    office.type(limit_field, "700")
+    lab.director.send(Server.ledger.adjust(lab.ann.group_id, :give, 5_000, "A grant"))
+    lab.director.send(Server.groups.set_retired(lab.cy.group_id, true))
+    wait(5s)
+    expect losses_in(office) == "Etch 5,300 Optics 300"
+    office.click("Give to every group")
+    expect lab.balances() == [1_700, 1_700, 1_000]
   })
 }
 
