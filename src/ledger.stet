@@ -162,6 +162,10 @@ export query allowances(_user: User, db: State) -> List<ListedAllowance> {
   })
 }
 
+// How many credits would expire, by group id. A group that would lose none is left out.
+pub type Losses = Map<Text, Credits>
+
+// `shown` is what the director's form said as they confirmed.
 export mutation give_allowance(
   _director: Staff,
   edit db: State,
@@ -169,7 +173,16 @@ export mutation give_allowance(
   term: Term,
   amount: Credits,
   carry_limit: Credits? = none,
+  shown: Losses = Map(),
 ) {
+  // Each group loses just what the director was shown.
+  claim if succeeds {
+    every id: Text {
+      db.credits_of(id) + (shown.get(id) else 0)
+        == (old db).credits_of(id) + if db.groups.row(id)?.is_retired == false { amount } else { 0 }
+    }
+  }
+
   if amount == 0 {
     fail calls.invalid("Give at least 1 credit.", field: "amount")
   }

@@ -17,12 +17,14 @@ pub view AllowanceDialog(given: List<ListedAllowance>, all_groups: List<ListedGr
     terms.from(Clock.now()).filter(term => not given.any(allowance => allowance.term == term))
   var usual_amount = given.first()?.amount else 1_000
   var carry_limit: Credits? = none
+  live losses = losses_under(@carry_limit, all_groups)
+  live shown = Map.of(@losses, loss => (copy loss.group_id, loss.amount))
 
   <FormDialog title="Give an allowance" on.close={on.close()}>
     // allow(unchecked-edit): The last allowance is only a suggestion, and isn't replaced.
     <form
       on.submit={
-        await Server.ledger.give_allowance(form)
+        await Server.ledger.give_allowance(form, shown: @shown)
         toasts.show("Every group has its allowance.", kind: :success)
         on.close()
       }
@@ -53,7 +55,7 @@ pub view AllowanceDialog(given: List<ListedAllowance>, all_groups: List<ListedGr
       <p class="muted">
         "Anything above this expires first. Leave it blank to carry everything over."
       </p>
-      if @carry_limit is some(limit) { <Losses losses={losses_under(limit, all_groups)}/> }
+      if @carry_limit is not none { <Losses losses={@losses}/> }
       <FormButtons accept="Give to every group" on.cancel={on.close()}/>
     </form>
   </FormDialog>
@@ -63,7 +65,8 @@ data Loss { group_id: Text, group_name: Text, amount: Credits }
 
 Loss is fields.Fields
 
-fn losses_under(limit: Credits, all_groups: [ListedGroup]) -> List<Loss> {
+fn losses_under(carry_limit: Credits?, all_groups: [ListedGroup]) -> List<Loss> {
+  limit = carry_limit else return []
   all_groups
     .filter(group => not group.is_retired)
     .map(group => Loss {
