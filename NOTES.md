@@ -49,6 +49,7 @@ There are none.
 - A term's allowance is given once, and every active group gets the same amount, just once. Setting a round aside brings no second one.
 - Credits expire only as an allowance with a carry-over limit is given, and by exactly what an active group held above that limit. A retired group loses nothing.
 - If an allowance is refused, nothing expires.
+- No group loses credits to an expiry that the director wasn't shown. An allowance is refused if any group's loss is more or less than its form showed as they confirmed.
 
 ## Other rules that a user would notice
 - The limit of a group's credits is on each amount, and not their sum. Only one instrument wins, so a group with 500 credits may bid 500 on several.
@@ -67,7 +68,7 @@ There are none.
 - A carry-over limit is a whole number from 0 to a billion, and starts blank on every form. What a group holds above it expires, and then the group gets the whole allowance. The ceiling of a billion is judged after the expiry.
 - An expiry is its own line on the statement, just before the allowance's, and names the term and the limit. There's no line for 0, it isn't in "Paid so far", and nobody is mailed.
 - A limit applies once. A later refund is paid in full, and doesn't bring back what expired.
-- Before confirming an allowance, the director sees which groups would lose credits, and how many. That follows other people's changes, and what expires goes by the credits as the allowance is given.
+- Before confirming an allowance, the director sees which groups would lose credits, and how many. That follows other people's changes. If it had fallen behind, the refusal says so, the form shows the losses as they are now, and they can confirm again. A change that alters no loss doesn't hold it up.
 - While a round is open, an allowance with a limit is only accepted if no active group holds more than the limit. Otherwise the form says that it has to wait.
 - The groups' screen gives the latest allowance's limit, if it had one. The latest is the one for the latest term, whichever was given last.
 - Only the amounts are sealed. Everyone can see which groups have bid, by whom and when, and at the close they see every amount.

@@ -8,7 +8,7 @@ import ./bids
 import ./closing
 import ./drafts
 import ./groups { Details, GroupName }
-import ./lab { fall, march, new_lab, new_leader, plan_for, six_pm, spring, start_round }
+import ./lab { allowance_with_limit, fall, march, new_lab, new_leader, plan_for, six_pm, spring, start_round }
 import ./ledger
 import ./main { play }
 import ./people { invited }
@@ -84,7 +84,7 @@ test "nobody else can tell what a leader has bid, even in a round that's cancele
       )
       _ = lab.director.post_call(Server.groups.update(etch, handover))
       _ = heir.post_call(Server.bids.place(id, etch, Edit.of([900, 0, 5], [1, 0, 0])))
-      _ = lab.director.post_call(Server.ledger.give_allowance(fall, 7, 500))
+      _ = lab.director.post_call(allowance_with_limit(lab.director, fall, 7, 500))
       _ = lab.director.post_call(Server.ledger.give_allowance(fall, 7))
       _ = lab.director.post_call(Server.ledger.give_allowance(fall + 1, 7, 5_000))
       outsiders = [copy lab.bo.client, copy heir, anonymous(), copy lab.director]

@@ -5,7 +5,7 @@ import server/scenarios { TestClient, kill, start, wait }
 import ../share/credits { Credits }
 import ./account { signed_in }
 import ./groups { Details }
-import ./lab { Lab, fall, lab_with_result, new_lab, spring }
+import ./lab { Lab, allowance_with_limit, fall, lab_with_result, new_lab, spring }
 import ./ledger { ListedAllowance }
 import ./main { play, play_on }
 import ./people { invited }
@@ -34,7 +34,7 @@ test "what a group holds above the limit expires, just before it gets the whole 
     (lab, _) = lab_with_result()
     wait(1m)
     since = scenarios.checkpoint()
-    lab.director.send(Server.ledger.give_allowance(fall, 1_000, limit))
+    lab.give_allowance(fall, 1_000, limit)
     expect lab.balances() == balances
     expect statements(lab.director) == [0, 1, 2].map(i => spring_statements[i] + gained[i])
     wait(1m)
@@ -45,7 +45,7 @@ test "what a group holds above the limit expires, just before it gets the whole 
 test "an expiry names its term and limit, and isn't a payment" with scenarios, test_tabs {
   play(() => {
     (lab, _) = lab_with_result()
-    lab.director.send(Server.ledger.give_allowance(fall, 1_000, 700))
+    lab.give_allowance(fall, 1_000, 700)
     tab = lab.bo.client.open_tab("/groups/{lab.ann.group_id}")
     expect tab.texts(css("td.reason")) == [
       "Allowance for Fall 2027",
@@ -73,9 +73,8 @@ test "nothing expires if an allowance is refused" with scenarios {
       expect reply.status() == 400 and reply.contains("carry_limit")
     }
 
-    expect lab.director.send(Server.ledger.give_allowance(fall, 0, 700)) fails e
-      and e.message == "Give at least 1 credit."
-    expect lab.director.send(Server.ledger.give_allowance(spring, 1_000, 0)) fails e
+    expect lab.give_allowance(fall, 0, 700) fails e and e.message == "Give at least 1 credit."
+    expect lab.give_allowance(spring, 1_000, 0) fails e
       and e.message == "The allowance for Spring 2027 has already been given."
     expect statements(lab.director) == spring_statements
   })
@@ -86,7 +85,7 @@ test "a retired group loses nothing, even once it's brought back" with scenarios
     (lab, _) = lab_with_result()
     lab.director.send(Server.groups.set_retired(lab.cy.group_id, true))
     _ = lab.director.send(Server.groups.add(Details { name: "Packaging", leader_id: none }))
-    lab.director.send(Server.ledger.give_allowance(fall, 1_000, 500))
+    lab.give_allowance(fall, 1_000, 500)
     expect lab.balances() == [1_500, 1_500, 900, 1_000]
     lab.director.send(Server.groups.set_retired(lab.cy.group_id, false))
     expect lab.balances() == [1_500, 1_500, 900, 1_000]
@@ -98,10 +97,10 @@ test "the ceiling of a billion is judged after the expiry" with scenarios, test_
     (lab, _) = lab_with_result()
     lab.director.send(Server.ledger.adjust(lab.ann.group_id, :give, 999_999_000, "Windfall"))
     untouched = statements(lab.director)
-    expect lab.director.send(Server.ledger.give_allowance(fall, 1_000, 999_999_001)) fails e
+    expect lab.give_allowance(fall, 1_000, 999_999_001) fails e
       and e.message == "A group can't hold more than a billion credits."
     expect statements(lab.director) == untouched
-    lab.director.send(Server.ledger.give_allowance(fall, 1_000, 999_999_000))
+    lab.give_allowance(fall, 1_000, 999_999_000)
     expect lab.balances() == [1_000_000_000, 1_650, 1_900]
     expect lab.ann.client.open_tab("/groups").has_text(css("hgroup p"), "most 999,999,000 credits")
   })
@@ -110,7 +109,7 @@ test "the ceiling of a billion is judged after the expiry" with scenarios, test_
 test "a limit applies once, and not to a later refund or allowance" with scenarios {
   play(() => {
     (lab, id) = lab_with_result()
-    lab.director.send(Server.ledger.give_allowance(fall, 1_000, 700))
+    lab.give_allowance(fall, 1_000, 700)
     lab.strike(id)
     expect lab.standing(id).winner == 0 and lab.balances() == [1_400, 2_000, 1_800]
     lab.director.send(Server.ledger.give_allowance(fall + 1, 5))
@@ -126,15 +125,15 @@ test "while a round is open, a limit is only accepted if it costs nobody anythin
 
     // The first would leave Etch with less than its bid, and the second wouldn't.
     for (amount, limit) in [(Credits(100), Credits(0)), (1_000, 999)] {
-      expect lab.director.send(Server.ledger.give_allowance(fall, amount, limit)) fails e
+      expect lab.give_allowance(fall, amount, limit) fails e
         and e.message.starts_with("Credits can't expire while a round is open.")
     }
 
     expect statements(lab.director) == spring_statements
-    lab.director.send(Server.ledger.give_allowance(fall, 1_000, 1_000))
+    lab.give_allowance(fall, 1_000, 1_000)
     expect lab.balances() == [2_000, 1_650, 1_900]
     lab.director.send(Server.schedule.cancel(id, "Later"))
-    lab.director.send(Server.ledger.give_allowance(fall + 1, 100, 0))
+    lab.give_allowance(fall + 1, 100, 0)
     expect lab.balances() == [100, 100, 100]
   })
 }
@@ -321,7 +320,7 @@ test "an allowance from an earlier release has no limit, and its statements are 
     expect director.send(Server.ledger.allowances())
       == [ListedAllowance { term: spring, amount: 1_000, carry_limit: none }]
     expect statements(director) == spring_statements
-    director.send(Server.ledger.give_allowance(fall, 1_000, 700))
+    director.send(allowance_with_limit(director, fall, 1_000, 700))
     expect director.send(Server.groups.list()).map(group => group.credits) == [1_700, 1_650, 1_700]
   })
 }

@@ -1,8 +1,8 @@
 // The lab that most scenes begin with.
-import calls { Edit, Seen }
+import calls { Edit, ExportCall, Seen }
 import time
 import server/scenarios { TestClient }
-import ../share/credits { Amounts }
+import ../share/credits { Amounts, Credits }
 import ../share/decisions { Decision, Explanation, Result }
 import ../share/plans { Candidate, Plan }
 import ../share/terms { Term }
@@ -14,7 +14,7 @@ import ./groups { Details, GroupName }
 import ./people { invited }
 import ./rounds { Period }
 import ./schedule
-import ./ledger
+import ./ledger { Losses }
 import ./steps
 
 pub const spring: Term = 2 * 2027  // Scenes start on its first day.
@@ -46,6 +46,27 @@ pub fn new_lab() -> Lab {
 
 pub fn Lab.balances(self) -> List<Int> {
   @director.send(Server.groups.list()).map(group => group.credits)
+}
+
+// Returns the call that the allowance's form would send, if it were up to date.
+pub fn allowance_with_limit(
+  director: TestClient,
+  term: Term,
+  amount: Credits,
+  limit: Credits?,
+) -> ExportCall<()> {
+  var shown: Losses = Map()
+  for group in director.send(Server.groups.list()) {
+    if limit is some(most) and group.credits > most and not group.is_retired {
+      shown[group.id] = Credits(group.credits - most)
+    }
+  }
+
+  Server.ledger.give_allowance(term, amount, limit, shown)
+}
+
+pub fn Lab.give_allowance(self, term: Term, amount: Credits, limit: Credits?) {
+  @director.send(allowance_with_limit(@director, term, amount, limit))
 }
 
 pub fn plan_for(term: Term) -> Plan {

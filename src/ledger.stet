@@ -165,6 +165,17 @@ export query allowances(_user: User, db: State) -> List<ListedAllowance> {
 // How many credits would expire, by group id. A group that would lose none is left out.
 pub type Losses = Map<Text, Credits>
 
+fn losses_under(db: State, carry_limit: Credits?) -> Losses {
+  claim every id: Text {
+    (result.get(id) else 0)
+      == if db.groups.row(id)?.is_retired == false { excess(db, id, carry_limit) } else { 0 }
+  }
+
+  limit = carry_limit else return Map()
+  losers = db.active_group_ids().filter(id => db.credits_of(id) > limit)
+  Map.of(losers, id => (copy id, credits.expiring(db.credits_of(id), limit)))
+}
+
 // `shown` is what the director's form said as they confirmed.
 export mutation give_allowance(
   _director: Staff,
@@ -193,6 +204,12 @@ export mutation give_allowance(
 
   group_ids = db.active_group_ids()
   if group_ids.is_empty() { fail calls.invalid("Add the groups first.") }
+  if shown != losses_under(db, carry_limit) {
+    fail calls.invalid(
+      "Nothing was given, because what the groups would lose has changed. Check it, and confirm again."
+    )
+  }
+
   db.allowances.insert(term, Allowance { amount, carry_limit })
   for done, id in group_ids {
     invariant every key: Text {

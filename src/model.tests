@@ -6,7 +6,7 @@ import server/scenarios { kill, start, wait }
 import ../share/credits { Amounts, Credits }
 import ../share/terms { Term }
 import ./bids
-import ./lab { Lab, march, new_lab, plan_for, six_pm, spring }
+import ./lab { Lab, allowance_with_limit, march, new_lab, plan_for, six_pm, spring }
 import ./ledger
 import ./main { play }
 import ./rounds
@@ -81,7 +81,7 @@ fn act(lab: Lab, edit model: Model, id: Str, action: Action) {
     }
     :give_allowance(quarters) => {
       limit = quarters.map(it => Credits(it * 250))
-      giving = Server.ledger.give_allowance(model.last_allowance + 1, 500, limit)
+      giving = allowance_with_limit(lab.director, model.last_allowance + 1, 500, limit)
       if limit is some(most) and model.credits.any(held => held > most) {
         expect lab.director.post_call(giving).contains("while a round is open")
         return

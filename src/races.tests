@@ -7,7 +7,9 @@ import ./bids
 import ./closing
 import ./drafts
 import ./groups { Details, ListedGroup }
-import ./lab { Lab, fall, lab_with_result, march, new_lab, plan_for, six_pm, spring }
+import ./lab {
+  Lab, allowance_with_limit, fall, lab_with_result, march, new_lab, plan_for, six_pm, spring,
+}
 import ./ledger
 import ./main { play }
 import ./people { invited }
@@ -125,11 +127,12 @@ test "of two allowances that are sent at once, just one's limit applies" with sc
     (lab, _) = lab_with_result()
     directors = [copy lab.director, invited("di", :director).0]
     limits: [Credits] = [700, 0]
+    givings = limits.map(limit => allowance_with_limit(lab.director, fall, 1_000, limit))
     lag = choose_timing()
     simulate(only: [], () => {
       statuses = tasks.map_index(2, i => {
         hold_back(if i == 0 { lag } else { -lag })
-        directors[i].post_call(Server.ledger.give_allowance(fall, 1_000, limits[i])).status()
+        directors[i].post_call(givings[i]).status()
       })
 
       if statuses[0] == 200 {
@@ -141,12 +144,40 @@ test "of two allowances that are sent at once, just one's limit applies" with sc
   })
 }
 
+test "a grant that races an allowance never expires" with scenarios {
+  set_time_limit(2m)
+  play(() => {
+    (lab, (deputy, _)) = (new_lab(), invited("di", :director))
+    giving = allowance_with_limit(lab.director, fall, 1_000, 1_000)
+    lag = choose_timing()
+    simulate(only: [], () => {
+      (allowance, _) = tasks.all(
+        () => {
+          hold_back(lag)
+          lab.director.post_call(giving)
+        },
+        () => {
+          hold_back(-lag)
+          deputy.post_call(Server.ledger.adjust(lab.ann.group_id, :give, 5_000, "A grant"))
+        },
+      )
+
+      if allowance.status() == 200 {
+        expect lab.balances() == [7_000, 2_000, 2_000]
+      } else {
+        expect allowance.contains("has changed") and lab.balances() == [6_000, 1_000, 1_000]
+      }
+    })
+  })
+}
+
 test "whatever fails during an allowance, nothing expires unless it's given" with scenarios {
   set_time_limit(5m)
   play(() => {
     (lab, _) = lab_with_result()
+    giving = allowance_with_limit(lab.director, fall, 1_000, 700)
     wait(10s)
-    simulate(() => _ = lab.director.post_call(Server.ledger.give_allowance(fall, 1_000, 700)))
+    simulate(() => _ = lab.director.post_call(giving))
     wait(3m)
     is_given = lab.director.send(Server.ledger.allowances()).any(it => it.term == fall)
     expect lab.balances() == if is_given { [1_700, 1_650, 1_700] } else { [1_000, 650, 900] }

@@ -9,7 +9,7 @@ import ./bids
 import ./closing
 import ./drafts
 import ./groups { Details, GroupName }
-import ./lab { fall, lab_with_result, march, new_lab, new_leader, six_pm, spring, start_round }
+import ./lab { allowance_with_limit, fall, lab_with_result, march, new_lab, new_leader, six_pm, spring, start_round }
 import ./ledger { Explanation }
 import ./main { play }
 import ./rounds
@@ -184,7 +184,7 @@ fn visit_every_screen(width: Int, look: fn(BrowserTab)) {
   bench.click(css("summary"))
   look(bench)
 
-  director.send(Server.ledger.give_allowance(fall, 1, max_credits - 1))
+  director.send(allowance_with_limit(director, fall, 1, max_credits - 1))
   for address in ["/groups", "/groups/{ann.group_id}", "/groups/{bo.group_id}"] {
     visit(bench, address, look)
   }

@@ -3,7 +3,7 @@
 import server/scenarios { kill, start }
 import ../share/credits { Amounts, Credits, max_credits }
 import ../share/terms { Term }
-import ./lab { Lab, fall, new_lab, spring }
+import ./lab { Lab, allowance_with_limit, fall, new_lab, spring }
 import ./ledger
 import ./main { play }
 import ./rounds
@@ -17,14 +17,15 @@ type Quarters = Int where 0 <= it <= 4
 type Bid = (Quarters, Quarters, Quarters)
 
 // `empty` and `fill` adjust a group's credits to that far from 0 or from a billion. An allowance is
-// of 500, and its limit is that far from one of them too.
+// of 500, and its limit is that far from one of them too. Its form misses the `empty` that's
+// `unseen`.
 type Move =
   | strike
   | purchase
   | set_aside
   | empty(Who, Quarters)
   | fill(Who, Quarters)
-  | allowance(carry_limit: Quarters?, is_near_a_billion: Bool)
+  | allowance(carry_limit: Quarters?, is_near_a_billion: Bool, unseen: (Who, Quarters)?)
   | open_or_cancel_fall
   | restart
 
@@ -54,6 +55,10 @@ fn Model.charge(self, group: Int) -> Int {
   winner = @winner() else return 0
   highest = @listed.map(candidate => @total(candidate, without: group)).max() else 0
   highest - @total(winner, without: group)
+}
+
+fn Model.losses(self, limit: Credits?) -> List<Int> {
+  @credits.map(held => if limit is some(most) and held > most { held - most } else { 0 })
 }
 
 // Returns what a step leaves, or none if it should be refused.
@@ -94,11 +99,15 @@ fn adjust_to(lab: Lab, edit model: Model, who: Who, credits: Int) {
   model.credits[who] = credits
 }
 
-fn give_allowance(lab: Lab, edit model: Model, limit: Credits?) {
+fn give_allowance(lab: Lab, edit model: Model, limit: Credits?, unseen: (Who, Quarters)?) {
+  giving = allowance_with_limit(lab.director, model.next_allowance, 500, limit)
+  shown = model.losses(limit)
+  if unseen is some((who, quarters)) { adjust_to(lab, edit model, who, quarters * 250) }
   carried = model.credits.map(held => if limit is some(most) and held > most { most } else { held })
-  is_allowed = carried.all(held => held + 500 <= 1_000_000_000)
+  is_allowed = model.losses(limit) == shown
+    and carried.all(held => held + 500 <= 1_000_000_000)
     and (model.fall_id is none or carried == model.credits)
-  reply = lab.director.post_call(Server.ledger.give_allowance(model.next_allowance, 500, limit))
+  reply = lab.director.post_call(giving)
   expect reply.status() == if is_allowed { 200 } else { 400 }
   if is_allowed {
     model.credits = carried.map(held => held + 500)
@@ -130,12 +139,12 @@ test "steps agree with a plain model of the ticket" (bids: (Bid, Bid, Bid), move
         :strike | :purchase | :set_aside => take_step(lab, edit model, id, move)
         :empty(who, quarters) => adjust_to(lab, edit model, who, quarters * 250)
         :fill(who, quarters) => adjust_to(lab, edit model, who, max_credits - quarters * 250)
-        :allowance(quarters, is_near_a_billion) => {
+        :allowance(quarters, is_near_a_billion, unseen) => {
           limit = quarters.map(it => {
             Credits(if is_near_a_billion { max_credits - it * 250 } else { it * 250 })
           })
 
-          give_allowance(lab, edit model, limit)
+          give_allowance(lab, edit model, limit, unseen)
         }
         :open_or_cancel_fall => if model.fall_id.take() is some(fall_id) {
           lab.director.send(Server.schedule.cancel(fall_id, "Later"))
