@@ -1,0 +1,75 @@
+// What happens to the invitations that are waiting when a director is disabled or demoted.
+import test_tabs { css }
+import server/scenarios { TestClient, anonymous, checkpoint, kill, start, wait }
+import ./account { mailed_code, signed_in }
+import ./main { play }
+import ./people { id_of, invited }
+import ./reset
+import ./roles { Role }
+
+// Returns the code in their link.
+pub fn invite(director: TestClient, name: Str, role: Role) -> Text {
+  since = checkpoint()
+  director.send(Server.people.invite(name, "{name}@example.com", role))
+  mailed_code(name, since)
+}
+
+// Returns the role of the account that a link makes, or none if it doesn't work.
+fn accept(name: Str, code: Str) -> Role? {
+  if anonymous().post_call(Server.reset.set_password(code, "a-password")).status() == 403 {
+    return none
+  }
+
+  if signed_in(name).send(Server.account.profile()).is_director { :director } else { :member }
+}
+
+test "removing a director withdraws the invitations for directors, and says which"
+    with scenarios, test_tabs {
+  set_time_limit(2m)
+  (choice, is_reply_lost) = (each("Disable", "Make a member"), each(false, true))
+  play(() => {
+    (first, (second, second_id)) = (signed_in("director"), invited("di", :director))
+    (x, y, z) =
+      (invite(second, "x", :director), invite(second, "y", :member), invite(second, "z", :member))
+    _ = second.send(Server.people.set_role(id_of(second, "y"), :director))
+
+    office = first.open_tab("/people")
+    office.click("Change di@example.com")
+    if is_reply_lost { office.set_network(:lost_reply(1)) }
+    office.click(choice)
+    wait(1m)
+    expect accept("x", x) is none and accept("y", y) is none
+    expect office.is_visible(
+      "These invitations to be a director were withdrawn: x (x@example.com), y (y@example.com). You can invite them again."
+    )
+
+    kill()
+    start([])
+    _ = first.send(Server.people.set_disabled(second_id, false))
+    _ = first.send(Server.people.set_role(second_id, :director))
+    expect accept("x", x) is none and accept("y", y) is none
+
+    since = checkpoint()
+    for name in ["x", "y"] {
+      anonymous().send(Server.reset.send_link("{name}@example.com"))
+    }
+
+    wait(1m)
+    expect since.outgoing_calls("MAIL").is_empty()
+
+    expect accept("z", z) == :member
+    again = invite(first, "x", :director)
+    expect accept("x", x) is none and accept("x", again) == :director
+  })
+}
+
+test "disabling a member withdraws nothing" with scenarios, test_tabs {
+  play(() => {
+    (first, _) = (signed_in("director"), invited("ann"))
+    (x, office) = (invite(first, "x", :director), first.open_tab("/people"))
+    office.click("Change ann@example.com")
+    office.click("Disable")
+    expect office.is_visible("Disabled") and not office.screen().contains("withdrawn")
+    expect accept("x", x) == :director
+  })
+}
