@@ -73,3 +73,58 @@ test "disabling a member withdraws nothing" with scenarios, test_tabs {
     expect accept("x", x) == :director
   })
 }
+
+data Account { name: Text, role: Role, is_invited: Bool, is_disabled: Bool }
+
+fn others_of(director: TestClient) -> List<Account> {
+  director.send(Server.people.list()).filter(it => it.may_change).map(it => Account {
+    name: it.name,
+    role: it.role,
+    is_invited: it.is_invited,
+    is_disabled: it.is_disabled,
+  })
+}
+
+// Those who have joined come first, since disabling one of them may withdraw the others.
+fn add_every_kind_of_account(director: TestClient) {
+  for progress in ["joined", "invited"] {
+    for role in Role.all {
+      for standing in ["enabled", "disabled"] {
+        name = "{progress}-{standing}-{role.name}"
+        code = invite(director, name, role)
+        if progress == "joined" { expect accept(name, code) == role }
+        _ = director.send(Server.people.set_disabled(id_of(director, name), standing == "disabled"))
+      }
+    }
+  }
+}
+
+type Change = disable | enable | demote | promote
+
+test "of all changes to any account, only removing a director who has joined affects another"
+    with scenarios {
+  set_time_limit(2m)
+  play(() => {
+    director = signed_in("director")
+    add_every_kind_of_account(director)
+    var expected = others_of(director)
+    expect expected.size == 8
+
+    (who, change) = (each(0..8), Change.all[each(0..4)])
+    was = copy expected[who]
+    id = id_of(director, was.name)
+    if change is :disable | :enable {
+      expected[who].is_disabled = change is :disable
+      _ = director.send(Server.people.set_disabled(id, change is :disable))
+    } else {
+      expected[who].role = if change is :promote { :director } else { :member }
+      _ = director.send(Server.people.set_role(id, expected[who].role))
+    }
+
+    if was.role is :director and not was.is_invited and change is :disable | :demote {
+      expected.retain(it => it.role is :member or not it.is_invited)
+    }
+
+    expect others_of(director) == expected
+  })
+}

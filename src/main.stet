@@ -37,6 +37,9 @@ claim never uses closing.close except [closing.close_early, closing.close_if_due
 // Roles aren't in the State, so this keeps someone who has a sealed bid from becoming a director.
 claim never uses members.set_role except [people.give_role]
 
+// This and `give_role` each withdraw the invitations that could bring a director back.
+claim never uses members.disable except [people.set_disabled]
+
 fn main() {
   system.private_file_modes()  // so that this machine's other users can't read what it saves
   host = settings.host("HOST") else "127.0.0.1"
