@@ -10,6 +10,7 @@ There are none.
 - A **member** of the lab sees the groups, their credits and statements, the rounds and the results.
 - A **group leader** is a member who also bids for one group. Nobody else can bid for it, and a director leads no group.
 - Only a **director** invites people, changes groups, gives or takes credits, and prepares, opens, extends, closes or cancels a round. A round also closes by itself at its deadline.
+- Disabling or demoting a director who has joined leaves no invitation for a director waiting, whoever sent it. It touches no member's invitation, and no other account that has been accepted.
 - Only a director takes a **step** on a decided round: recording the purchase, striking the winner, or setting the round aside.
 
 ### Bids
@@ -74,7 +75,7 @@ There are none.
 - Only the amounts are sealed. Everyone can see which groups have bid, by whom and when, and at the close they see every amount.
 - The director may give credits during a round, even though that can decide the winner.
 - The bids are public by the time of a strike, so a director can see what each strike would choose. Nothing checks their reason, or the price that they record.
-- Any director can demote or disable another.
+- Any director can demote or disable another. They're told the name and address on each invitation that this withdraws, until they dismiss that, and those people can be invited again. Disabling or demoting someone who hasn't accepted withdraws nothing.
 - Nothing stops groups from colluding. If two each bid 1,000 against another's 900, they win and neither pays.
 - A round needn't be held in its term. The director can decide a later term's round, or give its allowance, today, and can't undo that.
 - Bids aren't secret from whoever runs the server, even if that's the director. They're on the disk and in backups unencrypted, even if their round is canceled.

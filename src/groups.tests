@@ -72,7 +72,7 @@ test "a group needs a name of its own, and a leader who is free to lead it" with
     (director, (_, ann_id)) = (signed_in("director"), invited("ann"))
     _ = director.send(Server.groups.add(Details { name: "Etch", leader_id: ann_id }))
     (_, bo_id) = invited("bo")
-    director.send(Server.people.set_disabled(bo_id, true))
+    _ = director.send(Server.people.set_disabled(bo_id, true))
     mistakes: List<(Details, Text)> = [
       (Details { name: "Optics", leader_id: bo_id }, "The account of bo is disabled."),
       (Details { name: " etch", leader_id: none }, "There's already a group with that name."),

@@ -16,10 +16,8 @@ pub fn invite(director: TestClient, name: Str, role: Role) -> Text {
 
 // Returns the role of the account that a link makes, or none if it doesn't work.
 fn accept(name: Str, code: Str) -> Role? {
-  if anonymous().post_call(Server.reset.set_password(code, "a-password")).status() == 403 {
-    return none
-  }
-
+  reply = anonymous().post_call(Server.reset.set_password(code, "a-password"))
+  if reply.contains("This link has been used or has expired.") { return none }
   if signed_in(name).send(Server.account.profile()).is_director { :director } else { :member }
 }
 
@@ -113,16 +111,19 @@ test "of all changes to any account, only removing a director who has joined aff
     (who, change) = (each(0..8), Change.all[each(0..4)])
     was = copy expected[who]
     id = id_of(director, was.name)
-    if change is :disable | :enable {
+    told = if change is :disable | :enable {
       expected[who].is_disabled = change is :disable
-      _ = director.send(Server.people.set_disabled(id, change is :disable))
+      director.send(Server.people.set_disabled(id, change is :disable))
     } else {
       expected[who].role = if change is :promote { :director } else { :member }
-      _ = director.send(Server.people.set_role(id, expected[who].role))
+      director.send(Server.people.set_role(id, expected[who].role))
     }
 
     if was.role is :director and not was.is_invited and change is :disable | :demote {
       expected.retain(it => it.role is :member or not it.is_invited)
+      expect told.map(it => it.name) == ["invited-enabled-director", "invited-disabled-director"]
+    } else {
+      expect told.is_empty()
     }
 
     expect others_of(director) == expected

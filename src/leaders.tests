@@ -64,7 +64,7 @@ test "a disabled leader who bid zeros is kept too, until the round is called off
     office.click("Edit name or leader")
     expect office.count(css("dialog .alert")) == 0
     lab.ann.bid(id, [0, 0])
-    lab.director.send(Server.people.set_disabled(lab.ann.user_id, true))
+    _ = lab.director.send(Server.people.set_disabled(lab.ann.user_id, true))
     wait(10s)
     expect lab.set_leader(etch, di_id) fails e and e.message == keeps_its_leader
     expect office.texts(css("dialog .alert")) == [keeps_its_leader]
@@ -210,7 +210,7 @@ test "held-up mail about a change lasts a restart, and gives the deadline as it 
     id = lab.open_round()
     wait(10s)
     set_peer("smtp", :down)
-    lab.director.send(Server.people.set_disabled(lab.ann.user_id, true))
+    _ = lab.director.send(Server.people.set_disabled(lab.ann.user_id, true))
     lab.set_leader(lab.ann.group_id, di_id)
     lab.director.send(Server.schedule.extend(id, march(9), six_pm))
     if is_canceled { lab.director.send(Server.schedule.cancel(id, "No budget")) }

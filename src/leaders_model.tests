@@ -96,7 +96,7 @@ fn World.act(edit self, edit model: Model, step: Step) {
       @group_ids = director.send(Server.groups.list()).map(it => it.id)
     }
     :disable(who) => {
-      director.send(Server.people.set_disabled(@user_ids[who], true))
+      _ = director.send(Server.people.set_disabled(@user_ids[who], true))
       model.disabled.add(who)
     }
     :make_director(who) => {

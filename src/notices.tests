@@ -28,7 +28,7 @@ test "leaders hear when a round opens, is extended and is decided" with scenario
     (lab, since) = (new_lab(), checkpoint())
     id = lab.hold_bidding()
     wait(10s)
-    lab.director.send(Server.people.set_disabled(lab.cy.user_id, true))
+    _ = lab.director.send(Server.people.set_disabled(lab.cy.user_id, true))
     lab.director.send(Server.schedule.extend(id, march(9), six_pm))
     wait(10s)
     lab.close(id)
@@ -108,7 +108,7 @@ test "each leader hears once of each step, with their own refund and new charge"
   play(() => {
     (lab, id) = lab_with_result()
     _ = new_leader("di", "Packaging")
-    lab.director.send(Server.people.set_disabled(new_leader("ed", "Wet").user_id, true))
+    _ = lab.director.send(Server.people.set_disabled(new_leader("ed", "Wet").user_id, true))
     wait(10s)
     since = checkpoint()
     lab.strike(id, why: "Withdrawn")

@@ -8,6 +8,7 @@ import fields
 import server/backend { After, Staff, Tx }
 import server/members
 import server/password_reset
+import server/store
 import ./access
 import ./account
 import ./account { UserName }
@@ -65,7 +66,7 @@ data Invitation { name: UserName, email: Text, role: Role }
 Invitation is backend.Change {
   fn save(self, staff: Staff, edit db: State, edit tx: Tx) {
     member = password_reset.invite(edit tx, @email, members.as_staff(staff), database)
-    give_role(staff, db, edit tx, member.id, @role)
+    _ = give_role(staff, edit db, edit tx, member.id, @role)
     db.names.put(member.id, @name)
   }
 }
@@ -73,18 +74,51 @@ Invitation is backend.Change {
 // Removes someone who hasn't accepted, which ends their link and frees their address.
 export mutation withdraw(staff: Staff, edit db: State, edit tx: Tx, id: Text) {
   check_leads_no_group(db, id)
-  members.withdraw_invitation(edit tx, id, members.as_staff(staff), database)
-  db.names.remove(id)
+  remove_invitee(staff, edit db.names, edit tx, id)
 }
 
-export mutation set_role(staff: Staff, edit db: State, edit tx: Tx, id: Text, role: Role) {
-  give_role(staff, db, edit tx, id, role)
+type Names = store.Table<Text, UserName>
+
+fn remove_invitee(staff: Staff, edit names: Names, edit tx: Tx, id: Str) {
+  members.withdraw_invitation(edit tx, id, members.as_staff(staff), database)
+  names.remove(id)
+}
+
+pub data Invitee { name: Text, email: Text }
+
+// The people whose invitations went as a director was disabled or demoted.
+pub type Withdrawn = List<Invitee>
+
+fn has_joined_as_director(tx: Tx, id: Str) -> Bool {
+  tx.members.get(id) is some(member)
+    and roles.with_rank(member.role) is :director
+    and not member.invited
+}
+
+// Any of them may have gone to another address of a director who is being removed. This isn't
+// given the whole State, so that secrecy_proof.stet can tell that it reads no bid.
+fn withdraw_invited_directors(staff: Staff, edit names: Names, edit tx: Tx) -> Withdrawn {
+  waiting =
+    tx.members.list().items.filter(it => it.invited and roles.with_rank(it.role) is :director)
+  withdrawn = waiting.map(it => Invitee { name: names.get(it.id) else "", email: it.name })
+  for member in waiting { remove_invitee(staff, edit names, edit tx, member.id) }
+  withdrawn
+}
+
+export mutation set_role(
+  staff: Staff,
+  edit db: State,
+  edit tx: Tx,
+  id: Text,
+  role: Role,
+) -> Withdrawn {
+  give_role(staff, edit db, edit tx, id, role)
 }
 
 // This is only public so that main.stet can name it as the place where a role is given.
-pub fn give_role(staff: Staff, db: State, edit tx: Tx, id: Str, role: Role) {
+pub fn give_role(staff: Staff, edit db: State, edit tx: Tx, id: Str, role: Role) -> Withdrawn {
   claim before members.set_role(_, member_id, rank, _, _) {
-    rank < Role.director.rank() or not db.is_bidder(member_id)
+    rank < Role.director.rank() or not (old db).is_bidder(member_id)
   }
 
   if role is :director {
@@ -96,7 +130,9 @@ pub fn give_role(staff: Staff, db: State, edit tx: Tx, id: Str, role: Role) {
     check_leads_no_group(db, id)
   }
 
+  is_demotion = role is not :director and has_joined_as_director(tx, id)
   members.set_role(edit tx, id, role.rank(), members.as_staff(staff), database)
+  if is_demotion { withdraw_invited_directors(staff, edit db.names, edit tx) } else { [] }
 }
 
 fn check_leads_no_group(db: State, user_id: Str) {
@@ -109,14 +145,20 @@ fn check_leads_no_group(db: State, user_id: Str) {
 // For someone who has left. They're signed out and can't sign in, and their rows stay.
 export mutation set_disabled(
   staff: Staff,
-  edit _db: State,
+  edit db: State,
   edit tx: Tx,
   id: Text,
   is_disabled: Bool,
-) {
-  if is_disabled {
-    members.disable(edit tx, id, members.as_staff(staff), database)
-  } else {
+) -> Withdrawn {
+  if not is_disabled {
     members.enable(edit tx, id, members.as_staff(staff), database)
+    return []
+  }
+
+  members.disable(edit tx, id, members.as_staff(staff), database)
+  if has_joined_as_director(tx, id) {
+    withdraw_invited_directors(staff, edit db.names, edit tx)
+  } else {
+    []
   }
 }

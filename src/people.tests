@@ -54,7 +54,7 @@ test "a member can't invite anyone, or change anyone's account" with scenarios {
 test "a director can disable another, even the first, but not themselves" with scenarios {
   play(() => {
     ((ann, ann_id), first) = (invited("ann", :director), signed_in("director"))
-    ann.send(Server.people.set_disabled(id_of(ann, "director"), true))
+    _ = ann.send(Server.people.set_disabled(id_of(ann, "director"), true))
     expect first.send(Server.people.list()) fails e and e.kind is :signed_out
     expect ann.send(Server.people.set_disabled(ann_id, true)) fails e and e.kind is :forbidden
   })

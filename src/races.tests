@@ -1,18 +1,21 @@
 import calls { Edit, Seen }
 import tasks
 import test_tabs { BrowserTab, css }
-import server/scenarios { wait }
+import server/scenarios { anonymous, wait }
 import ../share/credits { Credits }
+import ./account { signed_in }
 import ./bids
 import ./closing
 import ./drafts
 import ./groups { Details, ListedGroup }
+import ./invitations { invite }
 import ./lab {
   Lab, allowance_with_limit, fall, lab_with_result, march, new_lab, plan_for, six_pm, spring,
 }
 import ./ledger
 import ./main { play }
 import ./people { invited }
+import ./reset
 import ./rounds { Round }
 import ./schedule
 import ./steps
@@ -343,4 +346,59 @@ test "a job that's begun on two screens is only done once" with scenarios, test_
 
 fn records_of(lab: Lab) -> (List<ListedGroup>, List<Round>) {
   (lab.director.send(Server.groups.list()), lab.director.send(Server.rounds.list()))
+}
+
+test "someone who accepts just as a director is disabled has either joined or been withdrawn"
+    with scenarios {
+  set_time_limit(2m)
+  play(() => {
+    (first, (second, second_id)) = (signed_in("director"), invited("di", :director))
+    accepting = Server.reset.set_password(invite(second, "x", :director), "a-password")
+    lag = choose_timing()
+    simulate(only: [], () => {
+      (acceptance, withdrawn) = tasks.all(
+        () => {
+          hold_back(lag)
+          anonymous().post_call(accepting)
+        },
+        () => {
+          hold_back(-lag)
+          first.send(Server.people.set_disabled(second_id, true))
+        },
+      )
+
+      x = first.send(Server.people.list()).filter(person => person.email == "x@example.com")
+      sign_in = anonymous().post_call(Server.account.sign_in("x@example.com", "a-password"))
+      if acceptance.status() == 200 {
+        expect withdrawn.is_empty() and not x[0].is_invited and sign_in.status() == 200
+      } else {
+        expect withdrawn.map(it => it.name) == ["x"] and x.is_empty() and sign_in.status() != 200
+      }
+    })
+  })
+}
+
+test "a director who invites another just as they're removed leaves no invitation" with scenarios {
+  set_time_limit(2m)
+  play(() => {
+    (first, (second, second_id)) = (signed_in("director"), invited("di", :director))
+    removal =
+      each(Server.people.set_disabled(second_id, true), Server.people.set_role(second_id, :member))
+    lag = choose_timing()
+    simulate(only: [], () => {
+      (invitation, withdrawn) = tasks.all(
+        () => {
+          hold_back(lag)
+          second.post_call(Server.people.invite("x", "x@example.com", :director))
+        },
+        () => {
+          hold_back(-lag)
+          first.send(removal)
+        },
+      )
+
+      expect withdrawn.is_empty() == (invitation.status() != 200)
+      expect not first.send(Server.people.list()).any(person => person.is_invited)
+    })
+  })
 }

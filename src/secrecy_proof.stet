@@ -198,7 +198,7 @@ pub fn setting_a_role_doesnt_tell(
   id: Text,
   role: Role,
 ) -> ProofOnly<Bool> fails nothing {
-  claim result
+  claim result by { cases role }
 
   acts_the_same(
     db,

@@ -4,7 +4,7 @@ import icons { Icon }
 import extra/data_table
 import widgets/menus { Menu, MenuItem }
 import widgets/toasts
-import ../../src/people { Person }
+import ../../src/people { Invitee, Person }
 import ../../src/roles { Role }
 import ./layout { Field, FormButtons, FormDialog, Shell }
 
@@ -58,16 +58,27 @@ view PersonMenu(person: Person) {
 
   <Menu class="ghost icon small" aria-label="Change {person.email}">
     view label() { <Icon name={icons.ellipsis}/> }
-    <MenuItem on.click={await Server.people.set_role(person.id, @other_role)}>
+    <MenuItem on.click={report(await Server.people.set_role(person.id, @other_role))}>
       "Make a {@other_role.name}"
     </MenuItem>
-    <MenuItem on.click={await Server.people.set_disabled(person.id, not person.is_disabled)}>
+    <MenuItem on.click={report(await Server.people.set_disabled(person.id, not person.is_disabled))}>
       if person.is_disabled { "Enable" } else { "Disable" }
     </MenuItem>
     if person.is_invited {
       <MenuItem on.click={await Server.people.withdraw(person.id)}>"Withdraw invitation"</MenuItem>
     }
   </Menu>
+}
+
+// Nothing else says who they were, so this stays until it's dismissed.
+fn report(withdrawn: [Invitee]) {
+  if withdrawn.is_empty() { return }
+  listed = withdrawn.map(it => "{it.name} ({it.email})").join(", ")
+  toasts.show(
+    "These invitations to be a director were withdrawn: {listed}. You can invite them again.",
+    kind: :warning,
+    duration: 0s,
+  )
 }
 
 view InviteDialog(on.close) {
