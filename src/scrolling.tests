@@ -22,7 +22,7 @@ fn typed_on(device: Device) -> BrowserTab {
   tab
 }
 
-fn amounts_in(tab: BrowserTab) -> List<Text> { names.map(name => tab.value("Bid for {name}")) }
+pub fn amounts_in(tab: BrowserTab) -> List<Text> { names.map(name => tab.value("Bid for {name}")) }
 
 // Swipes from a point of the target, and expects the page to follow the finger.
 fn swipe(tab: BrowserTab, target: Str, x: F64, y: F64, down_by: F64) {
