@@ -22,6 +22,7 @@ There are none.
 - No bid is placed or changed after the deadline.
 - The bids of a canceled round are never shown.
 - Scrolling never changes a bid.
+- Amounts that a leader left unsealed are never shown again, or quoted in a notice.
 
 ### Rounds
 - Only one round is open at a time.
@@ -82,7 +83,7 @@ There are none.
 - As a round opens, the director isn't warned that a leader is disabled or hasn't accepted their invitation.
 - Times are Korean time (KST). The spring term begins on March 1, and the fall term on September 1.
 - A round has 2 to 8 candidates, with different names. Everyone can read its draft.
-- Candidates that a director has typed stay on that device until they're saved or canceled. A bid that isn't sealed is never stored there, and is dropped if the leader leaves the screen, since computers may be shared.
+- Candidates that a director has typed stay on that device until they're saved or canceled. A bid that isn't sealed is never stored there, since computers may be shared. It stays while its leader stays on an open round's screen, and is dropped without asking when they leave or reload that, or the round ends.
 - Leaders get an email when a round opens, is extended or ends.
 - Whoever leads a group as a step is taken gets an email about it, with their group's refund and new charge, unless their account is disabled when it's sent. If an email about a result or a step is held up past a later strike or setting aside, it also says what the lab's choice is by then.
 - If a group's leader is changed during a round, the old and the new one each get an email, unless their account is disabled when it's sent. The new one's has the deadline, if the round is still open by then.

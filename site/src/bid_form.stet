@@ -14,10 +14,19 @@ pub view BidForm(round: Round, ballot: Ballot) {
   live typed = @draft.value()
   live is_saved = ballot.is_mine and @typed == ballot.amounts
 
+  // A browser may keep the whole page for Back, so the form starts afresh as the page is left.
+  var departures = 0
+  task count_departures {
+    loop {
+      await Window.wait_for(["pagehide"])
+      @departures += 1
+    }
+  }
+
   // Labs share their computers, so the browser mustn't keep what's typed here.
   <form
     edits={edit @draft}
-    key={"{round.id} {ballot.group.group_id}"}
+    key={"{round.id} {ballot.group.group_id} {@departures}"}
     data-never-store=""
     on.submit={
       await Server.bids.place(round.id, ballot.group.group_id, form)
@@ -59,6 +68,8 @@ pub view BidForm(round: Round, ballot: Ballot) {
 // Adding the same to every bid changes nothing, so only the gap between them can be charged.
 fn most_at_risk(amounts: [Credits]) -> Int { (amounts.max() else 0) - (amounts.min() else 0) }
 
+// Stet puts unsaved typing back after Back, and quotes it in a notice if its form goes. It does
+// neither with a one-time code, so both inputs say that they hold one.
 view AmountField(name: Str, edit amount: Draft<Credits>, limit: Int) {
   var field_id = page.uuid()
   var is_touched = false
@@ -70,7 +81,7 @@ view AmountField(name: Str, edit amount: Draft<Credits>, limit: Int) {
         id="bid-{@field_id}"
         aria-label="Bid for {name}"
         inputmode="numeric"
-        autocomplete="off"
+        autocomplete="one-time-code"
         required
         value={edit @amount}
       />
@@ -81,6 +92,7 @@ view AmountField(name: Str, edit amount: Draft<Credits>, limit: Int) {
     <input
       type="range"
       aria-label="Slider for {name}"
+      autocomplete="one-time-code"
       tabindex="-1"
       min="0"
       max={limit}
