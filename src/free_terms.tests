@@ -1,0 +1,61 @@
+// The terms that a new round's form offers.
+import calls { Seen }
+import test_tabs { css }
+import time
+import server/scenarios { move_clock, wait }
+import ./account { signed_in }
+import ./lab { Lab, Leader, new_lab, six_pm }
+import ./main { play }
+import ./schedule
+import ./rounds
+
+// Moves on to September 1, by when everyone has to sign in again.
+fn in_september(lab: Lab) -> Lab {
+  move_clock(184 * 24h)
+  wait(2m)
+  Lab {
+    director: signed_in("director"),
+    ann: Leader { ..lab.ann, client: signed_in("ann") },
+    bo: Leader { ..lab.bo, client: signed_in("bo") },
+    cy: Leader { ..lab.cy, client: signed_in("cy") },
+  }
+}
+
+const august_31 = time.Date { year: 2027, month: 8, day: 31 }
+const september_9 = time.Date { year: 2027, month: 9, day: 9 }
+
+test "a term that's over can have another round, after no bids or a cancellation"
+    with scenarios, test_tabs {
+  set_time_limit(2m)
+  is_canceled = each(false, true)
+  play(() => {
+    in_march = new_lab()
+    first = in_march.open_round(last_day: if is_canceled { september_9 } else { august_31 })
+    lab = in_september(in_march)
+    if is_canceled {
+      lab.director.send(Server.schedule.cancel(first, "No budget"))
+    }
+
+    coming: List<Text> = ["Fall 2027", "Spring 2028", "Fall 2028", "Spring 2029"]
+    office = lab.director.open_tab("/")
+    office.click("Prepare the next round")
+    expect office.texts(css("option")) == coming + ["Spring 2027"]
+    expect office.texts(css("option:checked")) == ["Fall 2027"]
+    office.type("Term", "Spring 2027")
+    office.click("Add a candidate")
+    office.type("Instrument A", "ALD")
+    office.type("Instrument B", "SEM")
+    office.type("Instrument C", "Prober")
+    office.click("Save the draft")
+
+    round = lab.director.send(Server.rounds.next_draft()) else panic("it was saved")
+    lab.director.send(Server.schedule.open(round.id, Seen.of(round.plan), september_9, six_pm))
+    lab.ann.bid(round.id, [600, 0, 50])
+    lab.bo.bid(round.id, [50, 550, 200])
+    lab.cy.bid(round.id, [50, 300, 200])
+    lab.close(round.id)
+    expect lab.standing(round.id).winner == 1
+    office.visit("/new-round")
+    expect office.texts(css("option")) == coming
+  })
+}
