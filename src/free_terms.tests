@@ -3,10 +3,13 @@ import calls { Seen }
 import test_tabs { css }
 import time
 import server/scenarios { move_clock, wait }
+import ../share/credits { Amounts }
+import ../share/terms { Term }
 import ./account { signed_in }
-import ./lab { Lab, Leader, new_lab, six_pm }
+import ./lab { Lab, Leader, fall, new_lab, six_pm, spring }
 import ./main { play }
 import ./schedule
+import ./steps
 import ./rounds
 
 // Moves on to September 1, by when everyone has to sign in again.
@@ -57,5 +60,43 @@ test "a term that's over can have another round, after no bids or a cancellation
     expect lab.standing(round.id).winner == 1
     office.visit("/new-round")
     expect office.texts(css("option")) == coming
+  })
+}
+
+table Fate          | frees_term: Bool {
+  no_bids           | true
+  canceled          | true
+  set_aside         | true
+  struck_out        | true
+  open              | false
+  awaiting_purchase | false
+  bought            | false
+}
+
+fn hold_spring_round(lab: Lab, fate: Fate) {
+  bids: List<Amounts> = [[5, 0, 0], [0, 0, 0], [0, 0, 0]]
+  match fate {
+    :no_bids => _ = lab.decide([[0, 0, 0], [0, 0, 0], [0, 0, 0]])
+    :canceled => lab.director.send(Server.schedule.cancel(lab.open_round(), "No budget"))
+    :set_aside => lab.director.send(Server.steps.set_aside(lab.decide(bids), 0, "No budget"))
+    :struck_out => lab.strike(lab.decide(bids))
+    :open => _ = lab.open_round(last_day: september_9)
+    :awaiting_purchase => _ = lab.decide(bids)
+    :bought => lab.director.send(Server.steps.record_purchase(lab.decide(bids), 0, 1))
+  }
+}
+
+test "however its rounds went, a past term is offered once, unless one of them holds it"
+    with scenarios {
+  set_time_limit(2m)
+  (first, second) =
+    (Fate.all.filter(it => it.frees_term)[each(0..4)], Fate.all[each(0..Fate.all.size)])
+  play(() => {
+    lab = new_lab()
+    hold_spring_round(lab, first)
+    hold_spring_round(lab, second)
+    var expected: List<Term> = [fall, fall + 1, fall + 2, fall + 3]
+    if second.frees_term { expected.push(spring) }
+    expect in_september(lab).director.send(Server.rounds.free_terms()) == expected
   })
 }
