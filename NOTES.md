@@ -61,7 +61,7 @@ There are none.
 - A decided round awaits purchase, even one that an earlier release decided. Recording the purchase moves no credits, and its price has the limits of a candidate's.
 - A strike gives each group back its charge, and then takes its new one. Setting aside only gives back. Each is a line on the statement that names the instrument and leads to the round, and there's no line for 0.
 - A purchase can be recorded, and a round set aside, while another round is open.
-- A round that's set aside frees its term. If that term is over, a new round's form still offers it, after the coming ones.
+- A round that has no bids, is canceled or is set aside frees its term. If that term is over, a new round's form still offers it, once and after the coming ones, until it has a round that's open, awaiting purchase or bought.
 - Before confirming a step, the director sees what will be chosen, and each group's refund and new charge. That form and a refusal have the groups' names as they are now. Every result has those at the close.
 - Everyone sees a round's steps in order, each with its reason or price, its time and the director's name as it was then, and can read every earlier result. A reason has up to 200 characters, and isn't blank.
 - A candidate keeps its letter after another is struck. "Try other bids" leaves out those that were struck.

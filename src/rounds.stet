@@ -41,13 +41,12 @@ export query next_draft(_user: User, db: State) -> Round? {
   copy (try drafts.min_by(round => round.plan.term))
 }
 
-// Returns the terms that a new round could be for. A round may be set aside after its term is over,
-// so such terms follow the coming ones.
+// Returns the terms that a new round could be for. A term may be over before its rounds have got it
+// an instrument, so such terms follow the coming ones.
 export query free_terms(_user: User, db: State, now: Now) -> List<Term> {
   var offered = terms.from(now)
   for round in newest_first(db) {
-    is_set_aside = round.stage is :decided(decision) and decision.status() is :set_aside
-    if is_set_aside and not offered.has(round.plan.term) { offered.push(round.plan.term) }
+    if round.stage is not :draft and not offered.has(round.plan.term) { offered.push(round.plan.term) }
   }
 
   offered.filter(term => not db.is_used(term))
