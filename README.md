@@ -44,11 +44,13 @@ The *tally* works out a winner and the charges from the bids. A round gets its *
 - A group's credits are the sum of its statement, whose lines are never changed or removed. A term's allowance is only given in one change, in which every active group gets the same amount, once.
 - Credits only expire in the change that gives an allowance with a limit, so none do if it's refused. Each active group then loses exactly what it held above the limit, in one line that names the term and the limit. There's no line for 0, and a retired group loses nothing.
 
-Those rules don't say that a saved bid, limit or other entry is the one that was typed. That's only tested, as are the time on a result, the order of a statement or a record, and the allowance form's list of losses. That list can be out of date by the time that the director confirms it.
+Those rules don't say that a saved bid, limit or other entry is the one that was typed. That's only tested, as are the time on a result and the order of a statement or a record.
+
+**Proved of giving an allowance:** if it's accepted, each group loses exactly what the director's call said that it would, and a group that the call left out loses nothing. It's only tested that the form sends the losses that it shows, and that an allowance whose losses haven't changed is accepted.
 
 **Proved of the check on credits before a strike or a setting aside:** it refuses just when a refund would take a group above a billion, or a group couldn't then pay its new charge. That a refusal names the right groups is only tested, and so is refusing a form that was opened before another step.
 
-**Proved of roles:** only one function changes a member's role, and it never makes a director of someone who has a sealed bid. It's only tested that it goes by the current bids, and that a director never leads a group.
+**Proved of roles:** only one function changes a member's role, and it never makes a director of someone who has a sealed bid. It's only tested that it goes by the current bids, and that a director never leads a group. Only one function disables an account. That disabling or demoting a director withdraws the invitations for directors is only tested, on each kind of account and in races.
 
 **Proved of the close:** a round whose deadline has passed can always be closed, whatever the server has saved. That assumes that Stet's store works, and says nothing of a full disk or memory. That the close starts on time, and that unsent mail can't hold it up, is only tested.
 
@@ -58,6 +60,7 @@ These proofs start from an empty server. A new release checks the data that it f
 - The compiler checks that only three places can read one: the rules, the close, and a function that's proved to return it only to the signed-in person who placed it. That doesn't stop new code from testing a guess at a bid, or from closing a copy of the round.
 - It's proved that these calls get the same reply or refusal whatever amounts someone else has sealed, and don't copy those amounts anywhere else in the data: reading the groups, credits or rounds, bidding, adjusting credits, canceling a round, trying a strike while a round is open, setting a role, and adding, editing or retiring a group. Nor do any amounts affect whether an early close is refused, or in what words. The proof, in src/secrecy_proof.stet, doesn't cover a call that panics, or the mail that one sends. A test fails until each new call is listed as proved or as tested.
 - The other calls, including giving an allowance, are only tested, by playing a round with two different bids and comparing all that the director, another leader, a new leader and a visitor are sent. One scene checks that an amount reaches no mail or log. Nothing checks how long a reply takes.
+- It's only tested that scrolling changes no amount, and that unsealed amounts aren't shown again. Those tests use Chromium and its touch emulation, and no real phone. A bid's fields say that they hold a one-time code, since Stet keeps and quotes other typing, so a phone may suggest a code there.
 - Bids aren't encrypted, so whoever can read the server's disk or a backup can read them, even after their round is canceled.
 
 **Only tested:** everything else. That includes that a valid call is accepted, that a round can close early once every group has bid, accounts, mail, races, crashes, and all that the page shows. Generated rounds, allowances, steps and changes of leader are compared with plain models. Races are tried with several timings, and crashes at a sample of the points around a deadline, in a strike and in an allowance, but neither in every way. One scene starts on src/before_limits.journal, which the last release without carry-over limits wrote.
@@ -75,4 +78,4 @@ For a hosting service, run `stet release --verify --target x86_64-linux-gnu` and
 - ADMIN_EMAIL and ADMIN_PASSWORD add a director. Use an address that's yours, since its mail can reset the password. If no director can sign in, a new address adds another.
 - SMTP is the mail relay's HOST:PORT, and SMTP_LOGIN is user:password@HOST if it needs a login. MAIL_FROM is the sender's address, and SITE_URL is where a mail's links lead.
 
-Back up before you upgrade from a release that has no carry-over limits. Allowances are now saved in a new form, so going back takes that backup.
+Back up before you upgrade from a release that has no carry-over limits. Allowances are now saved in a new form, so going back takes that backup. If an earlier release disabled or demoted a director, look under People for invitations that they may have left, since an upgrade withdraws none.
