@@ -10,7 +10,7 @@
 }
 
 /* Wherever people's own words go. Without this, a long one widens the grid or the row that it's in. */
-h1, h2, h3, p, .name, .legend, .turnout li > div { overflow-wrap: anywhere }
+h1, h2, h3, p, .name, .legend, .toast-list, .turnout li > div { overflow-wrap: anywhere }
 
 mark { padding-inline: 0.2em; border-radius: 0.2em; background: var(--tip); color: inherit }
 .lead { max-width: 44rem; font-size: 1.125rem; color: var(--muted-foreground) }

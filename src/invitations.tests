@@ -61,6 +61,18 @@ test "removing a director withdraws the invitations for directors, and says whic
   })
 }
 
+test "a long address that was withdrawn can be read on a phone" with scenarios, test_tabs {
+  play(() => {
+    (first, _) = (signed_in("director"), invited("di", :director))
+    _ = invite(first, "m".repeat(60), :director)
+    office = first.open_tab("/people")
+    office.click("Change di@example.com")
+    office.click("Disable")
+    office.resize(390, 800)
+    expect not office.overflows_horizontally(css(".toast-list [data-kind=warning]"))
+  })
+}
+
 test "disabling a member withdraws nothing" with scenarios, test_tabs {
   play(() => {
     (first, _) = (signed_in("director"), invited("ann"))
