@@ -8,7 +8,9 @@ import ./bids
 import ./closing
 import ./drafts
 import ./groups { Details, GroupName }
-import ./lab { allowance_with_limit, fall, march, new_lab, new_leader, plan_for, six_pm, spring, start_round }
+import ./lab {
+  allowance_with_limit, fall, march, new_lab, new_leader, plan_for, six_pm, spring, start_round,
+}
 import ./ledger
 import ./main { play }
 import ./people { invited }

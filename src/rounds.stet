@@ -46,7 +46,9 @@ export query next_draft(_user: User, db: State) -> Round? {
 export query free_terms(_user: User, db: State, now: Now) -> List<Term> {
   var offered = terms.from(now)
   for round in newest_first(db) {
-    if round.stage is not :draft and not offered.has(round.plan.term) { offered.push(round.plan.term) }
+    if round.stage is not :draft and not offered.has(round.plan.term) {
+      offered.push(round.plan.term)
+    }
   }
 
   offered.filter(term => not db.is_used(term))

@@ -9,7 +9,10 @@ import ./bids
 import ./closing
 import ./drafts
 import ./groups { Details, GroupName }
-import ./lab { allowance_with_limit, fall, lab_with_result, march, new_lab, new_leader, six_pm, spring, start_round }
+import ./lab {
+  allowance_with_limit, fall, lab_with_result, march, new_lab, new_leader, six_pm, spring,
+  start_round,
+}
 import ./ledger { Explanation }
 import ./main { play }
 import ./rounds

@@ -61,7 +61,9 @@ view PersonMenu(person: Person) {
     <MenuItem on.click={report(await Server.people.set_role(person.id, @other_role))}>
       "Make a {@other_role.name}"
     </MenuItem>
-    <MenuItem on.click={report(await Server.people.set_disabled(person.id, not person.is_disabled))}>
+    <MenuItem
+      on.click={report(await Server.people.set_disabled(person.id, not person.is_disabled))}
+    >
       if person.is_disabled { "Enable" } else { "Disable" }
     </MenuItem>
     if person.is_invited {
