@@ -8,9 +8,7 @@ import ./bids
 import ./closing
 import ./drafts
 import ./groups { Details, GroupName }
-import ./lab {
-  allowance_with_limit, fall, march, new_lab, new_leader, plan_for, six_pm, spring, start_round,
-}
+import ./lab { allowance_call, fall, march, new_lab, new_leader, plan_for, six_pm, start_round }
 import ./ledger
 import ./main { play }
 import ./people { invited }
@@ -45,7 +43,7 @@ test "only a director can tell what a member's email address is" with scenarios 
       () => director.post_call(Server.people.invite("Ann", "amy@example.com", :member)),
     )
 
-    id = start_round(director, spring)
+    id = start_round(director)
     outsiders = [copy bo, anonymous()]
     try_scheduling(outsiders, director, id)
     :open(period) = director.send(Server.rounds.one(id)).round.stage else panic("it's open")
@@ -64,7 +62,7 @@ test "nobody else can tell what a leader has bid, even in a round that's cancele
       (lab, (heir, heir_id)) = (new_lab(), invited("di"))
       to_buy = lab.decide([[1, 0, 0], [0, 0, 0], [0, 0, 0]], term: fall + 1)
       to_refund = lab.decide([[90, 0, 70], [0, 50, 0], [0, 0, 0]], term: fall + 2)
-      (id, etch) = (lab.open_round(), lab.ann.group_id)
+      (id, etch) = (start_round(lab.director), lab.ann.group_id)
       lab.bo.bid(id, [0, 500, 0])
       _ = worlds.secretly_either(
         owner: lab.ann.client,
@@ -86,7 +84,7 @@ test "nobody else can tell what a leader has bid, even in a round that's cancele
       )
       _ = lab.director.post_call(Server.groups.update(etch, handover))
       _ = heir.post_call(Server.bids.place(id, etch, Edit.of([900, 0, 5], [1, 0, 0])))
-      _ = lab.director.post_call(allowance_with_limit(lab.director, fall, 7, 500))
+      _ = lab.director.post_call(allowance_call(lab.director, fall, 7, 500))
       _ = lab.director.post_call(Server.ledger.give_allowance(fall, 7))
       _ = lab.director.post_call(Server.ledger.give_allowance(fall + 1, 7, 5_000))
       outsiders = [copy lab.bo.client, copy heir, anonymous(), copy lab.director]
@@ -115,7 +113,7 @@ fn replies_to_director(etch_bids: Amounts, optics_bids: Amounts) -> List<(Int, T
   var replies = List<(Int, Text)>()
   play(() => {
     (lab, (_, di_id)) = (new_lab(), invited("di"))
-    (id, etch) = (lab.open_round_of_two(), lab.ann.group_id)
+    (id, etch) = (start_round(lab.director, candidates: 2), lab.ann.group_id)
     lab.ann.bid(id, etch_bids)
     lab.bo.bid(id, optics_bids)
     renamed = Details { name: "Dry etch", leader_id: lab.ann.user_id }
@@ -147,7 +145,7 @@ fn try_scheduling(clients: [TestClient], director: TestClient, open_id: Str) {
 
 fn play_with_open_round(scene: fn()) {
   play(() => {
-    _ = start_round(signed_in("director"), spring)
+    _ = start_round(signed_in("director"))
     scene()
   })
 }

@@ -1,7 +1,7 @@
 import test_tabs { css }
 import server/saved_state
 import server/scenarios { anonymous, kill, start, wait }
-import ./lab { fall, new_lab, plan_for, spring }
+import ./lab { fall, new_lab, plan_for, spring, start_round }
 import ./ledger
 import ./main { play }
 import ./people { invited }
@@ -12,7 +12,7 @@ test "a leader seals a bid and changes it, and others only see that they have"
     with scenarios, test_tabs {
   play(() => {
     lab = new_lab()
-    _ = lab.open_round()
+    _ = start_round(lab.director)
     (tab, office) = (lab.ann.client.open_tab("/"), lab.director.open_tab("/"))
     expect tab.is_visible("Your group hasn't bid yet.") and not office.is_visible("Seal the bid")
     tab.type("Bid for ALD", "1001")
@@ -41,7 +41,7 @@ test "a leader seals a bid and changes it, and others only see that they have"
 test "who has bid, and when, can be read without a mouse" with scenarios, test_tabs {
   play(() => {
     lab = new_lab()
-    lab.bo.bid(lab.open_round(), [0, 5, 0])
+    lab.bo.bid(start_round(lab.director), [0, 5, 0])
     tab = lab.ann.client.open_tab("/")
     expect tab.is_visible("By bo, on Mon, Mar 1, 2027, 18:00 KST")
   })
@@ -52,7 +52,7 @@ test "the next round shows what each group has left to bid with" with scenarios,
     lab = new_lab()
     lab.close(lab.hold_bidding())
     lab.director.send(Server.ledger.give_allowance(fall, 200))
-    _ = lab.open_round(term: fall)
+    _ = start_round(lab.director, term: fall)
     tab = lab.bo.client.open_tab("/")
     expect tab.texts(css(".turnout small")) == ["1,200 credits", "850 credits", "1,100 credits"]
     expect tab.has_text(css("form"), "Bid up to 850 on each.")
@@ -62,7 +62,7 @@ test "the next round shows what each group has left to bid with" with scenarios,
 test "a bid whose reply is lost is saved, and lasts through a restart" with scenarios, test_tabs {
   play(() => {
     lab = new_lab()
-    _ = lab.open_round()
+    _ = start_round(lab.director)
     tab = lab.ann.client.open_tab("/")
     tab.type("Bid for SEM", "40")
     tab.set_network(:lost_reply(1))
@@ -94,7 +94,7 @@ test "a bid from a screen that missed the close is refused, and not charged"
 test "only a group's leader bids for it, with an amount for each candidate" with scenarios {
   play(() => {
     lab = new_lab()
-    id = lab.open_round()
+    id = start_round(lab.director)
     for_etch = Server.bids.place(id, lab.ann.group_id, Edit.of([0, 0, 0], [5, 0, 0]))
     for other in [copy lab.bo.client, copy lab.director, invited("di").0] {
       expect other.send(for_etch) fails e and e.message == "Only the leader of Etch can bid for it."
@@ -110,14 +110,14 @@ test "only a group's leader bids for it, with an amount for each candidate" with
 test "a screen that's out of date can't undo a newer bid, or bid in a later round" with scenarios {
   play(() => {
     lab = new_lab()
-    first = lab.open_round()
+    first = start_round(lab.director)
     stale = Server.bids.place(first, lab.ann.group_id, Edit.of([0, 0, 0], [5, 0, 0]))
     lab.ann.bid(first, [0, 9, 0])
     expect lab.ann.client.send(stale) fails _
     expect lab.ann.sealed() == [0, 9, 0]
 
     lab.director.send(Server.schedule.cancel(first, "Wrong term"))
-    _ = lab.open_round(term: fall)
+    _ = start_round(lab.director, term: fall)
     expect lab.ann.client.send(stale) fails e and e.message == "This round has been canceled."
     expect lab.ann.sealed() == [0, 0, 0] and scenarios.stored_rows("bids").is_empty()
   })

@@ -1,7 +1,7 @@
 import test_tabs { css }
 import server/scenarios { kill, power_loss, start, wait }
 import ./groups
-import ./lab { fall, march, new_lab, new_leader, six_pm }
+import ./lab { fall, march, new_lab, new_leader, six_pm, start_round }
 import ./main { play }
 import ./rounds
 import ./schedule
@@ -31,7 +31,7 @@ test "a round can't close early while a group is waiting, and the director's scr
   play(() => {
     lab = new_lab()
     lab.director.send(Server.groups.set_retired(new_leader("di", "Wet").group_id, true))
-    id = lab.open_round()
+    id = start_round(lab.director)
     (office, bench) = (lab.director.open_tab("/"), lab.cy.client.open_tab("/"))
     waits: List<Text> = ["Etch, Optics and Memory", "Optics and Memory", "Memory"]
     for i, leader in [copy lab.ann, copy lab.bo, copy lab.cy] {
@@ -118,9 +118,9 @@ test "a term has one instrument, and the next is bid for with what's left" with 
   play(() => {
     lab = new_lab()
     lab.close(lab.hold_bidding())
-    expect lab.open_round() fails e
+    expect start_round(lab.director) fails e
       and e.message == "The lab has already chosen its instrument for Spring 2027."
-    id = lab.open_round(term: fall)
+    id = start_round(lab.director, term: fall)
     expect lab.bo.bid(id, [651, 0, 0]) fails e and e.message.contains("which are 650.")
     lab.bo.bid(id, [650, 0, 0])
     lab.ann.bid(id, [0, 650, 0])
@@ -134,10 +134,10 @@ test "if nobody bids anything, nothing is chosen and the term can try again"
     with scenarios, test_tabs {
   play(() => {
     lab = new_lab()
-    id = lab.open_round()
+    id = start_round(lab.director)
     lab.ann.bid(id, [0, 0, 0])
     wait(7 * 24h + 1m)
     expect lab.ann.client.open_tab("/").is_visible("No bids")
-    _ = lab.open_round(last_day: march(15))
+    _ = start_round(lab.director, last_day: march(15))
   })
 }

@@ -5,7 +5,7 @@ import server/scenarios { TestClient, kill, start, wait }
 import ../share/credits { Credits }
 import ./account { signed_in }
 import ./groups { Details }
-import ./lab { Lab, allowance_with_limit, fall, lab_with_result, new_lab, spring }
+import ./lab { Lab, allowance_call, fall, lab_with_result, new_lab, spring, start_round }
 import ./ledger { ListedAllowance }
 import ./main { play, play_on }
 import ./people { invited }
@@ -120,7 +120,7 @@ test "a limit applies once, and not to a later refund or allowance" with scenari
 test "while a round is open, a limit is only accepted if it costs nobody anything" with scenarios {
   play(() => {
     (lab, _) = lab_with_result()
-    id = lab.open_round(term: fall)
+    id = start_round(lab.director, term: fall)
     lab.ann.bid(id, [1_000, 0, 0])
 
     // The first would leave Etch with less than its bid, and the second wouldn't.
@@ -211,7 +211,7 @@ test "an open form follows the groups' credits, and says when an expiry has to w
     wait(5s)
     expect losses_in(office) == "Etch 300 Optics 1" and office.count(css("dialog .alert")) == 0
 
-    _ = lab.open_round(term: fall)
+    _ = start_round(lab.director, term: fall)
     wait(5s)
     expect office.has_text(css("dialog .alert"), "Credits can't expire while a round is open.")
     office.type(limit_field, "1000")
@@ -320,7 +320,7 @@ test "an allowance from an earlier release has no limit, and its statements are 
     expect director.send(Server.ledger.allowances())
       == [ListedAllowance { term: spring, amount: 1_000, carry_limit: none }]
     expect statements(director) == spring_statements
-    director.send(allowance_with_limit(director, fall, 1_000, 700))
+    director.send(allowance_call(director, fall, 1_000, 700))
     expect director.send(Server.groups.list()).map(group => group.credits) == [1_700, 1_650, 1_700]
   })
 }

@@ -6,7 +6,7 @@ import server/scenarios { move_clock, wait }
 import ../share/credits { Amounts }
 import ../share/terms { Term }
 import ./account { signed_in }
-import ./lab { Lab, Leader, fall, new_lab, six_pm, spring }
+import ./lab { Lab, Leader, fall, new_lab, six_pm, spring, start_round }
 import ./main { play }
 import ./schedule
 import ./steps
@@ -33,7 +33,8 @@ test "a term that's over can have another round, after no bids or a cancellation
   is_canceled = each(false, true)
   play(() => {
     in_march = new_lab()
-    first = in_march.open_round(last_day: if is_canceled { september_9 } else { august_31 })
+    first =
+      start_round(in_march.director, last_day: if is_canceled { september_9 } else { august_31 })
     lab = in_september(in_march)
     if is_canceled {
       lab.director.send(Server.schedule.cancel(first, "No budget"))
@@ -77,10 +78,10 @@ fn hold_spring_round(lab: Lab, fate: Fate) {
   bids: List<Amounts> = [[5, 0, 0], [0, 0, 0], [0, 0, 0]]
   match fate {
     :no_bids => _ = lab.decide([[0, 0, 0], [0, 0, 0], [0, 0, 0]])
-    :canceled => lab.director.send(Server.schedule.cancel(lab.open_round(), "No budget"))
+    :canceled => lab.director.send(Server.schedule.cancel(start_round(lab.director), "No budget"))
     :set_aside => lab.director.send(Server.steps.set_aside(lab.decide(bids), 0, "No budget"))
     :struck_out => lab.strike(lab.decide(bids))
-    :open => _ = lab.open_round(last_day: september_9)
+    :open => _ = start_round(lab.director, last_day: september_9)
     :awaiting_purchase => _ = lab.decide(bids)
     :bought => lab.director.send(Server.steps.record_purchase(lab.decide(bids), 0, 1))
   }

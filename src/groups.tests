@@ -1,7 +1,7 @@
 import test_tabs { css }
 import server/scenarios { anonymous, wait }
 import ./account { UserName, signed_in }
-import ./lab { fall, new_lab }
+import ./lab { fall, new_lab, start_round }
 import ./ledger
 import ./main { play }
 import ./people { id_of, invited }
@@ -119,7 +119,7 @@ test "a retired group keeps its credits, but gets no more and doesn't bid"
     lab.director.send(Server.ledger.give_allowance(fall, 5))
     expect lab.balances() == [1_000, 1_005, 1_005]
 
-    id = lab.open_round()
+    id = start_round(lab.director)
     expect lab.ann.bid(id, [1, 0, 0]) fails e and e.kind is :forbidden
     expect lab.director.send(Server.rounds.one(id)).participants.size == 2
     expect lab.director.send(Server.groups.set_retired(optics, true)) fails e

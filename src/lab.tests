@@ -48,8 +48,8 @@ pub fn Lab.balances(self) -> List<Int> {
   @director.send(Server.groups.list()).map(group => group.credits)
 }
 
-// Returns the call that the allowance's form would send, if it were up to date.
-pub fn allowance_with_limit(
+// Returns the call that the allowance's form would send if it were up to date, and doesn't send it.
+pub fn allowance_call(
   director: TestClient,
   term: Term,
   amount: Credits,
@@ -66,7 +66,7 @@ pub fn allowance_with_limit(
 }
 
 pub fn Lab.give_allowance(self, term: Term, amount: Credits, limit: Credits?) {
-  @director.send(allowance_with_limit(@director, term, amount, limit))
+  @director.send(allowance_call(@director, term, amount, limit))
 }
 
 pub fn plan_for(term: Term) -> Plan {
@@ -80,25 +80,18 @@ pub fn plan_for(term: Term) -> Plan {
   }
 }
 
-// Opens a round that closes a week after the scene began, and returns its id.
-pub fn start_round(director: TestClient, term: Term) -> Text {
-  open_on(director, plan_for(term), march(8))
-}
-
-fn open_on(director: TestClient, plan: Plan, last_day: time.Date) -> Text {
+// Opens a round on the first `candidates` of `plan_for`, and returns its id. By default it closes a
+// week after the scene began.
+pub fn start_round(
+  director: TestClient,
+  term: Term = spring,
+  candidates: Size = 3,
+  last_day: time.Date = march(8),
+) -> Text {
+  plan = Plan { term, candidates: plan_for(term).candidates[..candidates] }
   id = director.send(Server.drafts.add(plan))
   director.send(Server.schedule.open(id, Seen.of(plan), last_day, six_pm))
   id
-}
-
-pub fn Lab.open_round(self, term: Term = spring, last_day: time.Date = march(8)) -> Text {
-  open_on(@director, plan_for(term), last_day)
-}
-
-// Opens a round on just the ALD and the SEM.
-pub fn Lab.open_round_of_two(self) -> Text {
-  candidates = [Candidate { id: 1, name: "ALD" }, Candidate { id: 2, name: "SEM" }]
-  open_on(@director, Plan { term: spring, candidates }, march(8))
 }
 
 pub fn Lab.details_of(self, group_id: Str) -> Details {
@@ -126,7 +119,7 @@ pub fn Leader.bid(self, round_id: Str, amounts: Amounts) {
 
 // Opens and closes a round, with the bids of Etch, Optics and Memory.
 pub fn Lab.decide(self, bids: [Amounts], term: Term = spring) -> Text {
-  id = @open_round(term: term)
+  id = start_round(@director, term: term)
   for i, leader in [copy @ann, copy @bo, copy @cy] { leader.bid(id, bids[i]) }
   @close(id)
   id
@@ -137,7 +130,7 @@ pub fn Lab.decide(self, bids: [Amounts], term: Term = spring) -> Text {
 // - Without Optics, they're 650, 300 and 250, so it pays 650 - 300 = 350.
 // - Without Memory, they're 650, 550 and 250, so it pays 650 - 550 = 100.
 pub fn Lab.hold_bidding(self) -> Text {
-  id = @open_round()
+  id = start_round(@director)
   @ann.bid(id, [600, 0, 50])
   @bo.bid(id, [50, 550, 200])
   @cy.bid(id, [50, 300, 200])

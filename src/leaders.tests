@@ -5,7 +5,7 @@ import server/scenarios { Checkpoint, checkpoint, kill, set_peer, start, wait }
 import ./account { UserName }
 import ./closing { waiting_for }
 import ./groups { Details }
-import ./lab { Lab, Leader, fall, march, new_lab, six_pm }
+import ./lab { Lab, Leader, fall, march, new_lab, six_pm, start_round }
 import ./main { play }
 import ./people { invited }
 import ./rounds
@@ -33,7 +33,7 @@ fn mail_since(since: Checkpoint) -> List<Text> {
 test "a group that has bid keeps its leader, and so its bid" with scenarios, test_tabs {
   play(() => {
     (lab, (_, di_id)) = (new_lab(), invited("di"))
-    (id, etch) = (lab.open_round_of_two(), lab.ann.group_id)
+    (id, etch) = (start_round(lab.director, candidates: 2), lab.ann.group_id)
     lab.ann.bid(id, [700, 0])
     lab.bo.bid(id, [0, 400])
     lab.cy.bid(id, [0, 100])
@@ -59,7 +59,7 @@ test "a disabled leader who bid zeros is kept too, until the round is called off
     with scenarios, test_tabs {
   play(() => {
     (lab, (_, di_id)) = (new_lab(), invited("di"))
-    (id, etch) = (lab.open_round_of_two(), lab.ann.group_id)
+    (id, etch) = (start_round(lab.director, candidates: 2), lab.ann.group_id)
     office = lab.director.open_tab("/groups/{etch}")
     office.click("Edit name or leader")
     expect office.count(css("dialog .alert")) == 0
@@ -88,7 +88,7 @@ test "a disabled leader who bid zeros is kept too, until the round is called off
 test "one person can't bid for two groups in turn" with scenarios {
   play(() => {
     lab = new_lab()
-    lab.ann.bid(lab.open_round_of_two(), [700, 0])
+    lab.ann.bid(start_round(lab.director, candidates: 2), [700, 0])
     expect lab.set_leader(lab.ann.group_id, none) fails e and e.message == keeps_its_leader
     expect lab.set_leader(lab.bo.group_id, lab.ann.user_id) fails e
       and e.message == "ann already leads Etch."
@@ -99,7 +99,7 @@ test "a stand-in who takes the leader's name is on the round's record for good"
     with scenarios, test_tabs {
   play(() => {
     (lab, (client, user_id)) = (new_lab(), invited("di"))
-    (id, etch) = (lab.open_round_of_two(), lab.ann.group_id)
+    (id, etch) = (start_round(lab.director, candidates: 2), lab.ann.group_id)
     di = Leader { client, user_id, group_id: etch }
     _ = di.client.send(Server.account.rename(Edit.of("di", "ann")))
     bench = lab.bo.client.open_tab("/")
@@ -142,7 +142,7 @@ test "a stand-in who takes the leader's name is on the round's record for good"
 test "a leader's removal is shown with the result" with scenarios, test_tabs {
   play(() => {
     lab = new_lab()
-    id = lab.open_round_of_two()
+    id = start_round(lab.director, candidates: 2)
     lab.bo.bid(id, [0, 400])
     wait(2h)
     since = checkpoint()
@@ -164,7 +164,7 @@ test "a group that's added with a leader is recorded, even if nothing is chosen"
     with scenarios, test_tabs {
   play(() => {
     (lab, (client, user_id)) = (new_lab(), invited("di"))
-    id = lab.open_round_of_two()
+    id = start_round(lab.director, candidates: 2)
     for leader in [copy lab.ann, copy lab.bo, copy lab.cy] { leader.bid(id, [0, 0]) }
     wait(10s)
     since = checkpoint()
@@ -186,7 +186,7 @@ test "a group that's added with a leader is recorded, even if nothing is chosen"
 test "a canceled round keeps its own changes, in order, and no others" with scenarios, test_tabs {
   play(() => {
     (lab, (deputy, _)) = (new_lab(), invited("eve", :director))
-    (id, etch) = (lab.open_round(), lab.ann.group_id)
+    (id, etch) = (start_round(lab.director), lab.ann.group_id)
     lab.set_leader(etch, none)
     _ = lab.director.send(Server.groups.add(Details { name: "Packaging", leader_id: none }))
     wait(1h)
@@ -194,7 +194,7 @@ test "a canceled round keeps its own changes, in order, and no others" with scen
     _ = deputy.send(Server.groups.update(etch, Edit.of(lab.details_of(etch), renamed)))
     lab.director.send(Server.schedule.cancel(id, "No budget"))
     lab.set_leader(etch, none)
-    expect record_of(lab, lab.open_round(term: fall)) == []
+    expect record_of(lab, start_round(lab.director, term: fall)) == []
     expect record_of(lab, id) == [
       "Etch | ann | Nobody | Director | Mon, Mar 1, 2027, 18:00 KST",
       "Dry etch | Nobody | ann | eve | Mon, Mar 1, 2027, 19:00 KST",
@@ -207,7 +207,7 @@ test "held-up mail about a change lasts a restart, and gives the deadline as it 
   is_canceled = each(false, true)
   play(() => {
     (lab, (_, di_id)) = (new_lab(), invited("di"))
-    id = lab.open_round()
+    id = start_round(lab.director)
     wait(10s)
     set_peer("smtp", :down)
     _ = lab.director.send(Server.people.set_disabled(lab.ann.user_id, true))
@@ -233,7 +233,7 @@ test "no name that a stand-in takes keeps the old leader from being told" with s
   play(() => {
     (lab, (di, di_id)) = (new_lab(), invited("di"))
     _ = di.send(Server.account.rename(Edit.of("di", alias)))
-    _ = lab.open_round()
+    _ = start_round(lab.director)
     wait(10s)
     since = checkpoint()
     lab.set_leader(lab.ann.group_id, di_id)

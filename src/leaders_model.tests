@@ -5,7 +5,7 @@ import server/scenarios { TestClient, checkpoint, wait }
 import ./bids
 import ./closing
 import ./groups { Details, GroupName }
-import ./lab { Lab, new_lab }
+import ./lab { Lab, new_lab, start_round }
 import ./main { play }
 import ./people { invited }
 import ./rounds
@@ -120,7 +120,7 @@ fn World.act(edit self, edit model: Model, step: Step) {
       director.send(Server.schedule.cancel(@round_id, "No budget"))
       (model.is_open, model.have_bid) = (false, Set())
     } else {
-      @round_id = @lab.open_round()
+      @round_id = start_round(@lab.director)
       (model.is_open, model.record) = (true, [])
     }
   }
@@ -155,7 +155,7 @@ test "leaders change, are recorded and are mailed as a plain model says" (steps:
       clients: first.map(it => it.client) + [di],
       user_ids: first.map(it => it.user_id) + [di_id],
       group_ids: first.map(it => it.group_id),
-      round_id: lab.open_round(),
+      round_id: start_round(lab.director),
       lab,
     }
 

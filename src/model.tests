@@ -1,12 +1,12 @@
 // Plays generated histories on the real server and on a plain model of SPEC.md. The proofs say what
 // can't be saved. This checks that whatever should be accepted is, and does what was asked.
-import calls { Edit, Seen }
+import calls { Edit }
 import time
 import server/scenarios { kill, start, wait }
 import ../share/credits { Amounts, Credits }
 import ../share/terms { Term }
 import ./bids
-import ./lab { Lab, allowance_with_limit, march, new_lab, plan_for, six_pm, spring }
+import ./lab { Lab, allowance_call, march, new_lab, spring, start_round }
 import ./ledger
 import ./main { play }
 import ./rounds
@@ -81,7 +81,7 @@ fn act(lab: Lab, edit model: Model, id: Str, action: Action) {
     }
     :give_allowance(quarters) => {
       limit = quarters.map(it => Credits(it * 250))
-      giving = allowance_with_limit(lab.director, model.last_allowance + 1, 500, limit)
+      giving = allowance_call(lab.director, model.last_allowance + 1, 500, limit)
       if limit is some(most) and model.credits.any(held => held > most) {
         expect lab.director.post_call(giving).contains("while a round is open")
         return
@@ -104,7 +104,11 @@ test "the server agrees with a plain model of the spec" (history: History) with 
     lab = new_lab()
     var model = Model {}, deadlines_passed = 0
     for session in history {
-      id = lab.open_round(term: model.term, last_day: march(time.Day(2 + deadlines_passed)))
+      id = start_round(
+        lab.director,
+        term: model.term,
+        last_day: march(time.Day(2 + deadlines_passed)),
+      )
       (model.bids, model.have_bid) = (Model {}.bids, Set())
       for action in session.actions { act(lab, edit model, id, action) }
       had = copy model.credits

@@ -2,7 +2,7 @@ import time
 import server/scenarios { Checkpoint, checkpoint, kill, set_peer, start, wait }
 import ./account { signed_in }
 import ./groups { Details, GroupName }
-import ./lab { lab_with_result, march, new_lab, new_leader, six_pm, spring, start_round }
+import ./lab { lab_with_result, march, new_lab, new_leader, six_pm, start_round }
 import ./ledger { Explanation }
 import ./main { play }
 import ./people
@@ -51,7 +51,7 @@ test "mail that's held up tells of the round as it is by then" with scenarios {
   play(() => {
     lab = new_lab()
     set_peer("smtp", :down)
-    id = lab.open_round()
+    id = start_round(lab.director)
     wait(10s)
     lab.director.send(Server.schedule.cancel(id, "No budget"))
     since = checkpoint()
@@ -74,7 +74,7 @@ test "a round closes at its deadline, however much mail is waiting" with scenari
       _ = director.send(Server.groups.add(Details { name, leader_id: none }))
     }
 
-    id = start_round(director, spring)
+    id = start_round(director)
     for i in 1..=250 {
       later = time.time_of_day(march(8).at(six_pm) + 1m * i)
       director.send(Server.schedule.extend(id, march(8), later))
@@ -92,7 +92,7 @@ test "a sealed amount is in no mail and no log, even if its round is canceled" w
     lab = new_lab()
     lab.director.send(Server.ledger.adjust(lab.ann.group_id, :give, 900_000_000, "A grant"))
     since = checkpoint()
-    id = lab.open_round()
+    id = start_round(lab.director)
     lab.ann.bid(id, [735_197_531, 0, 0])
     expect lab.ann.bid(id, [735_197_531, 0]) fails e and e.kind is :invalid
     lab.director.send(Server.schedule.extend(id, march(9), six_pm))

@@ -10,7 +10,7 @@ import ./drafts
 import ./groups { Details, ListedGroup }
 import ./invitations { invite }
 import ./lab {
-  Lab, allowance_with_limit, fall, lab_with_result, march, new_lab, plan_for, six_pm, spring,
+  Lab, allowance_call, fall, lab_with_result, march, new_lab, plan_for, six_pm, spring, start_round,
 }
 import ./ledger
 import ./main { play }
@@ -71,7 +71,7 @@ test "of a leader's first bid and their replacement, sent at once, just one succ
   set_time_limit(2m)
   play(() => {
     (lab, (_, di_id)) = (new_lab(), invited("di"))
-    (id, etch) = (lab.open_round_of_two(), lab.ann.group_id)
+    (id, etch) = (start_round(lab.director, candidates: 2), lab.ann.group_id)
     placing = Server.bids.place(id, etch, Edit.of([0, 0], [700, 0]))
     handover = Edit.of(lab.details_of(etch), Details { name: "Etch", leader_id: di_id })
     lag = choose_timing()
@@ -130,7 +130,7 @@ test "of two allowances that are sent at once, just one's limit applies" with sc
     (lab, _) = lab_with_result()
     directors = [copy lab.director, invited("di", :director).0]
     limits: [Credits] = [700, 0]
-    givings = limits.map(limit => allowance_with_limit(lab.director, fall, 1_000, limit))
+    givings = limits.map(limit => allowance_call(lab.director, fall, 1_000, limit))
     lag = choose_timing()
     simulate(only: [], () => {
       statuses = tasks.map_index(2, i => {
@@ -151,7 +151,7 @@ test "a grant that races an allowance never expires" with scenarios {
   set_time_limit(2m)
   play(() => {
     (lab, (deputy, _)) = (new_lab(), invited("di", :director))
-    giving = allowance_with_limit(lab.director, fall, 1_000, 1_000)
+    giving = allowance_call(lab.director, fall, 1_000, 1_000)
     lag = choose_timing()
     simulate(only: [], () => {
       (allowance, _) = tasks.all(
@@ -178,7 +178,7 @@ test "whatever fails during an allowance, nothing expires unless it's given" wit
   set_time_limit(5m)
   play(() => {
     (lab, _) = lab_with_result()
-    giving = allowance_with_limit(lab.director, fall, 1_000, 700)
+    giving = allowance_call(lab.director, fall, 1_000, 700)
     wait(10s)
     simulate(() => _ = lab.director.post_call(giving))
     wait(3m)

@@ -5,7 +5,7 @@ import test_tabs { css }
 import server/scenarios { kill, start, wait }
 import ./account { signed_in }
 import ./drafts
-import ./lab { fall, lab_with_result, new_lab, new_leader, plan_for, spring }
+import ./lab { fall, lab_with_result, new_lab, new_leader, plan_for, spring, start_round }
 import ./ledger
 import ./main { play }
 import ./people { invited }
@@ -99,7 +99,7 @@ test "between rounds, the first screen says what comes next" with scenarios, tes
 test "the header leads back to the open round" with scenarios, test_tabs {
   play(() => {
     lab = new_lab()
-    _ = lab.open_round()
+    _ = start_round(lab.director)
     tab = lab.ann.client.open_tab("/practice")
     tab.click("This round")
     expect tab.is_visible("Seal the bid")

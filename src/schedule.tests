@@ -3,7 +3,7 @@ import test_tabs { css }
 import server/scenarios { wait }
 import ./account { signed_in }
 import ./drafts
-import ./lab { fall, march, new_lab, plan_for, six_pm, spring }
+import ./lab { fall, march, new_lab, plan_for, six_pm, spring, start_round }
 import ./ledger
 import ./main { play }
 import ./rounds
@@ -37,18 +37,18 @@ test "a director opens a round, extends it and calls it off" with scenarios, tes
 test "only one round is open at a time" with scenarios {
   play(() => {
     lab = new_lab()
-    first = lab.open_round()
-    expect lab.open_round(term: fall) fails e
+    first = start_round(lab.director)
+    expect start_round(lab.director, term: fall) fails e
       and e.message == "Another round is open. Only one can be open at a time."
     lab.director.send(Server.schedule.cancel(first, "Too early"))
-    second = lab.open_round()
+    second = start_round(lab.director)
     expect lab.director.send(Server.rounds.current())?.round.id == second
   })
 }
 
 test "a deadline is in the coming year, and only moves later" with scenarios {
   play(() => {
-    id = new_lab().open_round()
+    id = start_round(new_lab().director)
     director = signed_in("director")
     mistakes: List<(time.Date, Text)> = [
       (march(1), "That time has already passed in Korea."),  // Scenes start just after 18:00 there.
@@ -66,7 +66,7 @@ test "a deadline is in the coming year, and only moves later" with scenarios {
 test "an open round's candidates are fixed, and credits can't be taken away" with scenarios {
   play(() => {
     lab = new_lab()
-    (id, plan, etch) = (lab.open_round(), plan_for(spring), lab.ann.group_id)
+    (id, plan, etch) = (start_round(lab.director), plan_for(spring), lab.ann.group_id)
     too_late = "This round has already been opened."
     expect lab.director.send(Server.drafts.update(id, Edit.of(plan, plan_for(fall)))) fails e
       and e.message == too_late
@@ -85,7 +85,7 @@ test "a leader can't open, extend or cancel a round" with scenarios {
     draft = lab.director.send(Server.drafts.add(plan))
     expect ann.send(Server.schedule.open(draft, Seen.of(plan), march(8), six_pm)) fails e
       and e.kind is :forbidden
-    id = lab.open_round()
+    id = start_round(lab.director)
     expect ann.send(Server.schedule.extend(id, march(9), six_pm)) fails e and e.kind is :forbidden
     expect ann.send(Server.schedule.cancel(id, "Losing")) fails e and e.kind is :forbidden
   })

@@ -10,8 +10,7 @@ import ./closing
 import ./drafts
 import ./groups { Details, GroupName }
 import ./lab {
-  allowance_with_limit, fall, lab_with_result, march, new_lab, new_leader, six_pm, spring,
-  start_round,
+  allowance_call, fall, lab_with_result, march, new_lab, new_leader, six_pm, spring, start_round,
 }
 import ./ledger { Explanation }
 import ./main { play }
@@ -44,7 +43,7 @@ test "a link in a description doesn't push the bid off a phone's screen" with sc
 test "the notice of waiting groups has room above the heading under it" with scenarios, test_tabs {
   play(() => {
     lab = new_lab()
-    _ = lab.open_round()
+    _ = start_round(lab.director)
     tab = lab.director.open_tab("/")
     for width in [390, 1280] {
       tab.resize(width, 800)
@@ -84,7 +83,7 @@ test "a bid of five digits can be read when its round is replayed" with scenario
   play(() => {
     lab = new_lab()
     lab.director.send(Server.ledger.give_allowance(fall, 50_000))
-    id = lab.open_round()
+    id = start_round(lab.director)
     lab.ann.bid(id, [25_000, 0, 0])
     for other in [copy lab.bo, copy lab.cy] { other.bid(id, [0, 0, 0]) }
     lab.close(id)
@@ -187,12 +186,12 @@ fn visit_every_screen(width: Int, look: fn(BrowserTab)) {
   bench.click(css("summary"))
   look(bench)
 
-  director.send(allowance_with_limit(director, fall, 1, max_credits - 1))
+  director.send(allowance_call(director, fall, 1, max_credits - 1))
   for address in ["/groups", "/groups/{ann.group_id}", "/groups/{bo.group_id}"] {
     visit(bench, address, look)
   }
 
-  canceled = start_round(director, fall)
+  canceled = start_round(director, term: fall)
   director.send(Server.schedule.cancel(canceled, Explanation(long_word(200))))
   visit(bench, "/", look)
 }

@@ -2,7 +2,7 @@
 import test_tabs { BrowserTab, css, open_blank_tab }
 import server/scenarios { wait }
 import ./account { sign_in_by_form }
-import ./lab { new_lab }
+import ./lab { new_lab, start_round }
 import ./main { play }
 
 const names: List<Text> = ["ALD", "SEM", "Prober"]
@@ -38,7 +38,7 @@ test "a swipe from under a bid's field scrolls, and what was typed is sealed"
     with scenarios, test_tabs {
   play(() => {
     lab = new_lab()
-    id = lab.open_round()
+    id = start_round(lab.director)
     lab.bo.bid(id, [50, 550, 200])
     lab.cy.bid(id, [50, 300, 200])
     tab = typed_on(:phone)
@@ -57,7 +57,7 @@ test "no swipe changes an amount, on any device and wherever it begins" with sce
   device: Device = each(:phone, :tablet, :laptop)
   play(() => {
     lab = new_lab()
-    _ = lab.open_round()
+    _ = start_round(lab.director)
     tab = typed_on(device)
     for row in 1..=3 {
       area = css("li:nth-child({row}) .amount")
@@ -89,7 +89,7 @@ test "a mouse drags a slider, and scrolling by the wheel or a key then leaves it
     with scenarios, test_tabs {
   set_time_limit(2m)
   play(() => {
-    _ = new_lab().open_round()
+    _ = start_round(new_lab().director)
     (tab, slider) = (typed_on(:laptop), "Slider for SEM")
     box = tab.bounding_box(slider)
     swipe(tab, slider, 8.0, 8.0, -60.0)

@@ -5,7 +5,9 @@ import ../share/credits { Credits }
 import ../share/terms { Term }
 import ./account { signed_in }
 import ./drafts
-import ./lab { Lab, Leader, fall, lab_with_result, new_lab, new_leader, plan_for, spring }
+import ./lab {
+  Lab, Leader, fall, lab_with_result, new_lab, new_leader, plan_for, spring, start_round,
+}
 import ./groups
 import ./ledger
 import ./main { play }
@@ -64,7 +66,7 @@ test "a purchase moves no credits, outlasts a restart, and is final" with scenar
       )
     }
 
-    expect lab.open_round() fails e and e.message == spring_is_used
+    expect start_round(lab.director) fails e and e.message == spring_is_used
   })
 }
 
@@ -72,7 +74,7 @@ test "a price paid has the limits of a candidate's, and can be recorded during a
     with scenarios {
   play(() => {
     (lab, id) = lab_with_result()
-    _ = lab.open_round(term: fall)
+    _ = start_round(lab.director, term: fall)
     for (price, status) in [
       (-1, 400), (10_000_000_000_001, 400), (each(0, 10_000_000_000_000), 200),
     ] {
@@ -135,7 +137,7 @@ test "a round can be set aside during another, unless a refund would pass a bill
     with scenarios {
   play(() => {
     (lab, id) = lab_with_result()
-    fall_id = lab.open_round(term: fall)
+    fall_id = start_round(lab.director, term: fall)
     lab.bo.bid(fall_id, [650, 0, 0])
     credits = each(999_999_651, 999_999_650)
     give(lab, lab.bo, Credits(credits - 650))
@@ -181,7 +183,7 @@ test "a strike decides the round again, and the new winner can be bought" with s
     lab.director.send(Server.steps.record_purchase(id, 1, 480_000_000))
     expect lab.decision_of(id).first_result() == first and lab.standing(id).winner == 0
     expect lab.balances() == [700, 1_000, 1_000]
-    expect lab.open_round() fails e and e.message == spring_is_used
+    expect start_round(lab.director) fails e and e.message == spring_is_used
   })
 }
 
@@ -192,7 +194,7 @@ test "the last candidate costs nothing, and striking it sets the round aside" wi
     lab.strike(id)
     expect lab.standing(id).winner == 2 and lab.balances() == [1_000, 1_000, 1_000]
     expect payments(lab, lab.ann) == [(-300, "ALD"), (300, "ALD")]
-    expect lab.open_round() fails e and e.message == spring_is_used
+    expect start_round(lab.director) fails e and e.message == spring_is_used
 
     lines = scenarios.stored_rows("entries").size
     lab.strike(id)
@@ -281,7 +283,7 @@ test "a strike that leaves no bid above 0 sets the round aside" with scenarios {
     id = lab.decide([[0, 500, 0], [0, 200, 0], [0, 0, 0]])
     lab.strike(id)
     expect lab.decision_of(id).status() == :set_aside
-    _ = lab.open_round()
+    _ = start_round(lab.director)
   })
 }
 
@@ -297,7 +299,7 @@ test "every strike is refused while a round is open, even one that would charge 
     }
 
     if not is_free { lab.close(id) }
-    fall_id = lab.open_round(term: fall)
+    fall_id = start_round(lab.director, term: fall)
     lab.bo.bid(fall_id, [650, 0, 0])
     expect lab.strike(id) fails e and e.message == "A winner can't be struck while a round is open."
     lab.director.send(Server.schedule.cancel(fall_id, "Later"))
@@ -351,7 +353,7 @@ test "a director sees that a step will set the round aside, and that a strike ha
   play(() => {
     lab = new_lab()
     id = lab.decide([[0, 500, 0], [0, 200, 0], [0, 0, 0]])
-    _ = lab.open_round(term: fall)
+    _ = start_round(lab.director, term: fall)
     office = lab.director.open_tab("/rounds/{id}")
     warning = "The round will be set aside for good, and nothing will be chosen. Spring 2027 can then have a new round, but no second allowance."
     office.click("Strike the winner")

@@ -3,7 +3,7 @@
 import server/scenarios { kill, start }
 import ../share/credits { Amounts, Credits, max_credits }
 import ../share/terms { Term }
-import ./lab { Lab, allowance_with_limit, fall, new_lab, spring }
+import ./lab { Lab, allowance_call, fall, new_lab, spring, start_round }
 import ./ledger
 import ./main { play }
 import ./rounds
@@ -100,7 +100,7 @@ fn adjust_to(lab: Lab, edit model: Model, who: Who, credits: Int) {
 }
 
 fn give_allowance(lab: Lab, edit model: Model, limit: Credits?, unseen: (Who, Quarters)?) {
-  giving = allowance_with_limit(lab.director, model.next_allowance, 500, limit)
+  giving = allowance_call(lab.director, model.next_allowance, 500, limit)
   shown = model.losses(limit)
   if unseen is some((who, quarters)) { adjust_to(lab, edit model, who, quarters * 250) }
   carried = model.credits.map(held => if limit is some(most) and held > most { most } else { held })
@@ -149,7 +149,7 @@ test "steps agree with a plain model of the ticket" (bids: (Bid, Bid, Bid), move
         :open_or_cancel_fall => if model.fall_id.take() is some(fall_id) {
           lab.director.send(Server.schedule.cancel(fall_id, "Later"))
         } else {
-          model.fall_id = lab.open_round(term: fall)
+          model.fall_id = start_round(lab.director, term: fall)
         }
         :restart => {
           kill()

@@ -1,7 +1,7 @@
 // Amounts that a leader has typed and not sealed.
 import test_tabs { BrowserTab, css }
 import server/scenarios { wait }
-import ./lab { march, new_lab, six_pm }
+import ./lab { march, new_lab, six_pm, start_round }
 import ./main { play }
 import ./schedule
 import ./scrolling { amounts_in }
@@ -21,7 +21,7 @@ test "after a leader leaves the screen, it shows only what's sealed" with scenar
   (has_sealed, goes_back) = (each(false, true), each(true, false))
   play(() => {
     lab = new_lab()
-    id = lab.open_round()
+    id = start_round(lab.director)
     if has_sealed { lab.ann.bid(id, [600, 0, 50]) }
     tab = lab.ann.client.open_tab("/")
     type_unsealed(tab)
@@ -44,7 +44,7 @@ test "what's typed isn't quoted when the round ends" with scenarios, test_tabs {
   is_canceled = each(true, false)
   play(() => {
     lab = new_lab()
-    id = lab.open_round(last_day: march(2))
+    id = start_round(lab.director, last_day: march(2))
     scenarios.move_clock(24h - 1m)
     tab = lab.ann.client.open_tab("/")
     tab.type("Bid for ALD", "432")
@@ -59,7 +59,7 @@ test "what's typed isn't quoted when the round ends" with scenarios, test_tabs {
 test "what's typed stays while the leader does, and can be sealed" with scenarios, test_tabs {
   play(() => {
     lab = new_lab()
-    id = lab.open_round()
+    id = start_round(lab.director)
     tab = lab.ann.client.open_tab("/")
     type_unsealed(tab)
     lab.bo.bid(id, [50, 550, 200])
@@ -78,7 +78,7 @@ type Exit = link_and_back | two_links | back_and_forward | reload | new_page | c
 // Returns what the bid's fields hold afterward, and whether any screen on the way quoted an amount.
 fn left_behind(entry: Entry, exit: Exit) -> (List<Text>, Bool) {
   lab = new_lab()
-  id = lab.open_round()
+  id = start_round(lab.director)
   tab = lab.ann.client.open_tab("/rounds")
   tab.click("Spring 2027")
   if entry is :slid { tab.type("Slider for ALD", "777") } else { type_unsealed(tab) }
@@ -109,7 +109,7 @@ fn left_behind(entry: Entry, exit: Exit) -> (List<Text>, Bool) {
     :back_and_forward => tab.forward()
     :reload => {}
     :cancel => {
-      _ = lab.open_round()
+      _ = start_round(lab.director)
       tab.click("This round")
     }
     :handover => lab.set_leader(lab.ann.group_id, lab.ann.user_id)
@@ -132,7 +132,7 @@ test "a seal that's still on its way as the form goes isn't quoted when it fails
   (is_lost, leaves) = (each(false, true), each(false, true))
   play(() => {
     lab = new_lab()
-    id = lab.open_round()
+    id = start_round(lab.director)
     tab = lab.ann.client.open_tab("/")
     type_unsealed(tab)
     tab.set_network(
@@ -151,7 +151,7 @@ test "a bid that's sealed on another device doesn't get this one's typing quoted
     with scenarios, test_tabs {
   play(() => {
     lab = new_lab()
-    id = lab.open_round()
+    id = start_round(lab.director)
     tab = lab.ann.client.open_tab("/")
     type_unsealed(tab)
     lab.ann.bid(id, [600, 0, 50])
