@@ -8,7 +8,9 @@ import ./bids
 import ./closing
 import ./drafts
 import ./groups { Details, GroupName }
-import ./lab { allowance_call, fall, march, new_lab, new_leader, plan_for, six_pm, start_round }
+import ./lab {
+  allowance_call, fall, give_credits, march, new_lab, new_leader, plan_for, six_pm, start_round,
+}
 import ./ledger
 import ./main { play }
 import ./people { invited }
@@ -156,7 +158,7 @@ fn set_up_users(name: Str) -> Customer {
   (leader, (signed_out, _)) = (new_leader(name, group), invited("old-{name}"))
   (director, (leaver, leaver_id)) = (signed_in("director"), invited("left-{name}"))
   expect signed_out.post("/_calls/sign_out", "").status() == 204
-  director.send(Server.ledger.adjust(leader.group_id, :give, 1_000, "To begin with"))
+  give_credits(director, leader, 1_000)
   round_id = director.send(Server.rounds.current())?.round.id else panic("a round is open")
   leader.bid(round_id, [1, 2, 3])
   Customer {

@@ -5,7 +5,10 @@ import server/scenarios { TestClient, kill, start, wait }
 import ../share/credits { Credits }
 import ./account { signed_in }
 import ./groups { Details }
-import ./lab { Lab, allowance_call, fall, lab_with_result, new_lab, spring, start_round }
+import ./lab {
+  Lab, allowance_call, fall, give_credits, lab_with_result, new_lab, spring, start_round,
+  take_credits,
+}
 import ./ledger { ListedAllowance }
 import ./main { play, play_on }
 import ./people { invited }
@@ -95,7 +98,7 @@ test "a retired group loses nothing, even once it's brought back" with scenarios
 test "the ceiling of a billion is judged after the expiry" with scenarios, test_tabs {
   play(() => {
     (lab, _) = lab_with_result()
-    lab.director.send(Server.ledger.adjust(lab.ann.group_id, :give, 999_999_000, "Windfall"))
+    give_credits(lab.director, lab.ann, 999_999_000)
     untouched = statements(lab.director)
     expect lab.give_allowance(fall, 1_000, 999_999_001) fails e
       and e.message == "A group can't hold more than a billion credits."
@@ -207,7 +210,7 @@ test "an open form follows the groups' credits, and says when an expiry has to w
     office = open_form(lab.director)
     office.type(limit_field, "700")
     lab.director.send(Server.groups.set_retired(lab.cy.group_id, true))
-    lab.director.send(Server.ledger.adjust(lab.bo.group_id, :give, 51, "More"))
+    give_credits(lab.director, lab.bo, 51)
     wait(5s)
     expect losses_in(office) == "Etch 300 Optics 1" and office.count(css("dialog .alert")) == 0
 
@@ -244,9 +247,7 @@ test "an allowance is refused if it would expire credits that the form didn't sh
     with scenarios, test_tabs {
   play(() => {
     (lab, (deputy, _)) = (new_lab(), invited("di", :director))
-    office = confirm_unaware(lab, "1000", () => {
-      deputy.send(Server.ledger.adjust(lab.ann.group_id, :give, 5_000, "A grant"))
-    })
+    office = confirm_unaware(lab, "1000", () => { give_credits(deputy, lab.ann, 5_000) })
 
     expect lab.balances() == [6_000, 1_000, 1_000]
     expect statements(lab.director) == [[1_000, 5_000], [1_000], [1_000]]
@@ -259,9 +260,7 @@ test "an allowance is refused if it would expire credits that the form didn't sh
 test "a loss that has shrunk refuses an allowance too" with scenarios, test_tabs {
   play(() => {
     lab = new_lab()
-    office = confirm_unaware(lab, "700", () => {
-      lab.director.send(Server.ledger.adjust(lab.bo.group_id, :take_back, 100, "Lent"))
-    })
+    office = confirm_unaware(lab, "700", () => { take_credits(lab.director, lab.bo, 100) })
 
     expect lab.balances() == [1_000, 900, 1_000] and office.is_visible(losses_changed)
     expect losses_in(office) == "Etch 300 Optics 200 Memory 300"
@@ -272,7 +271,7 @@ test "a change that alters no loss doesn't hold up an allowance" with scenarios,
   play(() => {
     lab = new_lab()
     _ = confirm_unaware(lab, "1000", () => {
-      lab.director.send(Server.ledger.adjust(lab.bo.group_id, :take_back, 200, "Lent"))
+      take_credits(lab.director, lab.bo, 200)
       lab.rename(lab.cy.group_id, "Storage")
     })
 
@@ -284,9 +283,7 @@ test "a change of credits doesn't hold up an allowance that has no limit"
     with scenarios, test_tabs {
   play(() => {
     lab = new_lab()
-    _ = confirm_unaware(lab, "", () => {
-      lab.director.send(Server.ledger.adjust(lab.ann.group_id, :give, 5_000, "A grant"))
-    })
+    _ = confirm_unaware(lab, "", () => { give_credits(lab.director, lab.ann, 5_000) })
 
     expect lab.balances() == [7_000, 2_000, 2_000]
   })
@@ -298,7 +295,7 @@ test "losses that the form has caught up with are confirmed at the first press"
     lab = new_lab()
     office = open_form(lab.director)
     office.type(limit_field, "700")
-    lab.director.send(Server.ledger.adjust(lab.ann.group_id, :give, 5_000, "A grant"))
+    give_credits(lab.director, lab.ann, 5_000)
     lab.director.send(Server.groups.set_retired(lab.cy.group_id, true))
     wait(5s)
     expect losses_in(office) == "Etch 5,300 Optics 300"

@@ -69,6 +69,19 @@ pub fn Lab.give_allowance(self, term: Term, amount: Credits, limit: Credits?) {
   @director.send(allowance_call(@director, term, amount, limit))
 }
 
+pub fn give_credits(
+  director: TestClient,
+  leader: Leader,
+  amount: Credits,
+  why: Explanation = "By hand",
+) {
+  director.send(Server.ledger.adjust(leader.group_id, :give, amount, why))
+}
+
+pub fn take_credits(director: TestClient, leader: Leader, amount: Credits) {
+  director.send(Server.ledger.adjust(leader.group_id, :take_back, amount, "By hand"))
+}
+
 pub fn plan_for(term: Term) -> Plan {
   Plan {
     term,

@@ -1,7 +1,7 @@
 import test_tabs { css }
 import server/scenarios { kill, start, wait }
 import ./account { signed_in }
-import ./lab { fall, new_lab, new_leader, spring }
+import ./lab { fall, give_credits, new_lab, new_leader, spring, take_credits }
 import ./main { play }
 
 test "allowances and adjustments add up on a group's statement" with scenarios, test_tabs {
@@ -68,15 +68,15 @@ test "an allowance isn't used up on a lab with no groups" with scenarios {
 test "credits stay between zero and a billion, and only a director changes them" with scenarios {
   play(() => {
     lab = new_lab()
-    (ann, etch) = (lab.ann.client, lab.ann.group_id)
-    expect lab.director.send(Server.ledger.adjust(etch, :take_back, 1_001, "Oops")) fails e
+    ann = lab.ann.client
+    expect take_credits(lab.director, lab.ann, 1_001) fails e
       and e.message == "Etch has only 1,000."
-    lab.director.send(Server.ledger.adjust(etch, :take_back, 1_000, "Oops"))
+    take_credits(lab.director, lab.ann, 1_000)
 
     // Etch has room for this, but the others don't, so nobody gets it.
     expect lab.director.send(Server.ledger.give_allowance(fall, 1_000_000_000)) fails e
       and e.message == "A group can't hold more than a billion credits."
-    expect ann.send(Server.ledger.adjust(etch, :give, 5, "Mine")) fails e and e.kind is :forbidden
+    expect give_credits(ann, lab.ann, 5) fails e and e.kind is :forbidden
     expect ann.send(Server.ledger.give_allowance(fall, 5)) fails e and e.kind is :forbidden
     expect lab.balances() == [0, 1_000, 1_000]
   })

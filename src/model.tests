@@ -6,8 +6,9 @@ import server/scenarios { kill, start, wait }
 import ../share/credits { Amounts, Credits }
 import ../share/terms { Term }
 import ./bids
-import ./lab { Lab, allowance_call, march, new_lab, spring, start_round }
-import ./ledger
+import ./lab {
+  Lab, allowance_call, give_credits, march, new_lab, spring, start_round, take_credits,
+}
 import ./main { play }
 import ./rounds
 import ./schedule
@@ -72,13 +73,11 @@ fn act(lab: Lab, edit model: Model, id: Str, action: Action) {
       expect leaders[who].sealed() == model.bids[who]
     }
     :give(who) => {
-      lab.director.send(Server.ledger.adjust(leaders[who].group_id, :give, 250, "More"))
+      give_credits(lab.director, leaders[who], 250)
       model.credits[who] += 250
     }
-    :take_back(who) => {
-      taking = Server.ledger.adjust(leaders[who].group_id, :take_back, 1, "Less")
-      expect lab.director.post_call(taking).contains("while a round is open")
-    }
+    :take_back(who) => expect take_credits(lab.director, leaders[who], 1) fails e
+      and e.message.contains("while a round is open")
     :give_allowance(quarters) => {
       limit = quarters.map(it => Credits(it * 250))
       giving = allowance_call(lab.director, model.last_allowance + 1, 500, limit)

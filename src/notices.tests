@@ -2,7 +2,7 @@ import time
 import server/scenarios { Checkpoint, checkpoint, kill, set_peer, start, wait }
 import ./account { signed_in }
 import ./groups { Details, GroupName }
-import ./lab { lab_with_result, march, new_lab, new_leader, six_pm, start_round }
+import ./lab { give_credits, lab_with_result, march, new_lab, new_leader, six_pm, start_round }
 import ./ledger { Explanation }
 import ./main { play }
 import ./people
@@ -90,7 +90,7 @@ test "a round closes at its deadline, however much mail is waiting" with scenari
 test "a sealed amount is in no mail and no log, even if its round is canceled" with scenarios {
   play(() => {
     lab = new_lab()
-    lab.director.send(Server.ledger.adjust(lab.ann.group_id, :give, 900_000_000, "A grant"))
+    give_credits(lab.director, lab.ann, 900_000_000)
     since = checkpoint()
     id = start_round(lab.director)
     lab.ann.bid(id, [735_197_531, 0, 0])

@@ -5,7 +5,9 @@ import test_tabs { css }
 import server/scenarios { kill, start, wait }
 import ./account { signed_in }
 import ./drafts
-import ./lab { fall, lab_with_result, new_lab, new_leader, plan_for, spring, start_round }
+import ./lab {
+  fall, lab_with_result, new_lab, new_leader, plan_for, spring, start_round, take_credits,
+}
 import ./ledger
 import ./main { play }
 import ./people { invited }
@@ -197,7 +199,7 @@ test "a standing result has the credits that its strike left, whatever has happe
   play(() => {
     lab = new_lab()
     id = lab.decide([[500, 900, 0], [100, 0, 300], [0, 0, 100]])
-    lab.director.send(Server.ledger.adjust(lab.ann.group_id, :take_back, 600, "Lent"))
+    take_credits(lab.director, lab.ann, 600)
     lab.strike(id)
     lab.director.send(Server.ledger.give_allowance(fall, 7))
     tab = lab.ann.client.open_tab("/")

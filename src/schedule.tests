@@ -3,15 +3,16 @@ import test_tabs { css }
 import server/scenarios { wait }
 import ./account { signed_in }
 import ./drafts
-import ./lab { fall, march, new_lab, plan_for, six_pm, spring, start_round }
-import ./ledger
+import ./lab {
+  fall, give_credits, march, new_lab, plan_for, six_pm, spring, start_round, take_credits,
+}
 import ./main { play }
 import ./rounds
 
 test "a director opens a round, extends it and calls it off" with scenarios, test_tabs {
   play(() => {
     lab = new_lab()
-    lab.director.send(Server.ledger.adjust(lab.cy.group_id, :take_back, 1_000, "Left"))
+    take_credits(lab.director, lab.cy, 1_000)
     id = lab.director.send(Server.drafts.add(plan_for(spring)))
     (office, bench) = (lab.director.open_tab("/rounds/{id}"), lab.ann.client.open_tab("/"))
     office.click("Open the bidding")
@@ -66,15 +67,15 @@ test "a deadline is in the coming year, and only moves later" with scenarios {
 test "an open round's candidates are fixed, and credits can't be taken away" with scenarios {
   play(() => {
     lab = new_lab()
-    (id, plan, etch) = (start_round(lab.director), plan_for(spring), lab.ann.group_id)
+    (id, plan) = (start_round(lab.director), plan_for(spring))
     too_late = "This round has already been opened."
     expect lab.director.send(Server.drafts.update(id, Edit.of(plan, plan_for(fall)))) fails e
       and e.message == too_late
     expect lab.director.send(Server.drafts.delete(id, Seen.of(plan))) fails e
       and e.message == too_late
-    expect lab.director.send(Server.ledger.adjust(etch, :take_back, 1, "Oops")) fails e
+    expect take_credits(lab.director, lab.ann, 1) fails e
       and e.message == "Credits can't be taken back while a round is open."
-    lab.director.send(Server.ledger.adjust(etch, :give, 1, "Extra"))
+    give_credits(lab.director, lab.ann, 1)
   })
 }
 

@@ -10,7 +10,8 @@ import ./closing
 import ./drafts
 import ./groups { Details, GroupName }
 import ./lab {
-  allowance_call, fall, lab_with_result, march, new_lab, new_leader, six_pm, spring, start_round,
+  allowance_call, fall, give_credits, lab_with_result, march, new_lab, new_leader, six_pm, spring,
+  start_round,
 }
 import ./ledger { Explanation }
 import ./main { play }
@@ -131,7 +132,7 @@ fn visit_every_screen(width: Int, look: fn(BrowserTab)) {
   ann = new_leader("ann", GroupName(long_word(40, 1)))
   bo = new_leader("bo", GroupName(long_word(40, 2)))
   _ = ann.client.send(Server.account.rename(Edit.of("ann", UserName(long_word(100)))))
-  director.send(Server.ledger.adjust(ann.group_id, :give, max_credits, Explanation(long_word(200))))
+  give_credits(director, ann, max_credits, why: Explanation(long_word(200)))
   (office, bench) = (director.open_tab("/"), ann.client.open_tab("/"))
   office.resize(width, 800)
   bench.resize(width, 800)
@@ -151,7 +152,7 @@ fn visit_every_screen(width: Int, look: fn(BrowserTab)) {
   visit(office, "/groups/{ann.group_id}", look, dialogs: ["Edit name or leader", "Adjust credits"])
   visit(office, "/rounds/{id}", look, dialogs: ["Open the bidding"])
 
-  director.send(Server.ledger.adjust(bo.group_id, :give, max_credits, "To match"))
+  give_credits(director, bo, max_credits)
   director.send(Server.schedule.open(id, Seen.of(plan), march(8), six_pm))
   led = director.send(Server.groups.one(ann.group_id)).details
   unled = Details { ..led, leader_id: none }

@@ -6,7 +6,8 @@ import ../share/terms { Term }
 import ./account { signed_in }
 import ./drafts
 import ./lab {
-  Lab, Leader, fall, lab_with_result, new_lab, new_leader, plan_for, spring, start_round,
+  Lab, Leader, fall, give_credits, lab_with_result, new_lab, new_leader, plan_for, spring,
+  start_round, take_credits,
 }
 import ./groups
 import ./ledger
@@ -23,14 +24,6 @@ fn expect_every_step_refused(lab: Lab, id: Str, steps_seen: Size, why: Str) {
     and e.message == why
   expect lab.director.send(Server.steps.set_aside(id, steps_seen, "No budget")) fails e
     and e.message == why
-}
-
-fn give(lab: Lab, leader: Leader, amount: Credits) {
-  lab.director.send(Server.ledger.adjust(leader.group_id, :give, amount, "By hand"))
-}
-
-fn take_back(lab: Lab, leader: Leader, amount: Credits) {
-  lab.director.send(Server.ledger.adjust(leader.group_id, :take_back, amount, "By hand"))
 }
 
 // Returns the charges and refunds on a group's statement, oldest first.
@@ -140,7 +133,7 @@ test "a round can be set aside during another, unless a refund would pass a bill
     fall_id = start_round(lab.director, term: fall)
     lab.bo.bid(fall_id, [650, 0, 0])
     credits = each(999_999_651, 999_999_650)
-    give(lab, lab.bo, Credits(credits - 650))
+    give_credits(lab.director, lab.bo, Credits(credits - 650))
     setting_aside = Server.steps.set_aside(id, 0, "No budget")
     if credits == 999_999_651 {
       expect lab.director.send(setting_aside) fails e
@@ -214,7 +207,7 @@ test "a refund comes before the new charge, and can pay for it" with scenarios {
   play(() => {
     lab = new_lab()
     id = lab.decide([[500, 900, 0], [100, 0, 300], [0, 0, 100]])
-    take_back(lab, lab.ann, 600)
+    take_credits(lab.director, lab.ann, 600)
     lab.strike(id)
     expect lab.standing(id).winner == 0 and lab.balances() == [100, 1_000, 1_000]
     expect payments(lab, lab.ann) == [(-400, "SEM"), (400, "SEM"), (-300, "ALD")]
@@ -226,7 +219,7 @@ test "a strike is refused if a group can't pay, and goes by the first result's g
     with scenarios {
   play(() => {
     (lab, id) = lab_with_result()
-    take_back(lab, lab.ann, 701)
+    take_credits(lab.director, lab.ann, 701)
     lab.director.send(Server.groups.set_retired(lab.bo.group_id, true))
     _ = new_leader("di", "Packaging")
     wait(10s)
@@ -237,7 +230,7 @@ test "a strike is refused if a group can't pay, and goes by the first result's g
     expect lab.balances() == [299, 650, 900, 0] and lab.decision_of(id).steps.is_empty()
     expect since.outgoing_calls("MAIL").is_empty()
 
-    give(lab, lab.ann, 1)
+    give_credits(lab.director, lab.ann, 1)
     lab.strike(id)
     expect lab.balances() == [0, 1_000, 1_000, 0]
     expect lab.standing(id).lines.map(line => line.group_name) == ["Etch", "Optics", "Memory"]
@@ -247,9 +240,9 @@ test "a strike is refused if a group can't pay, and goes by the first result's g
 test "a refusal names every group that stops a strike, as it's called now" with scenarios {
   play(() => {
     (lab, id) = lab_with_result()
-    take_back(lab, lab.ann, 701)
+    take_credits(lab.director, lab.ann, 701)
     lab.rename(lab.bo.group_id, "Photonics")
-    for leader in [copy lab.bo, copy lab.cy] { give(lab, leader, 999_999_001) }
+    for leader in [copy lab.bo, copy lab.cy] { give_credits(lab.director, leader, 999_999_001) }
     expect lab.strike(id) fails e
       and e.message
         == "A refund would take Photonics and Memory above a billion credits. "
@@ -261,7 +254,7 @@ test "a refund can't pass a billion, even if the new charge would bring it back"
   play(() => {
     lab = new_lab()
     id = lab.decide([[500, 900, 0], [100, 0, 300], [0, 0, 100]])
-    give(lab, lab.ann, 999_999_001)
+    give_credits(lab.director, lab.ann, 999_999_001)
     expect lab.strike(id) fails e
       and e.message == "A refund would take Etch above a billion credits."
   })
@@ -310,7 +303,7 @@ test "every strike is refused while a round is open, even one that would charge 
 test "credits that were given back by hand don't count as a refund" with scenarios {
   play(() => {
     (lab, id) = lab_with_result()
-    give(lab, lab.bo, 350)
+    give_credits(lab.director, lab.bo, 350)
     lab.strike(id)
     expect lab.balances() == [700, 1_350, 1_000]
   })

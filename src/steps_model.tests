@@ -3,7 +3,9 @@
 import server/scenarios { kill, start }
 import ../share/credits { Amounts, Credits, max_credits }
 import ../share/terms { Term }
-import ./lab { Lab, allowance_call, fall, new_lab, spring, start_round }
+import ./lab {
+  Lab, Leader, allowance_call, fall, give_credits, new_lab, spring, start_round, take_credits,
+}
 import ./ledger
 import ./main { play }
 import ./rounds
@@ -92,10 +94,12 @@ fn take_step(lab: Lab, edit model: Model, id: Str, move: Move) {
 fn adjust_to(lab: Lab, edit model: Model, who: Who, credits: Int) {
   change = credits - model.credits[who]
   if change == 0 or (change < 0 and model.fall_id is not none) { return }
-  direction: ledger.Direction = if change > 0 { :give } else { :take_back }
-  lab.director.send(
-    Server.ledger.adjust(group_id(lab, who), direction, Credits(change.abs()), "By hand")
-  )
+  if change > 0 {
+    give_credits(lab.director, leader_of(lab, who), Credits(change))
+  } else {
+    take_credits(lab.director, leader_of(lab, who), Credits(-change))
+  }
+
   model.credits[who] = credits
 }
 
@@ -115,10 +119,10 @@ fn give_allowance(lab: Lab, edit model: Model, limit: Credits?, unseen: (Who, Qu
   }
 }
 
-fn group_id(lab: Lab, who: Int) -> Text { [copy lab.ann, copy lab.bo, copy lab.cy][who].group_id }
+fn leader_of(lab: Lab, who: Int) -> Leader { [copy lab.ann, copy lab.bo, copy lab.cy][who] }
 
 fn charges_less_refunds(lab: Lab, who: Int) -> Int {
-  lab.director.send(Server.ledger.statement(group_id(lab, who)))
+  lab.director.send(Server.ledger.statement(leader_of(lab, who).group_id))
     .filter(line => line.reason is :charge(_) | :refund(_))
     .sum(line => -line.change)
 }
