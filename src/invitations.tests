@@ -1,24 +1,20 @@
 // What happens to the invitations that are waiting when a director is disabled or demoted.
 import test_tabs { css }
 import server/scenarios { TestClient, anonymous, checkpoint, kill, start, wait }
-import ./account { mailed_code, signed_in }
+import ./account { signed_in }
 import ./main { play }
-import ./people { id_of, invited }
+import ./people { accept, id_of, invited, send_invitation }
 import ./reset
 import ./roles { Role }
 
-// Returns the code in their link.
-pub fn invite(director: TestClient, name: Str, role: Role) -> Text {
-  since = checkpoint()
-  director.send(Server.people.invite(name, "{name}@example.com", role))
-  mailed_code(name, since)
-}
+// Accepts an invitation, and returns the role that it gives, or none if its link doesn't work.
+fn role_from_link(name: Str, code: Str) -> Role? {
+  client = accept(name, code) catch e {
+    expect e.message.contains("This link has been used or has expired.")
+    return none
+  }
 
-// Returns the role of the account that a link makes, or none if it doesn't work.
-fn accept(name: Str, code: Str) -> Role? {
-  reply = anonymous().post_call(Server.reset.set_password(code, "a-password"))
-  if reply.contains("This link has been used or has expired.") { return none }
-  if signed_in(name).send(Server.account.profile()).is_director { :director } else { :member }
+  if client.send(Server.account.profile()).is_director { :director } else { :member }
 }
 
 test "removing a director withdraws the invitations for directors, and says which"
@@ -27,8 +23,8 @@ test "removing a director withdraws the invitations for directors, and says whic
   (choice, is_reply_lost) = (each("Disable", "Make a member"), each(false, true))
   play(() => {
     (first, (second, second_id)) = (signed_in("director"), invited("di", :director))
-    (x, y, z) =
-      (invite(second, "x", :director), invite(second, "y", :member), invite(second, "z", :member))
+    x = send_invitation(second, "x", :director)
+    (y, z) = (send_invitation(second, "y", :member), send_invitation(second, "z", :member))
     _ = second.send(Server.people.set_role(id_of(second, "y"), :director))
 
     office = first.open_tab("/people")
@@ -36,7 +32,7 @@ test "removing a director withdraws the invitations for directors, and says whic
     if is_reply_lost { office.set_network(:lost_reply(1)) }
     office.click(choice)
     wait(1m)
-    expect accept("x", x) is none and accept("y", y) is none
+    expect role_from_link("x", x) is none and role_from_link("y", y) is none
     expect office.is_visible(
       "These invitations to be a director were withdrawn: x (x@example.com), y (y@example.com). You can invite them again."
     )
@@ -45,7 +41,7 @@ test "removing a director withdraws the invitations for directors, and says whic
     start([])
     _ = first.send(Server.people.set_disabled(second_id, false))
     _ = first.send(Server.people.set_role(second_id, :director))
-    expect accept("x", x) is none and accept("y", y) is none
+    expect role_from_link("x", x) is none and role_from_link("y", y) is none
 
     since = checkpoint()
     for name in ["x", "y"] {
@@ -55,16 +51,16 @@ test "removing a director withdraws the invitations for directors, and says whic
     wait(1m)
     expect since.outgoing_calls("MAIL").is_empty()
 
-    expect accept("z", z) == :member
-    again = invite(first, "x", :director)
-    expect accept("x", x) is none and accept("x", again) == :director
+    expect role_from_link("z", z) == :member
+    again = send_invitation(first, "x", :director)
+    expect role_from_link("x", x) is none and role_from_link("x", again) == :director
   })
 }
 
 test "a long address that was withdrawn can be read on a phone" with scenarios, test_tabs {
   play(() => {
     (first, _) = (signed_in("director"), invited("di", :director))
-    _ = invite(first, "m".repeat(60), :director)
+    _ = send_invitation(first, "m".repeat(60), :director)
     office = first.open_tab("/people")
     office.click("Change di@example.com")
     office.click("Disable")
@@ -76,11 +72,11 @@ test "a long address that was withdrawn can be read on a phone" with scenarios, 
 test "disabling a member withdraws nothing" with scenarios, test_tabs {
   play(() => {
     (first, _) = (signed_in("director"), invited("ann"))
-    (x, office) = (invite(first, "x", :director), first.open_tab("/people"))
+    (x, office) = (send_invitation(first, "x", :director), first.open_tab("/people"))
     office.click("Change ann@example.com")
     office.click("Disable")
     expect office.is_visible("Disabled") and not office.screen().contains("withdrawn")
-    expect accept("x", x) == :director
+    expect role_from_link("x", x) == :director
   })
 }
 
@@ -101,8 +97,8 @@ fn add_every_kind_of_account(director: TestClient) {
     for role in Role.all {
       for standing in ["enabled", "disabled"] {
         name = "{progress}-{standing}-{role.name}"
-        code = invite(director, name, role)
-        if progress == "joined" { expect accept(name, code) == role }
+        code = send_invitation(director, name, role)
+        if progress == "joined" { expect role_from_link(name, code) == role }
         _ = director.send(Server.people.set_disabled(id_of(director, name), standing == "disabled"))
       }
     }

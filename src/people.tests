@@ -6,12 +6,23 @@ import ./people
 import ./reset
 import ./roles { Role }
 
-// Returns someone whom the director has invited, and their account's id.
-pub fn invited(name: Str, role: Role = :member) -> (TestClient, Text) {
-  (director, since) = (signed_in("director"), checkpoint())
+// Returns the code in their link.
+pub fn send_invitation(director: TestClient, name: Str, role: Role) -> Text {
+  since = checkpoint()
   director.send(Server.people.invite(name, "{name}@example.com", role))
-  anonymous().send(Server.reset.set_password(mailed_code(name, since), "a-password"))
-  (signed_in(name), id_of(director, name))
+  mailed_code(name, since)
+}
+
+// Chooses a password by the link that has this code, and signs in.
+pub fn accept(name: Str, code: Str) -> TestClient {
+  anonymous().send(Server.reset.set_password(code, "a-password"))
+  signed_in(name)
+}
+
+// Returns someone who has accepted the director's invitation, and their account's id.
+pub fn invited(name: Str, role: Role = :member) -> (TestClient, Text) {
+  director = signed_in("director")
+  (accept(name, send_invitation(director, name, role)), id_of(director, name))
 }
 
 pub fn id_of(director: TestClient, name: Str) -> Text {
@@ -28,9 +39,8 @@ test "a director invites another, demotes them, and disables them" with scenario
     office.type("Their email", "ann@example.com")
     office.type("Their role", "director")
     office.click("Send invitation")
-    anonymous().send(Server.reset.set_password(mailed_code("ann", since), "a-password"))
 
-    ann = signed_in("ann")
+    ann = accept("ann", mailed_code("ann", since))
     expect ann.send(Server.people.list()).size == 2
     office.click("Change ann@example.com")
     office.click("Make a member")

@@ -8,13 +8,12 @@ import ./bids
 import ./closing
 import ./drafts
 import ./groups { Details, ListedGroup }
-import ./invitations { invite }
 import ./lab {
   Lab, allowance_call, fall, lab_with_result, march, new_lab, plan_for, six_pm, spring, start_round,
 }
 import ./ledger
 import ./main { play }
-import ./people { invited }
+import ./people { invited, send_invitation }
 import ./reset
 import ./rounds { Round }
 import ./schedule
@@ -353,7 +352,7 @@ test "someone who accepts just as a director is disabled has either joined or be
   set_time_limit(2m)
   play(() => {
     (first, (second, second_id)) = (signed_in("director"), invited("di", :director))
-    accepting = Server.reset.set_password(invite(second, "x", :director), "a-password")
+    accepting = Server.reset.set_password(send_invitation(second, "x", :director), "a-password")
     lag = choose_timing()
     simulate(only: [], () => {
       (acceptance, withdrawn) = tasks.all(
