@@ -1,14 +1,15 @@
 // Scenes get their users from `signed_in`, and from `invited` in people.tests.
 import test_tabs { BrowserTab, css, open_tab }
-import server/scenarios { Checkpoint, TestClient, anonymous, as_user, becomes_true, last_as_reply }
+import server/scenarios { Checkpoint, TestClient, anonymous, as_user, becomes_true }
+import ./mailbox { mail_since }
 import ./main { play }
 import ./people { invited }
 
 // Returns the code in the newest mail to them, which starts with a link that ends in it.
 pub fn mailed_code(name: Str, since: Checkpoint) -> Text {
-  to_them: Text = "MAIL {name.lower_ascii()}@example.com"
-  expect becomes_true(20s, () => not since.outgoing_calls(to_them).is_empty())
-  line = copy last_as_reply(since.outgoing_calls(to_them)).body.lines()[0]
+  to = name.lower_ascii()
+  expect becomes_true(20s, () => not mail_since(since, to: to).is_empty())
+  line = copy mail_since(since, to: to).reversed()[0].lines[0]
   Text(line.cut('#').1 else line)
 }
 

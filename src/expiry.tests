@@ -10,6 +10,7 @@ import ./lab {
   take_credits,
 }
 import ./ledger { ListedAllowance }
+import ./mailbox { mail_since }
 import ./main { play, play_on }
 import ./people { invited }
 import ./schedule
@@ -41,7 +42,7 @@ test "what a group holds above the limit expires, just before it gets the whole 
     expect lab.balances() == balances
     expect statements(lab.director) == [0, 1, 2].map(i => spring_statements[i] + gained[i])
     wait(1m)
-    expect since.outgoing_calls("MAIL").is_empty()
+    expect mail_since(since).is_empty()
   })
 }
 

@@ -2,6 +2,7 @@
 import test_tabs { css }
 import server/scenarios { TestClient, anonymous, checkpoint, kill, start, wait }
 import ./account { signed_in }
+import ./mailbox { mail_since }
 import ./main { play }
 import ./people { accept, id_of, invited, send_invitation }
 import ./reset
@@ -49,7 +50,7 @@ test "removing a director withdraws the invitations for directors, and says whic
     }
 
     wait(1m)
-    expect since.outgoing_calls("MAIL").is_empty()
+    expect mail_since(since).is_empty()
 
     expect role_from_link("z", z) == :member
     again = send_invitation(first, "x", :director)

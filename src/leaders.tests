@@ -1,11 +1,12 @@
 // Changing a group's leader while a round is open.
 import calls { Edit }
 import test_tabs { BrowserTab, css }
-import server/scenarios { Checkpoint, checkpoint, kill, set_peer, start, wait }
+import server/scenarios { checkpoint, kill, set_peer, start, wait }
 import ./account { UserName }
 import ./closing { waiting_for }
 import ./groups { Details }
 import ./lab { Lab, Leader, fall, march, new_lab, six_pm, start_round }
+import ./mailbox { mail_since }
 import ./main { play }
 import ./people { invited }
 import ./rounds
@@ -23,13 +24,6 @@ fn record_of(lab: Lab, round_id: Str) -> List<Text> {
   record_on(lab.bo.client.open_tab("/rounds/{round_id}"))
 }
 
-// Returns who has been mailed, in the order of their names, and the first line of each mail.
-fn mail_since(since: Checkpoint) -> List<Text> {
-  ["ann", "bo", "cy", "di", "director"].flat_map(name => {
-    since.outgoing_calls("MAIL {name}@example.com").map(mail => "{name}: {mail.body.lines()[0]}")
-  })
-}
-
 test "a group that has bid keeps its leader, and so its bid" with scenarios, test_tabs {
   play(() => {
     (lab, (_, di_id)) = (new_lab(), invited("di"))
@@ -44,7 +38,7 @@ test "a group that has bid keeps its leader, and so its bid" with scenarios, tes
     expect lab.director.send(Server.people.set_role(lab.ann.user_id, :director)) fails e
       and e.message == "ann has bid, so can't be made a director until the round ends."
     wait(10s)
-    expect since.outgoing_calls("MAIL").is_empty() and record_of(lab, id) == []
+    expect mail_since(since).is_empty() and record_of(lab, id) == []
 
     lab.close(id)
     expect lab.director.send(Server.rounds.one(id)).round.stage is :decided(decision)
@@ -80,7 +74,7 @@ test "a disabled leader who bid zeros is kept too, until the round is called off
     office.type("Leader", "di@example.com (di)")
     office.click("Save")
     wait(10s)
-    expect office.is_visible("Led by di") and since.outgoing_calls("MAIL").is_empty()
+    expect office.is_visible("Led by di") and mail_since(since).is_empty()
     expect record_of(lab, id) == []
   })
 }
@@ -108,11 +102,11 @@ test "a stand-in who takes the leader's name is on the round's record for good"
     since = checkpoint()
     lab.set_leader(etch, di.user_id)
     wait(10s)
-    expect mail_since(since) == [
+    expect mail_since(since).map(mail => "{mail.to}: {mail.lines[0]}").sorted() == [
       "ann: On Mon, Mar 1, 2027, 18:00 KST, Director replaced you with ann as the leader of Etch.",
       "di: On Mon, Mar 1, 2027, 18:00 KST, Director made you the leader of Etch, in place of ann.",
     ]
-    expect since.outgoing_calls("MAIL di@example.com")[0].body.lines()[1..] == [
+    expect mail_since(since, to: "di")[0].lines[1..] == [
       "",
       "Bidding is open until Mon, Mar 8, 2027, 18:00 KST.",
       "",
@@ -148,7 +142,7 @@ test "a leader's removal is shown with the result" with scenarios, test_tabs {
     since = checkpoint()
     lab.set_leader(lab.cy.group_id, none)
     wait(10s)
-    expect mail_since(since)
+    expect mail_since(since).map(mail => "{mail.to}: {mail.lines[0]}")
       == ["cy: On Mon, Mar 1, 2027, 20:00 KST, Director removed you as the leader of Memory."]
     expect lab.close(id) fails e and e.message == waiting_for("Etch and Memory")
 
@@ -171,7 +165,7 @@ test "a group that's added with a leader is recorded, even if nothing is chosen"
     group_id =
       lab.director.send(Server.groups.add(Details { name: "Packaging", leader_id: user_id }))
     wait(10s)
-    expect mail_since(since)
+    expect mail_since(since).map(mail => "{mail.to}: {mail.lines[0]}")
       == ["di: On Mon, Mar 1, 2027, 18:00 KST, Director made you the leader of Packaging."]
     expect lab.close(id) fails e and e.message == waiting_for("Packaging")
 
@@ -219,11 +213,11 @@ test "held-up mail about a change lasts a restart, and gives the deadline as it 
     since = checkpoint()
     set_peer("smtp", :ok)
     wait(20m)
-    expect since.outgoing_calls("MAIL ann@example.com").is_empty()
-    told = since.outgoing_calls("MAIL di@example.com")
-      .filter(mail => mail.header("subject") == "Spring 2027: you were made a group's leader")
+    expect mail_since(since, to: "ann").is_empty()
+    told = mail_since(since, to: "di")
+      .filter(mail => mail.subject == "Spring 2027: you were made a group's leader")
     expect told.size == 1
-    expect told[0].body.lines().filter(line => line.starts_with("Bidding"))
+    expect told[0].lines.filter(line => line.starts_with("Bidding"))
       == if is_canceled { [] } else { ["Bidding is open until Tue, Mar 9, 2027, 18:00 KST."] }
   })
 }
@@ -238,8 +232,8 @@ test "no name that a stand-in takes keeps the old leader from being told" with s
     since = checkpoint()
     lab.set_leader(lab.ann.group_id, di_id)
     wait(10s)
-    expect since.outgoing_calls("MAIL ann@example.com").map(mail => mail.header("subject"))
+    expect mail_since(since, to: "ann").map(mail => mail.subject)
       == ["Spring 2027: your group's leader was changed"]
-    expect since.outgoing_calls("MAIL").size == 2
+    expect mail_since(since).size == 2
   })
 }

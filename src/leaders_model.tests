@@ -6,6 +6,7 @@ import ./bids
 import ./closing
 import ./groups { Details, GroupName }
 import ./lab { Lab, new_lab, start_round }
+import ./mailbox { mail_since }
 import ./main { play }
 import ./people { invited }
 import ./rounds
@@ -167,8 +168,7 @@ test "leaders change, are recorded and are mailed as a plain model says" (steps:
       change = model.record.get(recorded)
       for who in 0..=3 {
         is_concerned = change is some(it) and (it.old_leader == who or it.new_leader == who)
-        mailed = since.outgoing_calls("MAIL {names[who]}@example.com")
-          .count(mail => mail.header("subject").contains("leader"))
+        mailed = mail_since(since, to: names[who]).count(mail => mail.subject.contains("leader"))
         expect mailed == if is_concerned and not model.disabled.has(who) { 1 } else { 0 }
       }
     }

@@ -1,27 +1,15 @@
 import time
-import server/scenarios { Checkpoint, checkpoint, kill, set_peer, start, wait }
+import server/scenarios { checkpoint, kill, set_peer, start, wait }
 import ./account { signed_in }
 import ./groups { Details, GroupName }
 import ./lab { give_credits, lab_with_result, march, new_lab, new_leader, six_pm, start_round }
 import ./ledger { Explanation }
+import ./mailbox { mail_since }
 import ./main { play }
 import ./people
 import ./rounds
 import ./schedule
 import ./steps
-
-fn subjects(since: Checkpoint, name: Str) -> List<Text> {
-  since.outgoing_calls("MAIL {name}@example.com").map(call => call.header("subject"))
-}
-
-// Returns each mail's paragraphs, without the link at its end.
-fn bodies(since: Checkpoint, name: Str) -> List<Text> {
-  since.outgoing_calls("MAIL {name}@example.com").map(call => {
-    call.body.lines()
-      .filter(line => not line.is_empty() and not line.starts_with("https:"))
-      .join(" | ")
-  })
-}
 
 test "leaders hear when a round opens, is extended and is decided" with scenarios {
   play(() => {
@@ -33,17 +21,17 @@ test "leaders hear when a round opens, is extended and is decided" with scenario
     wait(10s)
     lab.close(id)
     wait(10s)
-    expect subjects(since, "bo") == [
+    expect mail_since(since, to: "bo").map(mail => mail.subject) == [
       "Spring 2027: bidding is open until Mon, Mar 8, 2027, 18:00 KST",
       "Spring 2027: bidding is open until Tue, Mar 9, 2027, 18:00 KST",
       "Spring 2027: the instrument has been chosen",
     ]
-    expect since.outgoing_calls("MAIL bo@example.com")[2].body.lines() == [
+    expect mail_since(since, to: "bo")[2].lines == [
       "The lab chose SEM. Optics paid 350 credits, which left 650.",
       "",
       "https://app.example/rounds/{id}",
     ]
-    expect subjects(since, "cy").size == 1  // Cy's account was disabled after the first.
+    expect mail_since(since, to: "cy").size == 1  // Cy's account was disabled after the first.
   })
 }
 
@@ -57,7 +45,8 @@ test "mail that's held up tells of the round as it is by then" with scenarios {
     since = checkpoint()
     set_peer("smtp", :ok)
     wait(20m)
-    expect Set.of(subjects(since, "ann")) == Set.of(["Spring 2027: the round was canceled"])
+    expect Set.of(mail_since(since, to: "ann").map(mail => mail.subject))
+      == Set.of(["Spring 2027: the round was canceled"])
   })
 }
 
@@ -122,15 +111,15 @@ test "each leader hears once of each step, with their own refund and new charge"
       ("cy", "Memory got back 100 credits, and has no new charge."),
       ("di", "Packaging had no refund, and has no new charge."),
     ] {
-      expect subjects(since, name)
+      expect mail_since(since, to: name).map(mail => mail.subject)
         == ["Spring 2027: the winner was struck", "Spring 2027: the instrument has been bought"]
-      expect bodies(since, name) == [
+      expect mail_since(since, to: name).map(mail => mail.text()) == [
         "{opening} struck SEM: “Withdrawn” | The lab's choice is now ALD. {own}",
         "{opening} recorded the purchase of ALD, for ₩480,000,000. | No credits moved.",
       ]
     }
 
-    expect since.outgoing_calls("MAIL").size == 8
+    expect mail_since(since).size == 8
   })
 }
 
@@ -152,12 +141,12 @@ test "held-up mail about a result or a step lasts a restart, and says what has c
     wait(20m)
     opening = "On Mon, Mar 1, 2027, 18:00 KST, Director"
     now = "Nothing is chosen, and the round is set aside."
-    expect bodies(since, "ann").sorted() == [
+    expect mail_since(since, to: "ann").map(mail => mail.text()).sorted() == [
       "{opening} set the round aside: “No budget” | {now} Etch got back 300 credits, and has no new charge.",
       "{opening} struck SEM: “Withdrawn” | The lab's choice is now ALD. Etch had no refund, and paid 300 credits. | That has changed since. {now}",
       "The lab chose SEM. Etch paid 0 credits, which left 1,000. | That has changed since. {now}",
     ]
-    expect bodies(since, "cy").size == 2  // Cy led Memory as both steps were taken.
+    expect mail_since(since, to: "cy").size == 2  // Cy led Memory as both steps were taken.
   })
 }
 
@@ -169,6 +158,6 @@ test "no reason keeps the leaders from being told" with scenarios {
     since = checkpoint()
     lab.strike(id, why: why)
     wait(10s)
-    expect since.outgoing_calls("MAIL").size == 3
+    expect mail_since(since).size == 3
   })
 }

@@ -12,6 +12,7 @@ import ./lab {
   Lab, allowance_call, fall, lab_with_result, march, new_lab, plan_for, six_pm, spring, start_round,
 }
 import ./ledger
+import ./mailbox { mail_since }
 import ./main { play }
 import ./people { invited, send_invitation }
 import ./reset
@@ -242,9 +243,7 @@ test "whatever fails during a strike, it happens whole or not at all" with scena
     since = scenarios.checkpoint()
     simulate(() => _ = lab.director.post_call(Server.steps.strike(id, 0, "Withdrawn")))
     wait(3m)
-    told = ["ann", "bo", "cy"].count(
-      name => not since.outgoing_calls("MAIL {name}@example.com").is_empty()
-    )
+    told = ["ann", "bo", "cy"].count(name => not mail_since(since, to: name).is_empty())
     if lab.decision_of(id).steps.is_empty() {
       expect lab.balances() == [1_000, 650, 900] and told == 0
     } else {

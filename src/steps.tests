@@ -11,6 +11,7 @@ import ./lab {
 }
 import ./groups
 import ./ledger
+import ./mailbox { mail_since }
 import ./main { play }
 import ./rounds
 import ./schedule
@@ -228,7 +229,7 @@ test "a strike is refused if a group can't pay, and goes by the first result's g
       and e.message == "Etch couldn't pay the new charge, even after any refund."
     wait(10s)
     expect lab.balances() == [299, 650, 900, 0] and lab.decision_of(id).steps.is_empty()
-    expect since.outgoing_calls("MAIL").is_empty()
+    expect mail_since(since).is_empty()
 
     give_credits(lab.director, lab.ann, 1)
     lab.strike(id)
