@@ -6,7 +6,7 @@ import server/scenarios { move_clock, wait }
 import ../share/credits { Amounts }
 import ../share/terms { Term }
 import ./account { signed_in }
-import ./lab { Lab, Leader, fall, new_lab, six_pm, spring, start_round }
+import ./lab { Lab, Leader, fall, lab_with_result, new_lab, six_pm, spring, start_round }
 import ./main { play }
 import ./schedule
 import ./steps
@@ -61,6 +61,18 @@ test "a term that's over can have another round, after no bids or a cancellation
     expect lab.standing(round.id).winner == 1
     office.visit("/new-round")
     expect office.texts(css("option")) == coming
+  })
+}
+
+test "a term that's over is offered again once its round is set aside" with scenarios {
+  play(() => {
+    (_, id) = lab_with_result()
+    move_clock(200 * 24h)
+    director = signed_in("director")
+    coming: List<Term> = [fall, fall + 1, fall + 2, fall + 3]
+    expect director.send(Server.rounds.free_terms()) == coming
+    director.send(Server.steps.set_aside(id, 0, "No budget"))
+    expect director.send(Server.rounds.free_terms()) == coming + [spring]
   })
 }
 

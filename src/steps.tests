@@ -2,8 +2,6 @@ import json
 import test_tabs { BrowserTab, css }
 import server/scenarios { kill, start, wait }
 import ../share/credits { Credits }
-import ../share/terms { Term }
-import ./account { signed_in }
 import ./drafts
 import ./lab {
   Lab, Leader, fall, give_credits, lab_with_result, new_lab, new_leader, plan_for, spring,
@@ -112,18 +110,6 @@ test "setting a round aside refunds it and frees its term, with no second allowa
     expect lab.balances() == [1_000, 985, 1_000]
     tab.visit("/groups/{lab.bo.group_id}")
     expect tab.texts(css(".stats dd")) == ["985", "15", "1"]
-  })
-}
-
-test "a term that's over is offered again once its round is set aside" with scenarios {
-  play(() => {
-    (_, id) = lab_with_result()
-    scenarios.move_clock(200 * 24h)
-    director = signed_in("director")
-    coming: List<Term> = [fall, fall + 1, fall + 2, fall + 3]
-    expect director.send(Server.rounds.free_terms()) == coming
-    director.send(Server.steps.set_aside(id, 0, "No budget"))
-    expect director.send(Server.rounds.free_terms()) == coming + [spring]
   })
 }
 

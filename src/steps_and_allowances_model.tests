@@ -1,5 +1,6 @@
-// Plays generated steps on the real server, and on a plain model that decides a new round among
-// whichever candidates are left. This checks that whatever should be accepted is.
+// Plays generated steps, allowances and adjustments after a decided round, on the real server and
+// on a plain model. The model decides a new round among whichever candidates are left, and works
+// out each expiry for itself. This checks that whatever should be accepted is.
 import server/scenarios { kill, start }
 import ../share/credits { Amounts, Credits, max_credits }
 import ../share/terms { Term }
@@ -127,7 +128,7 @@ fn charges_less_refunds(lab: Lab, who: Int) -> Int {
     .sum(line => -line.change)
 }
 
-test "steps agree with a plain model of the ticket" (bids: (Bid, Bid, Bid), moves: Moves)
+test "steps and allowances agree with a plain model" (bids: (Bid, Bid, Bid), moves: Moves)
     with scenarios {
   set_time_limit(5m)
   amounts: List<Amounts> = [bids.0, bids.1, bids.2].map(((a, b, c)) => [a * 250, b * 250, c * 250])
