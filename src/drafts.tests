@@ -119,3 +119,15 @@ test "a stale screen can't overwrite or delete a draft, and nor can a member" wi
     expect ann.send(Server.rounds.one(id)).round.plan == second
   })
 }
+
+test "a member who goes to a draft's form is told that it's for directors"
+    with scenarios, test_tabs {
+  play(() => {
+    (id, (ann, _)) =
+      (signed_in("director").send(Server.drafts.add(plan_for(spring))), invited("ann"))
+    tab = ann.open_tab("/new-round")
+    expect tab.is_visible("Only a director can prepare a round.") and tab.count(css("form")) == 0
+    tab.visit("/rounds/{id}/edit")
+    expect tab.is_visible("Only a director can edit a draft.") and tab.count(css("form")) == 0
+  })
+}

@@ -3,13 +3,14 @@ import json
 import test_tabs { BrowserTab, css }
 import server/scenarios { TestClient, kill, start, wait }
 import ../share/credits { Credits }
+import ../share/terms { Term }
 import ./account { signed_in }
 import ./groups { Details }
 import ./lab {
   Lab, allowance_call, fall, give_credits, lab_with_result, new_lab, spring, start_round,
   take_credits,
 }
-import ./ledger { ListedAllowance }
+import ./ledger { ListedAllowance, Losses }
 import ./mailbox { mail_since }
 import ./main { play, play_on }
 import ./people { invited }
@@ -302,6 +303,44 @@ test "losses that the form has caught up with are confirmed at the first press"
     expect losses_in(office) == "Etch 5,300 Optics 300"
     office.click("Give to every group")
     expect lab.balances() == [1_700, 1_700, 1_000]
+  })
+}
+
+test "an allowance with several faults is refused for the first of them" with scenarios {
+  play(() => {
+    lab = new_lab()
+    _ = start_round(lab.director)
+    shown: Losses = Map.of([copy lab.ann, copy lab.bo, copy lab.cy], it => (copy it.group_id, 300))
+    give_credits(lab.director, lab.ann, 100)
+    attempts: List<(Term, Credits, Text)> = [
+      (spring, 0, "Give at least 1 credit."),
+      (spring, 1_000, "The allowance for Spring 2027 has already been given."),
+      (fall, 1_000, losses_changed),
+    ]
+
+    for (term, amount, why) in attempts {
+      expect lab.director.send(Server.ledger.give_allowance(term, amount, 700, shown)) fails e
+        and e.message == why
+    }
+
+    expect lab.give_allowance(fall, 1_000, 700) fails e and e.message == must_wait
+    expect lab.balances() == [1_100, 1_000, 1_000]
+  })
+}
+
+const must_wait =
+  "Credits can't expire while a round is open. Wait until it ends, or raise or clear the limit."
+
+test "if two groups each stop an allowance, the refusal is for the one that was added first"
+    with scenarios {
+  is_etch_over = each(true, false)
+  play(() => {
+    lab = new_lab()
+    give_credits(lab.director, if is_etch_over { lab.ann } else { lab.bo }, 1)
+    _ = start_round(lab.director)
+    expect lab.give_allowance(fall, 1_000_000_000, 1_000) fails e
+      and e.message
+        == if is_etch_over { must_wait } else { "A group can't hold more than a billion credits." }
   })
 }
 

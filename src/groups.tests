@@ -128,3 +128,18 @@ test "a retired group keeps its credits, but gets no more and doesn't bid"
     expect office.is_visible("It has no leader, so it can't bid.")
   })
 }
+
+test "a retired group can only be given a leader once it's brought back" with scenarios {
+  play(() => {
+    lab = new_lab()
+    memory = lab.cy.group_id
+    lab.director.send(Server.groups.set_retired(memory, true))
+    expect lab.set_leader(memory, lab.cy.user_id) fails e
+      and e.message == "Bring this group back before you give it a leader."
+
+    lab.director.send(Server.groups.set_retired(memory, false))
+    expect lab.balances() == [1_000, 1_000, 1_000] and lab.details_of(memory).leader_id is none
+    lab.set_leader(memory, lab.cy.user_id)
+    expect lab.details_of(memory).leader_id == lab.cy.user_id
+  })
+}

@@ -1,7 +1,9 @@
-// What happens to the invitations that are waiting when a director is disabled or demoted.
+// What becomes of an invitation that's waiting, as when a director is disabled or demoted.
 import test_tabs { css }
 import server/scenarios { TestClient, anonymous, checkpoint, kill, start, wait }
 import ./account { signed_in }
+import ./groups { Details }
+import ./lab { new_lab }
 import ./mailbox { mail_since }
 import ./main { play }
 import ./people { accept, id_of, invited, send_invitation }
@@ -136,5 +138,36 @@ test "of all changes to any account, only removing a director who has joined aff
     }
 
     expect others_of(director) == expected
+  })
+}
+
+test "an invitation isn't withdrawn while its holder leads a group" with scenarios {
+  play(() => {
+    lab = new_lab()
+    (code, x_id) = (send_invitation(lab.director, "x", :member), id_of(lab.director, "x"))
+    packaging = lab.director.send(Server.groups.add(Details { name: "Packaging", leader_id: x_id }))
+    expect lab.director.send(Server.people.withdraw(x_id)) fails e
+      and e.message == "x leads Packaging. Give that group another leader first."
+
+    lab.set_leader(packaging, none)
+    lab.director.send(Server.people.withdraw(x_id))
+    expect others_of(lab.director).map(it => it.name) == ["ann", "bo", "cy"]
+    expect accept("x", code) fails e and e.message == "This link has been used or has expired."
+  })
+}
+
+test "inviting an address again replaces its invitation, but never demotes a director who has joined"
+    with scenarios {
+  play(() => {
+    (first, _) = (signed_in("director"), invited("di", :director))
+    _ = send_invitation(first, "y", :director)
+    di = Account { name: "di", role: :director, is_invited: false, is_disabled: false }
+    y = Account { ..di, name: "y", is_invited: true }
+    expect first.send(Server.people.invite("di", "di@example.com", :member)) fails e
+      and e.message == "That name or email address already has an account."
+    expect others_of(first) == [di, y]
+
+    first.send(Server.people.invite("y2", "y@example.com", :member))
+    expect others_of(first) == [di, Account { ..y, name: "y2", role: :member }]
   })
 }

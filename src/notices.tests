@@ -1,11 +1,11 @@
 import time
-import server/scenarios { checkpoint, kill, set_peer, start, wait }
+import server/scenarios { Checkpoint, checkpoint, kill, set_peer, start, wait }
 import ./account { signed_in }
 import ./groups { Details, GroupName }
 import ./lab { give_credits, lab_with_result, march, new_lab, new_leader, six_pm, start_round }
 import ./ledger { Explanation }
 import ./mailbox { mail_since }
-import ./main { play }
+import ./main { play, play_on }
 import ./people
 import ./rounds
 import ./schedule
@@ -32,6 +32,23 @@ test "leaders hear when a round opens, is extended and is decided" with scenario
       "https://app.example/rounds/{id}",
     ]
     expect mail_since(since, to: "cy").size == 1  // Cy's account was disabled after the first.
+  })
+}
+
+test "each leader hears once that nothing was chosen" with scenarios {
+  play(() => {
+    lab = new_lab()
+    id = start_round(lab.director)
+    for leader in [copy lab.ann, copy lab.bo, copy lab.cy] { leader.bid(id, [0, 0, 0]) }
+    wait(10s)
+    since = checkpoint()
+    lab.close(id)
+    wait(10s)
+    expect mail_since(since).map(mail => mail.to).sorted() == ["ann", "bo", "cy"]
+    for mail in mail_since(since) {
+      expect mail.subject == "Spring 2027: nothing was chosen"
+      expect mail.text() == "The round closed with no bid above 0."
+    }
   })
 }
 
@@ -159,5 +176,27 @@ test "no reason keeps the leaders from being told" with scenarios {
     lab.strike(id, why: why)
     wait(10s)
     expect mail_since(since).size == 3
+  })
+}
+
+// What the last release with all its mail in notices.stet saved. After `lab_with_result` the relay
+// went down, and the director struck the SEM, opened the fall's round and made x Memory's leader.
+const journal_with_unsent_mail: [u8] = embed "unsent_mail.journal"
+
+test "each kind of mail that an earlier release left unsent goes out, just once" with scenarios {
+  play_on([("data/state.0", journal_with_unsent_mail)], () => {
+    wait(20m)
+    expect mail_since(Checkpoint {}).map(mail => "{mail.to}: {mail.subject}").sorted() == [
+      "ann: Fall 2027: bidding is open until Mon, Mar 8, 2027, 18:00 KST",
+      "ann: Spring 2027: the winner was struck",
+      "bo: Fall 2027: bidding is open until Mon, Mar 8, 2027, 18:00 KST",
+      "bo: Spring 2027: the winner was struck",
+      "cy: Fall 2027: your group's leader was changed",
+      "cy: Spring 2027: the winner was struck",
+      "x: Fall 2027: bidding is open until Mon, Mar 8, 2027, 18:00 KST",
+      "x: Fall 2027: you were made a group's leader",
+    ]
+    expect signed_in("director").send(Server.groups.list()).map(group => group.credits)
+      == [700, 1_000, 1_000]
   })
 }

@@ -11,6 +11,7 @@ import ./lab {
 import ./ledger
 import ./main { play }
 import ./people { invited }
+import ./schedule
 import ./steps
 
 test "when a round closes, a leader's screen explains it" with scenarios, test_tabs {
@@ -307,5 +308,27 @@ test "a round that's set aside says why, and its result can still be read"
       == [title, "“No budget”", "There was nothing to refund. {sequel}"]
     tab.click("Earlier result, which no longer stands: SEM ({mark})")
     expect tab.texts(css(".margin")) == ["SEM ({mark}) has 700. That's 700 more than ALD."]
+  })
+}
+
+test "a round is headed by its term, and a badge for where it stands" with scenarios, test_tabs {
+  play(() => {
+    lab = new_lab()
+    draft = lab.director.send(Server.drafts.add(plan_for(fall)))
+    lapsed = lab.decide([[0, 0, 0], [0, 0, 0], [0, 0, 0]])
+    canceled = start_round(lab.director)
+    lab.director.send(Server.schedule.cancel(canceled, "No budget"))
+    headings: List<(Text, Text, Text)> = [
+      (draft, "Fall 2027 Draft", "badge warning"),
+      (start_round(lab.director), "Spring 2027 Open", "badge success"),
+      (canceled, "Spring 2027 Canceled", "badge"),
+      (lapsed, "Spring 2027 No bids", "badge"),
+    ]
+
+    for (id, heading, classes) in headings {
+      tab = lab.ann.client.open_tab("/rounds/{id}")
+      expect tab.texts(css("h1")) == [heading]
+      expect tab.attribute(css("h1 span"), "class")?.trim() == classes
+    }
   })
 }
