@@ -7,8 +7,8 @@ import ../../share/refusals
 import ../../share/terms
 import ../../src/groups { ListedGroup }
 import ../../src/ledger { ListedAllowance }
-import ../../src/rounds
 import ./layout { Field, FormButtons, FormDialog }
+import ./statuses { WhileRoundIsOpen }
 
 pub view AllowanceDialog(given: List<ListedAllowance>, all_groups: List<ListedGroup>, on.close) {
   // These are fixed as the dialog opens. If they followed another director's allowance, this form
@@ -78,19 +78,18 @@ fn losses_under(carry_limit: Credits?, all_groups: [ListedGroup]) -> List<Loss> 
 }
 
 view Losses(losses: List<Loss>) {
-  live current = Server.rounds.current()
   live columns = [
     data_table.column("group_name", "Group", sortable: false, cell_class: "wrap"),
     data_table.column("amount", "Would lose", sortable: false, width: 130),
   ]
   live table = data_table.table(losses, loss => loss.group_id, @columns, is_paged: false)
 
+  <WhileRoundIsOpen>
+    if not losses.is_empty() { <p class="alert warning">{refusals.expiry_must_wait}</p> }
+  </WhileRoundIsOpen>
   if losses.is_empty() {
     <p>"No group would lose any credits."</p>
   } else {
-    if @current is some(some(detail)) and detail.round.stage is :open(_) {
-      <p class="alert warning">{refusals.expiry_must_wait}</p>
-    }
     <data_table.Table table={@table} label="Credits that would expire">
       view cell(loss, field) {
         if field == "amount" { "{loss.amount.with_commas()}" } else { {loss.group_name} }

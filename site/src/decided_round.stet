@@ -4,18 +4,17 @@ import locale
 import ../../share/decisions { Decision, Line, Result }
 import ../../share/korean_time
 import ../../share/plans { Plan }
-import ../../share/terms
 import ../../src/account { Profile }
 import ../../src/rounds { Round }
 import ./explained_result { ExplainedResult }
-import ./statuses { StatusBadge }
+import ./statuses { RoundHeading }
 import ./step_forms { StepButtons }
 import ./step_list { StepList }
 
 pub view DecidedRound(round: Round, decision: Decision, me: Profile) {
   <header>
     <hgroup>
-      <h1>"{terms.name(round.plan.term)} " <StatusBadge status={statuses.of(round.stage)}/></h1>
+      <RoundHeading round={round}/>
       <p>
         if decision.was_early { "The director closed it early, on " } else { "It closed on " }
         "{korean_time.text(decision.at)}."

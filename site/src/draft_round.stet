@@ -2,16 +2,16 @@
 import calls
 import router
 import widgets/dialog
-import ../../share/terms
 import ../../src/drafts
 import ../../src/rounds { Round }
 import ./candidates { CandidateList }
 import ./schedule_forms { OpenDialog }
+import ./statuses { RoundHeading }
 
 pub view DraftRound(round: Round, is_director: Bool) {
   <header>
     <hgroup>
-      <h1>"{terms.name(round.plan.term)} " <span class="badge warning">"Draft"</span></h1>
+      <RoundHeading round={round}/>
       <p>"Bidding hasn't opened, and these candidates may still change."</p>
     </hgroup>
     if is_director { <DraftButtons round={round}/> }

@@ -4,13 +4,13 @@ import widgets/dialog
 import widgets/relative_time { RelativeTime }
 import ../../share/korean_time
 import ../../share/refusals
-import ../../share/terms
 import ../../src/account { Profile }
 import ../../src/closing
 import ../../src/rounds { Period, RoundDetail }
 import ./bid_form { BidForm }
 import ./candidates { CandidateList }
 import ./schedule_forms { CancelDialog, ExtendDialog }
+import ./statuses { RoundHeading }
 import ./turnout { Turnout }
 
 pub view OpenRound(detail: RoundDetail, period: Period, me: Profile) {
@@ -21,7 +21,7 @@ pub view OpenRound(detail: RoundDetail, period: Period, me: Profile) {
 
   <header>
     <hgroup>
-      <h1>"{terms.name(round.plan.term)} " <span class="badge success">"Open"</span></h1>
+      <RoundHeading round={round}/>
       <p>
         "Bidding closes "
         <RelativeTime at={period.closes_at}/>

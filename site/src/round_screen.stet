@@ -9,6 +9,7 @@ import ./draft_round { DraftRound }
 import ./layout { Shell }
 import ./leader_changes { LeaderChanges }
 import ./open_round { OpenRound }
+import ./statuses { RoundHeading }
 
 view RoundScreen(id: Text) at "/rounds/{id}" in Shell {
   live me = await Server.account.profile()
@@ -25,10 +26,10 @@ pub view RoundView(detail: RoundDetail, me: Profile) {
     :draft => <DraftRound round={round} is_director={me.is_director}/>
     :open(period) => <OpenRound detail={detail} period={period} me={me}/>
     :decided(decision) => <DecidedRound round={round} decision={decision} me={me}/>
-    :lapsed(at) => <UndecidedRound round={round} status="No bids">
+    :lapsed(at) => <UndecidedRound round={round}>
       "This round closed on {korean_time.date_text(at)} with no bid above 0, so nothing was chosen."
     </UndecidedRound>
-    :canceled(cancellation) => <UndecidedRound round={round} status="Canceled">
+    :canceled(cancellation) => <UndecidedRound round={round}>
       "The director canceled this round on {korean_time.date_text(cancellation.at)}: “{cancellation.explanation}” Its bids were discarded unread, and nobody paid."
     </UndecidedRound>
   }
@@ -36,8 +37,8 @@ pub view RoundView(detail: RoundDetail, me: Profile) {
 }
 
 // A round that ended with no winner. `children` say why.
-view UndecidedRound(round: Round, status: Str, children: view()) {
-  <h1>"{terms.name(round.plan.term)} " <span class="badge">{status}</span></h1>
+view UndecidedRound(round: Round, children: view()) {
+  <RoundHeading round={round}/>
   <p class="alert">children()</p>
   <CandidateList candidates={round.plan.candidates}/>
 }

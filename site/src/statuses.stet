@@ -1,5 +1,6 @@
 // Where a round stands, in a word or two.
-import ../../src/rounds { Stage }
+import ../../share/terms
+import ../../src/rounds { Round, Stage }
 
 pub table Status    | label: Str          | tone: Literal {
   draft             | "Draft"             | "warning"
@@ -26,3 +27,14 @@ pub fn of(stage: Stage) -> Status {
 }
 
 pub view StatusBadge(status: Status) { <span class="badge {status.tone}">{status.label}</span> }
+
+pub view RoundHeading(round: Round) {
+  <h1>"{terms.name(round.plan.term)} " <StatusBadge status={of(round.stage)}/></h1>
+}
+
+// Draws its children only while the lab has an open round.
+pub view WhileRoundIsOpen(children: view()) {
+  live current = Server.rounds.current()
+
+  if @current is some(some(detail)) and detail.round.stage is :open(_) { children() }
+}

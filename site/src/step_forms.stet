@@ -9,40 +9,46 @@ import ../../src/groups
 import ../../src/rounds { Round }
 import ../../src/steps
 import ./layout { Field, FormButtons, FormDialog }
+import ./statuses { WhileRoundIsOpen }
 
 type Kind = purchase | strike | set_aside
 
 // The round as it was when a form was opened. A form that followed another director's strike would
 // move on to the next winner.
-data Seen { round_id: Text, plan: Plan, step_count: Size, standing: Result }
+data Snapshot { round_id: Text, plan: Plan, step_count: Size, standing: Result }
 
-fn Seen.winner(self) -> Candidate { @plan.candidates[@standing.winner] }
+fn Snapshot.winner(self) -> Candidate { @plan.candidates[@standing.winner] }
 
 pub view StepButtons(round: Round, decision: Decision) {
-  var opened: (Kind, Seen)? = none
+  var opened: (Kind, Snapshot)? = none
 
   if decision.status() is :awaiting_purchase and decision.standing() is some(standing) {
-    seen = Seen { round_id: round.id, plan: round.plan, step_count: decision.steps.size, standing }
+    shown = Snapshot {
+      round_id: round.id,
+      plan: round.plan,
+      step_count: decision.steps.size,
+      standing,
+    }
     <div class="row step-buttons">
-      <button class="primary" on.click={@opened = (:purchase, seen)}>"Record the purchase"</button>
-      <button on.click={@opened = (:strike, seen)}>"Strike the winner"</button>
-      <button on.click={@opened = (:set_aside, seen)}>"Set the round aside"</button>
+      <button class="primary" on.click={@opened = (:purchase, shown)}>"Record the purchase"</button>
+      <button on.click={@opened = (:strike, shown)}>"Strike the winner"</button>
+      <button on.click={@opened = (:set_aside, shown)}>"Set the round aside"</button>
     </div>
   }
-  if @opened is some((kind, seen)) {
+  if @opened is some((kind, shown)) {
     match kind {
-      :purchase => <PurchaseDialog seen={seen} on.close={@opened = none}/>
-      :strike => <StrikeDialog seen={seen} on.close={@opened = none}/>
-      :set_aside => <SetAsideDialog seen={seen} on.close={@opened = none}/>
+      :purchase => <PurchaseDialog shown={shown} on.close={@opened = none}/>
+      :strike => <StrikeDialog shown={shown} on.close={@opened = none}/>
+      :set_aside => <SetAsideDialog shown={shown} on.close={@opened = none}/>
     }
   }
 }
 
-view PurchaseDialog(seen: Seen, on.close) {
-  <FormDialog title="Record the purchase of {seen.winner().name}" on.close={on.close()}>
+view PurchaseDialog(shown: Snapshot, on.close) {
+  <FormDialog title="Record the purchase of {shown.winner().name}" on.close={on.close()}>
     <form
       on.submit={
-        await Server.steps.record_purchase(seen.round_id, seen.step_count, form)
+        await Server.steps.record_purchase(shown.round_id, shown.step_count, form)
         on.close()
       }
     >
@@ -54,7 +60,7 @@ view PurchaseDialog(seen: Seen, on.close) {
         autocomplete="off"
       />
       <p class="muted">
-        if seen.winner().price is some(price) { "It was listed at {plans.price_text(price)}. " }
+        if shown.winner().price is some(price) { "It was listed at {plans.price_text(price)}. " }
         "No credits move, and this is final."
       </p>
       <FormButtons accept="Record it" on.cancel={on.close()}/>
@@ -62,30 +68,27 @@ view PurchaseDialog(seen: Seen, on.close) {
   </FormDialog>
 }
 
-view StrikeDialog(seen: Seen, on.close) {
-  live next = strikes.decide_again(seen.standing, seen.plan.candidates.size)
-  live current = Server.rounds.current()
+view StrikeDialog(shown: Snapshot, on.close) {
+  live next = strikes.decide_again(shown.standing, shown.plan.candidates.size)
 
-  <FormDialog title="Strike {seen.winner().name}?" on.close={on.close()}>
+  <FormDialog title="Strike {shown.winner().name}?" on.close={on.close()}>
     // allow(unchecked-edit): The reason starts blank, and the table only shows what will happen.
     <form
       on.submit={
-        await Server.steps.strike(seen.round_id, seen.step_count, form)
+        await Server.steps.strike(shown.round_id, shown.step_count, form)
         on.close()
       }
     >
-      if @current is some(some(detail)) and detail.round.stage is :open(_) {
-        <p class="alert warning">{refusals.strike_must_wait}</p>
-      }
+      <WhileRoundIsOpen><p class="alert warning">{refusals.strike_must_wait}</p></WhileRoundIsOpen>
       <p class="forecast">
         if @next is some(chosen) {
-          <strong>{seen.plan.candidates[chosen.winner].name}</strong>
+          <strong>{shown.plan.candidates[chosen.winner].name}</strong>
           " will be chosen, from the same bids. This can't be undone."
         } else {
-          "No other candidate is left with a bid above 0. {set_aside_text(seen.plan)}"
+          "No other candidate is left with a bid above 0. {set_aside_text(shown.plan)}"
         }
       </p>
-      <Transfers transfers={decisions.transfers(seen.standing, @next)}/>
+      <Transfers transfers={decisions.transfers(shown.standing, @next)}/>
       <Field label="Reason" name="explanation" required autocomplete="off"/>
       <p class="muted">"Everyone sees your reason."</p>
       <FormButtons accept="Strike it" on.cancel={on.close()}/>
@@ -93,17 +96,17 @@ view StrikeDialog(seen: Seen, on.close) {
   </FormDialog>
 }
 
-view SetAsideDialog(seen: Seen, on.close) {
+view SetAsideDialog(shown: Snapshot, on.close) {
   <FormDialog title="Set this round aside?" on.close={on.close()}>
     // allow(unchecked-edit): The reason starts blank, and the table only shows what will happen.
     <form
       on.submit={
-        await Server.steps.set_aside(seen.round_id, seen.step_count, form)
+        await Server.steps.set_aside(shown.round_id, shown.step_count, form)
         on.close()
       }
     >
-      <p class="forecast">{set_aside_text(seen.plan)}</p>
-      <Transfers transfers={decisions.transfers(seen.standing, none)}/>
+      <p class="forecast">{set_aside_text(shown.plan)}</p>
+      <Transfers transfers={decisions.transfers(shown.standing, none)}/>
       <Field label="Reason" name="explanation" required autocomplete="off"/>
       <p class="muted">"Everyone sees your reason."</p>
       <FormButtons accept="Set it aside" on.cancel={on.close()}/>
