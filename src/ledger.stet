@@ -3,7 +3,7 @@ import calls
 import fields
 import server/backend { Staff, Tx, User }
 import ../share/credits { Credits, max_credits }
-import ../share/decisions { Line }
+import ../share/decisions { Explanation, Line }
 import ../share/refusals
 import ../share/terms { Term }
 import ./access
@@ -11,7 +11,6 @@ import ./rules
 import ./state { Allowance, Charge, Entry, Expiry, State }
 
 pub type Reason = state.Reason
-pub type Explanation = state.Explanation
 
 fn post(edit db: State, edit tx: Tx, group_id: Str, change: Int, take reason: Reason) {
   balance = Credits.of(db.credits_of(group_id) + change) else panic("callers check the balance")

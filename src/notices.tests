@@ -1,9 +1,9 @@
 import time
 import server/scenarios { Checkpoint, checkpoint, kill, set_peer, start, wait }
+import ../share/decisions { Explanation }
 import ./account { signed_in }
 import ./groups { Details, GroupName }
 import ./lab { give_credits, lab_with_result, march, new_lab, new_leader, six_pm, start_round }
-import ./ledger { Explanation }
 import ./mailbox { mail_since }
 import ./main { play, play_on }
 import ./people

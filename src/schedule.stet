@@ -2,13 +2,14 @@
 import calls { Seen }
 import time
 import server/backend { Staff, Tx }
+import ../share/decisions { Explanation }
 import ../share/korean_time
 import ../share/plans { Plan }
 import ../share/terms
 import ./access
 import ./bids
 import ./notices
-import ./state { Cancellation, Explanation, Period, Round, State }
+import ./state { Cancellation, Period, Round, State }
 
 // A deadline can't be brought forward, so this catches a mistyped year.
 const longest_wait = 365 * 24h

@@ -3,6 +3,7 @@ import calls { Edit, Seen }
 import test_tabs { BrowserTab, css }
 import server/scenarios
 import ../share/credits { Amounts, max_credits }
+import ../share/decisions { Explanation }
 import ../share/plans { Candidate, Description, InstrumentName, Plan, max_candidates }
 import ./account { UserName, signed_in }
 import ./bids
@@ -13,11 +14,11 @@ import ./lab {
   allowance_call, fall, give_credits, lab_with_result, march, new_lab, new_leader, six_pm, spring,
   start_round,
 }
-import ./ledger { Explanation }
 import ./main { play }
 import ./rounds
 import ./schedule
 import ./steps
+import ./ledger
 
 test "a link in a description doesn't push the bid off a phone's screen" with scenarios, test_tabs {
   play(() => {

@@ -4,11 +4,12 @@ import calls { Edit, Seen }
 import server/backend { Now, Staff, Tx, User }
 import server/private_rows { Private }
 import ../share/credits { Amounts, Credits }
+import ../share/decisions { Explanation }
 import ./account
 import ./bids
 import ./closing
 import ./groups { Details }
-import ./ledger { Direction, Explanation }
+import ./ledger { Direction }
 import ./people
 import ./roles { Role }
 import ./rounds

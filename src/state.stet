@@ -6,7 +6,7 @@ import server/private_rows { Private }
 import server/saved_state
 import server/store
 import ../share/credits { Amounts, Credits }
-import ../share/decisions { Decision }
+import ../share/decisions { Decision, Explanation }
 import ../share/plans { Plan }
 import ../share/terms { Term }
 import ./roles { Role }
@@ -18,8 +18,6 @@ pub type UserName = Text
 
 pub type GroupName = Text
   where not it.is_blank() and it.char_count() <= 40, "Enter a name of up to 40 characters."
-
-pub type Explanation = decisions.Explanation
 
 pub data Group { name: GroupName, leader_id: Text?, is_retired: Bool = false }
   where not is_retired or leader_id is none
