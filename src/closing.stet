@@ -46,7 +46,7 @@ pub fn close(edit db: State, edit tx: Tx, id: Str) {
   :open(period) = stage else panic("only an open round is closed")
   ending = outcome(db, id, plan, period, tx.now)
   bids.discard(edit db, id)
-  notices.tell_leaders(db, edit tx, id)
+  notices.tell_of_round(db, edit tx, id)
   db.rounds.put(id, Round { plan, stage: ending })
 
   // Credits may only be taken once no round is open.

@@ -9,7 +9,7 @@ import ./closing
 import ./drafts
 import ./groups
 import ./ledger
-import ./notices
+import ./notice_sending
 import ./people
 import ./reset
 import ./rounds
@@ -38,9 +38,7 @@ pub fn add(edit router: backend.Router) {
   steps.add_routes(edit router)
   backend.add_sign_out(edit router, database)
   router.background(() => account_mail.send_links(database))
-  router.background(() => notices.send_queued())
-  router.background(() => notices.send_queued_changes())
-  router.background(() => notices.send_queued_steps())
+  notice_sending.start(edit router)
   router.background(
     () => jobs.when_due(database, db => db.rounds.times(it => it.deadline), closing.close_if_due)
   )

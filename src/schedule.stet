@@ -36,7 +36,7 @@ export mutation open(
 
   period = Period { opened_at: tx.now, closes_at: deadline(tx.now, day, hour) }
   db.rounds.put(id, Round { plan, stage: :open(period) })
-  notices.tell_leaders(db, edit tx, id)
+  notices.tell_of_round(db, edit tx, id)
 }
 
 export mutation extend(
@@ -54,7 +54,7 @@ export mutation extend(
   }
 
   db.rounds.put(id, Round { plan, stage: :open(Period { ..period, closes_at }) })
-  notices.tell_leaders(db, edit tx, id)
+  notices.tell_of_round(db, edit tx, id)
 }
 
 export mutation cancel(
@@ -67,7 +67,7 @@ export mutation cancel(
   (plan, _) = access.open_round(db, id, tx.now)
   db.rounds.put(id, Round { plan, stage: :canceled(Cancellation { at: tx.now, explanation }) })
   bids.discard(edit db, id)
-  notices.tell_leaders(db, edit tx, id)
+  notices.tell_of_round(db, edit tx, id)
 }
 
 fn deadline(now: Moment, day: time.Date, hour: time.TimeOfDay) -> Moment {
