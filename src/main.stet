@@ -37,8 +37,15 @@ claim never uses closing.close except [closing.close_early, closing.close_if_due
 // Roles aren't in the State, so this keeps someone who has a sealed bid from becoming a director.
 claim never uses members.set_role except [people.give_role]
 
-// This and `give_role` each withdraw the invitations that could bring a director back.
-claim never uses members.disable except [people.set_disabled]
+// Demoting or disabling a director has to withdraw the invitations that could bring them back. The
+// other two callers of `give_role` only promote, or give a role to someone who hasn't joined.
+claim never uses members.disable except [people.restrict_and_withdraw_invitations]
+
+claim never uses people.give_role except [
+  people.restrict_and_withdraw_invitations,
+  people.set_role,
+  people.Invitation.save,
+]
 
 fn main() {
   system.private_file_modes()  // so that this machine's other users can't read what it saves

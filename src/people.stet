@@ -65,44 +65,25 @@ data Invitation { name: UserName, email: Text, role: Role }
 
 Invitation is backend.Change {
   fn save(self, staff: Staff, edit db: State, edit tx: Tx) {
+    // This refuses an address that has joined, so the role never demotes a director who has.
     member = password_reset.invite(edit tx, @email, members.as_staff(staff), database)
-    _ = give_role(staff, edit db, edit tx, member.id, @role)
+    give_role(staff, db, edit tx, member.id, @role)
     db.names.put(member.id, @name)
   }
 }
 
-// Removes someone who hasn't accepted, which ends their link and frees their address.
+// Takes back one invitation.
 export mutation withdraw(staff: Staff, edit db: State, edit tx: Tx, id: Text) {
   check_leads_no_group(db, id)
-  remove_invitee(staff, edit db.names, edit tx, id)
+  delete_invited_account(staff, edit db.names, edit tx, id)
 }
 
 type Names = store.Table<Text, UserName>
 
-fn remove_invitee(staff: Staff, edit names: Names, edit tx: Tx, id: Str) {
+// This ends their link and frees their address. It fails if they've accepted.
+fn delete_invited_account(staff: Staff, edit names: Names, edit tx: Tx, id: Str) {
   members.withdraw_invitation(edit tx, id, members.as_staff(staff), database)
   names.remove(id)
-}
-
-pub data Invitee { name: Text, email: Text }
-
-// The people whose invitations went as a director was disabled or demoted.
-pub type Withdrawn = List<Invitee>
-
-fn has_joined_as_director(tx: Tx, id: Str) -> Bool {
-  tx.members.get(id) is some(member)
-    and roles.with_rank(member.role) is :director
-    and not member.invited
-}
-
-// Any of them may have gone to another address of a director who is being removed. This isn't
-// given the whole State, so that secrecy_proof.stet can tell that it reads no bid.
-fn withdraw_invited_directors(staff: Staff, edit names: Names, edit tx: Tx) -> Withdrawn {
-  waiting =
-    tx.members.list().items.filter(it => it.invited and roles.with_rank(it.role) is :director)
-  withdrawn = waiting.map(it => Invitee { name: names.get(it.id) else "", email: it.name })
-  for member in waiting { remove_invitee(staff, edit names, edit tx, member.id) }
-  withdrawn
 }
 
 export mutation set_role(
@@ -112,13 +93,18 @@ export mutation set_role(
   id: Text,
   role: Role,
 ) -> Withdrawn {
-  give_role(staff, edit db, edit tx, id, role)
+  if role is :director {
+    give_role(staff, db, edit tx, id, role)
+    return []
+  }
+
+  restrict_and_withdraw_invitations(staff, edit db, edit tx, id, :demote(role))
 }
 
 // This is only public so that main.stet can name it as the place where a role is given.
-pub fn give_role(staff: Staff, edit db: State, edit tx: Tx, id: Str, role: Role) -> Withdrawn {
+pub fn give_role(staff: Staff, db: State, edit tx: Tx, id: Str, role: Role) {
   claim before members.set_role(_, member_id, rank, _, _) {
-    rank < Role.director.rank() or not (old db).is_bidder(member_id)
+    rank < Role.director.rank() or not db.is_bidder(member_id)
   }
 
   if role is :director {
@@ -130,9 +116,7 @@ pub fn give_role(staff: Staff, edit db: State, edit tx: Tx, id: Str, role: Role)
     check_leads_no_group(db, id)
   }
 
-  is_demotion = role is not :director and has_joined_as_director(tx, id)
   members.set_role(edit tx, id, role.rank(), members.as_staff(staff), database)
-  if is_demotion { withdraw_invited_directors(staff, edit db.names, edit tx) } else { [] }
 }
 
 fn check_leads_no_group(db: State, user_id: Str) {
@@ -155,10 +139,46 @@ export mutation set_disabled(
     return []
   }
 
-  members.disable(edit tx, id, members.as_staff(staff), database)
-  if has_joined_as_director(tx, id) {
-    withdraw_invited_directors(staff, edit db.names, edit tx)
-  } else {
-    []
-  }
+  restrict_and_withdraw_invitations(staff, edit db, edit tx, id, :disable)
 }
+
+// ## Removing a director
+
+pub type Restriction = demote(to: Role) | disable
+
+pub data Invitee { name: Text, email: Text }
+
+// The people whose invitations went as a director was disabled or demoted.
+pub type Withdrawn = List<Invitee>
+
+// Demotes or disables someone. If they had joined as a director, every invitation for a director
+// goes too, since any of them may have been sent to another address of theirs.
+// This is only public so that main.stet can name it as the place where an account is disabled.
+pub fn restrict_and_withdraw_invitations(
+  staff: Staff,
+  edit db: State,
+  edit tx: Tx,
+  id: Str,
+  restriction: Restriction,
+) -> Withdrawn {
+  was_director = tx.members.get(id) is some(member) and is_director(member) and not member.invited
+  match restriction {
+    :demote(role) => give_role(staff, db, edit tx, id, role)
+    :disable => members.disable(edit tx, id, members.as_staff(staff), database)
+  }
+
+  if was_director { delete_every_invited_director(staff, edit db.names, edit tx) } else { [] }
+}
+
+// This isn't given the whole State, so that secrecy_proof.stet can tell that it reads no bid.
+fn delete_every_invited_director(staff: Staff, edit names: Names, edit tx: Tx) -> Withdrawn {
+  waiting = tx.members.list().items.filter(it => it.invited and is_director(it))
+  withdrawn = waiting.map(it => Invitee { name: names.get(it.id) else "", email: it.name })
+  for member in waiting {
+    delete_invited_account(staff, edit names, edit tx, member.id)
+  }
+
+  withdrawn
+}
+
+fn is_director(member: members.Member) -> Bool { roles.with_rank(member.role) is :director }
