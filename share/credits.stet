@@ -9,9 +9,22 @@ pub type Credits = Int
 // One group's bids, with an amount for each candidate in the order that they're listed.
 pub type Amounts = List<Credits>
 
-// Returns how many of a group's credits expire as an allowance with this limit is given.
-pub fn expiring(held: Credits, carry_limit: Credits) -> Credits {
-  claim held - result == min(held, carry_limit)
+// How many credits would expire, by group id. A group that would lose none is left out.
+pub type Losses = Map<Text, Credits>
 
-  if held > carry_limit { held - carry_limit } else { 0 }
+// Returns what expires as an allowance with this limit is given. `held` has each active group's
+// credits. The form shows this, and the server takes it.
+pub fn losses_under(carry_limit: Credits?, held: Map<Text, Credits>) -> Losses {
+  claim every id: Text {
+    had = held.get(id) else 0
+    had - (result.get(id) else 0) == min(had, carry_limit else had) and result.get(id) != 0
+  }
+
+  limit = carry_limit else return Map()
+  var losses: Losses = Map()
+  for id, amount in held {
+    if amount > limit { losses[id] = amount - limit }
+  }
+
+  losses
 }

@@ -2,7 +2,7 @@
 import json
 import test_tabs { BrowserTab, css }
 import server/scenarios { TestClient, kill, start, wait }
-import ../share/credits { Credits }
+import ../share/credits { Credits, Losses }
 import ../share/terms { Term }
 import ./account { signed_in }
 import ./groups { Details }
@@ -10,7 +10,7 @@ import ./lab {
   Lab, allowance_call, fall, give_credits, lab_with_result, new_lab, spring, start_round,
   take_credits,
 }
-import ./ledger { ListedAllowance, Losses }
+import ./ledger { ListedAllowance }
 import ./mailbox { mail_since }
 import ./main { play, play_on }
 import ./people { invited }

@@ -2,7 +2,7 @@
 import calls { Edit, ExportCall, Seen }
 import time
 import server/scenarios { TestClient }
-import ../share/credits { Amounts, Credits }
+import ../share/credits { Amounts, Credits, Losses }
 import ../share/decisions { Decision, Explanation, Result }
 import ../share/plans { Candidate, Plan }
 import ../share/terms { Term }
@@ -11,10 +11,10 @@ import ./bids
 import ./closing
 import ./drafts
 import ./groups { Details, GroupName }
+import ./ledger
 import ./people { invited }
 import ./rounds { Period }
 import ./schedule
-import ./ledger { Losses }
 import ./steps
 
 pub const spring: Term = 2 * 2027  // Scenes start on its first day.

@@ -2,7 +2,7 @@
 import calls
 import fields
 import server/backend { Staff, Tx, User }
-import ../share/credits { Credits, max_credits }
+import ../share/credits { Credits, Losses, max_credits }
 import ../share/decisions { Explanation, Line }
 import ../share/refusals
 import ../share/terms { Term }
@@ -26,9 +26,8 @@ fn give(edit db: State, edit tx: Tx, group_id: Str, amount: Credits, take reason
   post(edit db, edit tx, group_id, amount, reason)
 }
 
-// Takes whatever a group holds above the limit. There's no line for 0.
-fn expire(edit db: State, edit tx: Tx, group_id: Str, expiry: Expiry) {
-  lost = credits.expiring(db.credits_of(group_id), expiry.carry_limit)
+// There's no line for 0.
+fn expire(edit db: State, edit tx: Tx, group_id: Str, lost: Credits, expiry: Expiry) {
   if lost == 0 { return }
 
   // Refusing only what would undercut the group's bid would give that bid away.
@@ -161,18 +160,12 @@ export query allowances(_user: User, db: State) -> List<ListedAllowance> {
   })
 }
 
-// How many credits would expire, by group id. A group that would lose none is left out.
-pub type Losses = Map<Text, Credits>
-
-fn losses_under(db: State, carry_limit: Credits?) -> Losses {
+fn losses_due(db: State, group_ids: [Text], carry_limit: Credits?) -> Losses {
   claim every id: Text {
-    (result.get(id) else 0)
-      == if db.groups.row(id)?.is_retired == false { excess(db, id, carry_limit) } else { 0 }
+    (result.get(id) else 0) == if group_ids.has(id) { excess(db, id, carry_limit) } else { 0 }
   }
 
-  limit = carry_limit else return Map()
-  losers = db.active_group_ids().filter(id => db.credits_of(id) > limit)
-  Map.of(losers, id => (copy id, credits.expiring(db.credits_of(id), limit)))
+  credits.losses_under(carry_limit, Map.of(group_ids, id => (copy id, db.credits_of(id))))
 }
 
 // `shown` is what the director's form said as they confirmed.
@@ -203,7 +196,8 @@ export mutation give_allowance(
 
   group_ids = db.active_group_ids()
   if group_ids.is_empty() { fail calls.invalid("Add the groups first.") }
-  if shown != losses_under(db, carry_limit) {
+  losses = losses_due(db, group_ids, carry_limit)
+  if shown != losses {
     fail calls.invalid(
       "Nothing was given, because what the groups would lose has changed. Check it, and confirm again."
     )
@@ -244,7 +238,7 @@ export mutation give_allowance(
     }
 
     if carry_limit is some(limit) {
-      expire(edit db, edit tx, id, Expiry { term, carry_limit: limit })
+      expire(edit db, edit tx, id, losses.get(id) else 0, Expiry { term, carry_limit: limit })
     }
 
     give(edit db, edit tx, id, amount, :allowance(term))

@@ -2,7 +2,7 @@
 import fields
 import extra/data_table
 import widgets/toasts
-import ../../share/credits { Credits }
+import ../../share/credits { Credits, Losses }
 import ../../share/refusals
 import ../../share/terms
 import ../../src/groups { ListedGroup }
@@ -17,14 +17,15 @@ pub view AllowanceDialog(given: List<ListedAllowance>, all_groups: List<ListedGr
     terms.from(Clock.now()).filter(term => not given.any(allowance => allowance.term == term))
   var usual_amount = given.first()?.amount else 1_000
   var carry_limit: Credits? = none
-  live losses = losses_under(@carry_limit, all_groups)
-  live shown = Map.of(@losses, loss => (copy loss.group_id, loss.amount))
+  live active_groups = all_groups.filter(group => not group.is_retired)
+  live held = Map.of(@active_groups, group => (copy group.id, Credits(group.credits)))
+  live losses = credits.losses_under(@carry_limit, @held)
 
   <FormDialog title="Give an allowance" on.close={on.close()}>
     // allow(unchecked-edit): The last allowance is only a suggestion, and isn't replaced.
     <form
       on.submit={
-        await Server.ledger.give_allowance(form, shown: @shown)
+        await Server.ledger.give_allowance(form, shown: @losses)
         toasts.show("Every group has its allowance.", kind: :success)
         on.close()
       }
@@ -55,34 +56,26 @@ pub view AllowanceDialog(given: List<ListedAllowance>, all_groups: List<ListedGr
       <p class="muted">
         "Anything above this expires first. Leave it blank to carry everything over."
       </p>
-      if @carry_limit is not none { <Losses losses={@losses}/> }
+      if @carry_limit is not none { <LossTable losses={@losses} all_groups={all_groups}/> }
       <FormButtons accept="Give to every group" on.cancel={on.close()}/>
     </form>
   </FormDialog>
 }
 
-data Loss { group_id: Text, group_name: Text, amount: Credits }
+data LossRow { group_id: Text, group_name: Text, amount: Credits }
 
-Loss is fields.Fields
+LossRow is fields.Fields
 
-fn losses_under(carry_limit: Credits?, all_groups: [ListedGroup]) -> List<Loss> {
-  limit = carry_limit else return []
-  all_groups
-    .filter(group => not group.is_retired)
-    .map(group => Loss {
-      group_id: group.id,
-      group_name: group.details.name,
-      amount: credits.expiring(Credits(group.credits), limit),
-    })
-    .filter(loss => loss.amount > 0)
-}
+view LossTable(losses: Losses, all_groups: List<ListedGroup>) {
+  live rows = all_groups.filter_map(group => {
+    LossRow { group_id: group.id, group_name: group.details.name, amount: try losses.get(group.id) }
+  })
 
-view Losses(losses: List<Loss>) {
   live columns = [
     data_table.column("group_name", "Group", sortable: false, cell_class: "wrap"),
     data_table.column("amount", "Would lose", sortable: false, width: 130),
   ]
-  live table = data_table.table(losses, loss => loss.group_id, @columns, is_paged: false)
+  live table = data_table.table(@rows, row => row.group_id, @columns, is_paged: false)
 
   <WhileRoundIsOpen>
     if not losses.is_empty() { <p class="alert warning">{refusals.expiry_must_wait}</p> }
@@ -91,8 +84,8 @@ view Losses(losses: List<Loss>) {
     <p>"No group would lose any credits."</p>
   } else {
     <data_table.Table table={@table} label="Credits that would expire">
-      view cell(loss, field) {
-        if field == "amount" { "{loss.amount.with_commas()}" } else { {loss.group_name} }
+      view cell(row, field) {
+        if field == "amount" { "{row.amount.with_commas()}" } else { {row.group_name} }
       }
     </data_table.Table>
   }
