@@ -7,6 +7,8 @@ import ../share/decisions { Explanation, Line }
 import ../share/refusals
 import ../share/terms { Term }
 import ./access
+import ./ledger_invariants as invariants
+import ./ledger_invariants { excess }
 import ./rules
 import ./state { Allowance, Charge, Entry, Expiry, State }
 
@@ -26,14 +28,7 @@ fn give(edit db: State, edit tx: Tx, group_id: Str, amount: Credits, take reason
   post(edit db, edit tx, group_id, amount, reason)
 }
 
-// There's no line for 0.
-fn expire(edit db: State, edit tx: Tx, group_id: Str, lost: Credits, expiry: Expiry) {
-  if lost == 0 { return }
-
-  // Refusing only what would undercut the group's bid would give that bid away.
-  if db.has_open_round() { fail calls.invalid(refusals.expiry_must_wait) }
-  post(edit db, edit tx, group_id, -lost, :expiry(expiry))
-}
+// ## Charges and refunds
 
 pub spec fn can_pay(db: State, lines: [Line]) -> Bool {
   lines.all_distinct(line => line.group_id)
@@ -67,7 +62,7 @@ pub fn refund(edit db: State, edit tx: Tx, lines: [Line], charge: Charge) {
   post_charges(edit db, edit tx, lines, :refund(charge))
 }
 
-fn change_for(line: Line, reason: Reason) -> Int {
+pub fn change_for(line: Line, reason: Reason) -> Int {
   if reason is :refund(_) { line.charge } else { -line.charge }
 }
 
@@ -79,52 +74,17 @@ fn post_charges(edit db: State, edit tx: Tx, lines: [Line], reason: Reason) {
   }
 
   for done, line in lines {
-    invariant every key: Text {
-      db.entries.row(key) == (old db).entries.row(key)
-        or ((old db).entries.row(key) is none
-          and db.entries.row(key) is some(entry)
-          and entry.reason == reason
-          and entry.change != 0
-          and any paid in lines {
-            paid.group_id == entry.group_id and entry.change == change_for(paid, reason)
-          })
-    }
+    // For `rules.results_follow_from_bids` and `rules.steps_follow_from_results`:
+    invariant invariants.new_lines_are_whole_charges(old db, db, lines, reason)
+    invariant invariants.charges_are_paid(old db, db, lines[..done], reason)
+    invariant invariants.others_are_untouched(old db, db, lines[..done])
+    invariant invariants.credits_move_for_one_reason(old db, db, reason)
 
-    invariant every id: Text {
-      db.balances.row(id) == (old db).balances.row(id)
-        or any i in 0..done { lines[i].group_id == id }
-    }
+    // For `rules.statements_add_up`:
+    invariant invariants.new_lines_add_up(old db, db)
 
-    invariant every i in 0..done {
-      db.credits_of(lines[i].group_id)
-        == (old db).credits_of(lines[i].group_id) + change_for(lines[i], reason)
-    }
-
-    invariant every id: Text {
-      every why: Reason {
-        rules.posted(id, why, old db, db)
-          == if why == reason { db.credits_of(id) - (old db).credits_of(id) } else { 0 }
-      }
-    }
-
-    invariant every id: Text {
-      db.entries.sum_change((old db).entries, entry => if entry.group_id == id {
-        entry.change
-      } else {
-        0
-      }) == db.credits_of(id) - (old db).credits_of(id)
-    }
-
-    invariant every round_id: Text {
-      every id: Text {
-        db.entries.sum_change((old db).entries, entry => rules.paid_by(entry, round_id, id))
-          == match reason {
-            :charge(charge) if charge.round_id == round_id => rules.charge_in(lines[..done], id)
-            :refund(charge) if charge.round_id == round_id => -rules.charge_in(lines[..done], id)
-            else => 0
-          }
-      }
-    }
+    // For `rules.payments_match_results`:
+    invariant invariants.payments_follow_charges(old db, db, lines[..done], reason)
 
     prove db.credits_of(line.group_id) == (old db).credits_of(line.group_id)
     prove 0 <= db.credits_of(line.group_id) + change_for(line, reason) <= max_credits
@@ -133,6 +93,8 @@ fn post_charges(edit db: State, edit tx: Tx, lines: [Line], reason: Reason) {
     }
   }
 }
+
+// ## Statements
 
 pub data StatementLine { key id: Text, at: Moment, reason: Reason, change: Int, balance: Int }
 
@@ -150,6 +112,8 @@ export query statement(_user: User, db: State, group_id: Text) -> List<Statement
   lines.reversed()
 }
 
+// ## Allowances
+
 pub data ListedAllowance { key term: Term, amount: Credits, carry_limit: Credits? }
 
 // Returns the allowances that have been given, with the latest term first.
@@ -158,14 +122,6 @@ export query allowances(_user: User, db: State) -> List<ListedAllowance> {
     Allowance { amount, carry_limit } = row.value()
     ListedAllowance { term: row.key(), amount, carry_limit }
   })
-}
-
-fn losses_due(db: State, group_ids: [Text], carry_limit: Credits?) -> Losses {
-  claim every id: Text {
-    (result.get(id) else 0) == if group_ids.has(id) { excess(db, id, carry_limit) } else { 0 }
-  }
-
-  credits.losses_under(carry_limit, Map.of(group_ids, id => (copy id, db.credits_of(id))))
 }
 
 // `shown` is what the director's form said as they confirmed.
@@ -186,6 +142,19 @@ export mutation give_allowance(
     }
   }
 
+  group_ids = db.active_group_ids()
+  check_allowance(db, group_ids, term, amount)
+  losses = losses_due(db, group_ids, carry_limit)
+  if shown != losses {
+    fail calls.invalid(
+      "Nothing was given, because what the groups would lose has changed. Check it, and confirm again."
+    )
+  }
+
+  post_allowance(edit db, edit tx, group_ids, term, Allowance { amount, carry_limit }, losses)
+}
+
+fn check_allowance(db: State, group_ids: [Text], term: Term, amount: Credits) {
   if amount == 0 {
     fail calls.invalid("Give at least 1 credit.", field: "amount")
   }
@@ -194,61 +163,64 @@ export mutation give_allowance(
     fail calls.invalid("The allowance for {terms.name(term)} has already been given.")
   }
 
-  group_ids = db.active_group_ids()
   if group_ids.is_empty() { fail calls.invalid("Add the groups first.") }
-  losses = losses_due(db, group_ids, carry_limit)
-  if shown != losses {
-    fail calls.invalid(
-      "Nothing was given, because what the groups would lose has changed. Check it, and confirm again."
-    )
+}
+
+fn losses_due(db: State, group_ids: [Text], carry_limit: Credits?) -> Losses {
+  claim every id: Text {
+    (result.get(id) else 0) == if group_ids.has(id) { excess(db, id, carry_limit) } else { 0 }
   }
 
-  db.allowances.insert(term, Allowance { amount, carry_limit })
+  credits.losses_under(carry_limit, Map.of(group_ids, id => (copy id, db.credits_of(id))))
+}
+
+// Each group loses what it's due to, and then gets the whole amount.
+fn post_allowance(
+  edit db: State,
+  edit tx: Tx,
+  group_ids: [Text],
+  term: Term,
+  given: Allowance,
+  losses: Losses,
+) {
+  proved require group_ids.all_distinct(id => id) and group_ids.size < 1 << 32
+  proved require every id in group_ids {
+    (losses.get(id) else 0) == excess(db, id, given.carry_limit)
+  }
+
+  db.allowances.insert(term, given)
   for done, id in group_ids {
-    invariant every key: Text {
-      (db.balances.row(key) else 0)
-        == ((old db).balances.row(key) else 0)
-          + if group_ids[..done].has(key) { amount - excess(old db, key, carry_limit) } else { 0 }
-    }
-
-    invariant every key: Text {
-      db.entries.row(key) == (old db).entries.row(key)
-        or (db.entries.row(key) is some(entry)
-          and group_ids.has(entry.group_id)
-          and match entry.reason {
-            :allowance(given) => given == term and entry.change == amount
-            :expiry(expiry) => expiry.term == term
-              and expiry.carry_limit == carry_limit
-              and entry.change == -excess(old db, entry.group_id, carry_limit)
-              and entry.change < 0
-              and not db.has_open_round()
-            else => false
-          })
-    }
-
-    invariant every key: Text {
-      rules.posted(key, :allowance(term), old db, db)
-        == if group_ids[..done].has(key) { amount } else { 0 }
-    }
-
+    // For `rules.allowance_reaches_each_group_once`, and the claim of `give_allowance`:
+    invariant invariants.shares_are_credited(old db, db, group_ids[..done], given)
     invariant rules.allowance_line_count(term, old db, db) == done
 
-    invariant if db.has_open_round() {
-      every key in group_ids[..done] { excess(old db, key, carry_limit) == 0 }
+    // For `rules.allowance_is_given_once` and `rules.expiries_come_with_a_limit`:
+    invariant invariants.new_lines_are_shares_or_expiries(old db, db, group_ids, term, given)
+
+    // For `rules.each_group_gets_one_share`:
+    invariant invariants.shares_are_posted(old db, db, group_ids[..done], term, given)
+
+    // For `rules.credits_stay_while_open`:
+    invariant if db.has_open_round() { invariants.has_no_excess(old db, group_ids[..done], given) }
+
+    if given.carry_limit is some(carry_limit) {
+      expire(edit db, edit tx, id, losses.get(id) else 0, Expiry { term, carry_limit })
     }
 
-    if carry_limit is some(limit) {
-      expire(edit db, edit tx, id, losses.get(id) else 0, Expiry { term, carry_limit: limit })
-    }
-
-    give(edit db, edit tx, id, amount, :allowance(term))
+    give(edit db, edit tx, id, given.amount, :allowance(term))
   }
 }
 
-spec fn excess(db: State, group_id: Str, carry_limit: Credits?) -> Int {
-  limit = carry_limit else return 0
-  max(0, (db.balances.row(group_id) else 0) - limit)
+// There's no line for 0.
+fn expire(edit db: State, edit tx: Tx, group_id: Str, lost: Credits, expiry: Expiry) {
+  if lost == 0 { return }
+
+  // Refusing only what would undercut the group's bid would give that bid away.
+  if db.has_open_round() { fail calls.invalid(refusals.expiry_must_wait) }
+  post(edit db, edit tx, group_id, -lost, :expiry(expiry))
 }
+
+// ## Adjustments
 
 pub type Direction = give | take_back
 
