@@ -9,6 +9,7 @@ import ../share/tally
 import ./access
 import ./account
 import ./bids
+import ./closable
 import ./ledger
 import ./notices
 import ./rules
@@ -39,7 +40,7 @@ pub fn close_if_due(edit db: State, edit tx: Tx, id: Str) {
 // This is only public so that main.stet can name it as the place where bids are unsealed.
 pub fn close(edit db: State, edit tx: Tx, id: Str) {
   // closing_proof.stet shows that this holds at every deadline.
-  require rules.open_round_can_close(db) and db.rounds.get(id)?.stage is some(:open(_))
+  require closable.open_round_can_close(db) and db.rounds.get(id)?.stage is some(:open(_))
 
   prove db.rounds.count_by(it => it.open, 1) <= 1
   Round { plan, stage } = db.rounds.get(id) else panic("a round that's closing is there")
@@ -58,7 +59,7 @@ pub fn close(edit db: State, edit tx: Tx, id: Str) {
 
 // Returns how an open round ends.
 fn outcome(db: State, id: Str, plan: Plan, period: Period, now: Moment) -> Stage {
-  proved require rules.is_valid(db) and db.rounds.row(id)?.plan == plan
+  proved require closable.is_valid(db) and db.rounds.row(id)?.plan == plan
 
   claim result is :decided(_) | :lapsed(_)
   claim if result is :lapsed(_) { rules.has_only_zero_bids(db, id) }
@@ -95,7 +96,7 @@ fn outcome(db: State, id: Str, plan: Plan, period: Period, now: Moment) -> Stage
 
 // Returns a group's line, with no charge yet.
 fn unseal(db: State, round_id: Str, plan: Plan, group_id: Str) -> Line {
-  proved require rules.is_valid(db) and db.rounds.row(round_id)?.plan == plan
+  proved require closable.is_valid(db) and db.rounds.row(round_id)?.plan == plan
   proved require db.groups.row(group_id) is not none
 
   claim never panics

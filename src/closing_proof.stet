@@ -2,12 +2,12 @@
 // half: every saved state is valid, and no rule can refuse a close or panic on it.
 import server/backend { Tx }
 import server/store
+import ./closable
 import ./closing
-import ./rules
 import ./state { State }
 
 pub fn round_closes_when_due(edit db: State, edit tx: Tx, id: Str) {
-  proved require rules.is_valid(db)
+  proved require closable.is_valid(db)
 
   // The exceptions are the store's checks on itself, such as that a new id isn't taken.
   claim never panics except [

@@ -83,7 +83,7 @@ fn post_charges(edit db: State, edit tx: Tx, lines: [Line], reason: Reason) {
     // For `rules.statements_add_up`:
     invariant invariants.new_lines_add_up(old db, db)
 
-    // For `rules.payments_match_results`:
+    // For `guarantees.payments_match_results`:
     invariant invariants.payments_follow_charges(old db, db, lines[..done], reason)
 
     prove db.credits_of(line.group_id) == (old db).credits_of(line.group_id)
@@ -197,7 +197,7 @@ fn post_allowance(
     // For `rules.allowance_is_given_once` and `rules.expiries_come_with_a_limit`:
     invariant invariants.new_lines_are_shares_or_expiries(old db, db, group_ids, term, given)
 
-    // For `rules.each_group_gets_one_share`:
+    // For `guarantees.each_group_gets_one_share`:
     invariant invariants.shares_are_posted(old db, db, group_ids[..done], term, given)
 
     // For `rules.credits_stay_while_open`:

@@ -3,6 +3,7 @@
 import ../share/credits { Credits }
 import ../share/decisions { Line }
 import ../share/terms { Term }
+import ./guarantees
 import ./ledger { change_for }
 import ./rules
 import ./state { Allowance, Reason, State }
@@ -123,10 +124,10 @@ pub spec fn payments_follow_charges(
 ) -> Bool {
   every round_id: Text {
     every id: Text {
-      db.entries.sum_change(start.entries, entry => rules.paid_by(entry, round_id, id))
+      db.entries.sum_change(start.entries, entry => guarantees.paid_by(entry, round_id, id))
         == match reason {
-          :charge(charge) if charge.round_id == round_id => rules.charge_in(settled, id)
-          :refund(charge) if charge.round_id == round_id => -rules.charge_in(settled, id)
+          :charge(charge) if charge.round_id == round_id => guarantees.charge_in(settled, id)
+          :refund(charge) if charge.round_id == round_id => -guarantees.charge_in(settled, id)
           else => 0
         }
     }

@@ -1,5 +1,6 @@
-// What each rule in `State.rules` means. Each function compares the data before a change with the
-// data after it, and says whether the change is allowed.
+// What each rule in `State.rules` and `State.invariants` means, under the same headings. A rule
+// compares the data before a change with the data after it, and says whether the change is allowed.
+// Its helpers follow it. guarantees.stet says what the rules add up to.
 import server/private_rows
 import server/saved_state { Tx }
 import ../share/credits { Amounts }
@@ -223,7 +224,7 @@ pub fn bids_are_affordable(before: State, after: State) -> Bool {
   })
 }
 
-fn amounts_in(bid: Bid) -> Amounts {
+pub fn amounts_in(bid: Bid) -> Amounts {
   bid.amounts.read(private_rows.read_as(bid.amounts.owner))
     else panic("the reader is for its owner")
 }
@@ -455,144 +456,4 @@ pub fn posted(group_id: Str, reason: Reason, before: State, after: State) -> i12
 
 fn amount_for(entry: Entry, group_id: Str, reason: Reason) -> Int {
   if entry.group_id == group_id and entry.reason == reason { entry.change } else { 0 }
-}
-
-// ## What the rules add up to
-// These are about all the rows, and don't go by the rules above or by an index. They never run.
-
-// A group's charges for a round, less its refunds, are its charge in the standing result, or 0.
-pub spec fn payments_match_results(db: State) -> Bool {
-  every round_id: Text {
-    every group_id: Text {
-      db.entries.sum(entry => paid_by(entry, round_id, group_id))
-        == standing_charge(db, round_id, group_id)
-    }
-  }
-}
-
-pub spec fn paid_by(entry: Entry, round_id: Str, group_id: Str) -> Int {
-  :charge(charge) | :refund(charge) = entry.reason else return 0
-  if charge.round_id == round_id and entry.group_id == group_id { -entry.change } else { 0 }
-}
-
-spec fn standing_charge(db: State, round_id: Str, group_id: Str) -> Int {
-  some(:decided(decision)) = db.rounds.row(round_id)?.stage else return 0
-  standing = decision.standing() else return 0
-  charge_in(standing.lines, group_id)
-}
-
-pub spec fn charge_in(lines: [Line], group_id: Str) -> Int {
-  lines.sum(line => if line.group_id == group_id { Int(line.charge) } else { 0 })
-}
-
-// As an allowance is given, each active group's lines for it come to its amount, and any other's
-// to 0.
-pub spec fn each_group_gets_one_share(before: State, after: State) -> Bool {
-  every term: Term {
-    if before.allowances.row(term) is none and after.allowances.row(term) is some(allowance) {
-      every id: Text {
-        posted(id, :allowance(term), before, after)
-          == if after.groups.row(id)?.is_retired == false { allowance.amount } else { 0 }
-      }
-    }
-  }
-}
-
-pub spec fn no_term_has_two_rounds(db: State) -> Bool {
-  every one: Text {
-    every other: Text {
-      if term_held_by(db, one) is some(term) and term_held_by(db, other) == term { one == other }
-    }
-  }
-}
-
-// Returns a round's term, if it's open, awaiting purchase or bought.
-pub spec fn term_held_by(db: State, round_id: Str) -> Term? {
-  round = try db.rounds.row(round_id)
-  is_held = round.stage is :open(_)
-    or (round.stage is :decided(decision) and decision.status() is :awaiting_purchase | :bought(_))
-
-  if is_held { round.plan.term } else { none }
-}
-
-// ## What a close relies on
-
-// A round that couldn't close would stay open for good, and no other could open. Only the open
-// round has bids, so there are few to look through.
-pub fn open_round_can_close(db: State) -> Bool {
-  claim result == is_valid(db)
-
-  proof index_has_open_rounds(db)
-  db.rounds.count_by(it => it.open, 1) <= 1
-    and db.bids.all().keys().all(key => can_be_counted(db, key.0, key.1))
-}
-
-fn can_be_counted(db: State, round_id: Str, group_id: Str) -> Bool {
-  bid = db.bids.get((round_id, group_id)) else return true
-  round = db.rounds.get(round_id) else return false
-  round.stage is :open(_)
-    and db.groups.get(group_id)?.is_retired == false
-    and amounts_in(bid).size == round.plan.candidates.size
-    and amounts_in(bid).all(amount => amount <= db.credits_of(group_id))
-}
-
-// A new server starts out like this, every change keeps it so, and a release tests the saved rows.
-pub spec fn is_valid(db: State) -> Bool {
-  has_one_open_round_at_most(db) and has_countable_bids(db)
-}
-
-spec fn has_countable_bids(db: State) -> Bool {
-  every key: (Text, Text) { can_be_counted(db, key.0, key.1) }
-}
-
-pub proof fn new_state_is_valid() {
-  claim is_valid(State {})
-  claim payments_match_results(State {}) and no_term_has_two_rounds(State {})
-}
-
-pub spec fn is_open(db: State, round_id: Str) -> Bool {
-  db.rounds.row(round_id)?.stage is some(:open(_))
-}
-
-spec fn has_one_open_round_at_most(db: State) -> Bool {
-  every one: Text {
-    every other: Text {
-      if is_open(db, one) and is_open(db, other) { one == other }
-    }
-  }
-}
-
-// The code and the rules both count by an index, so only this would notice a round that it missed.
-proof fn index_has_open_rounds(db: State) {
-  spec listed = db.rounds.rows_with(it => it.open, 1)
-  claim (listed.size() <= 1) == has_one_open_round_at_most(db)
-
-  if listed.size() > 1 {
-    spec ids = listed.keys()
-    prove ids.size == listed.size()
-    prove listed.has(ids[0]) and listed.has(ids[1])
-    prove ids[0] != ids[1]
-    prove is_open(db, ids[0]) and is_open(db, ids[1])
-  }
-
-  prove every one: Text {
-    every other: Text {
-      if is_open(db, one) and is_open(db, other) and one != other {
-        db.rounds.rows_with(it => it.open, 1).size() >= 2
-      }
-    }
-  } by {
-    counts_both(db, one, other)
-  }
-}
-
-proof fn counts_both(db: State, one: Text, other: Text) {
-  require is_open(db, one) and is_open(db, other) and one != other
-
-  spec open = db.rounds.rows_with(it => it.open, 1)
-  claim open.size() >= 2
-
-  prove open.has(one) and open.has(other)
-  prove open.without(one).has(other)
-  prove open.without(one).size() >= 1
 }

@@ -5,6 +5,7 @@ import server/saved_state
 import ../share/credits { Amounts, Credits }
 import ../share/decisions { Action, Decision, Line, Result, Step }
 import ../share/terms { Term }
+import ./closable { open_round_can_close }
 import ./lab { fall, plan_for, spring }
 import ./state {
   Allowance, Bid, Cancellation, Charge, Entry, Expiry, Group, LeaderChange, Named, Period, Reason,

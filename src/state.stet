@@ -9,6 +9,8 @@ import ../share/credits { Amounts, Credits }
 import ../share/decisions { Decision, Explanation }
 import ../share/plans { Plan }
 import ../share/terms { Term }
+import ./closable
+import ./guarantees
 import ./roles { Role }
 import ./rules
 
@@ -336,13 +338,18 @@ pub State is saved_state.Stored {
     // So every saved state is one in which an open round can close. Only a test that breaks a rule
     // on purpose skips its proof.
     if not tx.skips_proof {
-      proved require if rules.is_valid(before) { rules.is_valid(after) }
+      proved require if closable.is_valid(before) { closable.is_valid(after) }
 
       // A new server starts out with these too, so they always hold.
-      proved require if rules.payments_match_results(before) { rules.payments_match_results(after) }
-      proved require if rules.no_term_has_two_rounds(before) { rules.no_term_has_two_rounds(after) }
+      proved require if guarantees.payments_match_results(before) {
+        guarantees.payments_match_results(after)
+      }
 
-      proved require rules.each_group_gets_one_share(before, after)
+      proved require if guarantees.no_term_has_two_rounds(before) {
+        guarantees.no_term_has_two_rounds(after)
+      }
+
+      proved require guarantees.each_group_gets_one_share(before, after)
     }
   }
 
@@ -374,11 +381,13 @@ pub State is saved_state.Stored {
     proved require one_a_term_kept
 
     // No change can break this (see the end of `rules`), but a release may find older rows that do.
-    can_close = rules.open_round_can_close(after)
+    can_close = closable.open_round_can_close(after)
     checks.guard_rule("an open round can always close", can_close)
 
     // The proof for a release's start needs this step.
-    prove if can_close { rules.is_valid(after) }
-    proved require if rules.is_valid(before) and checks.have_passed() { rules.is_valid(after) }
+    prove if can_close { closable.is_valid(after) }
+    proved require if closable.is_valid(before) and checks.have_passed() {
+      closable.is_valid(after)
+    }
   }
 }

@@ -9,6 +9,7 @@ import ../share/refusals
 import ../share/strikes
 import ./access
 import ./account
+import ./closable
 import ./ledger
 import ./notices
 import ./rules
@@ -36,7 +37,7 @@ export mutation strike(
 ) {
   (plan, decision, standing) = as_seen(db, id, steps_seen)
   if db.has_open_round() { fail calls.invalid(refusals.strike_must_wait) }
-  prove every round_id: Text { not rules.is_open(db, round_id) }
+  prove every round_id: Text { not closable.is_open(db, round_id) }
   redecided = strikes.decide_again(standing, plan.candidates.size)
   check_credits(db, standing, redecided)
   next = redecided.map(chosen => with_credits(db, chosen, standing))
