@@ -45,17 +45,6 @@ pub fn statements_are_final(before: State, after: State) -> Bool {
   after.entries.all_old_rows(before.entries, _ => false)
 }
 
-pub fn statements_add_up(before: State, after: State) -> Bool {
-  after.entries.totals_match(
-    before.entries,
-    key: entry => entry.group_id,
-    amount: entry => entry.change,
-    totals: after.balances,
-    totals_before: before.balances,
-    total: balance => balance,
-  )
-}
-
 pub fn allowance_is_given_once(before: State, after: State) -> Bool {
   after.allowances.all_old_rows(before.allowances, _ => false)
     and after.entries.all_changes(before.entries, (_, _, new_entry) => {
@@ -167,22 +156,6 @@ pub fn early_close_has_every_bid(before: State, after: State, tx: Tx) -> Bool {
       or period.closes_at <= tx.now
       or before.active_group_ids().all(group_id => before.bids.has((id, group_id)))
   })
-}
-
-pub fn one_round_is_open(before: State, after: State) -> Bool {
-  after.rounds.all_new_values(
-    before.rounds,
-    round => round.stage is :open(_),
-    is_now_open => not is_now_open or after.rounds.count_by(it => it.open, 1) <= 1,
-  )
-}
-
-pub fn one_instrument_each_term(before: State, after: State) -> Bool {
-  after.rounds.all_new_values(
-    before.rounds,
-    round => (round.plan.term, round.uses_term()),
-    ((term, uses_term)) => not uses_term or after.rounds.count_by(it => it.term, term) <= 1,
-  )
 }
 
 // ## Bids
@@ -456,4 +429,34 @@ pub fn posted(group_id: Str, reason: Reason, before: State, after: State) -> i12
 
 fn amount_for(entry: Entry, group_id: Str, reason: Reason) -> Int {
   if entry.group_id == group_id and entry.reason == reason { entry.change } else { 0 }
+}
+
+// ## Invariants
+// A new release also tests these on all the saved rows, with an empty `before`.
+
+pub fn statements_add_up(before: State, after: State) -> Bool {
+  after.entries.totals_match(
+    before.entries,
+    key: entry => entry.group_id,
+    amount: entry => entry.change,
+    totals: after.balances,
+    totals_before: before.balances,
+    total: balance => balance,
+  )
+}
+
+pub fn one_round_is_open(before: State, after: State) -> Bool {
+  after.rounds.all_new_values(
+    before.rounds,
+    round => round.stage is :open(_),
+    is_now_open => not is_now_open or after.rounds.count_by(it => it.open, 1) <= 1,
+  )
+}
+
+pub fn one_instrument_each_term(before: State, after: State) -> Bool {
+  after.rounds.all_new_values(
+    before.rounds,
+    round => (round.plan.term, round.uses_term()),
+    ((term, uses_term)) => not uses_term or after.rounds.count_by(it => it.term, term) <= 1,
+  )
 }

@@ -188,6 +188,7 @@ pub State is saved_state.Stored {
 
   // This runs after every change, whichever mutation or job made it. If a rule is broken, nothing
   // is saved. `proved require` has the prover show that no mutation or job can break that rule.
+  // Each has the name of the function in rules.stet that defines it, and is in the same order.
   fn rules(before: State, after: State, edit tx: saved_state.Tx) {
     // A panic here would stop a close too. The exceptions are the store's checks on itself.
     claim never panics except [
@@ -211,129 +212,145 @@ pub State is saved_state.Stored {
       leader_changes: _,
     } = after
 
-    names_kept =
-      tx.keeps_rule("only a director names someone else", rules.names_are_own(before, after, tx))
-    proved require names_kept
+    // ## People and groups
 
-    groups_kept = tx.keeps_rule(
+    names_are_own =
+      tx.keeps_rule("only a director names someone else", rules.names_are_own(before, after, tx))
+    proved require names_are_own
+
+    director_runs_groups = tx.keeps_rule(
       "only a director changes a group, and nobody deletes one",
       rules.director_runs_groups(before, after, tx),
     )
-    proved require groups_kept
+    proved require director_runs_groups
 
-    retirements_kept = tx.keeps_rule(
+    groups_stay_while_open = tx.keeps_rule(
       "no group is retired while a round is open",
       rules.groups_stay_while_open(before, after),
     )
-    proved require retirements_kept
+    proved require groups_stay_while_open
 
-    credits_kept = tx.keeps_rule(
+    // ## Credits
+
+    director_runs_credits = tx.keeps_rule(
       "only a director gives credits or takes them back",
       rules.director_runs_credits(before, after, tx),
     )
-    proved require credits_kept
+    proved require director_runs_credits
 
-    statements_kept = tx.keeps_rule(
+    statements_are_final = tx.keeps_rule(
       "no line of a statement is changed or removed",
       rules.statements_are_final(before, after),
     )
-    proved require statements_kept
+    proved require statements_are_final
 
-    allowances_kept = tx.keeps_rule(
+    allowance_is_given_once = tx.keeps_rule(
       "a term's allowance is given once, at one amount",
       rules.allowance_is_given_once(before, after),
     )
-    proved require allowances_kept
+    proved require allowance_is_given_once
 
-    shares_kept = tx.keeps_rule(
+    allowance_reaches_each_group_once = tx.keeps_rule(
       "every active group gets an allowance, just once",
       rules.allowance_reaches_each_group_once(before, after),
     )
-    proved require shares_kept
+    proved require allowance_reaches_each_group_once
 
-    expiries_kept = tx.keeps_rule(
+    expiries_come_with_a_limit = tx.keeps_rule(
       "credits only expire as an allowance is given, by what's held above its limit",
       rules.expiries_come_with_a_limit(before, after),
     )
-    proved require expiries_kept
+    proved require expiries_come_with_a_limit
 
-    rounds_kept = tx.keeps_rule(
-      "only a director runs a round, though it closes by itself",
-      rules.director_runs_rounds(before, after, tx),
-    )
-    proved require rounds_kept
-
-    stages_kept = tx.keeps_rule(
-      "an open round keeps its candidates, and one that has ended only gains a step",
-      rules.rounds_move_forward(before, after, tx),
-    )
-    proved require stages_kept
-
-    deadlines_kept = tx.keeps_rule(
-      "no round closes early while an active group hasn't bid",
-      rules.early_close_has_every_bid(before, after, tx),
-    )
-    proved require deadlines_kept
-
-    reserves_kept = tx.keeps_rule(
+    credits_stay_while_open = tx.keeps_rule(
       "no credits are taken away while a round is open",
       rules.credits_stay_while_open(before, after),
     )
-    proved require reserves_kept
+    proved require credits_stay_while_open
 
-    bidders_kept = tx.keeps_rule(
+    // ## Rounds
+
+    director_runs_rounds = tx.keeps_rule(
+      "only a director runs a round, though it closes by itself",
+      rules.director_runs_rounds(before, after, tx),
+    )
+    proved require director_runs_rounds
+
+    rounds_move_forward = tx.keeps_rule(
+      "an open round keeps its candidates, and one that has ended only gains a step",
+      rules.rounds_move_forward(before, after, tx),
+    )
+    proved require rounds_move_forward
+
+    early_close_has_every_bid = tx.keeps_rule(
+      "no round closes early while an active group hasn't bid",
+      rules.early_close_has_every_bid(before, after, tx),
+    )
+    proved require early_close_has_every_bid
+
+    // ## Bids
+
+    leaders_bid_in_time = tx.keeps_rule(
       "only a group's leader bids for it, and only before the deadline",
       rules.leaders_bid_in_time(before, after, tx),
     )
-    proved require bidders_kept
+    proved require leaders_bid_in_time
 
-    leaders_kept = tx.keeps_rule(
+    leaders_stay_once_they_bid = tx.keeps_rule(
       "a group that has bid keeps its leader",
       rules.leaders_stay_once_they_bid(before, after),
     )
-    proved require leaders_kept
+    proved require leaders_stay_once_they_bid
 
-    owners_kept = tx.keeps_rule(
+    bids_keep_their_bidders = tx.keeps_rule(
       "only whoever placed a bid changes it, and they bid for no other group",
       rules.bids_keep_their_bidders(before, after),
     )
-    proved require owners_kept
+    proved require bids_keep_their_bidders
 
-    changes_kept = tx.keeps_rule(
-      "every change of leader during a round is on its record",
-      rules.leader_changes_are_recorded(before, after),
-    )
-    proved require changes_kept
-
-    records_kept = tx.keeps_rule(
-      "a round's record has only what happened in it, and is never altered",
-      rules.records_are_true_and_final(before, after, tx),
-    )
-    proved require records_kept
-
-    amounts_kept = tx.keeps_rule(
+    bids_are_affordable = tx.keeps_rule(
       "no bid is more than its group's credits",
       rules.bids_are_affordable(before, after),
     )
-    proved require amounts_kept
+    proved require bids_are_affordable
 
-    charges_kept = tx.keeps_rule(
+    // ## A round's record
+
+    leader_changes_are_recorded = tx.keeps_rule(
+      "every change of leader during a round is on its record",
+      rules.leader_changes_are_recorded(before, after),
+    )
+    proved require leader_changes_are_recorded
+
+    records_are_true_and_final = tx.keeps_rule(
+      "a round's record has only what happened in it, and is never altered",
+      rules.records_are_true_and_final(before, after, tx),
+    )
+    proved require records_are_true_and_final
+
+    // ## Results
+
+    charges_come_with_a_decision = tx.keeps_rule(
       "a group is only charged or refunded as a round is decided or takes a step",
       rules.charges_come_with_a_decision(before, after),
     )
-    proved require charges_kept
+    proved require charges_come_with_a_decision
 
-    results_kept = tx.keeps_rule(
+    results_follow_from_bids = tx.keeps_rule(
       "a round's result and charges follow from its sealed bids",
       rules.results_follow_from_bids(before, after),
     )
-    proved require results_kept
+    proved require results_follow_from_bids
 
-    steps_kept = tx.keeps_rule(
+    // ## Steps
+
+    steps_follow_from_results = tx.keeps_rule(
       "a step's result, refunds and charges follow from the result before it",
       rules.steps_follow_from_results(before, after, tx),
     )
-    proved require steps_kept
+    proved require steps_follow_from_results
+
+    // ## What the rules add up to
 
     // So every saved state is one in which an open round can close. Only a test that breaks a rule
     // on purpose skips its proof.
@@ -364,21 +381,21 @@ pub State is saved_state.Stored {
       store.panic_too_many_rows,
     ]
 
-    sums_kept = checks.keeps_rule(
+    statements_add_up = checks.keeps_rule(
       "a group's credits are the sum of its statement",
       rules.statements_add_up(before, after),
     )
-    proved require sums_kept
+    proved require statements_add_up
 
-    one_open_kept =
+    one_round_is_open =
       checks.keeps_rule("only one round is open at a time", rules.one_round_is_open(before, after))
-    proved require one_open_kept
+    proved require one_round_is_open
 
-    one_a_term_kept = checks.keeps_rule(
+    one_instrument_each_term = checks.keeps_rule(
       "a term has at most one round that's open, awaiting purchase or bought",
       rules.one_instrument_each_term(before, after),
     )
-    proved require one_a_term_kept
+    proved require one_instrument_each_term
 
     // No change can break this (see the end of `rules`), but a release may find older rows that do.
     can_close = closable.open_round_can_close(after)
