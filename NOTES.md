@@ -58,7 +58,7 @@
 - A group that's added after an allowance doesn't get it. The director adjusts its credits instead, and gives a reason that everyone can read.
 
 ### Allowances
-- Unspent credits carry over to the next term, unless its allowance has a limit. Credits that are paid or that expire go to nobody.
+- Credits that are paid or that expire go to nobody.
 - A carry-over limit is a whole number from 0 to a billion, and starts blank on every form. The group gets the whole allowance after the expiry, and the ceiling of a billion is judged then.
 - An expiry's line on the statement comes just before the allowance's. It isn't in "Paid so far", and nobody is mailed.
 - A limit applies once. A later refund is paid in full, and doesn't bring back what expired.
@@ -70,9 +70,7 @@
 - A round that has no bids, is canceled or is set aside frees its term. If that term is over, a new round's form still offers it, once and after the coming ones, until it has a round that's open, awaiting purchase or bought.
 - A round has 2 to 8 candidates, with different names. Everyone can read its draft.
 - Candidates that a director has typed stay on that device until they're saved or canceled.
-- As a round opens, the director isn't warned that a leader is disabled or hasn't accepted their invitation.
 - Only the amounts are sealed. Everyone can see which groups have bid, by whom and when, and at the close they see every amount.
-- Nothing stops groups from colluding. If two each bid 1,000 against another's 900, they win and neither pays.
 - A round's screen shows its record to everyone, however the round ends. Each change has the group, the old and new leaders, the director and the time, with the names as they were then. If the same edit renamed the group, that's its new name.
 - If an earlier release changed a group's leader after it had bid, and that round is still open, the bid counts as it stands. The new leader can't read it or change it.
 
