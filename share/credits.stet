@@ -14,16 +14,15 @@ pub type Losses = Map<Text, Credits>
 
 // Returns what expires as an allowance with this limit is given. `held` has each active group's
 // credits. The form shows this, and the server takes it.
-pub fn losses_under(carry_limit: Credits?, held: Map<Text, Credits>) -> Losses {
+pub fn losses_under(carry_limit: Credits, held: Map<Text, Credits>) -> Losses {
   claim every id: Text {
     had = held.get(id) else 0
-    had - (result.get(id) else 0) == min(had, carry_limit else had) and result.get(id) != 0
+    had - (result.get(id) else 0) == min(had, carry_limit) and result.get(id) != 0
   }
 
-  limit = carry_limit else return Map()
   var losses: Losses = Map()
   for id, amount in held {
-    if amount > limit { losses[id] = amount - limit }
+    if amount > carry_limit { losses[id] = amount - carry_limit }
   }
 
   losses

@@ -171,7 +171,8 @@ fn losses_due(db: State, group_ids: [Text], carry_limit: Credits?) -> Losses {
     (result.get(id) else 0) == if group_ids.has(id) { excess(db, id, carry_limit) } else { 0 }
   }
 
-  credits.losses_under(carry_limit, Map.of(group_ids, id => (copy id, db.credits_of(id))))
+  limit = carry_limit else return Map()
+  credits.losses_under(limit, Map.of(group_ids, id => (copy id, db.credits_of(id))))
 }
 
 // Each group loses what it's due to, and then gets the whole amount.

@@ -19,7 +19,7 @@ pub view AllowanceDialog(given: List<ListedAllowance>, all_groups: List<ListedGr
   var carry_limit: Credits? = none
   live active_groups = all_groups.filter(group => not group.is_retired)
   live held = Map.of(@active_groups, group => (copy group.id, Credits(group.credits)))
-  live losses = credits.losses_under(@carry_limit, @held)
+  live losses = @carry_limit.map(limit => credits.losses_under(limit, @held)) else Map()
 
   <FormDialog title="Give an allowance" on.close={on.close()}>
     // allow(unchecked-edit): The last allowance is only a suggestion, and isn't replaced.
